@@ -1,0 +1,12 @@
+// Pages are numbered from 0, and the tables store their numbers in 32 bits. That leaves one number
+// over, to stand for no page.
+pub const max_pages = 0xffff_ffff
+pub const no_page: u32 = 0xffff_ffff
+
+pub type Pages = Int where 0 <= it <= max_pages
+
+// Consecutive pages.
+pub data Span { first: Pages, pages: Pages }
+
+// The page after the last one.
+pub fn Span.end(self) -> Size { @first + @pages }
