@@ -1,0 +1,71 @@
+fn small(pages: Int) -> Allocator { Allocator.new(Options { pages, page_size: 4 }) }
+
+test "options out of range are refused" {
+  expect Allocator.new(Options { pages: each(-1, 0, 1 << 32) }) fails :pages
+  page_size = each(-1, 0, (1 << 47) + 1, Int.max_value())
+  expect Allocator.new(Options { pages: 2, page_size }) fails :page_size
+}
+
+test "a size that can't be met is refused" {
+  var heap = small(8)
+  expect heap.allocate(each(Int.min_value(), -1, 0)) fails :invalid_size
+  expect heap.allocate(each(9, Int.max_value())) fails :out_of_memory
+  expect heap.allocate(8).first_page == 0
+  expect heap.allocate(1) fails :out_of_memory
+}
+
+test "a dirty run is chosen before a returned one that fits better" {
+  var heap = small(10)
+  first = heap.allocate(7)
+  _ = heap.allocate(1)
+  heap.free(first)
+  expect heap.allocate(2).first_page == 0
+  expect heap.stats() == Stats {
+    live_pages: 3,
+    dirty_pages: 5,
+    returned_pages: 2,
+    resident_bytes: 32,
+    page_faults: 8,
+  }
+}
+
+test "dirty and returned neighbors together serve a request that neither fits" {
+  var heap = small(10)
+  heap.free(heap.allocate(6))
+  expect heap.allocate(10).first_page == 0
+  expect heap.stats().page_faults == 10 and heap.stats().dirty_pages == 0
+}
+
+test "a freed run is refused, even after its pages are handed out again" {
+  var heap = small(4)
+  stale = heap.allocate(2)
+  heap.free(stale)
+  expect heap.free(stale) fails :not_live
+
+  fresh = heap.allocate(2)
+  expect fresh.first_page == stale.first_page
+  expect heap.free(stale) fails :not_live
+  expect heap.bytes(stale) fails :not_live
+  expect heap.edit_bytes(stale) fails :not_live
+  expect heap.edit_part(stale, 0, 1) fails :not_live
+  expect heap.is_live(fresh)
+}
+
+test "another allocator's run is refused if it differs from this one's" {
+  var heap = small(2), other = small(8)
+  _ = heap.allocate(1)
+  expect heap.free(other.allocate(4)) fails :not_live
+  expect heap.free(other.allocate(1)) fails :not_live
+}
+
+test "a write can't reach outside its run" {
+  var heap = small(3)
+  runs = [heap.allocate(1), heap.allocate(1), heap.allocate(1)]
+  (from, to) = each((-1, 1), (0, 5), (3, 2), (5, 5), (0, Int.max_value()))
+  expect heap.edit_part(runs[1], from, to) fails :out_of_bounds
+
+  heap.edit_bytes(runs[1]).fill(1)
+  heap.edit_part(runs[1], 2, 4).fill(2)
+  expect heap.bytes(runs[1]) == [1, 1, 2, 2]
+  expect heap.bytes(runs[0]) == [0; 4] and heap.bytes(runs[2]) == [0; 4]
+}
