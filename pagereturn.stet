@@ -59,6 +59,7 @@ pub data Stats {
   returned_pages: Int,
   resident_bytes: Int,  // The live and dirty pages.
   page_faults: Int,     // The returned pages that have been handed out, in total.
+  cleared_pages: Int,   // The pages that `allocate_zeroed` has had to clear, in total.
 }
 
 // What's kept about a live run. It has no pages where no live run starts.
@@ -73,6 +74,7 @@ pub unique type Allocator {
   dirty: RunSet,
   allocations: Int = 0,
   page_faults: Int = 0,
+  cleared_pages: Int = 0,
 }
 
 pub fn Allocator.new(options: Options) -> Allocator fails InvalidOptions {
@@ -103,6 +105,13 @@ pub fn Allocator.allocate(edit self, pages: Int) -> Run fails AllocateError {
   @allocations += 1
   @owners[taken.first] = Owner { pages: u32(pages), serial: @allocations }
   Run { first_page: u32(taken.first), pages: u32(pages), serial: @allocations }
+}
+
+// Chooses pages as `allocate` does, and clears those that aren't known to be zero.
+pub fn Allocator.allocate_zeroed(edit self, pages: Int) -> Run fails AllocateError {
+  run = @allocate(pages)
+  @cleared_pages += @region.zero(run.span())
+  run
 }
 
 fn Allocator.take_dirty(edit self, pages: Pages) -> Span? {
@@ -172,5 +181,6 @@ pub fn Allocator.stats(self) -> Stats {
     returned_pages: @free_runs.pages - @dirty.pages,
     resident_bytes: (live_pages + @dirty.pages) * @region.page_size,
     page_faults: @page_faults,
+    cleared_pages: @cleared_pages,
   }
 }

@@ -26,6 +26,7 @@ test "a dirty run is chosen before a returned one that fits better" {
     returned_pages: 2,
     resident_bytes: 32,
     page_faults: 8,
+    cleared_pages: 0,
   }
 }
 
@@ -68,4 +69,28 @@ test "a write can't reach outside its run" {
   heap.edit_part(runs[1], 2, 4).fill(2)
   expect heap.bytes(runs[1]) == [1, 1, 2, 2]
   expect heap.bytes(runs[0]) == [0; 4] and heap.bytes(runs[2]) == [0; 4]
+}
+
+test "a zeroed request clears only the pages that were written" {
+  var heap = small(5)
+  first = heap.allocate_zeroed(4)
+  expect heap.stats().cleared_pages == 0
+
+  heap.edit_part(first, 7, 9).fill(0xff)  // This crosses from the second page to the third.
+  heap.free(first)
+  second = heap.allocate_zeroed(5)
+  expect heap.bytes(second) == [0; 20] and heap.stats().cleared_pages == 2
+
+  // Reading leaves them known to be zero.
+  heap.free(second)
+  expect heap.bytes(heap.allocate_zeroed(5)) == [0; 20] and heap.stats().cleared_pages == 2
+}
+
+test "old data that passes through a plain allocation is still cleared" {
+  var heap = small(2)
+  first = heap.allocate(2)
+  heap.edit_bytes(first).fill(0xff)
+  heap.free(first)
+  heap.free(heap.allocate(2))
+  expect heap.bytes(heap.allocate_zeroed(2)) == [0; 8]
 }
