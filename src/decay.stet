@@ -1,0 +1,97 @@
+// Decides how many dirty pages may stay resident.
+//
+// Freed pages are counted by age, in steps of a 200th of the decay time. Each age may keep a share
+// of its pages, which falls from all to none along the smootherstep curve.
+//
+// Pages that are reused come off the youngest counts. So a working set that's freed and reused over
+// and over stays young, and is counted only once, so that it can't shelter idle pages.
+import ./span { Pages }
+
+const steps = 200
+
+type Age = Int where 0 <= it <= steps
+
+// Shares are fractions of this, which makes the curve exact in integers.
+const whole = steps * steps * steps * steps * steps
+
+// 1 - (6x^5 - 15x^4 + 10x^3), where x is the fraction of the decay time that has passed.
+fn share_kept(age: Age) -> Int {
+  claim 0 <= result <= whole
+
+  whole - age * age * age * (6 * age * age - 15 * age * steps + 10 * steps * steps)
+}
+
+pub proof fn the_curve_falls_from_all_to_none(age: Int) {
+  require 0 <= age < steps
+  claim share_kept(0) == whole and share_kept(steps) == 0
+  claim share_kept(age + 1) < share_kept(age)
+}
+
+const shares: List<Int> = List.filled_by(steps, age => share_kept(age))
+
+pub type Decay {
+  time: Duration,
+  progress: Int = 0,  // Toward the next step, which comes when this reaches `time` in microseconds.
+  freed: [Int; steps] = [0; steps],  // By age. Returning a page doesn't take it out of here.
+
+  // Allocating and freeing only update these, and `advance` moves them into `freed`.
+  newly_freed: Size = 0,
+  reused: Size = 0,
+}
+
+pub fn Decay.new(time: Duration) -> Decay {
+  require time >= 0s
+
+  Decay { time }
+}
+
+pub fn Decay.note_freed(edit self, pages: Pages) { @newly_freed += pages }
+
+// Notes that dirty pages were handed out again.
+pub fn Decay.note_reused(edit self, pages: Pages) {
+  newest = min(pages, @newly_freed)
+  @newly_freed -= newest
+  @reused += pages - newest
+}
+
+// Moves the clock on, and returns how many dirty pages may now stay.
+pub fn Decay.advance(edit self, elapsed: Duration) -> Int {
+  require elapsed >= 0s
+
+  @settle()
+  passed = @count_steps(elapsed)
+  @freed.copy_items(0, passed, steps - passed)
+  @freed[..passed].fill(0)
+
+  // Rounding up keeps the last page for the whole decay time.
+  var kept: i128 = 0
+  for age, pages in @freed { kept += i128(pages) * shares[age] }
+  Int((kept + whole - 1) / whole)
+}
+
+// Each reused page lowers the allowance by one page. An age that has half decayed counts two pages
+// for each that it still keeps, so it loses two. Any left over were already past the curve.
+fn Decay.settle(edit self) {
+  var owed = i128(replace(edit @reused, 0)) * whole
+  for age in 0..steps {
+    kept = i128(@freed[age]) * shares[age]
+    if kept > owed {
+      @freed[age] -= Int(owed / shares[age])
+      break
+    }
+
+    owed -= kept
+    @freed[age] = 0
+  }
+
+  @freed[0] += replace(edit @newly_freed, 0)
+}
+
+// Returns by how many steps the pages age. Part of a step is carried over to the next call.
+fn Decay.count_steps(edit self, elapsed: Duration) -> Age {
+  if @time == 0s { return steps }
+
+  total = i128(elapsed.micros()) * steps + @progress
+  @progress = Int(total % @time.micros())
+  Int(min(total / @time.micros(), steps))
+}

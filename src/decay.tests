@@ -1,0 +1,67 @@
+fn after_spike(pages: Pages, time: Duration) -> Decay {
+  var decay = Decay.new(time)
+  decay.note_freed(pages)
+  decay
+}
+
+test "a spike follows the smootherstep curve" {
+  var decay = after_spike(100_000, 10s)
+  expect decay.advance(0s) == 100_000
+  for kept in [99_144, 94_208, 83_692, 68_256, 50_000, 31_744, 16_308, 5_792, 856, 0] {
+    expect decay.advance(1s) == kept
+  }
+}
+
+test "the last page stays for the whole decay time, and no longer" {
+  time = each(1us, 7us, 201us, 10s, Duration.from_seconds(Int.max_value()))
+  var decay = after_spike(each(1, 0xffff_ffff), time)
+  expect decay.advance(time - 1us) > 0
+  expect decay.advance(1us) == 0
+}
+
+test "how the time is cut into ticks makes no difference" (ticks: List<u16>) {
+  var often = after_spike(1_000_000, 333ms), total = 0s
+  for micros in ticks {
+    total += Int(micros) * 1us
+    expect often.advance(Int(micros) * 1us) == after_spike(1_000_000, 333ms).advance(total)
+  }
+}
+
+test "each spike decays from when it was freed" {
+  var decay = after_spike(1000, 10s)
+  expect decay.advance(5s) == 500
+  decay.note_freed(200)
+  expect decay.advance(0s) == 700
+  expect decay.advance(5s) == 100
+}
+
+test "a working set is kept, and doesn't shelter the rest of a spike" {
+  var decay = after_spike(1000, 10s), kept = 0
+  for _ in 0..100 {
+    for _ in 0..5 {
+      decay.note_reused(30)
+      decay.note_freed(30)
+    }
+
+    kept = decay.advance(100ms)
+  }
+
+  expect kept == 30
+}
+
+test "pages that are reused halfway down start again, and leave no allowance behind" {
+  var decay = after_spike(1000, 10s)
+  expect decay.advance(5s) == 500
+  decay.note_reused(200)
+  expect decay.advance(0s) == 300
+  decay.note_reused(300)
+  decay.note_freed(500)
+  expect decay.advance(0s) == 500
+  expect decay.advance(5s) == 250
+}
+
+test "with no decay time, nothing is kept" { expect after_spike(1000, 0s).advance(0s) == 0 }
+
+test "a jump of thousands of years ends the decay" {
+  expect after_spike(1000, 1us).advance(Duration.from_seconds(Int.max_value())) == 0
+}
