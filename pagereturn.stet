@@ -6,6 +6,7 @@
 
 pub module
 
+import ./src/dirty_runs { DirtyRuns }
 import ./src/region { Region }
 import ./src/run_set { RunSet }
 import ./src/span { Pages, Span, max_pages }
@@ -71,7 +72,7 @@ pub unique type Allocator {
   region: Region,
   owners: List<Owner>,  // By first page.
   free_runs: RunSet,    // The dirty and the returned pages together.
-  dirty: RunSet,
+  dirty: DirtyRuns,
   allocations: Int = 0,
   page_faults: Int = 0,
   cleared_pages: Int = 0,
@@ -89,7 +90,7 @@ pub fn Allocator.new(options: Options) -> Allocator fails InvalidOptions {
     region: Region.new(pages, page_size),
     owners: List.filled(pages, Owner {}),
     free_runs,
-    dirty: RunSet.new(pages),
+    dirty: DirtyRuns.new(pages),
   }
 }
 
@@ -115,9 +116,7 @@ pub fn Allocator.allocate_zeroed(edit self, pages: Int) -> Run fails AllocateErr
 }
 
 fn Allocator.take_dirty(edit self, pages: Pages) -> Span? {
-  run = try @dirty.best_fit(pages)
-  taken = Span { first: run.first, pages }
-  @dirty.remove(taken, run)
+  taken = try @dirty.take_best_fit(pages)
   @free_runs.remove(taken, @free_runs.run_around(taken.first))
   taken
 }
@@ -127,15 +126,7 @@ fn Allocator.take_free(edit self, pages: Pages) -> Span? {
   taken = Span { first: stretch.first, pages }
   @free_runs.remove(taken, stretch)
 
-  // Some of the pages may be dirty. No dirty run reaches in from before the stretch.
-  var faults = pages
-  while @dirty.first_from(taken.first) is some(run) and run.first < taken.end() {
-    reused = min(run.end(), taken.end()) - run.first
-    @dirty.remove(Span { first: run.first, pages: reused }, run)
-    faults -= reused
-  }
-
-  @page_faults += faults
+  @page_faults += pages - @dirty.take_within(taken)
   taken
 }
 
@@ -177,9 +168,9 @@ pub fn Allocator.stats(self) -> Stats {
   live_pages = Int(@pages) - @free_runs.pages
   Stats {
     live_pages,
-    dirty_pages: @dirty.pages,
-    returned_pages: @free_runs.pages - @dirty.pages,
-    resident_bytes: (live_pages + @dirty.pages) * @region.page_size,
+    dirty_pages: @dirty.pages(),
+    returned_pages: @free_runs.pages - @dirty.pages(),
+    resident_bytes: (live_pages + @dirty.pages()) * @region.page_size,
     page_faults: @page_faults,
     cleared_pages: @cleared_pages,
   }

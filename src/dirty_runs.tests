@@ -1,0 +1,38 @@
+fn freed_in_order(spans: [(Pages, Pages)]) -> DirtyRuns {
+  var dirty = DirtyRuns.new(30)
+  for (first, pages) in spans { dirty.add(Span { first, pages }) }
+  dirty
+}
+
+fn drain(edit dirty: DirtyRuns) -> List<(Int, Int)> {
+  var spans = List<(Int, Int)>()
+  while dirty.pages() > 0 {
+    span = dirty.take_oldest(30)
+    spans.push((span.first, span.pages))
+  }
+
+  spans
+}
+
+test "runs leave in the order that they were freed" {
+  var dirty = freed_in_order([(10, 2), (0, 5), (27, 3)])
+  expect drain(edit dirty) == [(10, 2), (0, 5), (27, 3)]
+}
+
+test "a merged run is as young as its newest pages" {
+  var dirty = freed_in_order([(0, 2), (20, 1), (4, 2), (10, 1), (2, 2)])
+  expect drain(edit dirty) == [(20, 1), (10, 1), (0, 6)]
+}
+
+test "a run keeps its age when either end is taken" {
+  var dirty = freed_in_order([(0, 10), (20, 1)])
+  expect dirty.take_best_fit(3) == Span { first: 0, pages: 3 }
+  expect dirty.take_oldest(2) == Span { first: 8, pages: 2 }
+  expect drain(edit dirty) == [(3, 5), (20, 1)]
+}
+
+test "a span takes the runs inside it, and the front of one that reaches out of it" {
+  var dirty = freed_in_order([(8, 4), (2, 2), (20, 1), (5, 1), (0, 1)])
+  expect dirty.take_within(Span { first: 2, pages: 8 }) == 5
+  expect drain(edit dirty) == [(10, 2), (20, 1), (0, 1)]
+}
