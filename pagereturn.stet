@@ -6,6 +6,7 @@
 
 pub module
 
+import ./src/decay { Decay }
 import ./src/dirty_runs { DirtyRuns }
 import ./src/region { Region }
 import ./src/run_set { RunSet }
@@ -17,11 +18,15 @@ const max_region_bytes = 1 << 48
 pub data Options {
   pages: Int,
   page_size: Int = 4096,  // In bytes.
+  decay_time: Duration = 10s,  // How long the curve takes to go from keeping all to keeping none.
+  max_pages_per_tick: Int = 1024,  // The most that one tick returns.
 }
 
 pub table InvalidOptions | message: Str {
   pages                  | "a region has from 1 to 2^32 - 1 pages"
   page_size              | "a page has at least 1 byte, and a region at most 2^48"
+  decay_time             | "the decay time can't be negative"
+  max_pages_per_tick     | "a tick has to be able to return at least 1 page"
 }
 
 InvalidOptions is Shown {
@@ -46,6 +51,12 @@ RunError is Shown {
   fn text(self) -> Text { @message }
 }
 
+pub data NegativeTime {}
+
+NegativeTime is Shown {
+  fn text(self) -> Text { "the clock can't go back" }
+}
+
 // Refers to allocated pages. Once they're freed, it and all its copies are refused, even if the
 // same pages are handed out again. Use it only with the allocator that it came from.
 pub type Run { pub readonly first_page: u32, pub readonly pages: u32, serial: Int }
@@ -63,34 +74,51 @@ pub data Stats {
   cleared_pages: Int,   // The pages that `allocate_zeroed` has had to clear, in total.
 }
 
+pub data TickReport {
+  resident_bytes: Int,       // After this tick.
+  page_faults: Int,          // Since the last tick.
+  pages_returned: Int,       // By this tick.
+  allowed_dirty_pages: Int,  // What the curve lets stay.
+  overdue_pages: Int,        // Dirty pages beyond that, which the limit has left for later ticks.
+}
+
+pub type PageState = live | dirty | returned
+
 // What's kept about a live run. It has no pages where no live run starts.
 type Owner { pages: u32 = 0, serial: Int = 0 }
 
 // It's unique so that a whole region is never copied by accident.
 pub unique type Allocator {
   pub readonly pages: u32,
+  pub readonly max_pages_per_tick: Int,
   region: Region,
   owners: List<Owner>,  // By first page.
   free_runs: RunSet,    // The dirty and the returned pages together.
   dirty: DirtyRuns,
+  decay: Decay,
   allocations: Int = 0,
   page_faults: Int = 0,
+  reported_faults: Int = 0,
   cleared_pages: Int = 0,
-}
+} where max_pages_per_tick >= 1
 
 pub fn Allocator.new(options: Options) -> Allocator fails InvalidOptions {
-  Options { pages, page_size } = options
+  Options { pages, page_size, decay_time, max_pages_per_tick } = options
   if not 1 <= pages <= max_pages { fail :pages }
   if not 1 <= page_size <= max_region_bytes / pages { fail :page_size }
+  if decay_time < 0s { fail :decay_time }
+  if max_pages_per_tick < 1 { fail :max_pages_per_tick }
 
   var free_runs = RunSet.new(pages)
   free_runs.add(Span { first: 0, pages })
   Allocator {
     pages: u32(pages),
+    max_pages_per_tick,
     region: Region.new(pages, page_size),
     owners: List.filled(pages, Owner {}),
     free_runs,
     dirty: DirtyRuns.new(pages),
+    decay: Decay.new(decay_time),
   }
 }
 
@@ -118,6 +146,7 @@ pub fn Allocator.allocate_zeroed(edit self, pages: Int) -> Run fails AllocateErr
 fn Allocator.take_dirty(edit self, pages: Pages) -> Span? {
   taken = try @dirty.take_best_fit(pages)
   @free_runs.remove(taken, @free_runs.run_around(taken.first))
+  @decay.note_reused(pages)
   taken
 }
 
@@ -126,7 +155,9 @@ fn Allocator.take_free(edit self, pages: Pages) -> Span? {
   taken = Span { first: stretch.first, pages }
   @free_runs.remove(taken, stretch)
 
-  @page_faults += pages - @dirty.take_within(taken)
+  reused = @dirty.take_within(taken)
+  @decay.note_reused(reused)
+  @page_faults += pages - reused
   taken
 }
 
@@ -137,6 +168,32 @@ pub fn Allocator.free(edit self, run: Run) fails RunError {
   @owners[run.first_page] = Owner {}
   @free_runs.add(run.span())
   @dirty.add(run.span())
+  @decay.note_freed(run.pages)
+}
+
+// Moves the clock on, and returns the dirty pages that the curve no longer allows, oldest first.
+// Pages that were freed since the last tick age by all of `elapsed`. To catch up on overdue pages
+// without moving the clock, pass 0s.
+pub fn Allocator.tick(edit self, elapsed: Duration) -> ignorable TickReport fails NegativeTime {
+  if elapsed < 0s { fail NegativeTime {} }
+
+  allowed = @decay.advance(elapsed)
+  excess = max(@dirty.pages() - allowed, 0)
+  quota = min(excess, @max_pages_per_tick)
+  var returned = 0
+  while returned < quota {
+    idle = @dirty.take_oldest(quota - returned)
+    @region.zero(idle)  // This stands for the operating system dropping the pages' contents.
+    returned += idle.pages
+  }
+
+  TickReport {
+    resident_bytes: @stats().resident_bytes,
+    page_faults: @page_faults - replace(edit @reported_faults, @page_faults),
+    pages_returned: returned,
+    allowed_dirty_pages: allowed,
+    overdue_pages: excess - returned,
+  }
 }
 
 pub fn Allocator.is_live(self, run: Run) -> Bool {
@@ -162,6 +219,12 @@ pub fn Allocator.edit_part(edit self, run: Run, from: Int, to: Int) -> edit [u8]
   if not 0 <= from <= to <= size { fail :out_of_bounds }
   start = run.span().first * @region.page_size
   @region.lend(start + from, start + to)
+}
+
+// Returns none for a page outside the region.
+pub fn Allocator.page_state(self, page: Int) -> PageState? {
+  if not 0 <= page < @pages { return none }
+  if @dirty.has(page) { :dirty } else if @free_runs.has(page) { :returned } else { :live }
 }
 
 pub fn Allocator.stats(self) -> Stats {

@@ -4,6 +4,8 @@ test "options out of range are refused" {
   expect Allocator.new(Options { pages: each(-1, 0, 1 << 32) }) fails :pages
   page_size = each(-1, 0, (1 << 47) + 1, Int.max_value())
   expect Allocator.new(Options { pages: 2, page_size }) fails :page_size
+  expect Allocator.new(Options { pages: 1, decay_time: -1us }) fails :decay_time
+  expect Allocator.new(Options { pages: 1, max_pages_per_tick: 0 }) fails :max_pages_per_tick
 }
 
 test "a size that can't be met is refused" {
@@ -93,4 +95,61 @@ test "old data that passes through a plain allocation is still cleared" {
   heap.free(first)
   heap.free(heap.allocate(2))
   expect heap.bytes(heap.allocate_zeroed(2)) == [0; 8]
+}
+
+test "a spike is returned along the curve, and then reads as zero" {
+  var heap = small(1000)
+  spike = heap.allocate(1000)
+  heap.edit_bytes(spike).fill(0xff)
+  heap.free(spike)
+  expect heap.tick(5s) == TickReport {
+    resident_bytes: 2000,
+    page_faults: 1000,
+    pages_returned: 500,
+    allowed_dirty_pages: 500,
+    overdue_pages: 0,
+  }
+
+  last = heap.tick(5s)
+  expect last.resident_bytes == 0 and last.page_faults == 0
+  expect heap.bytes(heap.allocate_zeroed(1000)) == [0; 4000]
+  expect heap.stats().cleared_pages == 0 and heap.tick(0s).page_faults == 1000
+}
+
+test "a second spike soon after the first pays for no faults" {
+  var heap = small(2000)
+  heap.free(heap.allocate(1000))
+  heap.tick(1s)
+  _ = heap.allocate(990)
+  expect heap.tick(1s).page_faults == 0
+}
+
+test "a tick stops at its limit, and later ticks catch up" {
+  var heap = Allocator.new(Options { pages: 10, page_size: 1, max_pages_per_tick: 4 })
+  heap.free(heap.allocate(10))
+  reports = [heap.tick(1h), heap.tick(0s), heap.tick(0s), heap.tick(0s)]
+  expect reports.map(report => report.pages_returned) == [4, 4, 2, 0]
+  expect reports.map(report => report.overdue_pages) == [6, 2, 0, 0]
+}
+
+test "idle scraps are returned, and a busy buffer never faults again" {
+  var heap = small(100)
+  scraps = List.filled_by(40, _ => heap.allocate(1))
+  heap.free(heap.allocate(50))
+  for at in 0..scraps.size by 2 { heap.free(scraps[at]) }
+  heap.tick(0s)
+
+  for _ in 0..100 {
+    heap.free(heap.allocate(50))
+    expect heap.tick(100ms).page_faults == 0
+  }
+
+  expect heap.stats().dirty_pages == 50
+  expect [0, 1, 40].map(page => heap.page_state(page)) == [:returned, :live, :dirty]
+  expect heap.page_state(each(-1, 100)) is none
+}
+
+test "the clock can't go back" {
+  var heap = small(1)
+  expect heap.tick(-1us) fails NegativeTime {}
 }

@@ -20,6 +20,8 @@ pub fn DirtyRuns.new(capacity: Pages) -> DirtyRuns {
 
 pub fn DirtyRuns.pages(self) -> Size { @runs.pages }
 
+pub fn DirtyRuns.has(self, page: Size) -> Bool { @runs.has(page) }
+
 // Adds freed pages. They and the dirty runs that they touch become the newest run.
 pub fn DirtyRuns.add(edit self, span: Span) {
   merged = @runs.add(span)

@@ -29,6 +29,10 @@ pub fn RunSet.new(capacity: Pages) -> RunSet {
   }
 }
 
+pub fn RunSet.has(self, page: Size) -> Bool {
+  @starts.last_up_to(page) is some(first) and page < @run_at(first).end()
+}
+
 // Returns the shortest run that has at least this many pages, which is at most the capacity. Of
 // equal runs, it's the newest, which is the likeliest to be in the cache.
 pub fn RunSet.best_fit(self, pages: Pages) -> Span? {
