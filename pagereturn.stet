@@ -59,7 +59,7 @@ NegativeTime is Shown {
 
 // Refers to allocated pages. Once they're freed, it and all its copies are refused, even if the
 // same pages are handed out again. Use it only with the allocator that it came from.
-pub type Run { pub readonly first_page: u32, pub readonly pages: u32, serial: Int }
+pub type Run { pub readonly first_page: u32, pub readonly pages: u32, serial: Int } where pages >= 1
 
 Run is Equal
 
@@ -127,6 +127,9 @@ pub fn Allocator.page_size(self) -> Int { @region.page_size }
 // Hands out the front of the shortest dirty run that fits, or failing that, of the shortest free
 // stretch that does. The pages may still hold what an earlier run left in them.
 pub fn Allocator.allocate(edit self, pages: Int) -> Run fails AllocateError {
+  claim never allocates
+  claim if succeeds { result.pages == pages and @is_live(result) }
+
   if pages < 1 { fail :invalid_size }
   if pages > @pages { fail :out_of_memory }
 
@@ -138,6 +141,9 @@ pub fn Allocator.allocate(edit self, pages: Int) -> Run fails AllocateError {
 
 // Chooses pages as `allocate` does, and clears those that aren't known to be zero.
 pub fn Allocator.allocate_zeroed(edit self, pages: Int) -> Run fails AllocateError {
+  claim never allocates
+  claim if succeeds { result.pages == pages and @is_live(result) }
+
   run = @allocate(pages)
   @cleared_pages += @region.zero(run.span())
   run
@@ -163,6 +169,10 @@ fn Allocator.take_free(edit self, pages: Pages) -> Span? {
 
 // Makes a run's pages dirty. They stay resident until a tick returns them.
 pub fn Allocator.free(edit self, run: Run) fails RunError {
+  claim never allocates
+  claim fails == not (old self).is_live(run)
+  claim if succeeds { not @is_live(run) } else { identical(self, old self) }
+
   if not @is_live(run) { fail :not_live }
 
   @owners[run.first_page] = Owner {}
@@ -175,6 +185,22 @@ pub fn Allocator.free(edit self, run: Run) fails RunError {
 // Pages that were freed since the last tick age by all of `elapsed`. To catch up on overdue pages
 // without moving the clock, pass 0s.
 pub fn Allocator.tick(edit self, elapsed: Duration) -> ignorable TickReport fails NegativeTime {
+  claim never allocates
+  claim fails == (elapsed < 0s)
+  claim if succeeds {
+    result.pages_returned == old @dirty.pages() - @dirty.pages()
+      and result.pages_returned <= old @max_pages_per_tick
+  }
+
+  // It never goes below the allowance, and stops above it only because of the limit.
+  claim if succeeds {
+    @dirty.pages() >= min(old @dirty.pages(), result.allowed_dirty_pages)
+  }
+
+  claim if succeeds and @dirty.pages() > result.allowed_dirty_pages {
+    result.pages_returned == old @max_pages_per_tick
+  }
+
   if elapsed < 0s { fail NegativeTime {} }
 
   allowed = @decay.advance(elapsed)
@@ -182,6 +208,8 @@ pub fn Allocator.tick(edit self, elapsed: Duration) -> ignorable TickReport fail
   quota = min(excess, @max_pages_per_tick)
   var returned = 0
   while returned < quota {
+    invariant returned <= quota and @dirty.pages() + returned == old @dirty.pages()
+
     idle = @dirty.take_oldest(quota - returned)
     @region.zero(idle)  // This stands for the operating system dropping the pages' contents.
     returned += idle.pages

@@ -49,7 +49,7 @@ pub fn DirtyRuns.take_within(edit self, span: Span) -> Size {
 // Takes the oldest run, or as much of it as the limit allows. There has to be one.
 pub fn DirtyRuns.take_oldest(edit self, limit: Size) -> Span {
   require limit >= 1
-  claim result.pages <= limit
+  claim result.pages <= limit and @pages() == old @pages() - result.pages
 
   run = @runs.run_around(@links[@anchor].newer)
   pages = min(run.pages, limit)
