@@ -1,0 +1,51 @@
+// Drives regions that are too large for the plain model. A scan of the runs in any call would make
+// this take hours.
+import pagereturn { Allocator, Options }
+
+fn check(is_true: Bool, what: Str) {
+  if not is_true { panic("expected that {what}") }
+}
+
+// Splits two million pages into as many runs as they can hold.
+fn fragment_everything() {
+  pages = 1 << 21
+  var heap = Allocator.new(Options { pages, page_size: 8 })
+  runs = List.filled_by(pages, _ => heap.allocate(1))
+  for run in runs { heap.edit_bytes(run).fill(0xff) }
+  for at in 0..pages by 2 { heap.free(runs[at]) }
+  check(heap.tick(5s).overdue_pages == pages / 4 - 1024, "half of the freed pages are due")
+  while heap.tick(0s).overdue_pages > 0 {}
+
+  for _ in 0..pages {
+    _ = heap.allocate(2) catch :out_of_memory { continue }
+    panic("no two free pages touch")
+  }
+
+  for at in 1..pages by 2 {
+    check(heap.bytes(runs[at]) == [0xff; 8], "live data survives")
+    heap.free(runs[at])
+  }
+
+  whole = heap.allocate_zeroed(pages)
+  check(heap.bytes(whole).all(byte => byte == 0), "the whole region is zeroed")
+  check(heap.stats().cleared_pages == pages - pages / 4, "returned pages aren't cleared")
+  check(heap.stats().page_faults == pages + pages / 4, "only returned pages fault")
+}
+
+// Uses the last page of a region whose offsets don't fit in 32 bits.
+fn reach_past_four_gibibytes() {
+  pages = (1 << 20) + 1
+  var heap = Allocator.new(Options { pages })
+  front = heap.allocate_zeroed(pages - 1)
+  last = heap.allocate(1)
+  heap.edit_bytes(last).fill(7)
+  heap.free(front)
+  while heap.tick(10s).overdue_pages > 0 {}
+  check(heap.stats().resident_bytes == 4096, "one page is resident")
+  check(heap.bytes(last) == [7; 4096], "live data survives")
+}
+
+fn main() {
+  fragment_everything()
+  reach_past_four_gibibytes()
+}
