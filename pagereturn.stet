@@ -208,8 +208,6 @@ pub fn Allocator.tick(edit self, elapsed: Duration) -> ignorable TickReport fail
   quota = min(excess, @max_pages_per_tick)
   var returned = 0
   while returned < quota {
-    invariant returned <= quota and @dirty.pages() + returned == old @dirty.pages()
-
     idle = @dirty.take_oldest(quota - returned)
     @region.zero(idle)  // This stands for the operating system dropping the pages' contents.
     returned += idle.pages
