@@ -129,6 +129,7 @@ pub fn Allocator.page_size(self) -> Int { @region.page_size }
 pub fn Allocator.allocate(edit self, pages: Int) -> Run fails AllocateError {
   claim never allocates
   claim if succeeds { result.pages == pages and @is_live(result) }
+  claim if fails { identical(self, old self) }
 
   if pages < 1 { fail :invalid_size }
   if pages > @pages { fail :out_of_memory }
@@ -143,6 +144,7 @@ pub fn Allocator.allocate(edit self, pages: Int) -> Run fails AllocateError {
 pub fn Allocator.allocate_zeroed(edit self, pages: Int) -> Run fails AllocateError {
   claim never allocates
   claim if succeeds { result.pages == pages and @is_live(result) }
+  claim if fails { identical(self, old self) }
 
   run = @allocate(pages)
   @cleared_pages += @region.zero(run.span())
@@ -187,6 +189,7 @@ pub fn Allocator.free(edit self, run: Run) fails RunError {
 pub fn Allocator.tick(edit self, elapsed: Duration) -> ignorable TickReport fails NegativeTime {
   claim never allocates
   claim fails == (elapsed < 0s)
+  claim if fails { identical(self, old self) }
   claim if succeeds {
     result.pages_returned == old @dirty.pages() - @dirty.pages()
       and result.pages_returned <= old @max_pages_per_tick

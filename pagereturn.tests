@@ -161,3 +161,23 @@ test "the clock can't go back" {
   var heap = small(1)
   expect heap.tick(-1us) fails NegativeTime {}
 }
+
+test "a refused tick keeps the faults that are still to be reported" {
+  var heap = small(4)
+  heap.free(heap.allocate(4))
+  expect heap.tick(-5s) fails NegativeTime {}
+  report = heap.tick(5s)
+  expect report.page_faults == 4 and report.pages_returned == 2
+}
+
+test "a refused write leaves its pages known to be zero" {
+  var heap = small(2)
+  run = heap.allocate(2)
+  (from, to) = each((-1, 1), (0, 9), (3, 2))
+  expect heap.edit_part(run, from, to) fails :out_of_bounds
+  heap.free(run)
+  expect heap.edit_part(run, 0, 8) fails :not_live
+  expect heap.edit_bytes(run) fails :not_live
+  _ = heap.allocate_zeroed(2)
+  expect heap.stats().cleared_pages == 0
+}

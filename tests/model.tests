@@ -1,6 +1,6 @@
 // Runs the package beside a plain model, which has a state for each page and finds everything by
 // looking at all of them. Where the rules leave a choice, the model checks it and then follows it.
-import pagereturn { Allocator, Options, PageState, Run }
+import pagereturn { Allocator, NegativeTime, Options, PageState, Run }
 import random
 
 const page_size = 2
@@ -14,6 +14,7 @@ type Model {
   bytes: List<u8>,
   written: List<Bool>,
   live: List<Run> = [],
+  stale: List<Run> = [],
   frees: List<Event> = [],
   reuses: List<Event> = [],
   now_ms: Int = 0,
@@ -96,6 +97,7 @@ fn Model.free(edit self, edit heap: Allocator, run: Run) {
   heap.free(run)
   expect heap.free(run) fails :not_live
   @live.retain(other => other != run)
+  @stale.push(run)
   @states[run.first_page..run.first_page + run.pages].fill(:dirty)
   @frees.push(Event { at_ms: @now_ms, pages: run.pages })
 }
@@ -156,7 +158,34 @@ fn Model.expect_same(self, heap: Allocator) {
   }
 }
 
+// The model doesn't change, so the later steps notice anything that a refused call did.
+fn Model.make_refused_calls(self, edit heap: Allocator, edit rng: random.Rng) {
+  expect heap.tick(-1ms * (1 + rng.below(decay_ms))) fails NegativeTime {}
+  expect heap.allocate(-rng.below(3)) fails :invalid_size
+  expect heap.allocate_zeroed(-rng.below(3)) fails :invalid_size
+
+  longest = @stretches([:dirty, :returned]).map(stretch => stretch.1).max() else 0
+  expect heap.allocate(longest + 1) fails :out_of_memory
+  expect heap.allocate_zeroed(longest + 1) fails :out_of_memory
+
+  if rng.choice(@live) is some(run) {
+    size = Int(run.pages) * page_size
+    for (from, to) in [(-1, size), (0, size + 1), (size, 0)] {
+      expect heap.edit_part(run, from, to) fails :out_of_bounds
+    }
+  }
+
+  if rng.choice(@stale) is some(run) {
+    expect heap.free(run) fails :not_live
+    expect heap.bytes(run) fails :not_live
+    expect heap.edit_bytes(run) fails :not_live
+    expect heap.edit_part(run, 0, 1) fails :not_live
+  }
+}
+
 fn Model.random_step(edit self, edit heap: Allocator, edit rng: random.Rng) {
+  if rng.chance(0.2) { @make_refused_calls(edit heap, edit rng) }
+
   kind = rng.below(10)
   if kind < 4 {
     largest = if rng.chance(0.8) { 4 } else { @states.size + 1 }
