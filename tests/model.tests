@@ -1,18 +1,30 @@
 // Runs the package beside a plain model, which has a state for each page and finds everything by
-// looking at all of them. Where the rules leave a choice, the model checks it and then follows it.
+// looking at all of them. It works out every answer by itself, and takes none from the package.
 import pagereturn { Allocator, NegativeTime, Options, PageState, Run }
 import random
 
 const page_size = 2
-const decay_ms = 200
+const curve_steps = 200
 
-data Event { at_ms: Int, pages: Int }
+data Event { step: Int, pages: Int }
 
 type Model {
   limit: Int,
+  decay_ms: Int,
   states: List<PageState>,
   bytes: List<u8>,
   written: List<Bool>,
+
+  // These are by page, and hold readings of `changes`.
+  freed_at: List<Int>,    // When its dirty run last got freed pages.
+  dirty_at: List<Int>,    // When its dirty run was last freed, split or merged.
+  stretch_at: List<Int>,  // The same for its stretch of free pages of either kind.
+  changes: Int = 0,
+
+  // The curve's step when each counted page was freed, oldest first.
+  counted: List<Int> = [],
+  freed_since_tick: Int = 0,
+  reused_since_tick: Int = 0,
   live: List<Run> = [],
   stale: List<Run> = [],
   frees: List<Event> = [],
@@ -38,16 +50,34 @@ fn Model.stretches(self, states: [PageState]) -> List<(Int, Int)> {
   found
 }
 
-// The pages that a run of this size may start at.
-fn Model.choices(self, pages: Int) -> List<Int> {
-  var fits = @stretches([:dirty]).filter(stretch => stretch.1 >= pages)
-  if fits.is_empty() {
-    fits = @stretches([:dirty, :returned]).filter(stretch => stretch.1 >= pages)
+// Lists the pages of the stretch that holds this page, if it's in one of these states.
+fn Model.stretch_around(self, page: Int, states: [PageState]) -> List<Int> {
+  for (first, length) in @stretches(states) {
+    if first <= page < first + length { return List.filled_by(length, at => first + at) }
   }
 
-  shortest = fits.map(stretch => stretch.1).min()
-  fits.filter(stretch => stretch.1 == shortest).map(stretch => stretch.0)
+  []
 }
+
+// Returns where the shortest stretch that fits starts. Of equals, it's the last one to have
+// changed.
+fn Model.best_fit(self, pages: Int, states: [PageState], changed_at: [Int]) -> Int? {
+  fits = @stretches(states).filter(stretch => stretch.1 >= pages)
+  (try fits.min_by(((first, length)) => (length, -changed_at[first], first))).0
+}
+
+fn Model.choice(self, pages: Int) -> Int? {
+  @best_fit(pages, [:dirty], @dirty_at) else @best_fit(pages, [:dirty, :returned], @stretch_at)
+}
+
+// Notes that a page is about to leave its stretches, or has just joined them.
+fn Model.note_change(edit self, page: Int) {
+  @changes += 1
+  for other in @stretch_around(page, [:dirty]) { @dirty_at[other] = @changes }
+  for other in @stretch_around(page, [:dirty, :returned]) { @stretch_at[other] = @changes }
+}
+
+fn Model.step(self) -> Int { @now_ms * curve_steps / @decay_ms }
 
 fn Model.wipe(edit self, page: Int) {
   @bytes[page * page_size..(page + 1) * page_size].fill(0)
@@ -55,18 +85,23 @@ fn Model.wipe(edit self, page: Int) {
 }
 
 fn Model.allocate(edit self, edit heap: Allocator, pages: Int, is_zeroed: Bool) {
-  choices = @choices(pages)
+  choice = @choice(pages)
   run = (if is_zeroed { heap.allocate_zeroed(pages) } else { heap.allocate(pages) }) catch e {
-    expect e == :out_of_memory and choices.is_empty()
+    expect e == :out_of_memory and choice is none
     return
   }
 
   first = Int(run.first_page)
-  expect choices.has(first) and run.pages == pages
+  expect first == choice and run.pages == pages
+  @note_change(first + pages - 1)
   faults = @states[first..first + pages].count(state => state == :returned)
   @faults += faults
   @unreported_faults += faults
-  @reuses.push(Event { at_ms: @now_ms, pages: pages - faults })
+  @reuses.push(Event { step: @step(), pages: pages - faults })
+  for _ in faults..pages {
+    if @freed_since_tick > 0 { @freed_since_tick -= 1 } else { @reused_since_tick += 1 }
+  }
+
   for page in first..first + pages {
     @states[page] = :live
     if is_zeroed and @written[page] {
@@ -99,14 +134,48 @@ fn Model.free(edit self, edit heap: Allocator, run: Run) {
   @live.retain(other => other != run)
   @stale.push(run)
   @states[run.first_page..run.first_page + run.pages].fill(:dirty)
-  @frees.push(Event { at_ms: @now_ms, pages: run.pages })
+  @note_change(run.first_page)
+  for page in @stretch_around(run.first_page, [:dirty]) { @freed_at[page] = @changes }
+  @frees.push(Event { step: @step(), pages: run.pages })
+  @freed_since_tick += run.pages
+}
+
+const whole_page = curve_steps.pow(5)
+
+// How much of a page the curve keeps now, if it was freed at this step. Since smootherstep is
+// symmetric, that's its value for the time that's left.
+fn Model.share(self, freed_step: Int) -> Int {
+  left = max(freed_step + curve_steps - @step(), 0)
+  6 * left.pow(5) - 15 * left.pow(4) * curve_steps + 10 * left.pow(3) * curve_steps.pow(2)
+}
+
+// Reuse stops the youngest pages from being counted, for as long as that doesn't cost the allowance
+// more than a page for each that was reused.
+fn Model.count_changes(edit self) {
+  var owed = replace(edit @reused_since_tick, 0) * whole_page
+  while @counted.last() is some(youngest) and @share(youngest) <= owed {
+    owed -= @share(youngest)
+    _ = @counted.pop()
+  }
+
+  @counted.grow_by(replace(edit @freed_since_tick, 0), @step())
+}
+
+// Returns the last page of the dirty run that has waited longest.
+fn Model.return_oldest(edit self) {
+  (first, length) = @stretches([:dirty]).min_by(run => @freed_at[run.0]) else panic("it's dirty")
+  last = first + length - 1
+  @states[last] = :returned
+  @wipe(last)
+  @changes += 1
+  @dirty_at[first..last].fill(@changes)
 }
 
 // What the curve keeps of everything that was freed, if none of it is reused.
 fn Model.curve(self) -> F64 {
   var kept = 0.0
   for free in @frees {
-    x = F64(min(@now_ms - free.at_ms, decay_ms)) / F64(decay_ms)
+    x = F64(min(@step() - free.step, curve_steps)) / F64(curve_steps)
     kept += F64(free.pages) * (1.0 - (6.0 * x.powi(5) - 15.0 * x.powi(4) + 10.0 * x.powi(3)))
   }
 
@@ -116,26 +185,22 @@ fn Model.curve(self) -> F64 {
 fn Model.count(self, wanted: PageState) -> Int { @states.count(state => state == wanted) }
 
 fn Model.tick(edit self, edit heap: Allocator, elapsed_ms: Int) {
+  @count_changes()
   @now_ms += elapsed_ms
   report = heap.tick(elapsed_ms * 1ms)
+  allowed = @counted.sum(step => @share(step)).ceil_div(whole_page)
+  expect report.allowed_dirty_pages == allowed
 
-  // The allowance is the curve rounded up, less at most a page for each that was reused lately.
-  // The 1e-9 covers this model's floats.
-  reused = @reuses.filter(reuse => @now_ms - reuse.at_ms < decay_ms).sum(reuse => reuse.pages)
+  // However reuse is counted, the allowance is the curve rounded up, less at most a page for each
+  // that was reused lately. The 1e-9 covers this model's floats.
+  reused = @reuses.filter(reuse => @step() - reuse.step < curve_steps).sum(reuse => reuse.pages)
   expect F64(report.allowed_dirty_pages) < @curve() + 1.0
   expect F64(report.allowed_dirty_pages + reused) >= @curve() - 1e-9
 
-  excess = max(@count(:dirty) - report.allowed_dirty_pages, 0)
-  var returned = 0
-  for page in 0..@states.size {
-    if @states[page] == :dirty and heap.page_state(page) == :returned {
-      @states[page] = :returned
-      @wipe(page)
-      returned += 1
-    }
-  }
-
-  expect returned == min(excess, @limit)
+  excess = max(@count(:dirty) - allowed, 0)
+  returned = min(excess, @limit)
+  for _ in 0..returned { @return_oldest() }
+  for page, state in @states { expect heap.page_state(page) == state }
   expect report.pages_returned == returned and report.overdue_pages == excess - returned
   expect report.resident_bytes == (@states.size - @count(:returned)) * page_size
   expect report.page_faults == replace(edit @unreported_faults, 0)
@@ -160,7 +225,7 @@ fn Model.expect_same(self, heap: Allocator) {
 
 // The model doesn't change, so the later steps notice anything that a refused call did.
 fn Model.make_refused_calls(self, edit heap: Allocator, edit rng: random.Rng) {
-  expect heap.tick(-1ms * (1 + rng.below(decay_ms))) fails NegativeTime {}
+  expect heap.tick(-1ms * (1 + rng.below(@decay_ms))) fails NegativeTime {}
   expect heap.allocate(-rng.below(3)) fails :invalid_size
   expect heap.allocate_zeroed(-rng.below(3)) fails :invalid_size
 
@@ -198,7 +263,7 @@ fn Model.random_step(edit self, edit heap: Allocator, edit rng: random.Rng) {
   } else if kind < 7 {
     @free(edit heap, rng.choice(@live) else return)
   } else {
-    @tick(edit heap, rng.below(if rng.chance(0.9) { 60 } else { 2 * decay_ms }))
+    @tick(edit heap, rng.below(if rng.chance(0.9) { @decay_ms * 3 / 10 } else { 2 * @decay_ms }))
   }
 }
 
@@ -206,13 +271,20 @@ test "the allocator agrees with a plain model, and ends by returning everything"
   var rng = random.new(seed)
   for pages in [1 + rng.below(20), 63 + rng.below(70)] {
     limit = 1 + rng.below(pages)
+
+    // A millisecond is several of the curve's steps, just one, or part of one.
+    decay_ms = [30, 200, 777][rng.below(3)]
     options = Options { pages, page_size, decay_time: decay_ms * 1ms, max_pages_per_tick: limit }
     var heap = Allocator.new(options)
     var model = Model {
       limit,
+      decay_ms,
       states: List.filled(pages, PageState.returned),
       bytes: List.filled(pages * page_size, u8(0)),
       written: List.filled(pages, false),
+      freed_at: List.filled(pages, 0),
+      dirty_at: List.filled(pages, 0),
+      stretch_at: List.filled(pages, 0),
     }
 
     for _ in 0..150 {
