@@ -8,11 +8,27 @@ pub type PageSize = Size where it >= 1
 
 pub type Region {
   pub readonly page_size: PageSize,
-  bytes: List<u8>,
-  written: List<u64>,  // A bit for each page. A page whose bit is clear holds only zeros.
+  pub readonly bytes: List<u8>,
+  written: List<u64>,  // A bit for each page.
+}
+  // A page that's known to be zero is.
+  claim every at in 0..@bytes.size { @bytes[at] == 0 or is_set(@written, at / @page_size) }
+
+spec fn is_set(words: [u64], page: Int) -> Bool {
+  0 <= page < words.size * 64 and has_bit(words[page / 64], page % 64)
+}
+
+// A page that isn't written is known to be zero.
+pub spec fn Region.is_written(self, page: Int) -> Bool { is_set(@written, page) }
+
+pub spec fn Region.count_written(self, span: Span) -> Int {
+  range_list(span.first, span.end()).count(page => is_set(@written, page))
 }
 
 pub fn Region.new(pages: Pages, page_size: PageSize) -> Region {
+  claim result.page_size == page_size and result.bytes.size == pages * page_size
+  claim every page: Int { not result.is_written(page) }
+
   Region {
     page_size,
     bytes: List.filled(pages * page_size, u8(0)),
@@ -28,40 +44,170 @@ pub fn Region.read(self, span: Span) -> [u8] {
 pub fn Region.lend(edit self, from: Size, to: Size) -> edit [u8] {
   require from <= to
 
-  if from < to {
-    first = from / @page_size
-    end = to.ceil_div(@page_size)
-    for word in first / 64..end.ceil_div(64) { @written[word] |= mask(word, first, end) }
+  @note_written(from, to)
+  @bytes[from..to]
+}
+
+fn Region.note_written(edit self, from: Size, to: Size) {
+  claim @page_size == old @page_size and @bytes == old @bytes
+  claim every at in from..to { @is_written(at / @page_size) }
+  claim every page: Int {
+    @is_written(page)
+      == ((old self).is_written(page)
+        or from < to and from / @page_size <= page <= (to - 1) / @page_size)
   }
 
-  @bytes[from..to]
+  if from < to {
+    set_bits(edit @written, from / @page_size, to.ceil_div(@page_size))
+  }
+}
+
+fn set_bits(edit words: List<u64>, first: Size, end: Size) {
+  claim every page: Int {
+    is_set(words, page) == (is_set(old words, page) or first <= page < end)
+  }
+
+  for word in first / 64..end.ceil_div(64) {
+    invariant words.size == old words.size
+    invariant every page: Int {
+      is_set(words, page) == (is_set(old words, page) or first <= page < min(end, word * 64))
+    }
+
+    words[word] |= mask(word, first, end)
+  }
 }
 
 // Makes these pages read as zero, and touches only those that aren't known to already. Returns how
 // many it had to clear.
 pub fn Region.zero(edit self, span: Span) -> ignorable Size {
+  claim @page_size == old @page_size and @bytes.size == old @bytes.size
+  claim every page: Int {
+    @is_written(page) == ((old self).is_written(page) and not span.has(page))
+  }
+
+  claim every at in 0..@bytes.size {
+    @bytes[at] == if span.has(at / @page_size) { 0 } else { (old @bytes)[at] }
+  }
+
+  claim result == (old self).count_written(span)
+
+  // Clearing zeros would leave no trace in the bytes, so this is about the calls.
+  claim before clear(_, _, first, end) {
+    every page in first..end { (old self).is_written(page) }
+  }
+
   var cleared = 0
   for word in span.first / 64..span.end().ceil_div(64) {
-    var stale = @written[word] & mask(word, span.first, span.end())
-    @written[word] &= ~stale
-    cleared += stale.count_ones()
+    spec done = min(span.end(), max(word * 64, span.first))
 
-    // Each pass clears one stretch of consecutive pages.
-    while stale != 0 {
-      low = stale.trailing_zeros()
-      pages = (~(stale >> low)).trailing_zeros()
-      page = word * 64 + low
-      @bytes[page * @page_size..(page + pages) * @page_size].fill(0)
-      stale &= stale +% (u64(1) << low)  // The carry runs through the stretch.
+    invariant @bytes.size == old @bytes.size and @written.size == old @written.size
+    invariant every page: Int {
+      is_set(@written, page) == (is_set(old @written, page) and not span.first <= page < done)
     }
+
+    invariant every at in 0..@bytes.size {
+      @bytes[at] == if span.first <= at / @page_size < done { 0 } else { (old @bytes)[at] }
+    }
+
+    invariant cleared == range_list(span.first, done).count(page => is_set(old @written, page))
+
+    stale = @written[word] & mask(word, span.first, span.end())
+    spec next = min(span.end(), word * 64 + 64)
+    proof range_list_join(span.first, done, next)
+    proof count_in_word(old @written, word * 64, done, next, stale)
+    @written[word] &= ~stale
+    cleared += clear_pages(edit @bytes, @page_size, word * 64, stale)
   }
 
   cleared
 }
 
+proof fn count_in_word(words: [u64], base: Int, from: Int, to: Int, bits: u64) {
+  require base <= from <= to <= base + 64
+  require every k in 0..64 {
+    has_bit(bits, k) == (from <= base + k < to and is_set(words, base + k))
+  }
+
+  claim range_list(0, 64).count(k => has_bit(bits, k))
+    == range_list(from, to).count(page => is_set(words, page))
+
+  prove every n in 0..65 {
+    range_list(0, n).count(k => has_bit(bits, k))
+      == range_list(from, min(to, base + n)).count(page => is_set(words, page))
+  }
+}
+
+// Clears the page `base + k` for each bit k, and returns how many that was.
+fn clear_pages(edit bytes: List<u8>, page_size: PageSize, base: Size, pages: u64) -> Size {
+  claim bytes.size == old bytes.size
+  claim every at in 0..bytes.size {
+    bytes[at] == if has_bit(pages, at / page_size - base) { 0 } else { (old bytes)[at] }
+  }
+
+  claim result == range_list(0, 64).count(k => has_bit(pages, k))
+  claim before clear(_, _, first, end) {
+    every page in first..end { has_bit(pages, page - base) }
+  }
+
+  var stale = pages, cleared = 0
+  spec var done = 0
+
+  // Each pass clears one stretch of consecutive pages.
+  while stale != 0 {
+    invariant bytes.size == old bytes.size and 0 <= done <= 64
+    invariant every k in 0..64 { has_bit(stale, k) == (k >= done and has_bit(pages, k)) }
+    invariant every at in 0..bytes.size {
+      spec k = at / page_size - base
+      bytes[at] == if k < done and has_bit(pages, k) { 0 } else { (old bytes)[at] }
+    }
+
+    invariant cleared == range_list(0, done).count(k => has_bit(pages, k))
+
+    (low, high) = take_lowest_stretch(edit stale)
+    clear(edit bytes, page_size, base + low, base + high)
+    proof range_list_join(0, done, low)
+    proof range_list_join(0, low, high)
+    prove range_list(done, low).count(k => has_bit(pages, k)) == 0
+    prove range_list(low, high).count(k => has_bit(pages, k)) == high - low
+    cleared += high - low
+    spec done = high
+  }
+
+  proof range_list_join(0, done, 64)
+  prove range_list(done, 64).count(k => has_bit(pages, k)) == 0
+
+  cleared
+}
+
+fn clear(edit bytes: List<u8>, page_size: PageSize, first: Size, end: Size) {
+  claim bytes.size == old bytes.size
+  claim every at in 0..bytes.size {
+    bytes[at] == if first <= at / page_size < end { 0 } else { (old bytes)[at] }
+  }
+
+  bytes[first * page_size..end * page_size].fill(0)
+}
+
+// Clears a word's lowest stretch of set bits, and returns where that started and ended.
+fn take_lowest_stretch(edit word: u64) -> (Size, Size) {
+  require word != 0
+  claim result.0 < result.1 <= 64
+  claim every k in 0..64 {
+    if k < result.1 { has_bit(old word, k) == (k >= result.0) }
+  }
+
+  claim every k in 0..64 { has_bit(word, k) == (k >= result.1 and has_bit(old word, k)) } by bits
+
+  low = word.trailing_zeros()
+  length = (~(word >> low)).trailing_zeros()
+  word &= word +% (u64(1) << low)  // The carry runs through the stretch.
+  (low, low + length)
+}
+
 // Returns the bits that stand for the pages `first..end` in one word of a bitmap.
 fn mask(word: Size, first: Size, end: Size) -> u64 {
   require first < word * 64 + 64, word * 64 < end
+  claim every k in 0..64 { has_bit(result, k) == (first <= word * 64 + k < end) }
 
   low = max(first - word * 64, 0)
   high = min(end - word * 64, 64)

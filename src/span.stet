@@ -10,3 +10,5 @@ pub data Span { first: Pages, pages: Pages }
 
 // The page after the last one.
 pub fn Span.end(self) -> Size { @first + @pages }
+
+pub spec fn Span.has(self, page: Int) -> Bool { @first <= page < @first + @pages }
