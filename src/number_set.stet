@@ -3,6 +3,7 @@
 // It's a tree of bitmaps. The bottom level has a bit for each number, and each level above has a
 // bit for each word below that isn't zero. So a call reads at most two words on each level, and a
 // million numbers take four levels.
+part proofs/number_set
 
 // Six levels of 64 branches cover 2^36 numbers.
 const max_levels = 6
@@ -10,12 +11,28 @@ const max_levels = 6
 pub type Limit = Int where 0 <= it <= 1 << 32
 
 // The levels lie one after another in `words`, bottom first. The top one is a single word.
-pub type NumberSet { words: List<u64>, level_starts: [Size; max_levels], levels: Size }
-  where 1 <= levels <= max_levels
+pub type NumberSet {
+  words: List<u64>,
+  level_starts: [Size; max_levels],
+  levels: Size,
+  pub readonly limit: ProofOnly<Limit>,
+} where 1 <= levels <= max_levels
+  claim @is_valid()
+
+pub spec fn NumberSet.holds(self, number: Int) -> Bool {
+  opaque
+  @is_set(0, number)
+}
 
 pub fn NumberSet.new(limit: Limit) -> NumberSet {
+  claim result.limit == limit
+  claim every number: Int { not result.holds(number) }
+
   var level_starts: [Size; max_levels] = [0; max_levels], levels = 0, total = 0, bits: Int = limit
   loop {
+    invariant 0 <= levels <= max_levels and bits / 64 + 1 == width(limit, levels)
+    invariant is_laid_out(level_starts, levels, limit, total)
+
     // There's room for one bit too many, so that a search can step past the last word below.
     level_words = bits / 64 + 1
     level_starts[levels] = total
@@ -25,17 +42,39 @@ pub fn NumberSet.new(limit: Limit) -> NumberSet {
     bits = level_words
   }
 
-  NumberSet { words: List.filled(total, u64(0)), level_starts, levels }
+  NumberSet { words: List.filled(total, u64(0)), level_starts, levels, limit: proof_only(limit) }
 }
 
 fn bit(number: Size) -> u64 { u64(1) << (number & 63) }
 
 // The limit itself may be asked about, and is never a member.
-pub fn NumberSet.has(self, number: Size) -> Bool { (@words[number >> 6] & bit(number)) != 0 }
+pub fn NumberSet.has(self, number: Size) -> Bool {
+  proved require number <= @limit
+  claim result == @holds(number)
+
+  (@words[number >> 6] & bit(number)) != 0
+}
 
 pub fn NumberSet.add(edit self, number: Size) {
+  proved require number < @limit
+  claim @limit == old @limit
+  claim every other: Int {
+    @holds(other) == (other == number or (old self).holds(other))
+  }
+
   var at = number
   for level in 0..@levels {
+    invariant @words.size == old @words.size and @is_valid_except(level, at)
+    invariant if level == 0 {
+      at == number and @words == old @words
+    } else {
+      @is_used(level - 1, at)
+    }
+
+    invariant level == 0 or every other: Int {
+      @is_set(0, other) == (other == number or (old self).is_set(0, other))
+    }
+
     edit word = @words[@level_starts[level] + (at >> 6)]
     was_empty = word == 0
     word |= bit(at)
@@ -45,8 +84,25 @@ pub fn NumberSet.add(edit self, number: Size) {
 }
 
 pub fn NumberSet.remove(edit self, number: Size) {
+  proved require number < @limit
+  claim @limit == old @limit
+  claim every other: Int {
+    @holds(other) == (other != number and (old self).holds(other))
+  }
+
   var at = number
   for level in 0..@levels {
+    invariant @words.size == old @words.size and @is_valid_except(level, at)
+    invariant if level == 0 {
+      at == number and @words == old @words
+    } else {
+      not @is_used(level - 1, at)
+    }
+
+    invariant level == 0 or every other: Int {
+      @is_set(0, other) == (other != number and (old self).is_set(0, other))
+    }
+
     edit word = @words[@level_starts[level] + (at >> 6)]
     word &= ~bit(at)
     if word != 0 { return }
@@ -56,12 +112,27 @@ pub fn NumberSet.remove(edit self, number: Size) {
 
 // Returns the smallest member that's at least `number`, which may be as large as the limit.
 pub fn NumberSet.first_from(self, number: Size) -> Size? {
+  proved require number <= @limit
+  claim if result is some(found) { found >= number and @holds(found) }
+  claim every other: Int {
+    if other >= number and @holds(other) { result is some(found) and found <= other }
+  }
+
   var at = number
   for level in 0..@levels {
+    invariant @skips_none_from(number, level, at)
+    invariant if level == 0 { at == number } else { at <= width(@limit, level - 1) }
+
     above = @words[@level_starts[level] + (at >> 6)] >> (at & 63)
+    proof lowest_from(@words[@level_starts[level] + at / 64], at % 64)
+    proof members_are_marked(self, level)
     if above != 0 {
       at += above.trailing_zeros()
       for lower in reverse 0..level {
+        invariant @is_set(lower, at) and @skips_none_from(number, lower, at)
+
+        proof lowest_from(@words[@level_starts[lower] + at], 0)
+        proof members_are_marked(self, lower)
         at = at * 64 + @words[@level_starts[lower] + at].trailing_zeros()
       }
 
@@ -71,17 +142,33 @@ pub fn NumberSet.first_from(self, number: Size) -> Size? {
     at = (at >> 6) + 1
   }
 
+  proof members_are_marked(self, @levels - 1)
   none
 }
 
 // Returns the largest member that's at most `number`.
 pub fn NumberSet.last_up_to(self, number: Size) -> Size? {
+  proved require number <= @limit
+  claim if result is some(found) { found <= number and @holds(found) }
+  claim every other: Int {
+    if other <= number and @holds(other) { result is some(found) and found >= other }
+  }
+
   var at = number
   for level in 0..@levels {
+    invariant @skips_none_up_to(number, level, at)
+    invariant level < @levels and 0 <= at < width(@limit, level) * 64
+
     below = @words[@level_starts[level] + (at >> 6)] <<% (63 - (at & 63))
+    proof highest_up_to(@words[@level_starts[level] + at / 64], at % 64)
+    proof members_are_marked(self, level)
     if below != 0 {
       at -= below.leading_zeros()
       for lower in reverse 0..level {
+        invariant @is_set(lower, at) and @skips_none_up_to(number, lower, at)
+
+        proof highest_up_to(@words[@level_starts[lower] + at], 63)
+        proof members_are_marked(self, lower)
         at = at * 64 + 63 - @words[@level_starts[lower] + at].leading_zeros()
       }
 
