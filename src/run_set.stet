@@ -1,33 +1,128 @@
 // A set of pages, kept as runs that are as long as they can be. They can be found by where they
 // are, and by their length.
+part proofs/run_set
+
 import ./length_index { LengthIndex }
 import ./number_set { NumberSet }
 import ./span { Pages, Span }
 
-pub type RunSet { starts: NumberSet, runs: LengthIndex, pub readonly pages: Size }
+pub type RunSet {
+  starts: NumberSet,
+  runs: LengthIndex,
+  pub readonly pages: Size,
+  members: ProofOnly<List<Bool>>,  // By page.
+}
+  claim @starts.limit == @capacity() and @runs.capacity() == @capacity()
+  claim @pages == @count_members()
+  claim @has_exact_runs()
+
+pub spec fn RunSet.capacity(self) -> Int { @members.size }
+
+pub spec fn RunSet.holds(self, page: Int) -> Bool { 0 <= page < @members.size and @members[page] }
+
+pub spec fn RunSet.holds_all(self, span: Span) -> Bool {
+  every page in span.first..span.end() { @holds(page) }
+}
+
+// Whether these pages are all in the set, and those on either side of them aren't.
+pub spec fn RunSet.is_run(self, run: Span) -> Bool {
+  run.pages >= 1
+    and run.end() <= @capacity()
+    and @holds_all(run)
+    and not @holds(run.first - 1)
+    and not @holds(run.end())
+}
+
+// The first page of the run that holds this one.
+pub spec fn RunSet.start_of(self, page: Int) -> Int {
+  decreases page
+  claim result <= page and not @holds(result - 1)
+  claim every other in result..page { @holds(other) }
+
+  if @holds(page - 1) { @start_of(page - 1) } else { page }
+}
+
+pub proof fn pages_counts_members(set: RunSet) {
+  claim set.pages == range_list(0, set.capacity()).count(page => set.holds(page))
+
+  prove every n in 0..set.capacity() + 1 {
+    set.members[..n].count(is_member => is_member)
+      == range_list(0, n).count(page => set.holds(page))
+  }
+}
 
 // Returns an empty set for pages below `capacity`.
 pub fn RunSet.new(capacity: Pages) -> RunSet {
-  RunSet { starts: NumberSet.new(capacity), runs: LengthIndex.new(capacity), pages: 0 }
+  claim result.capacity() == capacity and result.pages == 0
+  claim every page: Int { not result.holds(page) }
+
+  RunSet {
+    starts: NumberSet.new(capacity),
+    runs: LengthIndex.new(capacity),
+    pages: 0,
+    members: proof_only(range_list(0, capacity).map(_ => false)),
+  }
 }
 
 pub fn RunSet.has(self, page: Size) -> Bool {
+  proved require page <= @capacity()
+  claim result == @holds(page)
+
+  proof page_is_in_a_run(self, page)
   @starts.last_up_to(page) is some(first) and page < @runs.run_at(first).end()
 }
 
-// Returns the shortest run that has at least this many pages, which is at most the capacity.
-pub fn RunSet.best_fit(self, pages: Pages) -> Span? { @runs.best_fit(pages) }
+// Returns the shortest run that has at least this many pages.
+pub fn RunSet.best_fit(self, pages: Pages) -> Span? {
+  proved require 1 <= pages <= @capacity()
+  claim if result is some(run) { @is_run(run) and run.pages >= pages }
+  claim every span: Span {
+    if span.pages >= pages and @holds_all(span) { result is not none }
+  } by {
+    page_is_in_a_run(self, span.first)
+  }
+
+  claim every other: Span {
+    if other.pages >= pages and @is_run(other) { result is some(run) and run.pages <= other.pages }
+  }
+
+  @runs.best_fit(pages)
+}
 
 // Returns the run that starts at a page, or else the next one after it.
-pub fn RunSet.first_from(self, page: Size) -> Span? { @runs.run_at(try @starts.first_from(page)) }
+pub fn RunSet.first_from(self, page: Size) -> Span? {
+  proved require page <= @capacity()
+  claim if result is some(run) { @is_run(run) and run.first >= page }
+  claim every other: Int {
+    if other >= page and @holds(other) and not @holds(page - 1) {
+      result is some(run) and run.first <= other
+    }
+  } by {
+    page_is_in_a_run(self, other)
+  }
 
-// Returns the run that holds a page, which has to be in the set.
+  @runs.run_at(try @starts.first_from(page))
+}
+
+// Returns the run that holds a page.
 pub fn RunSet.run_around(self, page: Size) -> Span {
+  proved require @holds(page)
+  claim @is_run(result) and result.has(page)
+
+  proof page_is_in_a_run(self, page)
   @runs.run_at(@starts.last_up_to(page) else panic("the page is in the set"))
 }
 
 // Adds pages that aren't in the set, and returns the run that they've become part of.
 pub fn RunSet.add(edit self, span: Span) -> ignorable Span {
+  proved require span.pages >= 1 and span.end() <= @capacity()
+  proved require every page in span.first..span.end() { not @holds(page) }
+  claim @capacity() == old @capacity() and @pages == old @pages + span.pages
+  claim every page: Int { @holds(page) == (span.has(page) or (old self).holds(page)) }
+  claim @is_run(result) and result.first <= span.first and span.end() <= result.end()
+
+  proof page_is_in_a_run(self, span.first - 1)
+  proof count_with_span(@members, span, true)
   var first = span.first, pages = span.pages
   if @starts.has(span.end()) {
     after = @runs.run_at(span.end())
@@ -48,13 +143,20 @@ pub fn RunSet.add(edit self, span: Span) -> ignorable Span {
   merged = Span { first, pages }
   @runs.add(merged)
   @pages += span.pages
+  @members = proof_only(with_span(@members, span, true))
   merged
 }
 
 // Removes some or all of the pages of one of the set's runs.
 pub fn RunSet.remove(edit self, part: Span, run: Span) {
   require run.first <= part.first, part.end() <= run.end()
+  proved require part.pages >= 1 and @is_run(run)
+  claim @capacity() == old @capacity() and @pages == old @pages - part.pages
+  claim every page: Int {
+    @holds(page) == (not part.has(page) and (old self).holds(page))
+  }
 
+  proof count_with_span(@members, part, false)
   @runs.remove(run)
   if part.end() < run.end() {
     @starts.add(part.end())
@@ -68,4 +170,5 @@ pub fn RunSet.remove(edit self, part: Span, run: Span) {
   }
 
   @pages -= part.pages
+  @members = proof_only(with_span(@members, part, false))
 }
