@@ -2,20 +2,14 @@
 //
 // Reuse takes the front of a run and returning takes the back. So when busy pages merge with idle
 // ones, the busy end is the last to go.
+import ./age_ring { AgeRing }
 import ./run_set { RunSet }
 import ./span { Pages, Span }
 
-type Link { older: u32 = 0, newer: u32 = 0 }
-
-// The runs form a ring in the order that they were freed. The ring also goes through one spare link
-// at the end of the table, which lies between the newest run and the oldest.
-pub type DirtyRuns { runs: RunSet, links: List<Link>, anchor: u32 }
+pub type DirtyRuns { runs: RunSet, ring: AgeRing }
 
 pub fn DirtyRuns.new(capacity: Pages) -> DirtyRuns {
-  anchor = u32(capacity)
-  var links = List.filled(capacity + 1, Link {})
-  links[anchor] = Link { older: anchor, newer: anchor }
-  DirtyRuns { runs: RunSet.new(capacity), links, anchor }
+  DirtyRuns { runs: RunSet.new(capacity), ring: AgeRing.new(capacity) }
 }
 
 pub fn DirtyRuns.pages(self) -> Size { @runs.pages }
@@ -25,9 +19,9 @@ pub fn DirtyRuns.has(self, page: Size) -> Bool { @runs.has(page) }
 // Adds freed pages. They and the dirty runs that they touch become the newest run.
 pub fn DirtyRuns.add(edit self, span: Span) {
   merged = @runs.add(span)
-  if merged.first < span.first { @leave_ring(merged.first) }
-  if merged.end() > span.end() { @leave_ring(span.end()) }
-  @enter_ring(merged.first, Link { older: @links[@anchor].older, newer: @anchor })
+  if merged.first < span.first { @ring.remove(merged.first) }
+  if merged.end() > span.end() { @ring.remove(span.end()) }
+  @ring.add_newest(merged.first)
 }
 
 // Takes pages from the shortest run that has enough.
@@ -51,11 +45,11 @@ pub fn DirtyRuns.take_oldest(edit self, limit: Size) -> Span {
   require limit >= 1
   claim result.pages <= limit and @pages() == old @pages() - result.pages
 
-  run = @runs.run_around(@links[@anchor].newer)
+  run = @runs.run_around(@ring.oldest())
   pages = min(run.pages, limit)
   taken = Span { first: run.end() - pages, pages }
   @runs.remove(taken, run)
-  if pages == run.pages { @leave_ring(run.first) }
+  if pages == run.pages { @ring.remove(run.first) }
   taken
 }
 
@@ -63,24 +57,7 @@ pub fn DirtyRuns.take_oldest(edit self, limit: Size) -> Span {
 fn DirtyRuns.take_front(edit self, run: Span, pages: Pages) -> Span {
   taken = Span { first: run.first, pages }
   @runs.remove(taken, run)
-  if pages < run.pages {
-    @enter_ring(taken.end(), @links[run.first])
-  } else {
-    @leave_ring(run.first)
-  }
+  if pages < run.pages { @ring.move_start(run.first, taken.end()) } else { @ring.remove(run.first) }
 
   taken
-}
-
-// Puts a run between two others, in place of any that was there.
-fn DirtyRuns.enter_ring(edit self, first: Size, link: Link) {
-  @links[first] = link
-  @links[link.older].newer = u32(first)
-  @links[link.newer].older = u32(first)
-}
-
-fn DirtyRuns.leave_ring(edit self, first: Size) {
-  Link { older, newer } = @links[first]
-  @links[older].newer = newer
-  @links[newer].older = older
 }
