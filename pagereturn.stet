@@ -253,7 +253,7 @@ pub fn Allocator.edit_part(edit self, run: Run, from: Int, to: Int) -> edit [u8]
 // Returns none for a page outside the region.
 pub fn Allocator.page_state(self, page: Int) -> PageState? {
   if not 0 <= page < @pages { return none }
-  if @dirty.has(page) { :dirty } else if @free_runs.has(page) { :returned } else { :live }
+  if @dirty.runs.has(page) { :dirty } else if @free_runs.has(page) { :returned } else { :live }
 }
 
 pub fn Allocator.stats(self) -> Stats {
