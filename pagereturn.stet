@@ -6,6 +6,8 @@
 
 pub module
 
+part proofs/allocator
+
 import ./src/decay { Decay }
 import ./src/dirty_runs { DirtyRuns }
 import ./src/region { Region }
@@ -101,8 +103,44 @@ pub unique type Allocator {
   reported_faults: Int = 0,
   cleared_pages: Int = 0,
 } where max_pages_per_tick >= 1
+  claim @has_tables_for_every_page()
+  claim @owns_only_live_pages()
+  claim @has_wiped_returned_pages()
+
+// The claims below are written in these words, which are never compiled.
+
+pub spec fn Allocator.is_free(self, page: Int) -> Bool { @free_runs.holds(page) }
+
+pub spec fn Allocator.is_dirty(self, page: Int) -> Bool { @dirty.holds(page) }
+
+pub spec fn Allocator.is_returned(self, page: Int) -> Bool {
+  @is_free(page) and not @is_dirty(page)
+}
+
+pub spec fn Run.has(self, page: Int) -> Bool { @first_page <= page < @first_page + @pages }
+
+// Whether this many free pages lie side by side.
+pub spec fn Allocator.has_room(self, pages: Int) -> Bool {
+  any span: Span { span.pages == pages and @free_runs.holds_all(span) }
+}
+
+// Whether this many dirty pages do.
+pub spec fn Allocator.has_dirty_room(self, pages: Int) -> Bool {
+  any span: Span { span.pages == pages and @dirty.runs.holds_all(span) }
+}
+
+// The span's pages were free and now aren't, and every other page is in the state that it was.
+spec fn Allocator.has_taken(self, before: Allocator, span: Span) -> Bool {
+  before.free_runs.holds_all(span) and @dirty.is_without(before.dirty, span) and every page: Int {
+    @is_free(page) == (before.is_free(page) and not span.has(page))
+  }
+}
 
 pub fn Allocator.new(options: Options) -> Allocator fails InvalidOptions {
+  claim if succeeds {
+    result.pages == options.pages and every page in 0..options.pages { result.is_returned(page) }
+  }
+
   Options { pages, page_size, decay_time, max_pages_per_tick } = options
   if not 1 <= pages <= max_pages { fail :pages }
   if not 1 <= page_size <= max_region_bytes / pages { fail :page_size }
@@ -130,6 +168,16 @@ pub fn Allocator.allocate(edit self, pages: Int) -> Run fails AllocateError {
   claim never allocates
   claim if succeeds { result.pages == pages and @is_live(result) }
   claim if fails { identical(self, old self) }
+  claim (fails :invalid_size) == (pages < 1)
+  claim succeeds == (pages >= 1 and (old self).has_room(pages))
+  claim if succeeds {
+    @has_taken(old self, result.span()) and identical(@region, old @region)
+  }
+
+  // A dirty run that fits is always chosen, so nothing faults.
+  claim if succeeds and (old self).has_dirty_room(pages) {
+    (old @dirty).runs.holds_all(result.span()) and @page_faults == old @page_faults
+  }
 
   if pages < 1 { fail :invalid_size }
   if pages > @pages { fail :out_of_memory }
@@ -145,6 +193,12 @@ pub fn Allocator.allocate_zeroed(edit self, pages: Int) -> Run fails AllocateErr
   claim never allocates
   claim if succeeds { result.pages == pages and @is_live(result) }
   claim if fails { identical(self, old self) }
+  claim (fails :invalid_size) == (pages < 1)
+  claim succeeds == (pages >= 1 and (old self).has_room(pages))
+  claim if succeeds { @has_taken(old self, result.span()) }
+  claim if succeeds and (old self).has_dirty_room(pages) {
+    (old @dirty).runs.holds_all(result.span()) and @page_faults == old @page_faults
+  }
 
   run = @allocate(pages)
   @cleared_pages += @region.zero(run.span())
@@ -152,6 +206,14 @@ pub fn Allocator.allocate_zeroed(edit self, pages: Int) -> Run fails AllocateErr
 }
 
 fn Allocator.take_dirty(edit self, pages: Pages) -> Span? {
+  proved require 1 <= pages <= @pages
+  claim (result is not none) == (old self).has_dirty_room(pages)
+  claim if result is some(taken) {
+    taken.pages == pages and (old @dirty).runs.holds_all(taken) and @has_taken(old self, taken)
+  } else {
+    identical(self, old self)
+  }
+
   taken = try @dirty.take_best_fit(pages)
   @free_runs.remove(taken, @free_runs.run_around(taken.first))
   @decay.note_reused(pages)
@@ -159,6 +221,14 @@ fn Allocator.take_dirty(edit self, pages: Pages) -> Span? {
 }
 
 fn Allocator.take_free(edit self, pages: Pages) -> Span? {
+  proved require 1 <= pages <= @pages
+  claim (result is not none) == (old self).has_room(pages)
+  claim if result is some(taken) {
+    taken.pages == pages and @has_taken(old self, taken)
+  } else {
+    identical(self, old self)
+  }
+
   stretch = try @free_runs.best_fit(pages)
   taken = Span { first: stretch.first, pages }
   @free_runs.remove(taken, stretch)
@@ -174,6 +244,12 @@ pub fn Allocator.free(edit self, run: Run) fails RunError {
   claim never allocates
   claim fails == not (old self).is_live(run)
   claim if succeeds { not @is_live(run) } else { identical(self, old self) }
+  claim if succeeds {
+    every page: Int {
+      @is_dirty(page) == (run.has(page) or (old self).is_dirty(page))
+        and @is_returned(page) == (old self).is_returned(page)
+    }
+  }
 
   if not @is_live(run) { fail :not_live }
 
@@ -204,24 +280,42 @@ pub fn Allocator.tick(edit self, elapsed: Duration) -> ignorable TickReport fail
     result.pages_returned == old @max_pages_per_tick
   }
 
+  // Only dirty pages go back.
+  claim every page: Int {
+    @is_free(page) == (old self).is_free(page)
+      and ((old self).is_dirty(page) or not @is_dirty(page))
+  }
+
   if elapsed < 0s { fail NegativeTime {} }
 
   allowed = @decay.advance(elapsed)
   excess = max(@dirty.pages() - allowed, 0)
   quota = min(excess, @max_pages_per_tick)
-  var returned = 0
-  while returned < quota {
-    idle = @dirty.take_oldest(quota - returned)
-    @region.zero(idle)  // This stands for the operating system dropping the pages' contents.
-    returned += idle.pages
-  }
+  @return_oldest(quota)
 
   TickReport {
     resident_bytes: @stats().resident_bytes,
     page_faults: @page_faults - replace(edit @reported_faults, @page_faults),
-    pages_returned: returned,
+    pages_returned: quota,
     allowed_dirty_pages: allowed,
-    overdue_pages: excess - returned,
+    overdue_pages: excess - quota,
+  }
+}
+
+fn Allocator.return_oldest(edit self, pages: Size) {
+  proved require pages <= @dirty.pages()
+  claim @dirty.pages() == old @dirty.pages() - pages
+  claim every page: Int { (old self).is_dirty(page) or not @is_dirty(page) }
+
+  var returned = 0
+  while returned < pages {
+    invariant returned <= pages and @dirty.pages() == old @dirty.pages() - returned
+    invariant @has_tables_for_every_page() and @has_wiped_returned_pages()
+    invariant every page: Int { (old self).is_dirty(page) or not @is_dirty(page) }
+
+    idle = @dirty.take_oldest(pages - returned)
+    @region.zero(idle)  // This stands for the operating system dropping the pages' contents.
+    returned += idle.pages
   }
 }
 
@@ -252,6 +346,9 @@ pub fn Allocator.edit_part(edit self, run: Run, from: Int, to: Int) -> edit [u8]
 
 // Returns none for a page outside the region.
 pub fn Allocator.page_state(self, page: Int) -> PageState? {
+  claim (result is none) == not 0 <= page < @pages
+  claim (result == :dirty) == @is_dirty(page) and (result == :returned) == @is_returned(page)
+
   if not 0 <= page < @pages { return none }
   if @dirty.runs.has(page) { :dirty } else if @free_runs.has(page) { :returned } else { :live }
 }

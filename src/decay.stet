@@ -30,7 +30,7 @@ pub proof fn the_curve_falls_from_all_to_none(age: Int) {
 const shares: List<Int> = List.filled_by(steps, age => share_kept(age))
 
 pub type Decay {
-  time: Duration,
+  pub readonly time: Duration,
   progress: Int = 0,  // Toward the next step, which comes when this reaches `time` in microseconds.
   freed: [Int; steps] = [0; steps],  // By age. Returning a page doesn't take it out of here.
 
@@ -38,6 +38,8 @@ pub type Decay {
   newly_freed: Size = 0,
   reused: Size = 0,
 }
+  claim @time >= 0s and @progress >= 0
+  claim every pages in @freed { pages >= 0 }
 
 pub fn Decay.new(time: Duration) -> Decay {
   require time >= 0s
@@ -57,6 +59,8 @@ pub fn Decay.note_reused(edit self, pages: Pages) {
 // Moves the clock on, and returns how many dirty pages may now stay.
 pub fn Decay.advance(edit self, elapsed: Duration) -> Int {
   require elapsed >= 0s
+  claim result >= 0
+  claim if elapsed >= @time { result == 0 }
 
   @settle()
   passed = @count_steps(elapsed)
@@ -65,7 +69,12 @@ pub fn Decay.advance(edit self, elapsed: Duration) -> Int {
 
   // Rounding up keeps the last page for the whole decay time.
   var kept: i128 = 0
-  for age, pages in @freed { kept += i128(pages) * shares[age] }
+  for age, pages in @freed {
+    invariant kept >= 0 and (passed < steps or kept == 0)
+
+    kept += i128(pages) * shares[age]
+  }
+
   Int((kept + whole - 1) / whole)
 }
 
@@ -74,6 +83,8 @@ pub fn Decay.advance(edit self, elapsed: Duration) -> Int {
 fn Decay.settle(edit self) {
   var owed = i128(replace(edit @reused, 0)) * whole
   for age in 0..steps {
+    invariant owed >= 0 and every pages in @freed { pages >= 0 }
+
     kept = i128(@freed[age]) * shares[age]
     if kept > owed {
       @freed[age] -= Int(owed / shares[age])
@@ -89,6 +100,9 @@ fn Decay.settle(edit self) {
 
 // Returns by how many steps the pages age. Part of a step is carried over to the next call.
 fn Decay.count_steps(edit self, elapsed: Duration) -> Age {
+  require elapsed >= 0s
+  claim if elapsed >= @time { result == steps }
+
   if @time == 0s { return steps }
 
   total = i128(elapsed.micros()) * steps + @progress

@@ -1,0 +1,29 @@
+// How an Allocator's tables agree with each other.
+part of pagereturn
+
+spec fn Allocator.has_tables_for_every_page(self) -> Bool {
+  @owners.size == @pages
+    and @free_runs.capacity() == @pages
+    and @dirty.runs.capacity() == @pages
+    and @region.bytes.size == @pages * @region.page_size
+}
+
+// Live runs lie in the region, on pages that aren't free, and don't overlap.
+spec fn Allocator.owns_only_live_pages(self) -> Bool {
+  every first, owner in @owners {
+    first + owner.pages <= @pages and every page in first..first + owner.pages {
+      not @is_free(page) and (page == first or @owners.get(page)?.pages == 0)
+    }
+  }
+}
+
+// Dirty pages are free, and the free pages that aren't dirty are known to be zero.
+spec fn Allocator.has_wiped_returned_pages(self) -> Bool {
+  every page: Int {
+    if @is_dirty(page) {
+      @is_free(page)
+    } else {
+      not @is_free(page) or not @region.is_written(page)
+    }
+  }
+}
