@@ -106,6 +106,12 @@ pub unique type Allocator {
   claim @has_tables_for_every_page()
   claim @owns_only_live_pages()
   claim @has_wiped_returned_pages()
+  // Only freeing a run or writing to it can change it. proved.stet covers those calls.
+  claim every pub method except [free, edit_bytes, edit_part] {
+    every run: Run {
+      if (old self).is_live(run) { @keeps(old self, run) }
+    }
+  }
 
 // The claims below are written in these words, which are never compiled.
 
@@ -117,7 +123,18 @@ pub spec fn Allocator.is_returned(self, page: Int) -> Bool {
   @is_free(page) and not @is_dirty(page)
 }
 
+// Whether a page has been lent for writing since it was last cleared or returned. If not, it's
+// known to be zero.
+pub spec fn Allocator.is_written(self, page: Int) -> Bool { @region.is_written(page) }
+
 pub spec fn Run.has(self, page: Int) -> Bool { @first_page <= page < @first_page + @pages }
+
+// The run is live, none of its pages is free, and its bytes are as they were.
+pub spec fn Allocator.keeps(self, before: Allocator, run: Run) -> Bool {
+  @is_live(run)
+    and (every page in run.span().first..run.span().end() { not @is_free(page) })
+    and @region.holds_same(before.region, run.span())
+}
 
 // Whether this many free pages lie side by side.
 pub spec fn Allocator.has_room(self, pages: Int) -> Bool {
@@ -133,6 +150,12 @@ pub spec fn Allocator.has_dirty_room(self, pages: Int) -> Bool {
 spec fn Allocator.has_taken(self, before: Allocator, span: Span) -> Bool {
   before.free_runs.holds_all(span) and @dirty.is_without(before.dirty, span) and every page: Int {
     @is_free(page) == (before.is_free(page) and not span.has(page))
+  }
+}
+
+pub proof fn returned_pages_hold_only_zeros(heap: Allocator) {
+  claim every at, byte in heap.region.bytes {
+    if heap.is_returned(at / heap.page_size()) { byte == 0 }
   }
 }
 
@@ -200,6 +223,18 @@ pub fn Allocator.allocate_zeroed(edit self, pages: Int) -> Run fails AllocateErr
     (old @dirty).runs.holds_all(result.span()) and @page_faults == old @page_faults
   }
 
+  // It holds only zeros, and just the pages that were written are cleared.
+  claim if succeeds { @bytes(result).all(byte => byte == 0) }
+  claim if succeeds {
+    @cleared_pages == old @cleared_pages + (old @region).count_written(result.span())
+  }
+
+  claim if succeeds {
+    every page: Int {
+      @is_written(page) == ((old self).is_written(page) and not result.has(page))
+    }
+  }
+
   run = @allocate(pages)
   @cleared_pages += @region.zero(run.span())
   run
@@ -251,6 +286,11 @@ pub fn Allocator.free(edit self, run: Run) fails RunError {
     }
   }
 
+  claim identical(@region, old @region)
+  claim every other: Run {
+    if other != run and (old self).is_live(other) { @keeps(old self, other) }
+  }
+
   if not @is_live(run) { fail :not_live }
 
   @owners[run.first_page] = Owner {}
@@ -286,6 +326,10 @@ pub fn Allocator.tick(edit self, elapsed: Duration) -> ignorable TickReport fail
       and ((old self).is_dirty(page) or not @is_dirty(page))
   }
 
+  claim every page: Int {
+    @is_written(page) == ((old self).is_written(page) and not @is_returned(page))
+  }
+
   if elapsed < 0s { fail NegativeTime {} }
 
   allowed = @decay.advance(elapsed)
@@ -307,11 +351,29 @@ fn Allocator.return_oldest(edit self, pages: Size) {
   claim @dirty.pages() == old @dirty.pages() - pages
   claim every page: Int { (old self).is_dirty(page) or not @is_dirty(page) }
 
+  claim @region.page_size == old @region.page_size
+  claim every page: Int {
+    @is_written(page) == ((old self).is_written(page) and not @is_returned(page))
+  }
+
+  claim every at in 0..@region.bytes.size {
+    @is_free(at / @page_size()) or @region.bytes[at] == (old @region).bytes[at]
+  }
+
   var returned = 0
   while returned < pages {
     invariant returned <= pages and @dirty.pages() == old @dirty.pages() - returned
     invariant @has_tables_for_every_page() and @has_wiped_returned_pages()
     invariant every page: Int { (old self).is_dirty(page) or not @is_dirty(page) }
+
+    invariant @region.page_size == old @region.page_size
+    invariant every page: Int {
+      @is_written(page) == ((old self).is_written(page) and not @is_returned(page))
+    }
+
+    invariant every at in 0..@region.bytes.size {
+      @is_free(at / @page_size()) or @region.bytes[at] == (old @region).bytes[at]
+    }
 
     idle = @dirty.take_oldest(pages - returned)
     @region.zero(idle)  // This stands for the operating system dropping the pages' contents.

@@ -25,6 +25,14 @@ pub spec fn Region.count_written(self, span: Span) -> Int {
   range_list(span.first, span.end()).count(page => is_set(@written, page))
 }
 
+pub spec fn Region.holds_same(self, before: Region, span: Span) -> Bool {
+  @page_size == before.page_size
+    and @bytes.size == before.bytes.size
+    and every at in 0..@bytes.size {
+      if span.has(at / @page_size) { @bytes[at] == before.bytes[at] }
+    }
+}
+
 pub fn Region.new(pages: Pages, page_size: PageSize) -> Region {
   claim result.page_size == page_size and result.bytes.size == pages * page_size
   claim every page: Int { not result.is_written(page) }
