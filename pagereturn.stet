@@ -112,6 +112,16 @@ pub unique type Allocator {
       if (old self).is_live(run) { @keeps(old self, run) }
     }
   }
+  // Each counter is changed only by the calls that it's about.
+  claim every pub method except [allocate, allocate_zeroed, edit_bytes, edit_part] {
+    @page_faults == old @page_faults
+  }
+  claim every pub method except [allocate_zeroed, edit_bytes, edit_part] {
+    @cleared_pages == old @cleared_pages
+  }
+  claim every pub method except [tick, edit_bytes, edit_part] {
+    @reported_faults == old @reported_faults
+  }
 
 pub fn Allocator.new(options: Options) -> Allocator fails InvalidOptions {
   claim if succeeds {
@@ -156,6 +166,12 @@ pub fn Allocator.allocate(edit self, pages: Int) -> Run fails AllocateError {
     (old @dirty).runs.holds_all(result.span()) and @page_faults == old @page_faults
   }
 
+  // Each returned page that it hands out is a fault.
+  claim @page_faults - old @page_faults == (old self).count_returned() - @count_returned() by {
+    totals_count_pages(old self)
+    totals_count_pages(self)
+  }
+
   if pages < 1 { fail :invalid_size }
   if pages > @pages { fail :out_of_memory }
 
@@ -175,6 +191,12 @@ pub fn Allocator.allocate_zeroed(edit self, pages: Int) -> Run fails AllocateErr
   claim if succeeds { @has_taken(old self, result.span()) }
   claim if succeeds and (old self).has_dirty_room(pages) {
     (old @dirty).runs.holds_all(result.span()) and @page_faults == old @page_faults
+  }
+
+  // Each returned page that it hands out is a fault.
+  claim @page_faults - old @page_faults == (old self).count_returned() - @count_returned() by {
+    totals_count_pages(old self)
+    totals_count_pages(self)
   }
 
   // It holds only zeros, and just the pages that were written are cleared.
@@ -203,6 +225,8 @@ fn Allocator.take_dirty(edit self, pages: Pages) -> Span? {
     identical(self, old self)
   }
 
+  claim @free_runs.pages - @dirty.pages() == old @free_runs.pages - old @dirty.pages()
+
   taken = try @dirty.take_best_fit(pages)
   @free_runs.remove(taken, @free_runs.run_around(taken.first))
   @decay.note_reused(pages)
@@ -217,6 +241,9 @@ fn Allocator.take_free(edit self, pages: Pages) -> Span? {
   } else {
     identical(self, old self)
   }
+
+  claim @page_faults + @free_runs.pages - @dirty.pages()
+    == old @page_faults + old @free_runs.pages - old @dirty.pages()
 
   stretch = try @free_runs.best_fit(pages)
   taken = Span { first: stretch.first, pages }
@@ -237,6 +264,17 @@ pub fn Allocator.free(edit self, run: Run) fails RunError {
     every page: Int {
       @is_dirty(page) == (run.has(page) or (old self).is_dirty(page))
         and @is_returned(page) == (old self).is_returned(page)
+    }
+  }
+
+  // Its pages and the dirty ones that they join are now the youngest. The rest keep their ages.
+  claim if succeeds {
+    every page: Int {
+      if @dirty.runs.start_of(page) == @dirty.runs.start_of(run.first_page) {
+        @freed_at(page) == @freed_at(run.first_page)
+      } else if @is_dirty(page) {
+        @freed_at(page) == (old self).freed_at(page) and @freed_at(page) < @freed_at(run.first_page)
+      }
     }
   }
 
@@ -274,12 +312,23 @@ pub fn Allocator.tick(edit self, elapsed: Duration) -> ignorable TickReport fail
     result.pages_returned == old @max_pages_per_tick
   }
 
-  // Only dirty pages go back.
-  claim every page: Int {
-    @is_free(page) == (old self).is_free(page)
-      and ((old self).is_dirty(page) or not @is_dirty(page))
+  // After a whole decay time, it allows nothing to stay.
+  claim if succeeds and elapsed >= old @decay.time { result.allowed_dirty_pages == 0 }
+
+  // Its report is exact.
+  claim if succeeds {
+    result.pages_returned == @count_returned() - (old self).count_returned()
+      and result.resident_bytes == (@pages - @count_returned()) * @page_size()
+      and result.overdue_pages == max(@count_dirty() - result.allowed_dirty_pages, 0)
+      and result.page_faults == (old self).unreported_faults()
+      and @unreported_faults() == 0
+  } by {
+    totals_count_pages(old self)
+    totals_count_pages(self)
   }
 
+  // Only dirty pages go back, oldest first, and they become known to be zero.
+  claim @has_returned_oldest(old self)
   claim every page: Int {
     @is_written(page) == ((old self).is_written(page) and not @is_returned(page))
   }
@@ -303,8 +352,7 @@ pub fn Allocator.tick(edit self, elapsed: Duration) -> ignorable TickReport fail
 fn Allocator.return_oldest(edit self, pages: Size) {
   proved require pages <= @dirty.pages()
   claim @dirty.pages() == old @dirty.pages() - pages
-  claim every page: Int { (old self).is_dirty(page) or not @is_dirty(page) }
-
+  claim @has_returned_oldest(old self)
   claim @region.page_size == old @region.page_size
   claim every page: Int {
     @is_written(page) == ((old self).is_written(page) and not @is_returned(page))
@@ -318,8 +366,7 @@ fn Allocator.return_oldest(edit self, pages: Size) {
   while returned < pages {
     invariant returned <= pages and @dirty.pages() == old @dirty.pages() - returned
     invariant @has_tables_for_every_page() and @has_wiped_returned_pages()
-    invariant every page: Int { (old self).is_dirty(page) or not @is_dirty(page) }
-
+    invariant @has_returned_oldest(old self)
     invariant @region.page_size == old @region.page_size
     invariant every page: Int {
       @is_written(page) == ((old self).is_written(page) and not @is_returned(page))
@@ -370,6 +417,12 @@ pub fn Allocator.page_state(self, page: Int) -> PageState? {
 }
 
 pub fn Allocator.stats(self) -> Stats {
+  claim result.dirty_pages == @count_dirty() and result.returned_pages == @count_returned()
+  claim result.live_pages == @pages - @count_dirty() - @count_returned()
+  claim result.resident_bytes == (@pages - @count_returned()) * @page_size()
+  claim result.page_faults == @page_faults and result.cleared_pages == @cleared_pages
+
+  proof totals_count_pages(self)
   live_pages = Int(@pages) - @free_runs.pages
   Stats {
     live_pages,

@@ -6,6 +6,7 @@ import ./pagereturn { Allocator, Run }
 pub fn write_all(edit heap: Allocator, run: Run, contents: [u8]) {
   claim fails == not (old heap).is_live(run)
   claim if fails { identical(heap, old heap) }
+  claim heap.has_same_books(old heap)
   claim if succeeds { heap.bytes(run) == contents }
   claim every other: Run {
     if other != run and (old heap).is_live(other) { heap.keeps(old heap, other) }
@@ -21,6 +22,7 @@ pub fn write_all(edit heap: Allocator, run: Run, contents: [u8]) {
 pub fn write_part(edit heap: Allocator, run: Run, from: Int, to: Int, contents: [u8]) {
   claim succeeds == ((old heap).is_live(run) and 0 <= from <= to <= run.pages * heap.page_size())
   claim if fails { identical(heap, old heap) }
+  claim heap.has_same_books(old heap)
   claim if succeeds {
     heap.bytes(run) == (old heap).bytes(run)[..from] + contents + (old heap).bytes(run)[to..]
   }

@@ -13,6 +13,21 @@ pub spec fn Allocator.is_returned(self, page: Int) -> Bool {
 // known to be zero.
 pub spec fn Allocator.is_written(self, page: Int) -> Bool { @region.is_written(page) }
 
+// When a dirty page's run last got freed pages. A later time is a larger number.
+pub spec fn Allocator.freed_at(self, page: Int) -> Int { @dirty.freed_at(page) }
+
+pub spec fn Allocator.count_dirty(self) -> Int {
+  opaque
+  range_list(0, @pages).count(page => @is_dirty(page))
+}
+
+pub spec fn Allocator.count_returned(self) -> Int {
+  opaque
+  range_list(0, @pages).count(page => @is_returned(page))
+}
+
+pub spec fn Allocator.unreported_faults(self) -> Int { @page_faults - @reported_faults }
+
 pub spec fn Run.has(self, page: Int) -> Bool { @first_page <= page < @first_page + @pages }
 
 // The run is live, none of its pages is free, and its bytes are as they were.
@@ -37,6 +52,28 @@ spec fn Allocator.has_taken(self, before: Allocator, span: Span) -> Bool {
   before.free_runs.holds_all(span) and @dirty.is_without(before.dirty, span) and every page: Int {
     @is_free(page) == (before.is_free(page) and not span.has(page))
   }
+}
+
+// Pages that were dirty have been returned, and none that's still dirty is older than any of them.
+spec fn Allocator.has_returned_oldest(self, before: Allocator) -> Bool {
+  (every page: Int { @is_free(page) == before.is_free(page) })
+    and (every kept: Int {
+      if @is_dirty(kept) {
+        before.is_dirty(kept) and @freed_at(kept) == before.freed_at(kept)
+      }
+    })
+    and every gone: Int {
+      every kept: Int {
+        if before.is_dirty(gone) and not @is_dirty(gone) and @is_dirty(kept) {
+          before.freed_at(gone) <= before.freed_at(kept)
+        }
+      }
+    }
+}
+
+// Nothing differs but the bytes, and what's known about them.
+pub spec fn Allocator.has_same_books(self, before: Allocator) -> Bool {
+  identical(self, Allocator { ..before, region: @region })
 }
 
 pub proof fn returned_pages_hold_only_zeros(heap: Allocator) {

@@ -27,3 +27,16 @@ spec fn Allocator.has_wiped_returned_pages(self) -> Bool {
     }
   }
 }
+
+proof fn totals_count_pages(heap: Allocator) {
+  claim heap.count_dirty() == heap.dirty.pages()
+  claim heap.count_returned() == heap.free_runs.pages - heap.dirty.pages()
+
+  run_set.pages_counts_members(heap.free_runs)
+  run_set.pages_counts_members(heap.dirty.runs)
+  prove every n in 0..Int(heap.pages) + 1 {
+    range_list(0, n).count(page => heap.is_returned(page))
+        + range_list(0, n).count(page => heap.is_dirty(page))
+      == range_list(0, n).count(page => heap.is_free(page))
+  }
+}
