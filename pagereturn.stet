@@ -106,10 +106,16 @@ pub unique type Allocator {
   claim @has_tables_for_every_page()
   claim @owns_only_live_pages()
   claim @has_wiped_returned_pages()
+  claim every owner in @owners { owner.pages == 0 or owner.serial <= @allocations }
   // Only freeing a run or writing to it can change it. proved.stet covers those calls.
   claim every pub method except [free, edit_bytes, edit_part] {
     every run: Run {
       if (old self).is_live(run) { @keeps(old self, run) }
+    }
+  }
+  claim every pub method except [edit_bytes, edit_part] {
+    every run: Run {
+      if (old self).has_expired(run) { @has_expired(run) }
     }
   }
   // Each counter is changed only by the calls that it's about.
@@ -124,8 +130,21 @@ pub unique type Allocator {
   }
 
 pub fn Allocator.new(options: Options) -> Allocator fails InvalidOptions {
+  claim succeeds
+    == (1 <= options.pages < 1 << 32
+      and 1 <= options.page_size
+      and options.pages * options.page_size <= 1 << 48
+      and options.decay_time >= 0s
+      and options.max_pages_per_tick >= 1)
   claim if succeeds {
-    result.pages == options.pages and every page in 0..options.pages { result.is_returned(page) }
+    result.pages == options.pages
+      and result.page_size() == options.page_size
+      and result.decay_time() == options.decay_time
+      and result.max_pages_per_tick == options.max_pages_per_tick
+      and result.page_faults == 0
+      and result.reported_faults == 0
+      and result.cleared_pages == 0
+      and every page in 0..options.pages { result.is_returned(page) }
   }
 
   Options { pages, page_size, decay_time, max_pages_per_tick } = options
@@ -259,7 +278,7 @@ fn Allocator.take_free(edit self, pages: Pages) -> Span? {
 pub fn Allocator.free(edit self, run: Run) fails RunError {
   claim never allocates
   claim fails == not (old self).is_live(run)
-  claim if succeeds { not @is_live(run) } else { identical(self, old self) }
+  claim if succeeds { @has_expired(run) } else { identical(self, old self) }
   claim if succeeds {
     every page: Int {
       @is_dirty(page) == (run.has(page) or (old self).is_dirty(page))
@@ -313,11 +332,12 @@ pub fn Allocator.tick(edit self, elapsed: Duration) -> ignorable TickReport fail
   }
 
   // After a whole decay time, it allows nothing to stay.
-  claim if succeeds and elapsed >= old @decay.time { result.allowed_dirty_pages == 0 }
+  claim if succeeds and elapsed >= (old self).decay_time() { result.allowed_dirty_pages == 0 }
 
   // Its report is exact.
   claim if succeeds {
     result.pages_returned == @count_returned() - (old self).count_returned()
+      and result.pages_returned == (old self).count_dirty() - @count_dirty()
       and result.resident_bytes == (@pages - @count_returned()) * @page_size()
       and result.overdue_pages == max(@count_dirty() - result.allowed_dirty_pages, 0)
       and result.page_faults == (old self).unreported_faults()

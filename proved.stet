@@ -50,6 +50,24 @@ pub type Call =
   | write_part(Run, Int, Int, List<u8>)
   | tick(Duration)
 
+fn Call.changes(self, run: Run) -> Bool {
+  match self {
+    :free(other) | :write_all(other, _) | :write_part(other, _, _, _) => other == run
+    :allocate(_) | :allocate_zeroed(_) | :tick(_) => false
+  }
+}
+
+fn make_call(edit heap: Allocator, call: Call) {
+  match call {
+    :allocate(pages) => _ = heap.allocate(pages)
+    :allocate_zeroed(pages) => _ = heap.allocate_zeroed(pages)
+    :free(run) => heap.free(run)
+    :write_all(run, contents) => write_all(edit heap, run, contents)
+    :write_part(run, from, to, contents) => write_part(edit heap, run, from, to, contents)
+    :tick(elapsed) => heap.tick(elapsed)
+  }
+}
+
 // Whatever else the allocator is asked to do, and with whatever other runs, mine stays as I left
 // it.
 pub fn live_data_survives(edit heap: Allocator, mine: Run, calls: [Call]) {
@@ -62,18 +80,32 @@ pub fn live_data_survives(edit heap: Allocator, mine: Run, calls: [Call]) {
   for call in calls {
     invariant heap.keeps(old heap, mine)
 
-    {
-      match call {
-        :allocate(pages) => _ = heap.allocate(pages)
-        :allocate_zeroed(pages) => _ = heap.allocate_zeroed(pages)
-        :free(run) => if run != mine { heap.free(run) }
-        :write_all(run, contents) => if run != mine { write_all(edit heap, run, contents) }
-        :write_part(run, from, to, contents) => if run != mine {
-          write_part(edit heap, run, from, to, contents)
-        }
-        :tick(elapsed) => heap.tick(elapsed)
-      }
-    } catch _ {}
+    if not call.changes(mine) {
+      make_call(edit heap, call) catch _ {}
+    }
+  }
+}
+
+pub fn a_freed_run_never_comes_back(edit heap: Allocator, run: Run, calls: [Call]) {
+  claim if succeeds { not heap.is_live(run) }
+
+  heap.free(run)
+  for call in calls {
+    invariant heap.has_expired(run)
+
+    make_call(edit heap, call) catch _ {}
+  }
+}
+
+// If it's left alone, ticks of a whole decay time go on until every idle page has gone back.
+pub fn all_idle_memory_goes_back(edit heap: Allocator, elapsed: Duration) {
+  proved require elapsed >= heap.decay_time()
+  claim terminates
+  claim succeeds and heap.count_dirty() == 0
+
+  while heap.tick(elapsed).overdue_pages > 0 {
+    invariant elapsed >= heap.decay_time()
+    decreases heap.count_dirty()
   }
 }
 

@@ -18,6 +18,9 @@ pub spec fn Allocator.freed_at(self, page: Int) -> Int { @dirty.freed_at(page) }
 
 pub spec fn Allocator.count_dirty(self) -> Int {
   opaque
+
+  claim result >= 0
+
   range_list(0, @pages).count(page => @is_dirty(page))
 }
 
@@ -26,9 +29,16 @@ pub spec fn Allocator.count_returned(self) -> Int {
   range_list(0, @pages).count(page => @is_returned(page))
 }
 
+pub spec fn Allocator.decay_time(self) -> Duration { @decay.time }
+
 pub spec fn Allocator.unreported_faults(self) -> Int { @page_faults - @reported_faults }
 
 pub spec fn Run.has(self, page: Int) -> Bool { @first_page <= page < @first_page + @pages }
+
+// The run isn't live, and no later allocation can return it.
+pub spec fn Allocator.has_expired(self, run: Run) -> Bool {
+  not @is_live(run) and run.serial <= @allocations
+}
 
 // The run is live, none of its pages is free, and its bytes are as they were.
 pub spec fn Allocator.keeps(self, before: Allocator, run: Run) -> Bool {
