@@ -106,6 +106,7 @@ pub unique type Allocator {
   claim @has_tables_for_every_page()
   claim @owns_only_live_pages()
   claim @has_wiped_returned_pages()
+  claim 0 <= @reported_faults <= @page_faults
   claim every owner in @owners { owner.pages == 0 or owner.serial <= @allocations }
   // Only freeing a run or writing to it can change it. proved.stet covers those calls.
   claim every pub method except [free, edit_bytes, edit_part] {
@@ -130,6 +131,7 @@ pub unique type Allocator {
   }
 
 pub fn Allocator.new(options: Options) -> Allocator fails InvalidOptions {
+  claim never panics
   claim succeeds
     == (1 <= options.pages < 1 << 32
       and 1 <= options.page_size
@@ -171,7 +173,9 @@ pub fn Allocator.page_size(self) -> Int { @region.page_size }
 // Hands out the front of the shortest dirty run that fits, or failing that, of the shortest free
 // stretch that does. The pages may still hold what an earlier run left in them.
 pub fn Allocator.allocate(edit self, pages: Int) -> Run fails AllocateError {
+  claim never panics except [count, Decay.note_reused]
   claim never allocates
+  claim terminates
   claim if succeeds { result.pages == pages and @is_live(result) }
   claim if fails { identical(self, old self) }
   claim (fails :invalid_size) == (pages < 1)
@@ -195,14 +199,16 @@ pub fn Allocator.allocate(edit self, pages: Int) -> Run fails AllocateError {
   if pages > @pages { fail :out_of_memory }
 
   taken = @take_dirty(pages) else @take_free(pages) else fail :out_of_memory
-  @allocations += 1
+  count(edit @allocations, 1)
   @owners[taken.first] = Owner { pages: u32(pages), serial: @allocations }
   Run { first_page: u32(taken.first), pages: u32(pages), serial: @allocations }
 }
 
 // Chooses pages as `allocate` does, and clears those that aren't known to be zero.
 pub fn Allocator.allocate_zeroed(edit self, pages: Int) -> Run fails AllocateError {
+  claim never panics except [count, Decay.note_reused]
   claim never allocates
+  claim terminates
   claim if succeeds { result.pages == pages and @is_live(result) }
   claim if fails { identical(self, old self) }
   claim (fails :invalid_size) == (pages < 1)
@@ -231,9 +237,12 @@ pub fn Allocator.allocate_zeroed(edit self, pages: Int) -> Run fails AllocateErr
   }
 
   run = @allocate(pages)
-  @cleared_pages += @region.zero(run.span())
+  count(edit @cleared_pages, @region.zero(run.span()))
   run
 }
+
+// This is a function so that claims can allow its overflow, at 2^63, and no other panic.
+fn count(edit total: Int, more: Int) { total += more }
 
 fn Allocator.take_dirty(edit self, pages: Pages) -> Span? {
   proved require 1 <= pages <= @pages
@@ -270,13 +279,15 @@ fn Allocator.take_free(edit self, pages: Pages) -> Span? {
 
   reused = @dirty.take_within(taken)
   @decay.note_reused(reused)
-  @page_faults += pages - reused
+  count(edit @page_faults, pages - reused)
   taken
 }
 
 // Makes a run's pages dirty. They stay resident until a tick returns them.
 pub fn Allocator.free(edit self, run: Run) fails RunError {
+  claim never panics except [Decay.note_freed]
   claim never allocates
+  claim terminates
   claim fails == not (old self).is_live(run)
   claim if succeeds { @has_expired(run) } else { identical(self, old self) }
   claim if succeeds {
@@ -314,7 +325,9 @@ pub fn Allocator.free(edit self, run: Run) fails RunError {
 // Pages that were freed since the last tick age by all of `elapsed`. To catch up on overdue pages
 // without moving the clock, pass 0s.
 pub fn Allocator.tick(edit self, elapsed: Duration) -> ignorable TickReport fails NegativeTime {
+  claim never panics except [Decay.advance, Decay.settle]
   claim never allocates
+  claim terminates
   claim fails == (elapsed < 0s)
   claim if fails { identical(self, old self) }
   claim if succeeds {
@@ -409,6 +422,9 @@ pub fn Allocator.is_live(self, run: Run) -> Bool {
 }
 
 pub fn Allocator.bytes(self, run: Run) -> [u8] fails RunError {
+  claim never panics
+  claim fails == not @is_live(run)
+
   if not @is_live(run) { fail :not_live }
   @region.read(run.span())
 }
@@ -429,6 +445,7 @@ pub fn Allocator.edit_part(edit self, run: Run, from: Int, to: Int) -> edit [u8]
 
 // Returns none for a page outside the region.
 pub fn Allocator.page_state(self, page: Int) -> PageState? {
+  claim never panics
   claim (result is none) == not 0 <= page < @pages
   claim (result == :dirty) == @is_dirty(page) and (result == :returned) == @is_returned(page)
 
@@ -437,6 +454,7 @@ pub fn Allocator.page_state(self, page: Int) -> PageState? {
 }
 
 pub fn Allocator.stats(self) -> Stats {
+  claim never panics
   claim result.dirty_pages == @count_dirty() and result.returned_pages == @count_returned()
   claim result.live_pages == @pages - @count_dirty() - @count_returned()
   claim result.resident_bytes == (@pages - @count_returned()) * @page_size()

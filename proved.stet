@@ -113,3 +113,10 @@ pub proof fn live_runs_never_overlap(heap: Allocator, a: Run, b: Run, page: Int)
   require heap.is_live(a), heap.is_live(b), a != b
   claim not (a.has(page) and b.has(page))
 }
+
+pub fn lending_never_panics(edit heap: Allocator, run: Run, from: Int, to: Int) {
+  claim never panics
+
+  heap.edit_bytes(run).fill(1)
+  heap.edit_part(run, from, to).fill(2)
+}

@@ -5,7 +5,7 @@ spec fn Allocator.has_tables_for_every_page(self) -> Bool {
   @owners.size == @pages
     and @free_runs.capacity() == @pages
     and @dirty.runs.capacity() == @pages
-    and @region.bytes.size == @pages * @region.page_size
+    and @region.pages == @pages
 }
 
 // Live runs lie in the region, on pages that aren't free, and don't overlap.

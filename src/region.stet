@@ -10,7 +10,9 @@ pub type Region {
   pub readonly page_size: PageSize,
   pub readonly bytes: List<u8>,
   written: List<u64>,  // A bit for each page.
+  pub readonly pages: ProofOnly<Pages>,
 }
+  claim @bytes.size == @pages * @page_size and @written.size * 64 >= @pages
   // A page that's known to be zero is.
   claim every at in 0..@bytes.size { @bytes[at] == 0 or is_set(@written, at / @page_size) }
 
@@ -34,13 +36,14 @@ pub spec fn Region.holds_same(self, before: Region, span: Span) -> Bool {
 }
 
 pub fn Region.new(pages: Pages, page_size: PageSize) -> Region {
-  claim result.page_size == page_size and result.bytes.size == pages * page_size
+  claim result.page_size == page_size and result.pages == pages
   claim every page: Int { not result.is_written(page) }
 
   Region {
     page_size,
     bytes: List.filled(pages * page_size, u8(0)),
     written: List.filled(pages.ceil_div(64), u64(0)),
+    pages: proof_only(pages),
   }
 }
 
@@ -71,6 +74,7 @@ fn Region.note_written(edit self, from: Size, to: Size) {
 }
 
 fn set_bits(edit words: List<u64>, first: Size, end: Size) {
+  claim words.size == old words.size
   claim every page: Int {
     is_set(words, page) == (is_set(old words, page) or first <= page < end)
   }
@@ -88,6 +92,8 @@ fn set_bits(edit words: List<u64>, first: Size, end: Size) {
 // Makes these pages read as zero, and touches only those that aren't known to already. Returns how
 // many it had to clear.
 pub fn Region.zero(edit self, span: Span) -> ignorable Size {
+  proved require span.pages >= 1 and span.end() <= @pages
+  claim never panics
   claim @page_size == old @page_size and @bytes.size == old @bytes.size
   claim every page: Int {
     @is_written(page) == ((old self).is_written(page) and not span.has(page))
@@ -147,6 +153,11 @@ proof fn count_in_word(words: [u64], base: Int, from: Int, to: Int, bits: u64) {
 
 // Clears the page `base + k` for each bit k, and returns how many that was.
 fn clear_pages(edit bytes: List<u8>, page_size: PageSize, base: Size, pages: u64) -> Size {
+  proved require every k in 0..64 {
+    if has_bit(pages, k) { (base + k + 1) * page_size <= bytes.size }
+  }
+
+  claim never panics
   claim bytes.size == old bytes.size
   claim every at in 0..bytes.size {
     bytes[at] == if has_bit(pages, at / page_size - base) { 0 } else { (old bytes)[at] }
@@ -162,7 +173,7 @@ fn clear_pages(edit bytes: List<u8>, page_size: PageSize, base: Size, pages: u64
 
   // Each pass clears one stretch of consecutive pages.
   while stale != 0 {
-    invariant bytes.size == old bytes.size and 0 <= done <= 64
+    invariant bytes.size == old bytes.size and 0 <= cleared <= done <= 64
     invariant every k in 0..64 { has_bit(stale, k) == (k >= done and has_bit(pages, k)) }
     invariant every at in 0..bytes.size {
       spec k = at / page_size - base
@@ -172,6 +183,7 @@ fn clear_pages(edit bytes: List<u8>, page_size: PageSize, base: Size, pages: u64
     invariant cleared == range_list(0, done).count(k => has_bit(pages, k))
 
     (low, high) = take_lowest_stretch(edit stale)
+    prove has_bit(pages, high - 1)
     clear(edit bytes, page_size, base + low, base + high)
     proof range_list_join(0, done, low)
     proof range_list_join(0, low, high)
@@ -188,6 +200,7 @@ fn clear_pages(edit bytes: List<u8>, page_size: PageSize, base: Size, pages: u64
 }
 
 fn clear(edit bytes: List<u8>, page_size: PageSize, first: Size, end: Size) {
+  proved require first <= end and end * page_size <= bytes.size
   claim bytes.size == old bytes.size
   claim every at in 0..bytes.size {
     bytes[at] == if first <= at / page_size < end { 0 } else { (old bytes)[at] }
