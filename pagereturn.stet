@@ -119,6 +119,7 @@ pub unique type Allocator {
       if (old self).has_expired(run) { @has_expired(run) }
     }
   }
+  claim every pub method except [edit_bytes, edit_part] { @has_same_options(old self) }
   // Each counter is changed only by the calls that it's about.
   claim every pub method except [allocate, allocate_zeroed, edit_bytes, edit_part] {
     @page_faults == old @page_faults
@@ -225,6 +226,7 @@ pub fn Allocator.allocate_zeroed(edit self, pages: Int) -> Run fails AllocateErr
   }
 
   // It holds only zeros, and just the pages that were written are cleared.
+  claim never uses Region.note_written
   claim if succeeds { @bytes(result).all(byte => byte == 0) }
   claim if succeeds {
     @cleared_pages == old @cleared_pages + (old @region).count_written(result.span())

@@ -81,9 +81,16 @@ spec fn Allocator.has_returned_oldest(self, before: Allocator) -> Bool {
     }
 }
 
+spec fn Allocator.has_same_options(self, before: Allocator) -> Bool {
+  @pages == before.pages
+    and @page_size() == before.page_size()
+    and @decay_time() == before.decay_time()
+    and @max_pages_per_tick == before.max_pages_per_tick
+}
+
 // Nothing differs but the bytes, and what's known about them.
 pub spec fn Allocator.has_same_books(self, before: Allocator) -> Bool {
-  identical(self, Allocator { ..before, region: @region })
+  identical(self, Allocator { ..before, region: @region }) and @has_same_options(before)
 }
 
 pub proof fn returned_pages_hold_only_zeros(heap: Allocator) {
