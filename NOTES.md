@@ -13,15 +13,17 @@
 5. Idle memory goes back along the curve: no sooner than it says, and all of it in the end.
 6. A tick never returns more pages than its limit, and what it reports is exact.
 7. I'm refused memory only if no stretch of free pages is long enough.
+8. A call that's refused changes nothing, and a run that I've freed is refused for good.
 
 ## Other rules
 - Pages that were freed since the last tick count as freed at that tick, so they age by all of the next tick's time.
 - The allowance is rounded up, so the last page of a spike stays until the curve's last step.
 - The curve counts pages, and doesn't follow each one. A reused page comes off the youngest count, whichever page it was.
+- Each tick takes only whole pages off those counts. So reuse lowers the allowance by at most a page for each page, and by as little as half of that if it comes a page to a tick.
 - A run that merges with newly freed pages is as young as they are. Allocation takes the front of a run, and a tick takes the back.
 - Of runs that fit equally well, the one that was last freed, split or merged is chosen.
 - Zeroed requests take dirty runs first too, even if those need clearing and a returned run wouldn't.
 - A page that was lent for writing is no longer known to be zero, even if nothing or only zeros were written.
 - Wiping a page as it's returned is the operating system's work, and isn't counted in `cleared_pages`.
-- A request for fewer than 1 page, a tick of negative time and options out of range are refused, and change nothing.
+- A request for fewer than 1 page, a tick of negative time and options out of range are refused.
 - A run doesn't say which allocator made it. Another allocator refuses it, unless it has a live run with the same pages that came at the same place in its own order of allocations.

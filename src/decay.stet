@@ -78,8 +78,9 @@ pub fn Decay.advance(edit self, elapsed: Duration) -> Int {
   Int((kept + whole - 1) / whole)
 }
 
-// Each reused page lowers the allowance by one page. An age that has half decayed counts two pages
-// for each that it still keeps, so it loses two. Any left over were already past the curve.
+// Each reused page lowers the allowance by up to one page. An age that has half decayed counts two
+// pages for each that it still keeps, so it loses two. Only whole pages are lost, which errs toward
+// keeping memory. Any reused pages that are left over were already past the curve.
 fn Decay.settle(edit self) {
   var owed = i128(replace(edit @reused, 0)) * whole
   for age in 0..steps {

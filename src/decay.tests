@@ -60,6 +60,24 @@ test "pages that are reused halfway down start again, and leave no allowance beh
   expect decay.advance(5s) == 250
 }
 
+test "reuse takes only whole pages off a count, and never more than it should" {
+  var decay = after_spike(100_000, 10s)
+  expect decay.advance(4s) == 68_256
+
+  // Each counted page now stands for 0.68 of one. These 100 together cover 146 of them.
+  decay.note_reused(100)
+  expect decay.advance(0s) == 68_157
+
+  // One for each tick covers just one of them.
+  for _ in 0..100 {
+    decay.note_reused(1)
+    _ = decay.advance(0s)
+  }
+
+  expect decay.advance(0s) == 68_089
+  expect decay.advance(6s) == 0
+}
+
 test "with no decay time, nothing is kept" { expect after_spike(1000, 0s).advance(0s) == 0 }
 
 test "a jump of thousands of years ends the decay" {
