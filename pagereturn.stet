@@ -220,10 +220,7 @@ pub fn Allocator.allocate_zeroed(edit self, pages: Int) -> Run fails AllocateErr
   }
 
   // Each returned page that it hands out is a fault.
-  claim @page_faults - old @page_faults == (old self).count_returned() - @count_returned() by {
-    totals_count_pages(old self)
-    totals_count_pages(self)
-  }
+  claim @page_faults - old @page_faults == (old self).count_returned() - @count_returned()
 
   // It holds only zeros, and just the pages that were written are cleared.
   claim never uses Region.note_written
@@ -399,17 +396,9 @@ fn Allocator.return_oldest(edit self, pages: Size) {
 
   var returned = 0
   while returned < pages {
-    invariant returned <= pages and @dirty.pages() == old @dirty.pages() - returned
-    invariant @has_tables_for_every_page() and @has_wiped_returned_pages()
+    // Each pass takes from the oldest run that's left, and wipes what it took.
     invariant @has_returned_oldest(old self)
-    invariant @region.page_size == old @region.page_size
-    invariant every page: Int {
-      @is_written(page) == ((old self).is_written(page) and not @is_returned(page))
-    }
-
-    invariant every at in 0..@region.bytes.size {
-      @is_free(at / @page_size()) or @region.bytes[at] == (old @region).bytes[at]
-    }
+    invariant @has_tables_for_every_page() and @has_wiped_returned_pages()
 
     idle = @dirty.take_oldest(pages - returned)
     @region.zero(idle)  // This stands for the operating system dropping the pages' contents.

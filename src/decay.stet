@@ -69,12 +69,7 @@ pub fn Decay.advance(edit self, elapsed: Duration) -> Int {
 
   // Rounding up keeps the last page for the whole decay time.
   var kept: i128 = 0
-  for age, pages in @freed {
-    invariant kept >= 0 and (passed < steps or kept == 0)
-
-    kept += i128(pages) * shares[age]
-  }
-
+  for age, pages in @freed { kept += i128(pages) * shares[age] }
   Int((kept + whole - 1) / whole)
 }
 
@@ -84,8 +79,6 @@ pub fn Decay.advance(edit self, elapsed: Duration) -> Int {
 fn Decay.settle(edit self) {
   var owed = i128(replace(edit @reused, 0)) * whole
   for age in 0..steps {
-    invariant owed >= 0 and every pages in @freed { pages >= 0 }
-
     kept = i128(@freed[age]) * shares[age]
     if kept > owed {
       @freed[age] -= Int(owed / shares[age])

@@ -118,7 +118,6 @@ pub fn DirtyRuns.take_oldest(edit self, limit: Size) -> Span {
     }
   }
 
-  proof run_set.pages_counts_members(@runs)
   prove any page in 0..@runs.capacity() { @holds(page) }
   prove every page: Int {
     if @holds(page) { @freed_at(page) > 0 }

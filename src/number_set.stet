@@ -31,6 +31,8 @@ pub fn NumberSet.new(limit: Limit) -> NumberSet {
   var level_starts: [Size; max_levels] = [0; max_levels], levels = 0, total = 0, bits: Int = limit
   loop {
     invariant 0 <= levels <= max_levels and bits / 64 + 1 == width(limit, levels)
+
+    // The levels so far lie one after another.
     invariant is_laid_out(level_starts, levels, limit, total)
 
     // There's room for one bit too many, so that a search can step past the last word below.
@@ -131,7 +133,6 @@ pub fn NumberSet.first_from(self, number: Size) -> Size? {
       for lower in reverse 0..level {
         invariant @is_set(lower, at) and @skips_none_from(number, lower, at)
 
-        proof lowest_from(@words[@level_starts[lower] + at], 0)
         proof members_are_marked(self, lower)
         at = at * 64 + @words[@level_starts[lower] + at].trailing_zeros()
       }

@@ -79,14 +79,7 @@ fn set_bits(edit words: List<u64>, first: Size, end: Size) {
     is_set(words, page) == (is_set(old words, page) or first <= page < end)
   }
 
-  for word in first / 64..end.ceil_div(64) {
-    invariant words.size == old words.size
-    invariant every page: Int {
-      is_set(words, page) == (is_set(old words, page) or first <= page < min(end, word * 64))
-    }
-
-    words[word] |= mask(word, first, end)
-  }
+  for word in first / 64..end.ceil_div(64) { words[word] |= mask(word, first, end) }
 }
 
 // Makes these pages read as zero, and touches only those that aren't known to already. Returns how
@@ -113,11 +106,6 @@ pub fn Region.zero(edit self, span: Span) -> ignorable Size {
   var cleared = 0
   for word in span.first / 64..span.end().ceil_div(64) {
     spec done = min(span.end(), max(word * 64, span.first))
-
-    invariant @bytes.size == old @bytes.size and @written.size == old @written.size
-    invariant every page: Int {
-      is_set(@written, page) == (is_set(old @written, page) and not span.first <= page < done)
-    }
 
     invariant every at in 0..@bytes.size {
       @bytes[at] == if span.first <= at / @page_size < done { 0 } else { (old @bytes)[at] }

@@ -44,11 +44,6 @@ pub spec fn RunSet.start_of(self, page: Int) -> Int {
 
 pub proof fn pages_counts_members(set: RunSet) {
   claim set.pages == range_list(0, set.capacity()).count(page => set.holds(page))
-
-  prove every n in 0..set.capacity() + 1 {
-    set.members[..n].count(is_member => is_member)
-      == range_list(0, n).count(page => set.holds(page))
-  }
 }
 
 // Returns an empty set for pages below `capacity`.
