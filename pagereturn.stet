@@ -415,6 +415,10 @@ pub fn Allocator.is_live(self, run: Run) -> Bool {
 pub fn Allocator.bytes(self, run: Run) -> [u8] fails RunError {
   claim never panics
   claim fails == not @is_live(run)
+  claim if succeeds {
+    result
+      == @region.bytes[run.first_page * @page_size()..(run.first_page + run.pages) * @page_size()]
+  }
 
   if not @is_live(run) { fail :not_live }
   @region.read(run.span())
