@@ -59,16 +59,20 @@ Allocating and freeing never walk the runs or their pages. There are two excepti
 | A tick that wipes and returns 1,024 scattered pages | 0.8 ms |
 
 ## What's proved, and what's tested
-Proved, for calls that don't panic:
-- A tick lowers the count of dirty pages by just what it reports, and by no more than its limit. It never goes below the allowance that it reports, and stops above it only at the limit. Working out the allowance, and which pages go, is only tested.
-- The curve's formula falls at every step, from keeping all to keeping none.
-- A new run is live, and has the size that was asked for. `free` accepts exactly the runs that `is_live` does, and leaves the run not live. If it refuses, nothing changes.
-- `allocate`, `allocate_zeroed`, `free` and `tick` never use the real heap.
+These are proved for every region and every sequence of calls, down to the bitmaps and the linked lists. The claims are in pagereturn.stet and proved.stet, and words.stet defines their terms.
+- **Live data is safe.** Until you free a run, none of its pages is returned or handed out again, and only your writes to that run change its bytes.
+- **Dirty pages come first.** If enough dirty pages lie side by side, a request gets only dirty pages, and causes no fault.
+- **Zeros are zeros.** A zeroed run holds only zeros, and so does a returned page.
+- **A page that's known to be zero is never cleared again.** It stays known until some of its bytes are lent for writing. `cleared_pages` counts just the others.
+- **A request is refused only** if it's for less than a page, or no stretch of free pages is long enough. Otherwise it gets as many pages as it asked for.
+- **A refused call changes nothing,** and a freed run is refused for good.
+- **A tick returns only dirty pages, from the oldest runs first.** It returns as many as are over the allowance that it reports, up to its limit.
+- **All idle memory goes back** if ticks of a whole decay time are repeated until none is overdue. The curve's formula falls at every step, from keeping all to keeping none.
+- **The numbers are exact** in `stats()` and in a tick's report, apart from the allowance.
+- `allocate`, `allocate_zeroed`, `free` and `tick` always end, and never use the real heap.
 
-Only tested, against a plain model with a state for each page (tests/model.tests), and on two million pages (test/large.stet):
-- A live page is never returned, cleared or handed out twice.
-- A dirty run that fits is always chosen first, and a request is refused only if no free stretch is long enough.
-- Zeroed runs and returned pages hold only zeros, and a page that's known to be zero isn't cleared again.
-- The allowance follows the curve, all idle memory goes back in the end, and the reports are exact.
+The proofs stop at these, which are only tested. tests/model.tests predicts every answer from a plain model with a state for each page, and test/large.stet drives two million pages.
+- **The allowance** after any shorter tick: that it follows the curve, and how reuse lowers it. So memory going back no sooner than the curve says, and all of it going back over many short ticks, are only tested.
+- **Which of the fitting runs is chosen.** The search is proved to find a shortest one. That the allocator hands out the front of that one, how ties are broken, and that a tick takes the back of a run are only tested.
 
-Each call checks at run time that its run is live and its bytes are inside the run. Indexes and sums inside the package are checked at run time too.
+Each call checks at run time that its run is live and its bytes are inside the run, and refuses it otherwise. The counts of allocations, faults and cleared pages, and the decay's bookkeeping in src/decay.stet, are checked at run time too, and would panic if a number went out of range. It's proved that nothing else in a call can panic, though `Allocator.new` can run out of memory.
