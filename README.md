@@ -76,3 +76,5 @@ The proofs stop at these, which are only tested. tests/model.tests predicts ever
 - **Which of the fitting runs is chosen.** The search is proved to find a shortest one. That the allocator hands out the front of that one, how ties are broken, and that a tick takes the back of a run are only tested.
 
 Each call checks at run time that its run is live and its bytes are inside the run, and refuses it otherwise. The counts of allocations, faults and cleared pages, and the decay's bookkeeping in src/decay.stet, are checked at run time too, and would panic if a number went out of range. It's proved that nothing else in a call can panic, though `Allocator.new` can run out of memory.
+
+A program that imports the package proves some of these claims again. After you change a proof, run slow/importer.sh to check that it still can.

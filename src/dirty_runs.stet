@@ -118,15 +118,24 @@ pub fn DirtyRuns.take_oldest(edit self, limit: Size) -> Span {
     }
   }
 
+  // Some page is dirty, so the ring isn't empty.
+  proof run_set.pages_counts_members(@runs)
   prove any page in 0..@runs.capacity() { @holds(page) }
   prove every page: Int {
     if @holds(page) { @freed_at(page) > 0 }
   }
 
   run = @runs.run_around(@ring.oldest())
+  prove every page in run.first..run.end() { @runs.start_of(page) == run.first }
   pages = min(run.pages, limit)
   taken = Span { first: run.end() - pages, pages }
   @runs.remove(taken, run)
+
+  // Taking the back of a run leaves each other page's run starting where it did.
+  prove every page: Int {
+    if @holds(page) { @runs.start_of(page) == (old @runs).start_of(page) }
+  }
+
   if pages == run.pages { @ring.remove(run.first) }
   taken
 }

@@ -105,8 +105,23 @@ pub fn NumberSet.remove(edit self, number: Size) {
       @is_set(0, other) == (other != number and (old self).is_set(0, other))
     }
 
+    spec before = self
     edit word = @words[@level_starts[level] + (at >> 6)]
     word &= ~bit(at)
+
+    // Just one bit of one word has changed.
+    prove every other_level in 0..@levels {
+      every other: Int {
+        other_level == level and other == at / 64
+          or @word(other_level, other) == before.word(other_level, other)
+      }
+    }
+
+    prove every k in 0..64 {
+      has_bit(@word(level, at / 64), k)
+        == (k != at % 64 and has_bit(before.word(level, at / 64), k))
+    }
+
     if word != 0 { return }
     at >>= 6
   }
@@ -123,17 +138,17 @@ pub fn NumberSet.first_from(self, number: Size) -> Size? {
   var at = number
   for level in 0..@levels {
     invariant @skips_none_from(number, level, at)
-    invariant if level == 0 { at == number } else { at <= width(@limit, level - 1) }
+    invariant if level == 0 { at == number } else { 1 <= at <= width(@limit, level - 1) }
 
     above = @words[@level_starts[level] + (at >> 6)] >> (at & 63)
-    proof lowest_from(@words[@level_starts[level] + at / 64], at % 64)
-    proof members_are_marked(self, level)
+    proof word_is_stored(self, level, at / 64)
+    proof search_word_from(self, number, level, at)
     if above != 0 {
       at += above.trailing_zeros()
       for lower in reverse 0..level {
         invariant @is_set(lower, at) and @skips_none_from(number, lower, at)
 
-        proof members_are_marked(self, lower)
+        proof descend_from(self, number, lower, at)
         at = at * 64 + @words[@level_starts[lower] + at].trailing_zeros()
       }
 
@@ -143,7 +158,7 @@ pub fn NumberSet.first_from(self, number: Size) -> Size? {
     at = (at >> 6) + 1
   }
 
-  proof members_are_marked(self, @levels - 1)
+  proof none_is_past_the_top(self, number, at)
   none
 }
 
@@ -161,15 +176,14 @@ pub fn NumberSet.last_up_to(self, number: Size) -> Size? {
     invariant level < @levels and 0 <= at < width(@limit, level) * 64
 
     below = @words[@level_starts[level] + (at >> 6)] <<% (63 - (at & 63))
-    proof highest_up_to(@words[@level_starts[level] + at / 64], at % 64)
-    proof members_are_marked(self, level)
+    proof word_is_stored(self, level, at / 64)
+    proof search_word_up_to(self, number, level, at)
     if below != 0 {
       at -= below.leading_zeros()
       for lower in reverse 0..level {
         invariant @is_set(lower, at) and @skips_none_up_to(number, lower, at)
 
-        proof highest_up_to(@words[@level_starts[lower] + at], 63)
-        proof members_are_marked(self, lower)
+        proof descend_up_to(self, number, lower, at)
         at = at * 64 + 63 - @words[@level_starts[lower] + at].leading_zeros()
       }
 

@@ -116,7 +116,7 @@ pub fn RunSet.add(edit self, span: Span) -> ignorable Span {
   claim every page: Int { @holds(page) == (span.has(page) or (old self).holds(page)) }
   claim @is_run(result) and result.first <= span.first and span.end() <= result.end()
 
-  proof page_is_in_a_run(self, span.first - 1)
+  proof run_ends_before(self, span.first)
   proof count_with_span(@members, span, true)
   var first = span.first, pages = span.pages
   if @starts.has(span.end()) {
@@ -126,6 +126,12 @@ pub fn RunSet.add(edit self, span: Span) -> ignorable Span {
     pages += after.pages
   }
 
+  // What comes before the span is as it was.
+  prove every page in 0..span.first + 1 {
+    @starts.holds(page) == (old @starts).holds(page)
+      and @runs.length_at(page) == (old @runs).length_at(page)
+  }
+
   if @starts.last_up_to(first) is some(start) and @runs.run_at(start).end() == first {
     before = @runs.run_at(start)
     @runs.remove(before)
@@ -133,6 +139,29 @@ pub fn RunSet.add(edit self, span: Span) -> ignorable Span {
     pages += before.pages
   } else {
     @starts.add(first)
+  }
+
+  // The merged run has taken the place of the ones that it joins. These steps keep the proof short.
+  prove first <= span.first and span.end() <= first + pages <= @capacity()
+  prove not @holds(first - 1) and not @holds(first + pages)
+  prove every page in first..first + pages { span.has(page) or @holds(page) }
+  prove every page in first + 1..first + pages {
+    page == span.end() or (old @runs).length_at(page) == 0
+  }
+
+  prove @runs.length_at(first) == 0 and (@runs.length_at(span.end()) == 0)
+  prove span.end() < first + pages or (old @runs).length_at(span.end()) == 0
+  prove every page: Int {
+    page == first or page == span.end() or @runs.length_at(page) == (old @runs).length_at(page)
+  }
+
+  prove every page: Int {
+    @runs.length_at(page)
+      == if first <= page < first + pages { 0 } else { (old @runs).length_at(page) }
+  }
+
+  prove every page: Int {
+    @starts.holds(page) == (page == first or @runs.length_at(page) > 0)
   }
 
   merged = Span { first, pages }

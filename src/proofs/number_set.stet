@@ -81,6 +81,83 @@ proof fn members_are_marked(set: NumberSet, level: Int) {
   if level > 0 { members_are_marked(set, level - 1) }
 }
 
+proof fn word_is_stored(set: NumberSet, level: Int, at: Int) {
+  require 0 <= level < set.levels and 0 <= at < width(set.limit, level)
+  claim set.words.get(set.level_starts[level] + at) == set.word(level, at)
+}
+
+// The next lemmas are the moves of a search. Without them its proof is so slow that it can fail in
+// a program that imports this package.
+
+// A search finds a bit in its word, or else goes on from the next word's bit on the level above.
+proof fn search_word_from(set: NumberSet, number: Int, level: Int, at: Int) {
+  require 0 <= level < set.levels and set.skips_none_from(number, level, at)
+
+  spec rest = set.word(level, at / 64) >> (at % 64)
+  spec found = at + rest.trailing_zeros()
+  claim if rest != 0 {
+    set.is_set(level, found) and set.skips_none_from(number, level, found)
+  }
+
+  claim if rest == 0 { set.skips_none_from(number, level + 1, at / 64 + 1) }
+
+  lowest_from(set.word(level, at / 64), at % 64)
+  members_are_marked(set, level)
+}
+
+proof fn search_word_up_to(set: NumberSet, number: Int, level: Int, at: Int) {
+  require 0 <= level < set.levels and at >= 0 and set.skips_none_up_to(number, level, at)
+
+  spec rest = set.word(level, at / 64) <<% (63 - at % 64)
+  spec found = at - rest.leading_zeros()
+  claim if rest != 0 {
+    set.is_set(level, found) and set.skips_none_up_to(number, level, found)
+  }
+
+  claim if rest == 0 { set.skips_none_up_to(number, level + 1, at / 64 - 1) }
+  claim if rest == 0 and at < 64 {
+    every other: Int { other > number or not set.holds(other) }
+  }
+
+  highest_up_to(set.word(level, at / 64), at % 64)
+  members_are_marked(set, level)
+}
+
+// Once it has found a bit, it goes on from the nearest one in the word below.
+proof fn descend_from(set: NumberSet, number: Int, level: Int, at: Int) {
+  require 0 <= level < set.levels - 1
+  require set.is_set(level + 1, at) and set.skips_none_from(number, level + 1, at)
+
+  spec found = at * 64 + set.word(level, at).trailing_zeros()
+  claim set.words.get(set.level_starts[level] + at) == set.word(level, at)
+  claim set.is_set(level, found) and set.skips_none_from(number, level, found)
+
+  prove set.is_used(level, at)
+  search_word_from(set, number, level, at * 64)
+}
+
+proof fn descend_up_to(set: NumberSet, number: Int, level: Int, at: Int) {
+  require 0 <= level < set.levels - 1
+  require set.is_set(level + 1, at) and set.skips_none_up_to(number, level + 1, at)
+
+  spec found = at * 64 + 63 - set.word(level, at).leading_zeros()
+  claim set.words.get(set.level_starts[level] + at) == set.word(level, at)
+  claim set.is_set(level, found) and set.skips_none_up_to(number, level, found)
+
+  prove set.is_used(level, at)
+  search_word_up_to(set, number, level, at * 64 + 63)
+}
+
+proof fn none_is_past_the_top(set: NumberSet, number: Int, at: Int) {
+  require at >= 1 and set.skips_none_from(number, set.levels, at)
+  claim every other: Int { other < number or not set.holds(other) }
+
+  members_are_marked(set, set.levels - 1)
+  prove every other: Int {
+    if set.holds(other) { ancestor(other, set.levels) == 0 }
+  }
+}
+
 proof fn lowest_from(word: u64, from: Int) {
   require 0 <= from < 64
 

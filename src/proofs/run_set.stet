@@ -31,6 +31,22 @@ proof fn page_is_in_a_run(set: RunSet, page: Int) {
   }
 }
 
+// If a page isn't in the set and the one before it is, that's the end of the nearest run.
+proof fn run_ends_before(set: RunSet, page: Int) {
+  require not set.holds(page)
+
+  spec first = set.start_of(page - 1)
+  claim not set.starts.holds(page)
+  claim if set.holds(page - 1) {
+    set.starts.holds(first)
+      and 0 <= first < page
+      and first + set.runs.length_at(first) == page
+      and every later in first + 1..page { not set.starts.holds(later) }
+  }
+
+  page_is_in_a_run(set, page - 1)
+}
+
 // Sets the flags of a span's pages.
 spec fn with_span(members: [Bool], span: Span, is_member: Bool) -> List<Bool> {
   opaque
