@@ -137,15 +137,16 @@ pub fn NumberSet.first_from(self, number: Size) -> Size? {
 
   var at = number
   for level in 0..@levels {
+    // The search has passed no member.
     invariant @skips_none_from(number, level, at)
     invariant if level == 0 { at == number } else { 1 <= at <= width(@limit, level - 1) }
 
     above = @words[@level_starts[level] + (at >> 6)] >> (at & 63)
-    proof word_is_stored(self, level, at / 64)
     proof search_word_from(self, number, level, at)
     if above != 0 {
       at += above.trailing_zeros()
       for lower in reverse 0..level {
+        // The nearest member lies below this bit.
         invariant @is_set(lower, at) and @skips_none_from(number, lower, at)
 
         proof descend_from(self, number, lower, at)
@@ -172,11 +173,11 @@ pub fn NumberSet.last_up_to(self, number: Size) -> Size? {
 
   var at = number
   for level in 0..@levels {
+    // The search has passed no member.
     invariant @skips_none_up_to(number, level, at)
     invariant level < @levels and 0 <= at < width(@limit, level) * 64
 
     below = @words[@level_starts[level] + (at >> 6)] <<% (63 - (at & 63))
-    proof word_is_stored(self, level, at / 64)
     proof search_word_up_to(self, number, level, at)
     if below != 0 {
       at -= below.leading_zeros()

@@ -115,7 +115,6 @@ pub fn Region.zero(edit self, span: Span) -> ignorable Size {
 
     stale = @written[word] & mask(word, span.first, span.end())
     spec next = min(span.end(), word * 64 + 64)
-    proof range_list_join(span.first, done, next)
     proof count_in_word(old @written, word * 64, done, next, stale)
     @written[word] &= ~stale
     cleared += clear_pages(edit @bytes, @page_size, word * 64, stale)

@@ -81,11 +81,6 @@ proof fn members_are_marked(set: NumberSet, level: Int) {
   if level > 0 { members_are_marked(set, level - 1) }
 }
 
-proof fn word_is_stored(set: NumberSet, level: Int, at: Int) {
-  require 0 <= level < set.levels and 0 <= at < width(set.limit, level)
-  claim set.words.get(set.level_starts[level] + at) == set.word(level, at)
-}
-
 // The next lemmas are the moves of a search. Without them its proof is so slow that it can fail in
 // a program that imports this package.
 
@@ -132,7 +127,6 @@ proof fn descend_from(set: NumberSet, number: Int, level: Int, at: Int) {
   claim set.words.get(set.level_starts[level] + at) == set.word(level, at)
   claim set.is_set(level, found) and set.skips_none_from(number, level, found)
 
-  prove set.is_used(level, at)
   search_word_from(set, number, level, at * 64)
 }
 
@@ -144,7 +138,6 @@ proof fn descend_up_to(set: NumberSet, number: Int, level: Int, at: Int) {
   claim set.words.get(set.level_starts[level] + at) == set.word(level, at)
   claim set.is_set(level, found) and set.skips_none_up_to(number, level, found)
 
-  prove set.is_used(level, at)
   search_word_up_to(set, number, level, at * 64 + 63)
 }
 
@@ -153,9 +146,6 @@ proof fn none_is_past_the_top(set: NumberSet, number: Int, at: Int) {
   claim every other: Int { other < number or not set.holds(other) }
 
   members_are_marked(set, set.levels - 1)
-  prove every other: Int {
-    if set.holds(other) { ancestor(other, set.levels) == 0 }
-  }
 }
 
 proof fn lowest_from(word: u64, from: Int) {

@@ -43,8 +43,6 @@ proof fn run_ends_before(set: RunSet, page: Int) {
       and first + set.runs.length_at(first) == page
       and every later in first + 1..page { not set.starts.holds(later) }
   }
-
-  page_is_in_a_run(set, page - 1)
 }
 
 // Sets the flags of a span's pages.
