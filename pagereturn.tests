@@ -157,6 +157,24 @@ test "idle scraps are returned, and a busy buffer never faults again" {
   expect heap.page_state(each(-1, 100)) is none
 }
 
+test "a busy neighbor doesn't keep idle pages resident, at another buffer's cost" {
+  var heap = small(200)
+  runs = [1, 90, 1, 100].map(pages => heap.allocate(pages))
+  for at in [1, 3, 0] { heap.free(runs[at]) }
+  heap.tick(0s)
+
+  // The page in front of the 90 idle ones is used over and over, and so is the large buffer.
+  var faults = 0
+  for _ in 0..100 {
+    heap.free(heap.allocate(100))
+    heap.free(heap.allocate(1))
+    faults += heap.tick(100ms).page_faults
+  }
+
+  for page in 1..=90 { expect heap.page_state(page) == :returned }
+  expect faults == 0
+}
+
 test "the clock can't go back" {
   var heap = small(1)
   expect heap.tick(-1us) fails NegativeTime {}
