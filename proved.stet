@@ -97,6 +97,23 @@ pub fn a_freed_run_never_comes_back(edit heap: Allocator, run: Run, calls: [Call
   }
 }
 
+// Using a buffer makes no other page younger. Otherwise one that's used over and over could keep
+// idle pages resident for good.
+pub fn a_busy_buffer_shelters_no_page(edit heap: Allocator, pages: Int) -> Run {
+  claim if succeeds {
+    every page: Int {
+      if heap.is_dirty(page) and not result.has(page) {
+        heap.freed_at(page) == (old heap).freed_at(page)
+          and heap.freed_at(page) < heap.freed_at(result.first_page)
+      }
+    }
+  }
+
+  buffer = heap.allocate(pages)
+  heap.free(buffer)
+  buffer
+}
+
 // If it's left alone, ticks of a whole decay time go on until every idle page has gone back.
 pub fn all_idle_memory_goes_back(edit heap: Allocator, elapsed: Duration) {
   proved require elapsed >= heap.decay_time()
