@@ -20,7 +20,7 @@
 - The allowance is rounded up, so the last page of a spike stays until the curve's last step.
 - The curve counts pages, and doesn't follow each one. A reused page comes off the youngest count, whichever page it was.
 - Each tick takes only whole pages off those counts. So reuse lowers the allowance by at most a page for each page, and by as little as half of that if it comes a page to a tick.
-- A run that merges with newly freed pages is as young as they are. Allocation takes the front of a run, and a tick takes the back.
+- Allocation takes the front of a run, and a tick takes the back, so neither breaks a dirty run in two. An idle page therefore waits for any younger ones behind it in its run.
 - Of runs that fit equally well, the one that was last freed, split or merged is chosen.
 - Zeroed requests take dirty runs first too, even if those need clearing and a returned run wouldn't.
 - A page that was lent for writing is no longer known to be zero, even if nothing or only zeros were written.

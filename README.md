@@ -49,7 +49,7 @@ A page is **live** (allocated), **dirty** (free, but still resident) or **return
 When a fraction x of the decay time has passed since some pages were freed, 1 - (6x⁵ - 15x⁴ + 10x³) of them may stay: 99% at a tenth, half at a half, and 1% at nine tenths. The curve moves in 200 steps. Pages that are reused and freed again start over.
 
 ## Speed
-Allocating and freeing never walk the runs or their pages. There are two exceptions: zeroing visits the run's pages, and a run that's made of both kinds of page visits each dirty run in it. The tables take up to 53 bytes a page. These are from bench/main.stet (`stet build bench/main.stet -o tmp/bench`), on one core of a shared Xeon.
+Allocating and freeing never search through the runs, and take constant time on average. One call can take longer, since it visits each earlier `free` whose dirty pages it takes or merges with, which happens once for each. Zeroing visits the run's pages. The tables take up to 53 bytes a page. These are from bench/main.stet (`stet build bench/main.stet -o tmp/bench`), on one core of a shared Xeon.
 
 | Work | Time |
 |-|-|
@@ -66,7 +66,8 @@ These are proved for every region and every sequence of calls, down to the bitma
 - **A page that's known to be zero is never cleared again.** It stays known until some of its bytes are lent for writing. `cleared_pages` counts just the others.
 - **A request is refused only** if it's for less than a page, or no stretch of free pages is long enough. Otherwise it gets as many pages as it asked for.
 - **A refused call changes nothing,** and a freed run is refused for good.
-- **A tick returns only dirty pages, from the oldest runs first.** It returns as many as are over the allowance that it reports, up to its limit.
+- **A tick returns only dirty pages, oldest first.** It returns as many as are over the allowance that it reports, up to its limit. A page's age counts from when it was freed, or from when pages behind it last joined its dirty run.
+- **A busy buffer shelters no idle page.** Allocating a run and freeing it again makes no other page younger.
 - **All idle memory goes back** if ticks of a whole decay time are repeated until none is overdue. The curve's formula falls at every step, from keeping all to keeping none.
 - **The numbers are exact** in `stats()` and in a tick's report, apart from the allowance.
 - `allocate`, `allocate_zeroed`, `free` and `tick` always end, and never use the real heap.

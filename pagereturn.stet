@@ -185,6 +185,9 @@ pub fn Allocator.allocate(edit self, pages: Int) -> Run fails AllocateError {
     @has_taken(old self, result.span()) and identical(@region, old @region)
   }
 
+  // It leaves no dirty page just in front of the run.
+  claim if succeeds { not @is_dirty(result.span().first - 1) }
+
   // A dirty run that fits is always chosen, so nothing faults.
   claim if succeeds and (old self).has_dirty_room(pages) {
     (old @dirty).runs.holds_all(result.span()) and @page_faults == old @page_faults
@@ -215,6 +218,7 @@ pub fn Allocator.allocate_zeroed(edit self, pages: Int) -> Run fails AllocateErr
   claim (fails :invalid_size) == (pages < 1)
   claim succeeds == (pages >= 1 and (old self).has_room(pages))
   claim if succeeds { @has_taken(old self, result.span()) }
+  claim if succeeds { not @is_dirty(result.span().first - 1) }
   claim if succeeds and (old self).has_dirty_room(pages) {
     (old @dirty).runs.holds_all(result.span()) and @page_faults == old @page_faults
   }
@@ -296,10 +300,10 @@ pub fn Allocator.free(edit self, run: Run) fails RunError {
     }
   }
 
-  // Its pages and the dirty ones that they join are now the youngest. The rest keep their ages.
+  // Its pages and any dirty run just in front are now the youngest. The rest keep their ages.
   claim if succeeds {
     every page: Int {
-      if @dirty.runs.start_of(page) == @dirty.runs.start_of(run.first_page) {
+      if @dirty.runs.start_of(run.first_page) <= page < run.first_page + run.pages {
         @freed_at(page) == @freed_at(run.first_page)
       } else if @is_dirty(page) {
         @freed_at(page) == (old self).freed_at(page) and @freed_at(page) < @freed_at(run.first_page)
@@ -396,7 +400,7 @@ fn Allocator.return_oldest(edit self, pages: Size) {
 
   var returned = 0
   while returned < pages {
-    // Each pass takes from the oldest run that's left, and wipes what it took.
+    // Each pass takes from the oldest batch that's left, and wipes what it took.
     invariant @has_returned_oldest(old self)
     invariant @has_tables_for_every_page() and @has_wiped_returned_pages()
 

@@ -166,8 +166,7 @@ test "a busy neighbor doesn't keep idle pages resident, at another buffer's cost
   // The page in front of the 90 idle ones is used over and over, and so is the large buffer.
   var faults = 0
   for _ in 0..100 {
-    heap.free(heap.allocate(100))
-    heap.free(heap.allocate(1))
+    for buffer in [heap.allocate(100), heap.allocate(1)] { heap.free(buffer) }
     faults += heap.tick(100ms).page_faults
   }
 

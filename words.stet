@@ -13,7 +13,8 @@ pub spec fn Allocator.is_returned(self, page: Int) -> Bool {
 // known to be zero.
 pub spec fn Allocator.is_written(self, page: Int) -> Bool { @region.is_written(page) }
 
-// When a dirty page's run last got freed pages. A later time is a larger number.
+// When a dirty page was freed, or pages behind it last joined its run. A later time is a larger
+// number.
 pub spec fn Allocator.freed_at(self, page: Int) -> Int { @dirty.freed_at(page) }
 
 pub spec fn Allocator.count_dirty(self) -> Int {

@@ -1,28 +1,39 @@
 // The dirty pages, as runs that can be found by length for reuse, and by age for returning.
 //
-// Reuse takes the front of a run and returning takes the back. So when busy pages merge with idle
-// ones, the busy end is the last to go.
-import ./age_ring { AgeRing }
+// Reuse takes the front of a run and returning takes the back, so neither breaks a run in two.
+// Freed pages renew those in front of them in their run, and the ones behind keep their ages. So a
+// run gets older toward its back, and a busy buffer, which is at the front, renews only itself.
+import ./batches { Batches }
 import ./run_set { RunSet }
 import ./span { Pages, Span }
 
-pub type DirtyRuns { pub readonly runs: RunSet, ring: AgeRing }
-  claim @ring.capacity() == @runs.capacity()
-  claim @ring_has_every_run()
+pub type DirtyRuns { pub readonly runs: RunSet, batches: Batches }
+  claim @batches.capacity() == @runs.capacity()
+  claim @has_batches_for_every_run()
 
-spec fn DirtyRuns.ring_has_every_run(self) -> Bool {
+// Batches end only on dirty pages, and one ends where each run does.
+spec fn DirtyRuns.has_batches_for_every_run(self) -> Bool {
   opaque
   every page: Int {
-    (@ring.added_at(page) > 0) == (@holds(page) and @runs.start_of(page) == page)
+    if @batches.is_last(page) { @holds(page) } else { not @holds(page) or @holds(page + 1) }
   }
+}
+
+proof fn batch_is_dirty(dirty: DirtyRuns, page: Int) {
+  require dirty.holds(page)
+  decreases dirty.runs.capacity() - page
+  claim dirty.batches.is_last(dirty.batches.last_of(page))
+  claim every other in page..dirty.batches.last_of(page) + 1 { dirty.holds(other) }
+
+  if not dirty.batches.is_last(page) { batch_is_dirty(dirty, page + 1) }
 }
 
 pub spec fn DirtyRuns.holds(self, page: Int) -> Bool { @runs.holds(page) }
 
-// When a page's run last got freed pages. A later time is a larger number.
+// When a page was freed, or last renewed. A later time is a larger number.
 pub spec fn DirtyRuns.freed_at(self, page: Int) -> Int {
   opaque
-  @ring.added_at(@runs.start_of(page))
+  @batches.added_at(@batches.last_of(page))
 }
 
 // The span's pages have gone, and the others are all still there and as old as they were.
@@ -38,12 +49,12 @@ pub fn DirtyRuns.new(capacity: Pages) -> DirtyRuns {
   claim result.runs.capacity() == capacity and result.pages() == 0
   claim every page: Int { not result.holds(page) }
 
-  DirtyRuns { runs: RunSet.new(capacity), ring: AgeRing.new(capacity) }
+  DirtyRuns { runs: RunSet.new(capacity), batches: Batches.new(capacity) }
 }
 
 pub fn DirtyRuns.pages(self) -> Size { @runs.pages }
 
-// Adds freed pages. They and the dirty runs that they touch become the newest run.
+// Adds freed pages. They and any dirty run just in front of them become the newest batch.
 pub fn DirtyRuns.add(edit self, span: Span) {
   proved require span.pages >= 1 and span.end() <= @runs.capacity()
   proved require every page in span.first..span.end() { not @holds(page) }
@@ -51,7 +62,7 @@ pub fn DirtyRuns.add(edit self, span: Span) {
   claim every page: Int { @holds(page) == (span.has(page) or (old self).holds(page)) }
   claim every page: Int {
     if @holds(page) {
-      if @runs.start_of(page) == @runs.start_of(span.first) {
+      if @runs.start_of(span.first) <= page < span.end() {
         @freed_at(page) == @freed_at(span.first)
       } else {
         @freed_at(page) == (old self).freed_at(page) and @freed_at(page) < @freed_at(span.first)
@@ -60,9 +71,19 @@ pub fn DirtyRuns.add(edit self, span: Span) {
   }
 
   merged = @runs.add(span)
-  if merged.first < span.first { @ring.remove(merged.first) }
-  if merged.end() > span.end() { @ring.remove(span.end()) }
-  @ring.add_newest(merged.first)
+  @batches.remove_within(Span { first: merged.first, pages: span.first - merged.first })
+  @batches.add_newest(span.end() - 1)
+
+  // Every other page's batch ends where it did.
+  prove every page: Int {
+    if @holds(page) and not merged.first <= page < span.end() {
+      @batches.last_of(page) == (old @batches).last_of(page)
+        and not merged.first <= @batches.last_of(page) < span.end()
+        and @batches.is_last(@batches.last_of(page))
+    }
+  } by {
+    batch_is_dirty(old self, page)
+  }
 }
 
 // Takes pages from the shortest run that has enough.
@@ -106,7 +127,7 @@ pub fn DirtyRuns.take_within(edit self, span: Span) -> Size {
   taken
 }
 
-// Takes the oldest run, or as much of it as the limit allows.
+// Takes the oldest batch, or as much of it as the limit allows.
 pub fn DirtyRuns.take_oldest(edit self, limit: Size) -> Span {
   require limit >= 1
   proved require @pages() >= 1
@@ -118,29 +139,35 @@ pub fn DirtyRuns.take_oldest(edit self, limit: Size) -> Span {
     }
   }
 
-  // Some page is dirty, so the ring isn't empty.
+  // Some page is dirty, so there's a batch.
   proof run_set.pages_counts_members(@runs)
   prove any page in 0..@runs.capacity() { @holds(page) }
   prove every page: Int {
     if @holds(page) { @freed_at(page) > 0 }
+  } by {
+    batch_is_dirty(self, page)
   }
 
-  run = @runs.run_around(@ring.oldest())
-  prove every page in run.first..run.end() { @runs.start_of(page) == run.first }
-  pages = min(run.pages, limit)
-  taken = Span { first: run.end() - pages, pages }
+  last = @batches.oldest()
+  run = @runs.run_around(last)
+  taken = @batches.take_back(last, run.first, limit)
   @runs.remove(taken, run)
 
-  // Taking the back of a run leaves each other page's run starting where it did.
+  // Only the batch that was cut short ends at another page.
   prove every page: Int {
-    if @holds(page) { @runs.start_of(page) == (old @runs).start_of(page) }
+    if @holds(page) {
+      spec was = (old @batches).last_of(page)
+      @batches.last_of(page) == if was == last { taken.first - 1 } else { was }
+        and @batches.added_at(@batches.last_of(page)) == (old @batches).added_at(was)
+    }
+  } by {
+    batch_is_dirty(old self, page)
   }
 
-  if pages == run.pages { @ring.remove(run.first) }
   taken
 }
 
-// What's left of the run keeps its age.
+// What's left of the run keeps its ages.
 fn DirtyRuns.take_front(edit self, run: Span, pages: Pages) -> Span {
   proved require @runs.is_run(run) and 1 <= pages <= run.pages
   claim result == Span { first: run.first, pages } and @pages() == old @pages() - pages
@@ -148,6 +175,17 @@ fn DirtyRuns.take_front(edit self, run: Span, pages: Pages) -> Span {
 
   taken = Span { first: run.first, pages }
   @runs.remove(taken, run)
-  if pages < run.pages { @ring.move_start(run.first, taken.end()) } else { @ring.remove(run.first) }
+  @batches.remove_within(taken)
+
+  // Each page that's left is in the batch that it was.
+  prove every page: Int {
+    if @holds(page) {
+      @batches.last_of(page) == (old @batches).last_of(page)
+        and not taken.has(@batches.last_of(page))
+    }
+  } by {
+    batch_is_dirty(old self, page)
+  }
+
   taken
 }

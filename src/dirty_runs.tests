@@ -19,9 +19,9 @@ test "runs leave in the order that they were freed" {
   expect drain(edit dirty) == [(10, 2), (0, 5), (27, 3)]
 }
 
-test "a merged run is as young as its newest pages" {
+test "freed pages renew the run in front of them, and not the one behind" {
   var dirty = freed_in_order([(0, 2), (20, 1), (4, 2), (10, 1), (2, 2)])
-  expect drain(edit dirty) == [(20, 1), (10, 1), (0, 6)]
+  expect drain(edit dirty) == [(20, 1), (4, 2), (10, 1), (0, 4)]
 }
 
 test "a run keeps its age when either end is taken" {
@@ -29,6 +29,12 @@ test "a run keeps its age when either end is taken" {
   expect dirty.take_best_fit(3) == Span { first: 0, pages: 3 }
   expect dirty.take_oldest(2) == Span { first: 8, pages: 2 }
   expect drain(edit dirty) == [(3, 5), (20, 1)]
+}
+
+test "a request takes whole batches, and the front of the next" {
+  var dirty = freed_in_order([(6, 2), (20, 1), (3, 3), (10, 1), (2, 1), (0, 2)])
+  expect dirty.take_best_fit(4) == Span { first: 0, pages: 4 }
+  expect drain(edit dirty) == [(6, 2), (20, 1), (4, 2), (10, 1)]
 }
 
 test "a span takes the runs inside it, and the front of one that reaches out of it" {

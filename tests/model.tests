@@ -16,7 +16,7 @@ type Model {
   written: List<Bool>,
 
   // These are by page, and hold readings of `changes`.
-  freed_at: List<Int>,    // When its dirty run last got freed pages.
+  freed_at: List<Int>,    // When it was freed.
   dirty_at: List<Int>,    // When its dirty run was last freed, split or merged.
   stretch_at: List<Int>,  // The same for its stretch of free pages of either kind.
   changes: Int = 0,
@@ -135,7 +135,7 @@ fn Model.free(edit self, edit heap: Allocator, run: Run) {
   @stale.push(run)
   @states[run.first_page..run.first_page + run.pages].fill(:dirty)
   @note_change(run.first_page)
-  for page in @stretch_around(run.first_page, [:dirty]) { @freed_at[page] = @changes }
+  @freed_at[run.first_page..run.first_page + run.pages].fill(@changes)
   @frees.push(Event { step: @step(), pages: run.pages })
   @freed_since_tick += run.pages
 }
@@ -161,9 +161,10 @@ fn Model.count_changes(edit self) {
   @counted.grow_by(replace(edit @freed_since_tick, 0), @step())
 }
 
-// Returns the last page of the dirty run that has waited longest.
+// Of the pages that end a dirty run, returns the one that was freed longest ago.
 fn Model.return_oldest(edit self) {
-  (first, length) = @stretches([:dirty]).min_by(run => @freed_at[run.0]) else panic("it's dirty")
+  oldest = @stretches([:dirty]).min_by(((first, length)) => @freed_at[first + length - 1])
+  (first, length) = oldest else panic("it's dirty")
   last = first + length - 1
   @states[last] = :returned
   @wipe(last)

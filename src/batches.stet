@@ -1,0 +1,111 @@
+// Sorts pages into batches, each of which is consecutive pages of one age.
+//
+// Only a batch's last page is stored, and a page belongs to the first batch that ends at it or
+// after it. So taking pages from the front of a batch changes nothing here.
+import ./age_ring { AgeRing }
+import ./number_set { NumberSet }
+import ./span { Pages, Span }
+
+pub type Batches { lasts: NumberSet, ring: AgeRing }
+  claim @lasts.limit == @ring.capacity()
+  claim every page: Int { @lasts.holds(page) == @is_last(page) }
+
+pub spec fn Batches.capacity(self) -> Int { @ring.capacity() }
+
+// It's larger for a newer batch, and 0 if no batch ends at this page.
+pub spec fn Batches.added_at(self, last: Int) -> Int { @ring.added_at(last) }
+
+pub spec fn Batches.is_last(self, page: Int) -> Bool { @added_at(page) > 0 }
+
+// Where a page's batch ends. It's past the capacity's last page if there's no such batch.
+pub spec fn Batches.last_of(self, page: Int) -> Int {
+  decreases @capacity() - page
+  claim page <= result <= max(page, @capacity()) and (result >= @capacity() or @is_last(result))
+  claim every other in page..result { not @is_last(other) }
+
+  if page >= @capacity() or @is_last(page) { page } else { @last_of(page + 1) }
+}
+
+// Returns no batches, for pages below `capacity`.
+pub fn Batches.new(capacity: Pages) -> Batches {
+  claim result.capacity() == capacity
+  claim every page: Int { result.added_at(page) == 0 }
+
+  Batches { lasts: NumberSet.new(capacity), ring: AgeRing.new(capacity) }
+}
+
+// Forgets the batches that end in a span.
+pub fn Batches.remove_within(edit self, span: Span) {
+  proved require span.end() <= @capacity()
+  claim @capacity() == old @capacity()
+  claim every page: Int {
+    @added_at(page) == if span.has(page) { 0 } else { (old self).added_at(page) }
+  }
+
+  var from: Size = span.first
+  while from < span.end() and @lasts.first_from(from) is some(last) and last < span.end() {
+    invariant @capacity() == old @capacity() and span.first <= from <= span.end()
+    invariant @lasts.limit == @capacity()
+    invariant every page: Int { @lasts.holds(page) == @is_last(page) }
+    invariant every page: Int {
+      @added_at(page) == if span.first <= page < from { 0 } else { (old self).added_at(page) }
+    }
+
+    @lasts.remove(last)
+    @ring.remove(last)
+    from = last + 1
+  }
+}
+
+pub fn Batches.add_newest(edit self, last: Size) {
+  proved require last < @capacity() and not @is_last(last)
+  claim @capacity() == old @capacity()
+  claim every other: Int { (old self).added_at(other) < @added_at(last) }
+  claim every other: Int {
+    other == last or @added_at(other) == (old self).added_at(other)
+  }
+
+  @lasts.add(last)
+  @ring.add_newest(last)
+}
+
+// Returns the last page of the oldest batch. It means nothing if there are none.
+pub fn Batches.oldest(self) -> Size {
+  claim every last: Int {
+    if @is_last(last) { 0 < @added_at(result) <= @added_at(last) }
+  }
+
+  @ring.oldest()
+}
+
+// Takes up to `limit` pages off the back of the batch that ends at `last`, and none before `floor`.
+pub fn Batches.take_back(edit self, last: Size, floor: Size, limit: Size) -> Span {
+  proved require @is_last(last) and floor <= last and limit >= 1
+  claim @capacity() == old @capacity()
+  claim floor <= result.first and result.end() == last + 1 and 1 <= result.pages <= limit
+  claim every page in result.first..last { not (old self).is_last(page) }
+
+  // What's left of the batch keeps its age.
+  claim every page: Int {
+    @added_at(page)
+      == if page == last {
+        0
+      } else if page == result.first - 1 and page >= floor and not (old self).is_last(page) {
+        (old self).added_at(last)
+      } else {
+        (old self).added_at(page)
+      }
+  }
+
+  @lasts.remove(last)
+  start = if @lasts.last_up_to(last) is some(before) { max(before + 1, floor) } else { floor }
+  first = max(start, last + 1 - limit)
+  if start < first {
+    @lasts.add(first - 1)
+    @ring.move_last(last, first - 1)
+  } else {
+    @ring.remove(last)
+  }
+
+  Span { first, pages: last + 1 - first }
+}
