@@ -166,12 +166,28 @@ test "a busy neighbor doesn't keep idle pages resident, at another buffer's cost
   // The page in front of the 90 idle ones is used over and over, and so is the large buffer.
   var faults = 0
   for _ in 0..100 {
-    for buffer in [heap.allocate(100), heap.allocate(1)] { heap.free(buffer) }
+    heap.free(heap.allocate(100))
+    heap.free(heap.allocate(1))
     faults += heap.tick(100ms).page_faults
   }
 
   for page in 1..=90 { expect heap.page_state(page) == :returned }
   expect faults == 0
+}
+
+test "buffers that are used in turn are all kept" {
+  var heap = small(200)
+  runs = [90, 1, 100].map(pages => heap.allocate(pages))
+  for at in [0, 2] { heap.free(runs[at]) }
+  heap.tick(0s)
+
+  pause = each(0s, 50ms)
+  for _ in 0..200 {
+    heap.free(heap.allocate(100))
+    if pause > 0s { expect heap.tick(pause).pages_returned == 0 }
+    heap.free(heap.allocate(90))
+    expect heap.tick(100ms - pause).pages_returned == 0
+  }
 }
 
 test "the clock can't go back" {
