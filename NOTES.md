@@ -10,7 +10,7 @@
 2. If a dirty run fits my request, I get it, and pay for no page fault.
 3. Memory that I ask to be zeroed holds only zeros, and so does a returned page.
 4. A page that's known to be zero is never cleared again.
-5. Idle memory goes back along the curve: no sooner than it says, and all of it in the end.
+5. Idle memory goes back along the curve: no sooner than it says, and all of it in the end, whatever else is busy. Buffers that I keep reusing aren't returned in its place.
 6. A tick never returns more pages than its limit, and what it reports is exact.
 7. I'm refused memory only if no stretch of free pages is long enough.
 8. A call that's refused changes nothing, and a run that I've freed is refused for good.
@@ -18,7 +18,7 @@
 ## Other rules
 - Pages that were freed since the last tick count as freed at that tick, so they age by all of the next tick's time.
 - The allowance is rounded up, so the last page of a spike stays until the curve's last step.
-- The curve counts pages, and doesn't follow each one. A reused page comes off the youngest count, whichever page it was.
+- The curve counts pages by age. A reused page comes off the count for its own age, or if that's used up, off an older one. Its age is as README.md gives it for a tick.
 - Each tick takes only whole pages off those counts. So reuse lowers the allowance by at most a page for each page, and by as little as half of that if it comes a page to a tick.
 - Allocation takes the front of a run, and a tick takes the back, so neither breaks a dirty run in two. An idle page therefore waits for any younger ones behind it in its run.
 - Of runs that fit equally well, the one that was last freed, split or merged is chosen.

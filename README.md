@@ -49,13 +49,13 @@ A page is **live** (allocated), **dirty** (free, but still resident) or **return
 When a fraction x of the decay time has passed since some pages were freed, 1 - (6x⁵ - 15x⁴ + 10x³) of them may stay: 99% at a tenth, half at a half, and 1% at nine tenths. The curve moves in 200 steps. Pages that are reused and freed again start over.
 
 ## Speed
-Allocating and freeing never search through the runs, and take constant time on average. One call can take longer, since it visits each earlier `free` whose dirty pages it takes or merges with, which happens once for each. Zeroing visits the run's pages. The tables take up to 53 bytes a page. These are from bench/main.stet (`stet build bench/main.stet -o tmp/bench`), on one core of a shared Xeon.
+Allocating and freeing never search through the runs, and take constant time on average. One call can take longer, since it visits each earlier `free` whose dirty pages it takes or merges with, which happens once for each. Zeroing visits the run's pages. The tables take up to 65 bytes a page. These are from bench/main.stet (`stet build bench/main.stet -o tmp/bench`), on one core of a shared Xeon.
 
 | Work | Time |
 |-|-|
-| A free and an allocation, at random in a half-full region of 64 MiB | 150 ns |
-| The same in 4 GiB, and in 16 GiB, where the tables miss the cache | 360 ns, 490 ns |
-| A tick with nothing to return | 1 µs |
+| A free and an allocation, at random in a half-full region of 64 MiB | 270 ns |
+| The same in 4 GiB, and in 16 GiB, where the tables miss the cache | 750 ns, 880 ns |
+| A tick with nothing to return | 1.7 µs |
 | A tick that wipes and returns 1,024 scattered pages | 0.8 ms |
 
 ## What's proved, and what's tested

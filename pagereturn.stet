@@ -258,9 +258,8 @@ fn Allocator.take_dirty(edit self, pages: Pages) -> Span? {
 
   claim @free_runs.pages - @dirty.pages() == old @free_runs.pages - old @dirty.pages()
 
-  taken = try @dirty.take_best_fit(pages)
+  taken = try @dirty.take_best_fit(pages, edit @decay)
   @free_runs.remove(taken, @free_runs.run_around(taken.first))
-  @decay.note_reused(pages)
   taken
 }
 
@@ -280,8 +279,7 @@ fn Allocator.take_free(edit self, pages: Pages) -> Span? {
   taken = Span { first: stretch.first, pages }
   @free_runs.remove(taken, stretch)
 
-  reused = @dirty.take_within(taken)
-  @decay.note_reused(reused)
+  reused = @dirty.take_within(taken, edit @decay)
   count(edit @page_faults, pages - reused)
   taken
 }
@@ -320,8 +318,7 @@ pub fn Allocator.free(edit self, run: Run) fails RunError {
 
   @owners[run.first_page] = Owner {}
   @free_runs.add(run.span())
-  @dirty.add(run.span())
-  @decay.note_freed(run.pages)
+  @dirty.add(run.span(), edit @decay)
 }
 
 // Moves the clock on, and returns the dirty pages that the curve no longer allows, oldest first.

@@ -3,11 +3,16 @@
 // Only a batch's last page is stored, and a page belongs to the first batch that ends at it or
 // after it. So taking pages from the front of a batch changes nothing here.
 import ./age_ring { AgeRing }
+import ./decay { Decay }
 import ./number_set { NumberSet }
 import ./span { Pages, Span }
 
-pub type Batches { lasts: NumberSet, ring: AgeRing }
-  claim @lasts.limit == @ring.capacity()
+pub type Batches {
+  lasts: NumberSet,
+  ring: AgeRing,
+  freed_steps: List<Int>,  // The decay's step when each batch was freed, by its last page.
+}
+  claim @lasts.limit == @capacity() and @freed_steps.size == @capacity()
   claim every page: Int { @lasts.holds(page) == @is_last(page) }
 
 pub spec fn Batches.capacity(self) -> Int { @ring.capacity() }
@@ -31,7 +36,27 @@ pub fn Batches.new(capacity: Pages) -> Batches {
   claim result.capacity() == capacity
   claim every page: Int { result.added_at(page) == 0 }
 
-  Batches { lasts: NumberSet.new(capacity), ring: AgeRing.new(capacity) }
+  Batches {
+    lasts: NumberSet.new(capacity),
+    ring: AgeRing.new(capacity),
+    freed_steps: List.filled(capacity, 0),
+  }
+}
+
+// Tells the decay how old a span's pages are, as they're handed out again.
+pub fn Batches.note_reused(self, span: Span, edit decay: Decay) {
+  proved require any last in span.end() - 1..@capacity() { @is_last(last) }
+  claim decay.time == old decay.time
+
+  var first: Size = span.first
+  while first < span.end() {
+    decreases span.end() - first
+
+    last = @lasts.first_from(first) else panic("each page is in a batch")
+    end = min(last + 1, span.end())
+    decay.note_reused(end - first, @freed_steps[last])
+    first = end
+  }
 }
 
 // Forgets the batches that end in a span.
@@ -57,7 +82,7 @@ pub fn Batches.remove_within(edit self, span: Span) {
   }
 }
 
-pub fn Batches.add_newest(edit self, last: Size) {
+pub fn Batches.add_newest(edit self, last: Size, freed_step: Int) {
   proved require last < @capacity() and not @is_last(last)
   claim @capacity() == old @capacity()
   claim every other: Int { (old self).added_at(other) < @added_at(last) }
@@ -67,6 +92,7 @@ pub fn Batches.add_newest(edit self, last: Size) {
 
   @lasts.add(last)
   @ring.add_newest(last)
+  @freed_steps[last] = freed_step
 }
 
 // Returns the last page of the oldest batch. It means nothing if there are none.
@@ -103,6 +129,7 @@ pub fn Batches.take_back(edit self, last: Size, floor: Size, limit: Size) -> Spa
   if start < first {
     @lasts.add(first - 1)
     @ring.move_last(last, first - 1)
+    @freed_steps[first - 1] = @freed_steps[last]
   } else {
     @ring.remove(last)
   }

@@ -3,8 +3,8 @@
 // Freed pages are counted by age, in steps of a 200th of the decay time. Each age may keep a share
 // of its pages, which falls from all to none along the smootherstep curve.
 //
-// Pages that are reused come off the youngest counts. So a working set that's freed and reused over
-// and over stays young, and is counted only once, so that it can't shelter idle pages.
+// Pages that are reused come off the count for their own age. So a working set that's freed and
+// reused over and over stays young, and each of its pages is counted just once.
 import ./span { Pages }
 
 const steps = 200
@@ -31,12 +31,11 @@ const shares: List<Int> = List.filled_by(steps, age => share_kept(age))
 
 pub type Decay {
   pub readonly time: Duration,
+  // The time, in steps. A longer jump than the decay time is cut short.
+  pub readonly step: Int = 0,
   progress: Int = 0,  // Toward the next step, which comes when this reaches `time` in microseconds.
   freed: [Int; steps] = [0; steps],  // By age. Returning a page doesn't take it out of here.
-
-  // Allocating and freeing only update these, and `advance` moves them into `freed`.
-  newly_freed: Size = 0,
-  reused: Size = 0,
+  reused: [Size; steps] = [0; steps],  // By age. `advance` takes these out of `freed`.
 }
   claim @time >= 0s and @progress >= 0
   claim every pages in @freed { pages >= 0 }
@@ -47,13 +46,17 @@ pub fn Decay.new(time: Duration) -> Decay {
   Decay { time }
 }
 
-pub fn Decay.note_freed(edit self, pages: Pages) { @newly_freed += pages }
+pub fn Decay.note_freed(edit self, pages: Pages) { @freed[0] += pages }
 
-// Notes that dirty pages were handed out again.
-pub fn Decay.note_reused(edit self, pages: Pages) {
-  newest = min(pages, @newly_freed)
-  @newly_freed -= newest
-  @reused += pages - newest
+// Notes that dirty pages were handed out again, and at which step they had been freed.
+pub fn Decay.note_reused(edit self, pages: Pages, freed_step: Int) {
+  age = @step - freed_step
+  if age >= steps { return }
+
+  // These need no rounding. Taking them off at once keeps the counts small if there's no tick.
+  newest = if age == 0 { min(pages, @freed[0]) } else { 0 }
+  @freed[0] -= newest
+  @reused[age] += pages - newest
 }
 
 // Moves the clock on, and returns how many dirty pages may now stay.
@@ -64,6 +67,7 @@ pub fn Decay.advance(edit self, elapsed: Duration) -> Int {
 
   @settle()
   passed = @count_steps(elapsed)
+  @step += passed
   @freed.copy_items(0, passed, steps - passed)
   @freed[..passed].fill(0)
 
@@ -75,21 +79,22 @@ pub fn Decay.advance(edit self, elapsed: Duration) -> Int {
 
 // Each reused page lowers the allowance by up to one page. An age that has half decayed counts two
 // pages for each that it still keeps, so it loses two. Only whole pages are lost, which errs toward
-// keeping memory. Any reused pages that are left over were already past the curve.
+// keeping memory. If more pages are reused than their age keeps, older ones went back in their
+// place, so the rest come off the older counts. They never come off a younger one.
 fn Decay.settle(edit self) {
-  var owed = i128(replace(edit @reused, 0)) * whole
+  var owed: i128 = 0
   for age in 0..steps {
+    if owed == 0 and @reused[age] == 0 { continue }
+
+    owed += i128(replace(edit @reused[age], 0)) * whole
     kept = i128(@freed[age]) * shares[age]
     if kept > owed {
-      @freed[age] -= Int(owed / shares[age])
-      break
+      @freed[age] -= Int(replace(edit owed, 0) / shares[age])
+    } else {
+      owed -= kept
+      @freed[age] = 0
     }
-
-    owed -= kept
-    @freed[age] = 0
   }
-
-  @freed[0] += replace(edit @newly_freed, 0)
 }
 
 // Returns by how many steps the pages age. Part of a step is carried over to the next call.

@@ -36,11 +36,12 @@ test "each spike decays from when it was freed" {
 }
 
 test "a working set is kept, and doesn't shelter the rest of a spike" {
-  var decay = after_spike(1000, 10s), kept = 0
+  var decay = after_spike(1000, 10s), kept = 0, freed_step = 0
   for _ in 0..100 {
     for _ in 0..5 {
-      decay.note_reused(30)
+      decay.note_reused(30, freed_step)
       decay.note_freed(30)
+      freed_step = decay.step
     }
 
     kept = decay.advance(100ms)
@@ -52,12 +53,21 @@ test "a working set is kept, and doesn't shelter the rest of a spike" {
 test "pages that are reused halfway down start again, and leave no allowance behind" {
   var decay = after_spike(1000, 10s)
   expect decay.advance(5s) == 500
-  decay.note_reused(200)
+  decay.note_reused(200, 0)
   expect decay.advance(0s) == 300
-  decay.note_reused(300)
+  decay.note_reused(300, 0)
   decay.note_freed(500)
   expect decay.advance(0s) == 500
   expect decay.advance(5s) == 250
+}
+
+test "reusing old pages leaves younger ones their whole curve" {
+  var decay = after_spike(1000, 10s)
+  expect decay.advance(each(5s, 10s, 1h)) <= 500
+  decay.note_freed(400)
+  decay.note_reused(each(500, 1000), 0)
+  expect decay.advance(0s) == 400
+  expect decay.advance(5s) == 200
 }
 
 test "reuse takes only whole pages off a count, and never more than it should" {
@@ -65,12 +75,12 @@ test "reuse takes only whole pages off a count, and never more than it should" {
   expect decay.advance(4s) == 68_256
 
   // Each counted page now stands for 0.68 of one. These 100 together cover 146 of them.
-  decay.note_reused(100)
+  decay.note_reused(100, 0)
   expect decay.advance(0s) == 68_157
 
   // One for each tick covers just one of them.
   for _ in 0..100 {
-    decay.note_reused(1)
+    decay.note_reused(1, 0)
     _ = decay.advance(0s)
   }
 

@@ -4,6 +4,7 @@
 // Freed pages renew those in front of them in their run, and the ones behind keep their ages. So a
 // run gets older toward its back, and a busy buffer, which is at the front, renews only itself.
 import ./batches { Batches }
+import ./decay { Decay }
 import ./run_set { RunSet }
 import ./span { Pages, Span }
 
@@ -55,9 +56,10 @@ pub fn DirtyRuns.new(capacity: Pages) -> DirtyRuns {
 pub fn DirtyRuns.pages(self) -> Size { @runs.pages }
 
 // Adds freed pages. They and any dirty run just in front of them become the newest batch.
-pub fn DirtyRuns.add(edit self, span: Span) {
+pub fn DirtyRuns.add(edit self, span: Span, edit decay: Decay) {
   proved require span.pages >= 1 and span.end() <= @runs.capacity()
   proved require every page in span.first..span.end() { not @holds(page) }
+  claim decay.time == old decay.time
   claim @runs.capacity() == old @runs.capacity() and @pages() == old @pages() + span.pages
   claim every page: Int { @holds(page) == (span.has(page) or (old self).holds(page)) }
   claim every page: Int {
@@ -72,7 +74,8 @@ pub fn DirtyRuns.add(edit self, span: Span) {
 
   merged = @runs.add(span)
   @batches.remove_within(Span { first: merged.first, pages: span.first - merged.first })
-  @batches.add_newest(span.end() - 1)
+  @batches.add_newest(span.end() - 1, decay.step)
+  decay.note_freed(span.pages)
 
   // Every other page's batch ends where it did.
   prove every page: Int {
@@ -87,27 +90,29 @@ pub fn DirtyRuns.add(edit self, span: Span) {
 }
 
 // Takes pages from the shortest run that has enough.
-pub fn DirtyRuns.take_best_fit(edit self, pages: Pages) -> Span? {
+pub fn DirtyRuns.take_best_fit(edit self, pages: Pages, edit decay: Decay) -> Span? {
   proved require 1 <= pages <= @runs.capacity()
+  claim decay.time == old decay.time
   claim if result is some(taken) {
     taken.pages == pages
       and (old @runs).holds_all(taken)
       and @is_without(old self, taken)
       and @pages() == old @pages() - pages
   } else {
-    identical(self, old self)
+    identical(self, old self) and identical(decay, old decay)
   }
 
   claim every span: Span {
     if span.pages >= pages and (old @runs).holds_all(span) { result is not none }
   }
 
-  @take_front(try @runs.best_fit(pages), pages)
+  @take_front(try @runs.best_fit(pages), pages, edit decay)
 }
 
 // Takes all the dirty pages of a span, and returns how many there were.
-pub fn DirtyRuns.take_within(edit self, span: Span) -> Size {
+pub fn DirtyRuns.take_within(edit self, span: Span, edit decay: Decay) -> Size {
   proved require span.end() <= @runs.capacity() and not @holds(span.first - 1)
+  claim decay.time == old decay.time
   claim @is_without(old self, span) and result == old @pages() - @pages()
 
   var taken = 0
@@ -121,7 +126,7 @@ pub fn DirtyRuns.take_within(edit self, span: Span) -> Size {
 
     invariant every page: Int { span.has(page) or @holds(page) == (old self).holds(page) }
 
-    taken += @take_front(run, min(run.pages, span.end() - run.first)).pages
+    taken += @take_front(run, min(run.pages, span.end() - run.first), edit decay).pages
   }
 
   taken
@@ -168,12 +173,15 @@ pub fn DirtyRuns.take_oldest(edit self, limit: Size) -> Span {
 }
 
 // What's left of the run keeps its ages.
-fn DirtyRuns.take_front(edit self, run: Span, pages: Pages) -> Span {
+fn DirtyRuns.take_front(edit self, run: Span, pages: Pages, edit decay: Decay) -> Span {
   proved require @runs.is_run(run) and 1 <= pages <= run.pages
+  claim decay.time == old decay.time
   claim result == Span { first: run.first, pages } and @pages() == old @pages() - pages
   claim @is_without(old self, result)
 
   taken = Span { first: run.first, pages }
+  prove @batches.is_last(run.end() - 1)
+  @batches.note_reused(taken, edit decay)
   @runs.remove(taken, run)
   @batches.remove_within(taken)
 

@@ -23,8 +23,8 @@ type Model {
 
   // The curve's step when each counted page was freed, oldest first.
   counted: List<Int> = [],
-  freed_since_tick: Int = 0,
-  reused_since_tick: Int = 0,
+  freed_step: List<Int>,   // By page. It's the step when it or pages behind it were last freed.
+  reused: List<Int> = [],  // That step, for each page that's been reused since the last tick.
   live: List<Run> = [],
   stale: List<Run> = [],
   frees: List<Event> = [],
@@ -84,6 +84,14 @@ fn Model.wipe(edit self, page: Int) {
   @written[page] = false
 }
 
+fn Model.note_reused(edit self, freed_step: Int) {
+  if freed_step == @step() and @counted.last() == freed_step {
+    _ = @counted.pop()
+  } else {
+    @reused.push(freed_step)
+  }
+}
+
 fn Model.allocate(edit self, edit heap: Allocator, pages: Int, is_zeroed: Bool) {
   choice = @choice(pages)
   run = (if is_zeroed { heap.allocate_zeroed(pages) } else { heap.allocate(pages) }) catch e {
@@ -98,11 +106,8 @@ fn Model.allocate(edit self, edit heap: Allocator, pages: Int, is_zeroed: Bool) 
   @faults += faults
   @unreported_faults += faults
   @reuses.push(Event { step: @step(), pages: pages - faults })
-  for _ in faults..pages {
-    if @freed_since_tick > 0 { @freed_since_tick -= 1 } else { @reused_since_tick += 1 }
-  }
-
   for page in first..first + pages {
+    if @states[page] == :dirty { @note_reused(@freed_step[page]) }
     @states[page] = :live
     if is_zeroed and @written[page] {
       @wipe(page)
@@ -137,7 +142,10 @@ fn Model.free(edit self, edit heap: Allocator, run: Run) {
   @note_change(run.first_page)
   @freed_at[run.first_page..run.first_page + run.pages].fill(@changes)
   @frees.push(Event { step: @step(), pages: run.pages })
-  @freed_since_tick += run.pages
+  @counted.grow_by(run.pages, @step())
+  for page in @stretch_around(run.first_page, [:dirty]) {
+    if page < run.first_page + run.pages { @freed_step[page] = @step() }
+  }
 }
 
 const whole_page = curve_steps.pow(5)
@@ -149,16 +157,22 @@ fn Model.share(self, freed_step: Int) -> Int {
   6 * left.pow(5) - 15 * left.pow(4) * curve_steps + 10 * left.pow(3) * curve_steps.pow(2)
 }
 
-// Reuse stops the youngest pages from being counted, for as long as that doesn't cost the allowance
-// more than a page for each that was reused.
-fn Model.count_changes(edit self) {
-  var owed = replace(edit @reused_since_tick, 0) * whole_page
-  while @counted.last() is some(youngest) and @share(youngest) <= owed {
-    owed -= @share(youngest)
-    _ = @counted.pop()
+// Reuse stops pages of the same age from being counted, and then older ones, for as long as that
+// doesn't cost the allowance more than a page for each that was reused.
+fn Model.count_reuse(edit self) {
+  var owed = 0
+  for at, step in reverse copy @counted {
+    owed += @reused.count(freed_step => freed_step >= step) * whole_page
+    @reused.retain(freed_step => freed_step < step)
+    if @share(step) <= owed {
+      owed -= @share(step)
+      _ = @counted.remove(at)
+    } else {
+      owed = 0
+    }
   }
 
-  @counted.grow_by(replace(edit @freed_since_tick, 0), @step())
+  @reused.clear()
 }
 
 // Of the pages that end a dirty run, returns the one that was freed longest ago.
@@ -186,7 +200,7 @@ fn Model.curve(self) -> F64 {
 fn Model.count(self, wanted: PageState) -> Int { @states.count(state => state == wanted) }
 
 fn Model.tick(edit self, edit heap: Allocator, elapsed_ms: Int) {
-  @count_changes()
+  @count_reuse()
   @now_ms += elapsed_ms
   report = heap.tick(elapsed_ms * 1ms)
   allowed = @counted.sum(step => @share(step)).ceil_div(whole_page)
@@ -284,6 +298,7 @@ test "the allocator agrees with a plain model, and ends by returning everything"
       bytes: List.filled(pages * page_size, u8(0)),
       written: List.filled(pages, false),
       freed_at: List.filled(pages, 0),
+      freed_step: List.filled(pages, 0),
       dirty_at: List.filled(pages, 0),
       stretch_at: List.filled(pages, 0),
     }
