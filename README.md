@@ -64,9 +64,10 @@ These are proved for every region and every sequence of calls, down to the bitma
 - **Dirty pages come first.** If enough dirty pages lie side by side, a request gets only dirty pages, and causes no fault.
 - **Zeros are zeros.** A zeroed run holds only zeros, and so does a returned page.
 - **A page that's known to be zero is never cleared again.** It stays known until some of its bytes are lent for writing. `cleared_pages` counts just the others.
+- **The best fit is chosen.** A request gets the front of a shortest dirty run that fits, or if there's none, of a shortest free stretch that does.
 - **A request is refused only** if it's for less than a page, or no stretch of free pages is long enough. Otherwise it gets as many pages as it asked for.
 - **A refused call changes nothing,** and a freed run is refused for good.
-- **A tick returns only dirty pages, oldest first.** It returns as many as are over the allowance that it reports, up to its limit. A page's age counts from when it was freed, or from when pages behind it last joined its dirty run.
+- **A tick returns only dirty pages, oldest first.** It returns as many as are over the allowance that it reports, up to its limit, and takes only the backs of runs. A page's age counts from when it was freed, or from when pages behind it last joined its dirty run.
 - **A busy buffer shelters no idle page.** Allocating a run and freeing it again makes no other page younger.
 - **All idle memory goes back** if ticks of a whole decay time are repeated until none is overdue. The curve's formula falls at every step, from keeping all to keeping none.
 - **The numbers are exact** in `stats()` and in a tick's report, apart from the allowance.
@@ -74,7 +75,7 @@ These are proved for every region and every sequence of calls, down to the bitma
 
 The proofs stop at these, which are only tested. tests/model.tests predicts every answer from a plain model with a state for each page, and test/large.stet drives two million pages.
 - **The allowance** after any shorter tick: that it follows the curve, and how reuse lowers it. So memory going back no sooner than the curve says, and all of it going back over many short ticks, are only tested.
-- **Which of the fitting runs is chosen.** The search is proved to find a shortest one. That the allocator hands out the front of that one, how ties are broken, and that a tick takes the back of a run are only tested.
+- **Which run is chosen** when several fit equally well.
 
 Each call checks at run time that its run is live and its bytes are inside the run, and refuses it otherwise. The counts of allocations, faults and cleared pages, and the decay's bookkeeping in src/decay.stet, are checked at run time too, and would panic if a number went out of range. It's proved that nothing else in a call can panic, though `Allocator.new` can run out of memory.
 

@@ -185,7 +185,8 @@ pub fn Allocator.allocate(edit self, pages: Int) -> Run fails AllocateError {
     @has_taken(old self, result.span()) and identical(@region, old @region)
   }
 
-  // It leaves no dirty page just in front of the run.
+  // It takes the best fit, and leaves no dirty page just in front of the run.
+  claim if succeeds { (old self).is_best_choice(result.span()) }
   claim if succeeds { not @is_dirty(result.span().first - 1) }
 
   // A dirty run that fits is always chosen, so nothing faults.
@@ -218,6 +219,7 @@ pub fn Allocator.allocate_zeroed(edit self, pages: Int) -> Run fails AllocateErr
   claim (fails :invalid_size) == (pages < 1)
   claim succeeds == (pages >= 1 and (old self).has_room(pages))
   claim if succeeds { @has_taken(old self, result.span()) }
+  claim if succeeds { (old self).is_best_choice(result.span()) }
   claim if succeeds { not @is_dirty(result.span().first - 1) }
   claim if succeeds and (old self).has_dirty_room(pages) {
     (old @dirty).runs.holds_all(result.span()) and @page_faults == old @page_faults
@@ -256,6 +258,10 @@ fn Allocator.take_dirty(edit self, pages: Pages) -> Span? {
     identical(self, old self)
   }
 
+  claim if result is some(taken) {
+    (old @dirty).runs.is_best_fit(taken) and not @is_dirty(taken.first - 1)
+  }
+
   claim @free_runs.pages - @dirty.pages() == old @free_runs.pages - old @dirty.pages()
 
   taken = try @dirty.take_best_fit(pages, edit @decay)
@@ -270,6 +276,10 @@ fn Allocator.take_free(edit self, pages: Pages) -> Span? {
     taken.pages == pages and @has_taken(old self, taken)
   } else {
     identical(self, old self)
+  }
+
+  claim if result is some(taken) {
+    (old @free_runs).is_best_fit(taken) and not @is_dirty(taken.first - 1)
   }
 
   claim @page_faults + @free_runs.pages - @dirty.pages()
@@ -361,7 +371,7 @@ pub fn Allocator.tick(edit self, elapsed: Duration) -> ignorable TickReport fail
   }
 
   // Only dirty pages go back, oldest first, and they become known to be zero.
-  claim @has_returned_oldest(old self)
+  claim @has_returned_oldest(old self) and @has_split_no_run(old self)
   claim every page: Int {
     @is_written(page) == ((old self).is_written(page) and not @is_returned(page))
   }
@@ -385,7 +395,7 @@ pub fn Allocator.tick(edit self, elapsed: Duration) -> ignorable TickReport fail
 fn Allocator.return_oldest(edit self, pages: Size) {
   proved require pages <= @dirty.pages()
   claim @dirty.pages() == old @dirty.pages() - pages
-  claim @has_returned_oldest(old self)
+  claim @has_returned_oldest(old self) and @has_split_no_run(old self)
   claim @region.page_size == old @region.page_size
   claim every page: Int {
     @is_written(page) == ((old self).is_written(page) and not @is_returned(page))
@@ -398,7 +408,7 @@ fn Allocator.return_oldest(edit self, pages: Size) {
   var returned = 0
   while returned < pages {
     // Each pass takes from the oldest batch that's left, and wipes what it took.
-    invariant @has_returned_oldest(old self)
+    invariant @has_returned_oldest(old self) and @has_split_no_run(old self)
     invariant @has_tables_for_every_page() and @has_wiped_returned_pages()
 
     idle = @dirty.take_oldest(pages - returned)

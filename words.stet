@@ -58,6 +58,16 @@ pub spec fn Allocator.has_dirty_room(self, pages: Int) -> Bool {
   any span: Span { span.pages == pages and @dirty.runs.holds_all(span) }
 }
 
+// Whether the span is the front of the shortest dirty run that's long enough, or if there's none,
+// of the shortest such stretch of free pages.
+spec fn Allocator.is_best_choice(self, span: Span) -> Bool {
+  if @has_dirty_room(span.pages) {
+    @dirty.runs.is_best_fit(span)
+  } else {
+    @free_runs.is_best_fit(span)
+  }
+}
+
 // The span's pages were free and now aren't, and every other page is in the state that it was.
 spec fn Allocator.has_taken(self, before: Allocator, span: Span) -> Bool {
   before.free_runs.holds_all(span) and @dirty.is_without(before.dirty, span) and every page: Int {
@@ -80,6 +90,13 @@ spec fn Allocator.has_returned_oldest(self, before: Allocator) -> Bool {
         }
       }
     }
+}
+
+// Pages have left dirty runs only at the back.
+spec fn Allocator.has_split_no_run(self, before: Allocator) -> Bool {
+  every page: Int {
+    if before.is_dirty(page) and @is_dirty(page + 1) { @is_dirty(page) }
+  }
 }
 
 spec fn Allocator.has_same_options(self, before: Allocator) -> Bool {

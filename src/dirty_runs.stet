@@ -11,12 +11,20 @@ import ./span { Pages, Span }
 pub type DirtyRuns { pub readonly runs: RunSet, batches: Batches }
   claim @batches.capacity() == @runs.capacity()
   claim @has_batches_for_every_run()
+  claim @gets_older_toward_the_back()
 
 // Batches end only on dirty pages, and one ends where each run does.
 spec fn DirtyRuns.has_batches_for_every_run(self) -> Bool {
   opaque
   every page: Int {
     if @batches.is_last(page) { @holds(page) } else { not @holds(page) or @holds(page + 1) }
+  }
+}
+
+spec fn DirtyRuns.gets_older_toward_the_back(self) -> Bool {
+  opaque
+  every last: Int {
+    if @batches.is_last(last) and @holds(last + 1) { @freed_at(last + 1) < @batches.added_at(last) }
   }
 }
 
@@ -87,6 +95,22 @@ pub fn DirtyRuns.add(edit self, span: Span, edit decay: Decay) {
   } by {
     batch_is_dirty(old self, page)
   }
+
+  prove every page: Int {
+    if @holds(page) and not merged.first <= page < span.end() {
+      @freed_at(page) == (old self).freed_at(page)
+        and @freed_at(page) < @batches.added_at(span.end() - 1)
+    }
+  }
+
+  // So does every other batch, and what lies behind it is as it was.
+  prove every last: Int {
+    if @batches.is_last(last) and last != span.end() - 1 and @holds(last + 1) {
+      (old @batches).is_last(last)
+        and (old self).holds(last + 1)
+        and not merged.first <= last + 1 < span.end()
+    }
+  }
 }
 
 // Takes pages from the shortest run that has enough.
@@ -96,6 +120,8 @@ pub fn DirtyRuns.take_best_fit(edit self, pages: Pages, edit decay: Decay) -> Sp
   claim if result is some(taken) {
     taken.pages == pages
       and (old @runs).holds_all(taken)
+      and (old @runs).is_best_fit(taken)
+      and not @holds(taken.first - 1)
       and @is_without(old self, taken)
       and @pages() == old @pages() - pages
   } else {
@@ -138,6 +164,7 @@ pub fn DirtyRuns.take_oldest(edit self, limit: Size) -> Span {
   proved require @pages() >= 1
   claim 1 <= result.pages <= limit and @pages() == old @pages() - result.pages
   claim (old @runs).holds_all(result) and @is_without(old self, result)
+  claim not (old self).holds(result.end())
   claim every gone in result.first..result.end() {
     every page: Int {
       if (old self).holds(page) { (old self).freed_at(gone) <= (old self).freed_at(page) }

@@ -33,6 +33,16 @@ pub spec fn RunSet.is_run(self, run: Span) -> Bool {
     and not @holds(run.end())
 }
 
+// Whether these pages are the front of a run, and no shorter run has as many.
+pub spec fn RunSet.is_best_fit(self, span: Span) -> Bool {
+  opaque
+  any run: Span {
+    @is_run(run) and run.first == span.first and run.pages >= span.pages and every other: Span {
+      if @is_run(other) and other.pages >= span.pages { other.pages >= run.pages }
+    }
+  }
+}
+
 // The first page of the run that holds this one.
 pub spec fn RunSet.start_of(self, page: Int) -> Int {
   decreases page
@@ -80,6 +90,8 @@ pub fn RunSet.best_fit(self, pages: Pages) -> Span? {
   claim every other: Span {
     if other.pages >= pages and @is_run(other) { result is some(run) and run.pages <= other.pages }
   }
+
+  claim if result is some(run) { @is_best_fit(Span { first: run.first, pages }) }
 
   @runs.best_fit(pages)
 }
