@@ -10,13 +10,14 @@
 2. If a dirty run fits my request, I get it, and pay for no page fault.
 3. Memory that I ask to be zeroed holds only zeros, and so does a returned page.
 4. A page that's known to be zero is never cleared again.
-5. Idle memory goes back along the curve: no sooner than it says, and all of it in the end, whatever else is busy. Buffers that I keep reusing aren't returned in its place.
+5. Idle memory goes back along the curve: no sooner than it says, to within one of its 200 steps, and all of it in the end, whatever else is busy. Buffers that I keep reusing aren't returned in its place.
 6. A tick never returns more pages than its limit, and what it reports is exact.
 7. I'm refused memory only if no stretch of free pages is long enough.
 8. A call that's refused changes nothing, and a run that I've freed is refused for good.
 
 ## Other rules
 - Pages that were freed since the last tick count as freed at that tick, so they age by all of the next tick's time.
+- Pages count as freed at the start of the curve's current step, so they can go back up to a 200th of the decay time early.
 - The allowance is rounded up, so the last page of a spike stays until the curve's last step.
 - The curve counts pages by age. A reused page comes off the count for its own age, or if that's used up, off an older one. Its age is as README.md gives it for a tick.
 - Each tick takes only whole pages off those counts. So reuse lowers the allowance by at most a page for each page, and by as little as half of that if it comes a page to a tick.

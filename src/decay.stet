@@ -71,7 +71,7 @@ pub fn Decay.advance(edit self, elapsed: Duration) -> Int {
   @freed.copy_items(0, passed, steps - passed)
   @freed[..passed].fill(0)
 
-  // Rounding up keeps the last page for the whole decay time.
+  // Rounding up keeps the last page until the curve's last step.
   var kept: i128 = 0
   for age, pages in @freed { kept += i128(pages) * shares[age] }
   Int((kept + whole - 1) / whole)

@@ -27,6 +27,37 @@ test "how the time is cut into ticks makes no difference" (ticks: List<u16>) {
   }
 }
 
+// The curve as README.md gives it, with no steps.
+fn smooth_share(idle: Duration, time: Duration) -> F64 {
+  x = (idle.float_seconds() / time.float_seconds()).clamp(0.0, 1.0)
+  1.0 - (6.0 * x.powi(5) - 15.0 * x.powi(4) + 10.0 * x.powi(3))
+}
+
+test "a spike is within a step of the smooth curve, whenever it ends" (
+  start: u16,
+  ticks: List<u16>,
+) {
+  time = 333ms
+  step = time / steps
+  var decay = Decay.new(time), idle = 0s
+  _ = decay.advance(Int(start) * 1us)
+  decay.note_freed(1_000_000)
+  for micros in ticks {
+    idle += Int(micros) * 1us
+    kept = F64(decay.advance(Int(micros) * 1us))
+    expect kept >= 1e6 * smooth_share(idle + step, time)
+    expect kept <= 1e6 * smooth_share(idle - step, time) + 1.0
+  }
+}
+
+test "pages that are freed late in a step age by all of it" {
+  var decay = Decay.new(10s)
+  _ = decay.advance(49ms)
+  decay.note_freed(1000)
+  expect decay.advance(4951ms) == 500
+  expect decay.advance(5s) == 0
+}
+
 test "each spike decays from when it was freed" {
   var decay = after_spike(1000, 10s)
   expect decay.advance(5s) == 500
