@@ -32,6 +32,22 @@ fn fragment_everything() {
   check(heap.stats().page_faults == pages + pages / 4, "only returned pages fault")
 }
 
+// Makes one dirty run from two million ages, by freeing it from the back. It's then merged with the
+// page behind it, or else handed out a page at a time.
+fn free_backward(merges: Bool) {
+  pages = 1 << 21
+  var heap = Allocator.new(Options { pages, page_size: 1 })
+  runs = List.filled_by(pages, _ => heap.allocate(1))
+  for at in reverse 0..pages - 1 { heap.free(runs[at]) }
+  if merges { heap.free(runs[pages - 1]) }
+
+  for at in 0..pages - 1 {
+    check(heap.allocate(1).first_page == at, "the front is handed out")
+  }
+
+  check(heap.stats().page_faults == pages, "no page faults twice")
+}
+
 // Uses the last page of a region whose offsets don't fit in 32 bits.
 fn reach_past_four_gibibytes() {
   pages = (1 << 20) + 1
@@ -47,5 +63,6 @@ fn reach_past_four_gibibytes() {
 
 fn main() {
   fragment_everything()
+  for merges in [true, false] { free_backward(merges) }
   reach_past_four_gibibytes()
 }
