@@ -1,6 +1,10 @@
 # Notes
 
 ## Open questions about the spec
+- **Should a run from another allocator always be refused?** Here it's accepted if this allocator has a live run with the same pages that came at the same place in its order of allocations, as is likely when two do the same work. Freeing it then frees that run, and a tick wipes its data. Starting each allocator's serial numbers at a random one would stop that, but every importer would have to grant `may use Random`.
+- **If no dirty run fits, should a mostly dirty stretch beat a shorter returned one?** Here the shortest stretch wins. So a request for 1,000 pages can fault on all of a returned hole, while 975 dirty pages elsewhere could have served it with 25 faults. Finding the dirtiest stretch would need a search.
+- **Should pages that were freed since the last tick age by all of the next one?** Here they do, since the clock moves only in a tick. So `tick(1h)` after a quiet hour also returns what was freed just before the call, unless the caller ticks before it frees. Aging them from the end of the tick would keep every spike for one tick longer.
+- **Should reuse lower the allowance by exactly a page for each page?** Here each tick takes only whole pages off the curve's counts, so it can be as little as half of that, if pages are reused one to a tick. The spare allowance is gone within the decay time. Counting fractions of pages would make it exact.
 - **When does a page fault?** The spec doesn't say whether it's on allocation or on first touch. Here a returned page faults, and becomes resident, when it's handed out.
 - **What if only dirty and returned pages together fit a request?** The spec speaks of runs that are one or the other. Here neighbors of both kinds are joined, since otherwise a request could fail in a region that's wholly free.
 - **Which wins, the curve or the limit on a tick's work?** Here the limit does. The tick reports how many pages are overdue, and later ticks return them.
@@ -16,15 +20,12 @@
 8. A call that's refused changes nothing, and a run that I've freed is refused for good.
 
 ## Other rules
-- Pages that were freed since the last tick count as freed at that tick, so they age by all of the next tick's time.
 - Pages count as freed at the start of the curve's current step, so they can go back up to a 200th of the decay time early.
 - The allowance is rounded up, so the last page of a spike stays until the curve's last step.
 - The curve counts pages by age. A reused page comes off the count for its own age, or if that's used up, off an older one. Its age is as README.md gives it for a tick.
-- Each tick takes only whole pages off those counts. So reuse lowers the allowance by at most a page for each page, and by as little as half of that if it comes a page to a tick.
 - Allocation takes the front of a run, and a tick takes the back, so neither breaks a dirty run in two. An idle page therefore waits for any younger ones behind it in its run.
 - Of runs that fit equally well, the one that was last freed, split or merged is chosen.
 - Zeroed requests take dirty runs first too, even if those need clearing and a returned run wouldn't.
 - A page that was lent for writing is no longer known to be zero, even if nothing or only zeros were written.
 - Wiping a page as it's returned is the operating system's work, and isn't counted in `cleared_pages`.
 - A request for fewer than 1 page, a tick of negative time and options out of range are refused.
-- A run doesn't say which allocator made it. Another allocator refuses it, unless it has a live run with the same pages that came at the same place in its own order of allocations.

@@ -39,6 +39,8 @@ A page is **live** (allocated), **dirty** (free, but still resident) or **return
 | `tick(elapsed)` | Moves the clock on, and returns the dirty pages that the curve no longer allows, oldest first. It reports resident bytes, the faults since the last tick, and any pages that are overdue. |
 | `stats()`, `page_state(page)`, `is_live(run)` | Say how things stand. |
 
+Give a run only to the allocator that it came from. Another one can mistake it for a run of its own, and free or overwrite that.
+
 | Option | Default | |
 |-|-|-|
 | `pages` | | From 1 to 2^32 - 1, as far as the machine's memory allows. A region that it can't hold stops the program. |
@@ -63,18 +65,19 @@ These are proved for every region and every sequence of calls, down to the bitma
 - **Live data is safe.** Until you free a run, none of its pages is returned or handed out again, and only your writes to that run change its bytes.
 - **Dirty pages come first.** If enough dirty pages lie side by side, a request gets only dirty pages, and causes no fault.
 - **Zeros are zeros.** A zeroed run holds only zeros, and so does a returned page.
-- **A page that's known to be zero is never cleared again.** It stays known until some of its bytes are lent for writing. `cleared_pages` counts just the others.
+- **A page that's known to be zero is never passed to the function that clears pages.** It stays known until some of its bytes are lent for writing. `cleared_pages` counts just the others.
 - **The best fit is chosen.** A request gets the front of a shortest dirty run that fits, or if there's none, of a shortest free stretch that does.
 - **A request is refused only** if it's for less than a page, or no stretch of free pages is long enough. Otherwise it gets as many pages as it asked for.
 - **A refused call changes nothing,** and a freed run is refused for good.
 - **A tick returns only dirty pages, oldest first.** It returns as many as are over the allowance that it reports, up to its limit, and takes only the backs of runs. A page's age counts from when it was freed, or from when pages behind it last joined its dirty run.
-- **A busy buffer shelters no idle page.** Allocating a run and freeing it again makes no other page younger.
+- **Using a buffer makes no other page younger.** Allocating leaves the other pages' ages alone, and so does freeing that run straight afterward.
 - **All idle memory goes back** if ticks of a whole decay time are repeated until none is overdue. The curve's formula falls at every step, from keeping all to keeping none.
 - **The numbers are exact** in `stats()` and in a tick's report, apart from the allowance.
 - `allocate`, `allocate_zeroed`, `free` and `tick` always end, and never use the real heap.
 
-The proofs stop at these, which are only tested. tests/model.tests predicts every answer from a plain model with a state for each page, and test/large.stet drives two million pages.
-- **The allowance** after any shorter tick: that it follows the curve, and how reuse lowers it. So memory going back no sooner than the curve says, and all of it going back over many short ticks, are only tested.
+The proofs stop at these, which are only tested. tests/model.tests predicts every answer from a plain model with a state for each page, tests/idle.tests checks what a busy service would notice, and test/large.stet drives two million pages.
+- **The allowance** after any shorter tick: that it follows the curve, and how reuse lowers it. So it's only tested that memory goes back within a step of the curve, that all of it does over many short ticks, and that busy buffers are kept.
+- **That no other code writes zeros over known zeros,** which would leave no trace for a claim to see.
 - **Which run is chosen** when several fit equally well.
 
 Each call checks at run time that its run is live and its bytes are inside the run, and refuses it otherwise. The counts of allocations, faults and cleared pages, and the decay's bookkeeping in src/decay.stet, are checked at run time too, and would panic if a number went out of range. It's proved that nothing else in a call can panic, though `Allocator.new` can run out of memory.
