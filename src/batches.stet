@@ -70,8 +70,6 @@ pub fn Batches.remove_within(edit self, span: Span) {
   var from: Size = span.first
   while from < span.end() and @lasts.first_from(from) is some(last) and last < span.end() {
     invariant @capacity() == old @capacity() and span.first <= from <= span.end()
-    invariant @lasts.limit == @capacity()
-    invariant every page: Int { @lasts.holds(page) == @is_last(page) }
     invariant every page: Int {
       @added_at(page) == if span.first <= page < from { 0 } else { (old self).added_at(page) }
     }

@@ -182,6 +182,7 @@ pub fn NumberSet.last_up_to(self, number: Size) -> Size? {
     if below != 0 {
       at -= below.leading_zeros()
       for lower in reverse 0..level {
+        // The nearest member lies below this bit.
         invariant @is_set(lower, at) and @skips_none_up_to(number, lower, at)
 
         proof descend_up_to(self, number, lower, at)
