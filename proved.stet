@@ -97,6 +97,21 @@ pub fn a_freed_run_never_comes_back(edit heap: Allocator, run: Run, calls: [Call
   }
 }
 
+// Freeing a run makes no other page younger, wherever it lies. Otherwise a queue that's draining
+// could keep idle pages resident for as long as it lasts.
+pub fn a_freed_run_shelters_no_page(edit heap: Allocator, run: Run) {
+  claim if succeeds {
+    every page: Int {
+      if (old heap).is_dirty(page) {
+        heap.freed_at(page) == (old heap).freed_at(page)
+          and heap.freed_at(page) < heap.freed_at(run.first_page)
+      }
+    }
+  }
+
+  heap.free(run)
+}
+
 // Using a buffer makes no other page younger. Otherwise one that's used over and over could keep
 // idle pages resident for good.
 pub fn a_busy_buffer_shelters_no_page(edit heap: Allocator, pages: Int) -> Run {

@@ -1,5 +1,6 @@
 // Checks that idle pages go back while the runs beside them are still being freed.
 import pagereturn { Allocator, Options, Run }
+import random
 
 fn count_dirty(heap: Allocator, run: Run) -> Int {
   List
@@ -30,5 +31,54 @@ test "idle pages beside a draining queue go back, and a busy buffer doesn't" {
     if round == 50 { expect 4400 <= count_dirty(heap, idle) <= 4600 }
     if round == 110 { expect count_dirty(heap, idle) == 0 }
     expect heap.stats().page_faults == pages
+  }
+}
+
+data Freed { run: Run, tick: Int }
+
+// What README.md's curve keeps of these runs, with the default decay time and ticks of 100 ms.
+fn curve(frees: [Freed], now: Int) -> F64 {
+  frees.sum(freed => {
+    x = F64(min(now - freed.tick, 100)) / 100.0
+    F64(freed.run.pages) * (1.0 - (6.0 * x.powi(5) - 15.0 * x.powi(4) + 10.0 * x.powi(3)))
+  })
+}
+
+// Allocates some runs side by side, and plans when each is freed. They go all at once or over many
+// seconds, and from the front, from the back or in any order.
+fn plan_queue(edit heap: Allocator, edit rng: random.Rng) -> List<Freed> {
+  (count, largest) = [(1, 300), (10, 30), (100, 3), (150, 1)][rng.below(4)]
+  var runs = List.filled_by(count, _ => heap.allocate(1 + rng.below(largest)))
+  if rng.chance(0.3) { rng.shuffle(edit runs) } else if rng.chance(0.5) { runs.reverse() }
+
+  start = if rng.chance(0.5) { 0 } else { rng.below(40) }
+  ticks = if rng.chance(0.3) { 0 } else { rng.below(150) }
+  List.filled_by(count, at => Freed { run: runs[at], tick: start + at * ticks / count })
+}
+
+test "idle pages are at most a second behind the curve, whatever is freed around them" (seed: u32) {
+  var rng = random.new(seed), heap = Allocator.new(Options { pages: 4000, page_size: 1 })
+  var plan = List<Freed>()
+  for _ in 0..2 + rng.below(4) { plan += plan_queue(edit heap, edit rng) }
+  _ = heap.allocate(1)
+  heap.free(heap.allocate(2000))
+  faults = heap.stats().page_faults
+
+  for now in 1..=160 {
+    heap.free(heap.allocate(2000))
+    expect heap.stats().page_faults == faults
+    for freed in plan {
+      if freed.tick == now - 1 { heap.free(freed.run) }
+    }
+
+    heap.tick(100ms)
+    if now % 10 != 0 { continue }
+
+    // Pages that were freed over a second later can't lend these any of their allowance.
+    for idle_since in [0, rng.below(now)] {
+      idle = plan.filter(freed => freed.tick <= idle_since)
+      allowed = curve(plan.filter(freed => freed.tick <= min(idle_since + 10, now - 1)), now)
+      expect F64(idle.sum(freed => count_dirty(heap, freed.run))) < allowed + 1.0
+    }
   }
 }
