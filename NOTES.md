@@ -14,7 +14,7 @@
 2. If a dirty run fits my request, I get it, and pay for no page fault.
 3. Memory that I ask to be zeroed holds only zeros, and so does a returned page.
 4. A page that's known to be zero is never cleared again.
-5. Idle memory goes back along the curve: no sooner than it says, to within one of its 200 steps, and all of it in the end, whatever else is busy. Buffers that I keep reusing aren't returned in its place.
+5. Idle memory goes back along the curve: no sooner than it says, to within one of its 200 steps, and all of it in the end, whatever else is busy and whatever I free beside it. Buffers that I keep reusing aren't returned in its place.
 6. A tick never returns more pages than its limit, and what it reports is exact.
 7. I'm refused memory only if no stretch of free pages is long enough.
 8. A call that's refused changes nothing, and a run that I've freed is refused for good.
@@ -22,9 +22,9 @@
 ## Other rules
 - Pages count as freed at the start of the curve's current step, so they can go back up to a 200th of the decay time early.
 - The allowance is rounded up, so the last page of a spike stays until the curve's last step.
-- The curve counts pages by age. A reused page comes off the count for its own age, or if that's used up, off an older one. Its age is as README.md gives it for a tick.
-- Allocation takes the front of a run, and a tick takes the back, so neither breaks a dirty run in two. An idle page therefore waits for any younger ones behind it in its run.
-- Of runs that fit equally well, the one that was last freed, split or merged is chosen.
+- The curve counts pages by age. A reused page comes off the count for its own age, or if that's used up, off an older one.
+- In the oldest page's run, a tick looks at the pages of the 32 hindmost frees, and takes the back of the hindmost that needn't wait. If they all have to, it takes the back of the oldest. It then chooses again.
+- Of runs that fit equally well, the one that was last freed, split or merged is chosen. If a tick cut a run into two of them, it's the front one.
 - Zeroed requests take dirty runs first too, even if those need clearing and a returned run wouldn't.
 - A page that was lent for writing is no longer known to be zero, even if nothing or only zeros were written.
 - Wiping a page as it's returned is the operating system's work, and isn't counted in `cleared_pages`.

@@ -36,7 +36,7 @@ A page is **live** (allocated), **dirty** (free, but still resident) or **return
 | `free(run)` | Makes the pages dirty. From then on, every call refuses the run. |
 | `bytes(run)` | Lends the run's bytes for reading. |
 | `edit_bytes(run)`, `edit_part(run, from, to)` | Lend bytes for writing. Just the pages that are lent stop being known to be zero. |
-| `tick(elapsed)` | Moves the clock on, and returns the dirty pages that the curve no longer allows, oldest first. It reports resident bytes, the faults since the last tick, and any pages that are overdue. |
+| `tick(elapsed)` | Moves the clock on, and returns the dirty pages that the curve no longer allows, oldest spike first. It reports resident bytes, the faults since the last tick, and any pages that are overdue. |
 | `stats()`, `page_state(page)`, `is_live(run)` | Say how things stand. |
 
 Give a run only to the allocator that it came from. Another one can mistake it for a run of its own, and free or overwrite that.
@@ -50,8 +50,12 @@ Give a run only to the allocator that it came from. Another one can mistake it f
 
 When a fraction x of the decay time has passed since some pages were freed, 1 - (6x⁵ - 15x⁴ + 10x³) of them may stay: 99% at a tenth, half at a half, and 1% at nine tenths. The curve moves in 200 steps. Pages that are reused and freed again start over.
 
+A page's age counts from when it was freed, whatever happens beside it. A tick takes pages from the dirty run that holds the oldest one. It starts at the back of that run, so that what's left of a spike stays in one piece, and passes over pages that have to wait. A younger page may go before an older one only if:
+- they were freed in the same step of the curve, or
+- it has been idle for more than a tenth of the decay time, and was freed at most a tenth later.
+
 ## Speed
-Allocating and freeing never search through the runs, and take constant time on average. One call can take longer, since it visits each earlier `free` whose dirty pages it takes or merges with, which happens once for each. Zeroing visits the run's pages. The tables take up to 65 bytes a page. These are from bench/main.stet (`stet build bench/main.stet -o tmp/bench`), on one core of a shared Xeon.
+Allocating and freeing never search through the runs, and take constant time on average. One allocation can take longer, since it visits each earlier `free` whose dirty pages it uses up, which happens once for each. Zeroing visits the run's pages. The tables take up to 65 bytes a page. These are from bench/main.stet (`stet build bench/main.stet -o tmp/bench`), on one core of a shared Xeon.
 
 | Work | Time |
 |-|-|
@@ -69,8 +73,9 @@ These are proved for every region and every sequence of calls, down to the bitma
 - **The best fit is chosen.** A request gets the front of a shortest dirty run that fits, or if there's none, of a shortest free stretch that does.
 - **A request is refused only** if it's for less than a page, or no stretch of free pages is long enough. Otherwise it gets as many pages as it asked for.
 - **A refused call changes nothing,** and a freed run is refused for good.
-- **A tick returns only dirty pages, oldest first.** It returns as many as are over the allowance that it reports, up to its limit, and takes only the backs of runs. A page's age counts from when it was freed, or from when pages behind it last joined its dirty run.
-- **Using a buffer makes no other page younger.** Allocating leaves the other pages' ages alone, and so does freeing that run straight afterward.
+- **A tick returns only dirty pages,** and as many as are over the allowance that it reports, up to its limit.
+- **The oldest spike goes first.** Each page that's returned, or one in front of it in its run, was as old as any that stays. It goes before an older page only in the cases listed above. A run loses only its back, unless pages behind the cut had to wait for older ones, and pages that were freed by one call are never split.
+- **Nothing makes an idle page younger.** Allocating, freeing and ticks all leave the other pages' ages alone.
 - **All idle memory goes back** if ticks of a whole decay time are repeated until none is overdue. The curve's formula falls at every step, from keeping all to keeping none.
 - **The numbers are exact** in `stats()` and in a tick's report, apart from the allowance.
 - `allocate`, `allocate_zeroed`, `free` and `tick` always end, and never use the real heap.
@@ -78,7 +83,7 @@ These are proved for every region and every sequence of calls, down to the bitma
 The proofs stop at these, which are only tested. tests/model.tests predicts every answer from a plain model with a state for each page, tests/idle.tests checks what a busy service would notice, and test/large.stet drives two million pages.
 - **The allowance** after any shorter tick: that it follows the curve, and how reuse lowers it. So it's only tested that memory goes back within a step of the curve, that all of it does over many short ticks, and that busy buffers are kept.
 - **That no other code writes zeros over known zeros,** which would leave no trace for a claim to see.
-- **Which run is chosen** when several fit equally well.
+- **Which run is chosen** when several fit equally well, and just where a tick cuts a run whose back has to wait.
 
 Each call checks at run time that its run is live and its bytes are inside the run, and refuses it otherwise. The counts of allocations, faults and cleared pages, and the decay's bookkeeping in src/decay.stet, are checked at run time too, and would panic if a number went out of range. It's proved that nothing else in a call can panic, though `Allocator.new` can run out of memory.
 

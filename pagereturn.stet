@@ -11,6 +11,7 @@ part words, proofs/allocator
 import ./src/decay { Decay }
 import ./src/dirty_runs { DirtyRuns }
 import ./src/region { Region }
+import ./src/return_order
 import ./src/run_set { RunSet }
 import ./src/span { Pages, Span, max_pages }
 
@@ -106,6 +107,7 @@ pub unique type Allocator {
   claim @has_tables_for_every_page()
   claim @owns_only_live_pages()
   claim @has_wiped_returned_pages()
+  claim @dirty.was_freed_by(@decay.step)
   claim 0 <= @reported_faults <= @page_faults
   claim every owner in @owners { owner.pages == 0 or owner.serial <= @allocations }
   // Only freeing a run or writing to it can change it. proved.stet covers those calls.
@@ -308,16 +310,8 @@ pub fn Allocator.free(edit self, run: Run) fails RunError {
     }
   }
 
-  // Its pages and any dirty run just in front are now the youngest. The rest keep their ages.
-  claim if succeeds {
-    every page: Int {
-      if @dirty.runs.start_of(run.first_page) <= page < run.first_page + run.pages {
-        @freed_at(page) == @freed_at(run.first_page)
-      } else if @is_dirty(page) {
-        @freed_at(page) == (old self).freed_at(page) and @freed_at(page) < @freed_at(run.first_page)
-      }
-    }
-  }
+  // Its pages are now the youngest, and the rest keep their ages.
+  claim if succeeds { @dirty.has_added_newest(old @dirty, run.span(), @decay.step) }
 
   claim identical(@region, old @region)
   claim every other: Run {
@@ -331,9 +325,9 @@ pub fn Allocator.free(edit self, run: Run) fails RunError {
   @dirty.add(run.span(), edit @decay)
 }
 
-// Moves the clock on, and returns the dirty pages that the curve no longer allows, oldest first.
-// Pages that were freed since the last tick age by all of `elapsed`. To catch up on overdue pages
-// without moving the clock, pass 0s.
+// Moves the clock on, and returns the dirty pages that the curve no longer allows, oldest spike
+// first. Pages that were freed since the last tick age by all of `elapsed`. To catch up on overdue
+// pages without moving the clock, pass 0s.
 pub fn Allocator.tick(edit self, elapsed: Duration) -> ignorable TickReport fails NegativeTime {
   claim never panics except [Decay.advance, Decay.settle]
   claim never allocates
@@ -370,8 +364,11 @@ pub fn Allocator.tick(edit self, elapsed: Duration) -> ignorable TickReport fail
     totals_count_pages(self)
   }
 
-  // Only dirty pages go back, oldest first, and they become known to be zero.
-  claim @has_returned_oldest(old self) and @has_split_no_run(old self)
+  // The oldest spike goes first, from the backs of its runs.
+  claim return_order.is_followed(old @dirty, @dirty, @decay.step)
+
+  // Only dirty pages go back, and they become known to be zero.
+  claim every page: Int { @is_free(page) == (old self).is_free(page) }
   claim every page: Int {
     @is_written(page) == ((old self).is_written(page) and not @is_returned(page))
   }
@@ -395,7 +392,7 @@ pub fn Allocator.tick(edit self, elapsed: Duration) -> ignorable TickReport fail
 fn Allocator.return_oldest(edit self, pages: Size) {
   proved require pages <= @dirty.pages()
   claim @dirty.pages() == old @dirty.pages() - pages
-  claim @has_returned_oldest(old self) and @has_split_no_run(old self)
+  claim return_order.is_followed(old @dirty, @dirty, @decay.step)
   claim @region.page_size == old @region.page_size
   claim every page: Int {
     @is_written(page) == ((old self).is_written(page) and not @is_returned(page))
@@ -407,11 +404,13 @@ fn Allocator.return_oldest(edit self, pages: Size) {
 
   var returned = 0
   while returned < pages {
-    // Each pass takes from the oldest batch that's left, and wipes what it took.
-    invariant @has_returned_oldest(old self) and @has_split_no_run(old self)
+    // Each pass takes from the run with the oldest page that's left, and wipes what it took.
+    invariant return_order.is_followed(old @dirty, @dirty, @decay.step)
     invariant @has_tables_for_every_page() and @has_wiped_returned_pages()
 
-    idle = @dirty.take_oldest(pages - returned)
+    spec before = @dirty
+    idle = @dirty.take_idle(pages - returned, @decay)
+    proof return_order.is_transitive(old @dirty, before, @dirty, @decay.step)
     @region.zero(idle)  // This stands for the operating system dropping the pages' contents.
     returned += idle.pages
   }

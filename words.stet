@@ -13,8 +13,7 @@ pub spec fn Allocator.is_returned(self, page: Int) -> Bool {
 // known to be zero.
 pub spec fn Allocator.is_written(self, page: Int) -> Bool { @region.is_written(page) }
 
-// When a dirty page was freed, or pages behind it last joined its run. A later time is a larger
-// number.
+// When a dirty page was freed. A later call has a larger number.
 pub spec fn Allocator.freed_at(self, page: Int) -> Int { @dirty.freed_at(page) }
 
 pub spec fn Allocator.count_dirty(self) -> Int {
@@ -72,30 +71,6 @@ spec fn Allocator.is_best_choice(self, span: Span) -> Bool {
 spec fn Allocator.has_taken(self, before: Allocator, span: Span) -> Bool {
   before.free_runs.holds_all(span) and @dirty.is_without(before.dirty, span) and every page: Int {
     @is_free(page) == (before.is_free(page) and not span.has(page))
-  }
-}
-
-// Pages that were dirty have been returned, and none that's still dirty is older than any of them.
-spec fn Allocator.has_returned_oldest(self, before: Allocator) -> Bool {
-  (every page: Int { @is_free(page) == before.is_free(page) })
-    and (every kept: Int {
-      if @is_dirty(kept) {
-        before.is_dirty(kept) and @freed_at(kept) == before.freed_at(kept)
-      }
-    })
-    and every gone: Int {
-      every kept: Int {
-        if before.is_dirty(gone) and not @is_dirty(gone) and @is_dirty(kept) {
-          before.freed_at(gone) <= before.freed_at(kept)
-        }
-      }
-    }
-}
-
-// Pages have left dirty runs only at the back.
-spec fn Allocator.has_split_no_run(self, before: Allocator) -> Bool {
-  every page: Int {
-    if before.is_dirty(page) and @is_dirty(page + 1) { @is_dirty(page) }
   }
 }
 

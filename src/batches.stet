@@ -1,4 +1,4 @@
-// Sorts pages into batches, each of which is consecutive pages of one age.
+// Sorts pages into batches, each of which is consecutive pages that were freed by one call.
 //
 // Only a batch's last page is stored, and a page belongs to the first batch that ends at it or
 // after it. So taking pages from the front of a batch changes nothing here.
@@ -7,6 +7,9 @@ import ./decay { Decay }
 import ./number_set { NumberSet }
 import ./span { Pages, Span }
 
+// How many batches are looked at to choose one for returning. This keeps a tick's work limited.
+const max_candidates = 32
+
 pub type Batches {
   lasts: NumberSet,
   ring: AgeRing,
@@ -14,13 +17,30 @@ pub type Batches {
 }
   claim @lasts.limit == @capacity() and @freed_steps.size == @capacity()
   claim every page: Int { @lasts.holds(page) == @is_last(page) }
+  claim @has_distinct_ages()
 
 pub spec fn Batches.capacity(self) -> Int { @ring.capacity() }
 
 // It's larger for a newer batch, and 0 if no batch ends at this page.
 pub spec fn Batches.added_at(self, last: Int) -> Int { @ring.added_at(last) }
 
+pub spec fn Batches.freed_step(self, last: Int) -> Int { @freed_steps.get(last) else 0 }
+
 pub spec fn Batches.is_last(self, page: Int) -> Bool { @added_at(page) > 0 }
+
+spec fn Batches.has_distinct_ages(self) -> Bool {
+  opaque
+  every a: Int {
+    every b: Int {
+      if @is_last(a) and a != b { @added_at(a) != @added_at(b) }
+    }
+  }
+}
+
+pub proof fn ages_differ(batches: Batches, a: Int, b: Int) {
+  require batches.is_last(a), a != b
+  claim batches.added_at(a) != batches.added_at(b)
+}
 
 // Where a page's batch ends. It's past the capacity's last page if there's no such batch.
 pub spec fn Batches.last_of(self, page: Int) -> Int {
@@ -46,7 +66,7 @@ pub fn Batches.new(capacity: Pages) -> Batches {
 // Tells the decay how old a span's pages are, as they're handed out again.
 pub fn Batches.note_reused(self, span: Span, edit decay: Decay) {
   proved require any last in span.end() - 1..@capacity() { @is_last(last) }
-  claim decay.time == old decay.time
+  claim decay.has_same_clock(old decay)
 
   var first: Size = span.first
   while first < span.end() {
@@ -66,6 +86,8 @@ pub fn Batches.remove_within(edit self, span: Span) {
   claim every page: Int {
     @added_at(page) == if span.has(page) { 0 } else { (old self).added_at(page) }
   }
+
+  claim every page: Int { @freed_step(page) == (old self).freed_step(page) }
 
   var from: Size = span.first
   while from < span.end() and @lasts.first_from(from) is some(last) and last < span.end() {
@@ -88,6 +110,10 @@ pub fn Batches.add_newest(edit self, last: Size, freed_step: Int) {
     other == last or @added_at(other) == (old self).added_at(other)
   }
 
+  claim every other: Int {
+    @freed_step(other) == if other == last { freed_step } else { (old self).freed_step(other) }
+  }
+
   @lasts.add(last)
   @ring.add_newest(last)
   @freed_steps[last] = freed_step
@@ -100,6 +126,28 @@ pub fn Batches.oldest(self) -> Size {
   }
 
   @ring.oldest()
+}
+
+// Chooses the batch to return from the run that holds the oldest one. Each is given by its last
+// page. It's the hindmost that may overtake the oldest, or the oldest itself if none is found.
+pub fn Batches.next_to_return(self, oldest: Size, hindmost: Size, decay: Decay) -> Size {
+  proved require @is_last(oldest) and @is_last(hindmost) and oldest <= hindmost
+  claim @is_last(result) and oldest <= result <= hindmost
+  claim decay.may_overtake(@freed_steps[result], @freed_steps[oldest])
+  claim if decay.may_overtake(@freed_steps[hindmost], @freed_steps[oldest]) { result == hindmost }
+
+  var last = hindmost
+  for tried in 0..max_candidates {
+    invariant @is_last(last) and oldest <= last <= hindmost
+    invariant if decay.may_overtake(@freed_steps[hindmost], @freed_steps[oldest]) {
+      tried == 0 and last == hindmost
+    }
+
+    if decay.may_overtake(@freed_steps[last], @freed_steps[oldest]) { return last }
+    last = @lasts.last_up_to(last - 1) else panic("the oldest batch is further on")
+  }
+
+  oldest
 }
 
 // Takes up to `limit` pages off the back of the batch that ends at `last`, and none before `floor`.
@@ -119,6 +167,12 @@ pub fn Batches.take_back(edit self, last: Size, floor: Size, limit: Size) -> Spa
       } else {
         (old self).added_at(page)
       }
+  }
+
+  claim every page: Int {
+    if @is_last(page) {
+      @freed_step(page) == (old self).freed_step(if (old self).is_last(page) { page } else { last })
+    }
   }
 
   @lasts.remove(last)

@@ -9,6 +9,9 @@ import ./span { Pages }
 
 const steps = 200
 
+// Pages that are freed within this many steps of each other count as one spike.
+const spike_steps = steps / 10
+
 type Age = Int where 0 <= it <= steps
 
 // Shares are fractions of this, which makes the curve exact in integers.
@@ -37,8 +40,12 @@ pub type Decay {
   freed: [Int; steps] = [0; steps],  // By age. Returning a page doesn't take it out of here.
   reused: [Size; steps] = [0; steps],  // By age. `advance` takes these out of `freed`.
 }
-  claim @time >= 0s and @progress >= 0
+  claim @time >= 0s and @step >= 0 and @progress >= 0
   claim every pages in @freed { pages >= 0 }
+
+pub spec fn Decay.has_same_clock(self, before: Decay) -> Bool {
+  @time == before.time and @step == before.step
+}
 
 pub fn Decay.new(time: Duration) -> Decay {
   require time >= 0s
@@ -59,10 +66,27 @@ pub fn Decay.note_reused(edit self, pages: Pages, freed_step: Int) {
   @reused[age] += pages - newest
 }
 
+// Whether pages that were freed at one step count as being as old as those freed at another. They
+// do if they came at most a tenth of the decay time later, and have been idle for more than a
+// tenth.
+pub spec fn counts_as_old(freed_step: Int, other_step: Int, now: Int) -> Bool {
+  freed_step <= other_step or freed_step - other_step <= 20 < now - freed_step
+}
+
+// Whether pages that were freed at this step may go back ahead of the oldest ones. The rest of
+// their spike may, except for pages that were freed so lately that they could be a busy buffer.
+pub fn Decay.may_overtake(self, freed_step: Int, oldest_step: Int) -> Bool {
+  claim never panics
+  claim result == counts_as_old(freed_step, oldest_step, @step)
+
+  freed_step <= oldest_step
+    or freed_step < @step - spike_steps and freed_step <= oldest_step + spike_steps
+}
+
 // Moves the clock on, and returns how many dirty pages may now stay.
 pub fn Decay.advance(edit self, elapsed: Duration) -> Int {
   require elapsed >= 0s
-  claim result >= 0
+  claim result >= 0 and @step >= old @step
   claim if elapsed >= @time { result == 0 }
 
   @settle()

@@ -1,17 +1,18 @@
 // The dirty pages, as runs that can be found by length for reuse, and by age for returning.
 //
-// Reuse takes the front of a run and returning takes the back, so neither breaks a run in two.
-// Freed pages renew those in front of them in their run, and the ones behind keep their ages. So a
-// run gets older toward its back, and a busy buffer, which is at the front, renews only itself.
+// A page keeps its age whatever happens beside it. Reuse takes the front of a run. Returning takes
+// the back of the run that holds the oldest page, so that what's left of a spike stays in one
+// piece, but it passes over pages that are too young to go first.
 import ./batches { Batches }
 import ./decay { Decay }
+import ./return_order
 import ./run_set { RunSet }
 import ./span { Pages, Span }
 
 pub type DirtyRuns { pub readonly runs: RunSet, batches: Batches }
   claim @batches.capacity() == @runs.capacity()
   claim @has_batches_for_every_run()
-  claim @gets_older_toward_the_back()
+  claim @has_steps_in_order()
 
 // Batches end only on dirty pages, and one ends where each run does.
 spec fn DirtyRuns.has_batches_for_every_run(self) -> Bool {
@@ -21,10 +22,15 @@ spec fn DirtyRuns.has_batches_for_every_run(self) -> Bool {
   }
 }
 
-spec fn DirtyRuns.gets_older_toward_the_back(self) -> Bool {
+// A page that was freed later never has an earlier step.
+spec fn DirtyRuns.has_steps_in_order(self) -> Bool {
   opaque
-  every last: Int {
-    if @batches.is_last(last) and @holds(last + 1) { @freed_at(last + 1) < @batches.added_at(last) }
+  every older: Int {
+    every newer: Int {
+      if @holds(older) and @holds(newer) and @freed_at(older) <= @freed_at(newer) {
+        @freed_step(older) <= @freed_step(newer)
+      }
+    }
   }
 }
 
@@ -39,10 +45,20 @@ proof fn batch_is_dirty(dirty: DirtyRuns, page: Int) {
 
 pub spec fn DirtyRuns.holds(self, page: Int) -> Bool { @runs.holds(page) }
 
-// When a page was freed, or last renewed. A later time is a larger number.
+// When a page was freed. A later time is a larger number.
 pub spec fn DirtyRuns.freed_at(self, page: Int) -> Int {
   opaque
   @batches.added_at(@batches.last_of(page))
+}
+
+// The decay's step at that time.
+pub spec fn DirtyRuns.freed_step(self, page: Int) -> Int {
+  opaque
+  @batches.freed_step(@batches.last_of(page))
+}
+
+pub spec fn DirtyRuns.has_same_age(self, before: DirtyRuns, page: Int) -> Bool {
+  @freed_at(page) == before.freed_at(page) and @freed_step(page) == before.freed_step(page)
 }
 
 // The span's pages have gone, and the others are all still there and as old as they were.
@@ -50,8 +66,38 @@ pub spec fn DirtyRuns.is_without(self, before: DirtyRuns, span: Span) -> Bool {
   @runs.capacity() == before.runs.capacity()
     and (every page: Int { @holds(page) == (before.holds(page) and not span.has(page)) })
     and every page: Int {
-      if @holds(page) { @freed_at(page) == before.freed_at(page) }
+      if @holds(page) { @has_same_age(before, page) }
     }
+}
+
+// The span's pages have been added as the youngest, and the others are all as old as they were.
+pub spec fn DirtyRuns.has_added_newest(self, before: DirtyRuns, span: Span, step: Int) -> Bool {
+  (every page: Int { @holds(page) == (span.has(page) or before.holds(page)) }) and every page: Int {
+    if span.has(page) {
+      @freed_at(page) == @freed_at(span.first) and @freed_step(page) == step
+    } else if @holds(page) {
+      @has_same_age(before, page) and @freed_at(page) < @freed_at(span.first)
+    }
+  }
+}
+
+// Whether the pages from `first` to `last` are all dirty.
+pub spec fn DirtyRuns.joins(self, first: Int, last: Int) -> Bool {
+  opaque
+  first <= last and every page in first..last + 1 { @holds(page) }
+}
+
+pub spec fn DirtyRuns.has_none_older(self, freed_at: Int) -> Bool {
+  opaque
+  every page: Int {
+    if @holds(page) { freed_at <= @freed_at(page) }
+  }
+}
+
+pub spec fn DirtyRuns.was_freed_by(self, step: Int) -> Bool {
+  every page: Int {
+    if @holds(page) { @freed_step(page) <= step }
+  }
 }
 
 pub fn DirtyRuns.new(capacity: Pages) -> DirtyRuns {
@@ -63,60 +109,48 @@ pub fn DirtyRuns.new(capacity: Pages) -> DirtyRuns {
 
 pub fn DirtyRuns.pages(self) -> Size { @runs.pages }
 
-// Adds freed pages. They and any dirty run just in front of them become the newest batch.
+// Adds freed pages, as the newest batch.
 pub fn DirtyRuns.add(edit self, span: Span, edit decay: Decay) {
   proved require span.pages >= 1 and span.end() <= @runs.capacity()
   proved require every page in span.first..span.end() { not @holds(page) }
-  claim decay.time == old decay.time
+  proved require @was_freed_by(decay.step)
+  claim decay.has_same_clock(old decay)
   claim @runs.capacity() == old @runs.capacity() and @pages() == old @pages() + span.pages
-  claim every page: Int { @holds(page) == (span.has(page) or (old self).holds(page)) }
-  claim every page: Int {
-    if @holds(page) {
-      if @runs.start_of(span.first) <= page < span.end() {
-        @freed_at(page) == @freed_at(span.first)
-      } else {
-        @freed_at(page) == (old self).freed_at(page) and @freed_at(page) < @freed_at(span.first)
-      }
-    }
-  }
+  claim @has_added_newest(old self, span, decay.step)
 
-  merged = @runs.add(span)
-  @batches.remove_within(Span { first: merged.first, pages: span.first - merged.first })
+  @runs.add(span)
   @batches.add_newest(span.end() - 1, decay.step)
   decay.note_freed(span.pages)
 
   // Every other page's batch ends where it did.
   prove every page: Int {
-    if @holds(page) and not merged.first <= page < span.end() {
+    if (old self).holds(page) {
       @batches.last_of(page) == (old @batches).last_of(page)
-        and not merged.first <= @batches.last_of(page) < span.end()
+        and not span.has(@batches.last_of(page))
         and @batches.is_last(@batches.last_of(page))
     }
   } by {
     batch_is_dirty(old self, page)
   }
 
+  prove every page in span.first..span.end() { @batches.last_of(page) == span.end() - 1 }
+  prove every page in span.first..span.end() {
+    @freed_at(page) == @batches.added_at(span.end() - 1) and @freed_step(page) == decay.step
+  }
+
   prove every page: Int {
-    if @holds(page) and not merged.first <= page < span.end() {
-      @freed_at(page) == (old self).freed_at(page)
-        and @freed_at(page) < @batches.added_at(span.end() - 1)
+    if (old self).holds(page) {
+      @has_same_age(old self, page) and @freed_at(page) < @batches.added_at(span.end() - 1)
     }
   }
 
-  // So does every other batch, and what lies behind it is as it was.
-  prove every last: Int {
-    if @batches.is_last(last) and last != span.end() - 1 and @holds(last + 1) {
-      (old @batches).is_last(last)
-        and (old self).holds(last + 1)
-        and not merged.first <= last + 1 < span.end()
-    }
-  }
+  prove @has_added_newest(old self, span, decay.step)
 }
 
 // Takes pages from the shortest run that has enough.
 pub fn DirtyRuns.take_best_fit(edit self, pages: Pages, edit decay: Decay) -> Span? {
   proved require 1 <= pages <= @runs.capacity()
-  claim decay.time == old decay.time
+  claim decay.has_same_clock(old decay)
   claim if result is some(taken) {
     taken.pages == pages
       and (old @runs).holds_all(taken)
@@ -138,16 +172,14 @@ pub fn DirtyRuns.take_best_fit(edit self, pages: Pages, edit decay: Decay) -> Sp
 // Takes all the dirty pages of a span, and returns how many there were.
 pub fn DirtyRuns.take_within(edit self, span: Span, edit decay: Decay) -> Size {
   proved require span.end() <= @runs.capacity() and not @holds(span.first - 1)
-  claim decay.time == old decay.time
+  claim decay.has_same_clock(old decay)
   claim @is_without(old self, span) and result == old @pages() - @pages()
 
   var taken = 0
   while @runs.first_from(span.first) is some(run) and run.first < span.end() {
     invariant @runs.capacity() == old @runs.capacity() and taken == old @pages() - @pages()
     invariant every page: Int {
-      if @holds(page) {
-        (old self).holds(page) and @freed_at(page) == (old self).freed_at(page)
-      }
+      if @holds(page) { (old self).holds(page) and @has_same_age(old self, page) }
     }
 
     invariant every page: Int { span.has(page) or @holds(page) == (old self).holds(page) }
@@ -158,18 +190,14 @@ pub fn DirtyRuns.take_within(edit self, span: Span, edit decay: Decay) -> Size {
   taken
 }
 
-// Takes the oldest batch, or as much of it as the limit allows.
-pub fn DirtyRuns.take_oldest(edit self, limit: Size) -> Span {
+// Takes a batch from the run that holds the oldest page, or as much of its back as the limit
+// allows.
+pub fn DirtyRuns.take_idle(edit self, limit: Size, decay: Decay) -> Span {
   require limit >= 1
   proved require @pages() >= 1
   claim 1 <= result.pages <= limit and @pages() == old @pages() - result.pages
   claim (old @runs).holds_all(result) and @is_without(old self, result)
-  claim not (old self).holds(result.end())
-  claim every gone in result.first..result.end() {
-    every page: Int {
-      if (old self).holds(page) { (old self).freed_at(gone) <= (old self).freed_at(page) }
-    }
-  }
+  claim return_order.is_followed(old self, self, decay.step)
 
   // Some page is dirty, so there's a batch.
   proof run_set.pages_counts_members(@runs)
@@ -180,8 +208,9 @@ pub fn DirtyRuns.take_oldest(edit self, limit: Size) -> Span {
     batch_is_dirty(self, page)
   }
 
-  last = @batches.oldest()
-  run = @runs.run_around(last)
+  oldest = @batches.oldest()
+  run = @runs.run_around(oldest)
+  last = @batches.next_to_return(oldest, run.end() - 1, decay)
   taken = @batches.take_back(last, run.first, limit)
   @runs.remove(taken, run)
 
@@ -191,18 +220,43 @@ pub fn DirtyRuns.take_oldest(edit self, limit: Size) -> Span {
       spec was = (old @batches).last_of(page)
       @batches.last_of(page) == if was == last { taken.first - 1 } else { was }
         and @batches.added_at(@batches.last_of(page)) == (old @batches).added_at(was)
+        and @batches.freed_step(@batches.last_of(page)) == (old @batches).freed_step(was)
     }
   } by {
     batch_is_dirty(old self, page)
   }
 
+  prove return_order.only_removes(old self, self)
+  prove every gone in taken.first..taken.end() { (old @batches).last_of(gone) == last }
+  prove every gone in taken.first..taken.end() {
+    (old self).freed_step(gone) == (old self).freed_step(last)
+      and (old self).freed_at(gone) == (old self).freed_at(last)
+  }
+
+  prove (old self).has_none_older((old self).freed_at(oldest))
+  spec front = min(oldest, taken.first)
+  prove @has_none_older((old self).freed_at(front))
+  prove every gone in taken.first..taken.end() { (old self).joins(front, gone) }
+  prove return_order.takes_from_oldest_runs(old self, self)
+  prove every kept: Int {
+    if @holds(kept) { (old self).freed_step(oldest) <= (old self).freed_step(kept) }
+  }
+
+  prove return_order.spares_young_pages(old self, self, decay.step)
+  prove last == run.end() - 1
+    or return_order.has_to_wait(old self, run.end() - 1, oldest, decay.step)
+  prove (old self).freed_at(last) != (old self).freed_at(last + 1) by {
+    batches.ages_differ(old @batches, last, (old @batches).last_of(last + 1))
+  }
+
+  prove return_order.splits_no_spike(old self, self, decay.step)
   taken
 }
 
 // What's left of the run keeps its ages.
 fn DirtyRuns.take_front(edit self, run: Span, pages: Pages, edit decay: Decay) -> Span {
   proved require @runs.is_run(run) and 1 <= pages <= run.pages
-  claim decay.time == old decay.time
+  claim decay.has_same_clock(old decay)
   claim result == Span { first: run.first, pages } and @pages() == old @pages() - pages
   claim @is_without(old self, result)
 

@@ -7,7 +7,7 @@ fn freed_in_order(spans: [(Pages, Pages)]) -> DirtyRuns {
 fn drain(edit dirty: DirtyRuns) -> List<(Int, Int)> {
   var spans = List<(Int, Int)>()
   while dirty.pages() > 0 {
-    span = dirty.take_oldest(30)
+    span = dirty.take_idle(30, Decay.new(10s))
     spans.push((span.first, span.pages))
   }
 
@@ -19,15 +19,15 @@ test "runs leave in the order that they were freed" {
   expect drain(edit dirty) == [(10, 2), (0, 5), (27, 3)]
 }
 
-test "freed pages renew the run in front of them, and not the one behind" {
+test "a run is as old as its oldest page, and leaves from the back" {
   var dirty = freed_in_order([(0, 2), (20, 1), (4, 2), (10, 1), (2, 2)])
-  expect drain(edit dirty) == [(20, 1), (4, 2), (10, 1), (0, 4)]
+  expect drain(edit dirty) == [(4, 2), (2, 2), (0, 2), (20, 1), (10, 1)]
 }
 
 test "a run keeps its age when either end is taken" {
   var dirty = freed_in_order([(0, 10), (20, 1)]), decay = Decay.new(10s)
   expect dirty.take_best_fit(3, edit decay) == Span { first: 0, pages: 3 }
-  expect dirty.take_oldest(2) == Span { first: 8, pages: 2 }
+  expect dirty.take_idle(2, decay) == Span { first: 8, pages: 2 }
   expect drain(edit dirty) == [(3, 5), (20, 1)]
 }
 
@@ -42,4 +42,27 @@ test "a span takes the runs inside it, and the front of one that reaches out of 
   var dirty = freed_in_order([(8, 4), (2, 2), (20, 1), (5, 1), (0, 1)]), decay = Decay.new(10s)
   expect dirty.take_within(Span { first: 2, pages: 8 }, edit decay) == 5
   expect drain(edit dirty) == [(10, 2), (20, 1), (0, 1)]
+}
+
+test "a page overtakes an older one in its run only if it's of the same spike, and isn't busy" {
+  (later_by, idle, first_to_go) =
+    each((0s, 0s, 1), (50ms, 1s, 0), (50ms, 1050ms, 1), (1s, 1050ms, 1), (1050ms, 5s, 0))
+  var dirty = DirtyRuns.new(2), decay = Decay.new(10s)
+  for first, pause in [later_by, idle] {
+    dirty.add(Span { first, pages: 1 }, edit decay)
+    _ = decay.advance(pause)
+  }
+
+  expect dirty.take_idle(2, decay) == Span { first: first_to_go, pages: 1 }
+}
+
+test "the search for the back of a spike gives up after 32 batches" {
+  (young, first_to_go) = each((31, 1), (32, 0))
+  var dirty = DirtyRuns.new(40), decay = Decay.new(10s)
+  for first in 0..2 + young {
+    if first == 2 { _ = decay.advance(5s) }
+    dirty.add(Span { first, pages: 1 }, edit decay)
+  }
+
+  expect dirty.take_idle(2, decay) == Span { first: first_to_go, pages: 1 }
 }

@@ -23,7 +23,7 @@ type Model {
 
   // The curve's step when each counted page was freed, oldest first.
   counted: List<Int> = [],
-  freed_step: List<Int>,   // By page. It's the step when it or pages behind it were last freed.
+  freed_step: List<Int>,   // By page. It's the step when it was freed.
   reused: List<Int> = [],  // That step, for each page that's been reused since the last tick.
   live: List<Run> = [],
   stale: List<Run> = [],
@@ -143,9 +143,7 @@ fn Model.free(edit self, edit heap: Allocator, run: Run) {
   @freed_at[run.first_page..run.first_page + run.pages].fill(@changes)
   @frees.push(Event { step: @step(), pages: run.pages })
   @counted.grow_by(run.pages, @step())
-  for page in @stretch_around(run.first_page, [:dirty]) {
-    if page < run.first_page + run.pages { @freed_step[page] = @step() }
-  }
+  @freed_step[run.first_page..run.first_page + run.pages].fill(@step())
 }
 
 const whole_page = curve_steps.pow(5)
@@ -175,15 +173,33 @@ fn Model.count_reuse(edit self) {
   @reused.clear()
 }
 
-// Of the pages that end a dirty run, returns the one that was freed longest ago.
-fn Model.return_oldest(edit self) {
-  oldest = @stretches([:dirty]).min_by(((first, length)) => @freed_at[first + length - 1])
-  (first, length) = oldest else panic("it's dirty")
-  last = first + length - 1
-  @states[last] = :returned
-  @wipe(last)
-  @changes += 1
-  @dirty_at[first..last].fill(@changes)
+fn Model.may_overtake(self, page: Int, oldest: Int) -> Bool {
+  tenth = curve_steps / 10
+  later_by = @freed_step[page] - @freed_step[oldest]
+  later_by == 0 or @step() - @freed_step[page] > tenth and later_by <= tenth
+}
+
+// Finds the oldest page's run. Of its last 32 freed runs, the hindmost that may overtake that page
+// loses its back. If none may, the oldest does.
+fn Model.next_to_return(self) -> Int {
+  dirty = List.filled_by(@states.size, page => page).filter(page => @states[page] == :dirty)
+  oldest = dirty.min_by(page => (@freed_at[page], -page)) else panic("it's dirty")
+  run = @stretch_around(oldest, [:dirty])
+  backs = run.filter(page => page == run.last() or @freed_at[page + 1] != @freed_at[page])
+  backs.last_items(32).last_where(page => @may_overtake(page, oldest)) else oldest
+}
+
+fn Model.return_page(edit self) {
+  page = @next_to_return()
+
+  // If this splits a run, the front part counts as the later to have changed.
+  @changes += 2
+  for other in @stretch_around(page, [:dirty]) {
+    @dirty_at[other] = if other < page { @changes } else { @changes - 1 }
+  }
+
+  @states[page] = :returned
+  @wipe(page)
 }
 
 // What the curve keeps of everything that was freed, if none of it is reused.
@@ -214,7 +230,7 @@ fn Model.tick(edit self, edit heap: Allocator, elapsed_ms: Int) {
 
   excess = max(@count(:dirty) - allowed, 0)
   returned = min(excess, @limit)
-  for _ in 0..returned { @return_oldest() }
+  for _ in 0..returned { @return_page() }
   for page, state in @states { expect heap.page_state(page) == state }
   expect report.pages_returned == returned and report.overdue_pages == excess - returned
   expect report.resident_bytes == (@states.size - @count(:returned)) * page_size

@@ -1,0 +1,89 @@
+// The words for which dirty pages a tick may return. Each compares the dirty pages before and
+// after, and `now` is the decay's step. None of this is compiled.
+import ./decay { counts_as_old }
+import ./dirty_runs { DirtyRuns }
+
+// Each page that's gone, or one in front of it in its run, was as old as any that's left.
+pub spec fn takes_from_oldest_runs(before: DirtyRuns, after: DirtyRuns) -> Bool {
+  opaque
+  every gone: Int {
+    if before.holds(gone) and not after.holds(gone) {
+      any oldest: Int {
+        before.joins(oldest, gone) and after.has_none_older(before.freed_at(oldest))
+      }
+    }
+  }
+}
+
+// Each page that's gone counts as being as old as any that's left.
+pub spec fn spares_young_pages(before: DirtyRuns, after: DirtyRuns, now: Int) -> Bool {
+  opaque
+  every gone: Int {
+    every kept: Int {
+      if before.holds(gone) and not after.holds(gone) and after.holds(kept) {
+        counts_as_old(before.freed_step(gone), before.freed_step(kept), now)
+      }
+    }
+  }
+}
+
+// Pages have left runs only at the back, except where younger pages behind them had to wait.
+// Pages that were freed by one call are never split.
+pub spec fn splits_no_spike(before: DirtyRuns, after: DirtyRuns, now: Int) -> Bool {
+  opaque
+  every gone: Int {
+    if before.holds(gone) and not after.holds(gone) and after.holds(gone + 1) {
+      before.freed_at(gone) != before.freed_at(gone + 1) and any older: Int {
+        any younger: Int {
+          older <= gone < younger and has_to_wait(before, younger, older, now)
+        }
+      }
+    }
+  }
+}
+
+// A page lies behind another in its run, and doesn't count as being as old.
+pub spec fn has_to_wait(dirty: DirtyRuns, younger: Int, older: Int, now: Int) -> Bool {
+  opaque
+  dirty.joins(older, younger)
+    and not counts_as_old(dirty.freed_step(younger), dirty.freed_step(older), now)
+}
+
+// No page has been added, or changed its age.
+pub spec fn only_removes(before: DirtyRuns, after: DirtyRuns) -> Bool {
+  every page: Int {
+    if after.holds(page) { before.holds(page) and after.has_same_age(before, page) }
+  }
+}
+
+pub spec fn is_followed(before: DirtyRuns, after: DirtyRuns, now: Int) -> Bool {
+  only_removes(before, after)
+    and takes_from_oldest_runs(before, after)
+    and spares_young_pages(before, after, now)
+    and splits_no_spike(before, after, now)
+}
+
+pub proof fn is_transitive(first: DirtyRuns, second: DirtyRuns, third: DirtyRuns, now: Int) {
+  require is_followed(first, second, now), is_followed(second, third, now)
+  claim is_followed(first, third, now)
+
+  prove every a: Int {
+    every b: Int {
+      if second.joins(a, b) { first.joins(a, b) and second.holds(a) and second.holds(b) }
+    }
+  }
+
+  prove every page: Int {
+    if second.has_none_older(first.freed_at(page)) { third.has_none_older(first.freed_at(page)) }
+  }
+
+  prove every a: Int {
+    every b: Int {
+      if has_to_wait(second, a, b, now) { has_to_wait(first, a, b, now) }
+    }
+  }
+
+  prove takes_from_oldest_runs(first, third)
+  prove spares_young_pages(first, third, now)
+  prove splits_no_spike(first, third, now)
+}
