@@ -21,6 +21,7 @@
 
 ## Other rules
 - Pages count as freed at the start of the curve's current step, so they can go back up to a 200th of the decay time early.
+- An idle page can wait for pages behind it in its run that were freed up to a tenth of the decay time later, so it can go back that much late.
 - The allowance is rounded up, so the last page of a spike stays until the curve's last step.
 - The curve counts pages by age. A reused page comes off the count for its own age, or if that's used up, off an older one.
 - In the oldest page's run, a tick looks at the pages of the 32 hindmost frees, and takes the back of the hindmost that needn't wait. If they all have to, it takes the back of the oldest. It then chooses again.

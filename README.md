@@ -52,7 +52,7 @@ When a fraction x of the decay time has passed since some pages were freed, 1 - 
 
 A page's age counts from when it was freed, whatever happens beside it. A tick takes pages from the dirty run that holds the oldest one. It starts at the back of that run, so that what's left of a spike stays in one piece, and passes over pages that have to wait. A younger page may go before an older one only if:
 - they were freed in the same step of the curve, or
-- it has been idle for more than a tenth of the decay time, and was freed at most a tenth later.
+- it has been idle for more than a tenth of the decay time, and either was freed at most a tenth later, or is due anyway, since more pages of its age are dirty than the curve keeps.
 
 ## Speed
 Allocating and freeing never search through the runs, and take constant time on average. One allocation can take longer, since it visits each earlier `free` whose dirty pages it uses up, which happens once for each. Zeroing visits the run's pages. The tables take up to 65 bytes a page. These are from bench/main.stet (`stet build bench/main.stet -o tmp/bench`), on one core of a shared Xeon.
@@ -82,6 +82,7 @@ These are proved for every region and every sequence of calls, down to the bitma
 
 The proofs stop at these, which are only tested. tests/model.tests predicts every answer from a plain model with a state for each page, tests/idle.tests checks what a busy service would notice, and test/large.stet drives two million pages.
 - **The allowance** after any shorter tick: that it follows the curve, and how reuse lowers it. So it's only tested that memory goes back within a step of the curve, that all of it does over many short ticks, and that busy buffers are kept.
+- **The counts by age** that say whether a younger page is due anyway. The proof takes them as they are. So it's only tested that idle pages fall at most a tenth of the decay time behind the curve.
 - **That no other code writes zeros over known zeros,** which would leave no trace for a claim to see.
 - **Which run is chosen** when several fit equally well, and just where a tick cuts a run whose back has to wait.
 

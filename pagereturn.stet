@@ -329,7 +329,7 @@ pub fn Allocator.free(edit self, run: Run) fails RunError {
 // first. Pages that were freed since the last tick age by all of `elapsed`. To catch up on overdue
 // pages without moving the clock, pass 0s.
 pub fn Allocator.tick(edit self, elapsed: Duration) -> ignorable TickReport fails NegativeTime {
-  claim never panics except [Decay.advance, Decay.settle]
+  claim never panics except [Decay.advance, Decay.settle, Decay.note_returned]
   claim never allocates
   claim terminates
   claim fails == (elapsed < 0s)
@@ -365,7 +365,7 @@ pub fn Allocator.tick(edit self, elapsed: Duration) -> ignorable TickReport fail
   }
 
   // The oldest spike goes first, from the backs of its runs.
-  claim return_order.is_followed(old @dirty, @dirty, @decay.step)
+  claim return_order.is_followed(old @dirty, @dirty, @decay)
 
   // Only dirty pages go back, and they become known to be zero.
   claim every page: Int { @is_free(page) == (old self).is_free(page) }
@@ -392,8 +392,8 @@ pub fn Allocator.tick(edit self, elapsed: Duration) -> ignorable TickReport fail
 fn Allocator.return_oldest(edit self, pages: Size) {
   proved require pages <= @dirty.pages()
   claim @dirty.pages() == old @dirty.pages() - pages
-  claim return_order.is_followed(old @dirty, @dirty, @decay.step)
-  claim @region.page_size == old @region.page_size
+  claim return_order.is_followed(old @dirty, @dirty, @decay)
+  claim @region.page_size == old @region.page_size and @decay.has_same_clock(old @decay)
   claim every page: Int {
     @is_written(page) == ((old self).is_written(page) and not @is_returned(page))
   }
@@ -405,12 +405,14 @@ fn Allocator.return_oldest(edit self, pages: Size) {
   var returned = 0
   while returned < pages {
     // Each pass takes from the run with the oldest page that's left, and wipes what it took.
-    invariant return_order.is_followed(old @dirty, @dirty, @decay.step)
+    invariant return_order.is_followed(old @dirty, @dirty, @decay)
+    invariant @decay.has_same_clock(old @decay)
     invariant @has_tables_for_every_page() and @has_wiped_returned_pages()
 
     spec before = @dirty
-    idle = @dirty.take_idle(pages - returned, @decay)
-    proof return_order.is_transitive(old @dirty, before, @dirty, @decay.step)
+    spec decay_before = @decay
+    idle = @dirty.take_idle(pages - returned, edit @decay)
+    proof return_order.is_transitive(old @dirty, before, @dirty, decay_before, @decay)
     @region.zero(idle)  // This stands for the operating system dropping the pages' contents.
     returned += idle.pages
   }

@@ -3,9 +3,9 @@
 // Only a batch's last page is stored, and a page belongs to the first batch that ends at it or
 // after it. So taking pages from the front of a batch changes nothing here.
 import ./age_ring { AgeRing }
-import ./decay { Decay }
+import ./decay { Decay, counts_as_old }
 import ./number_set { NumberSet }
-import ./span { Pages, Span }
+import ./span { Pages, Span, max_pages }
 
 // How many batches are looked at to choose one for returning. This keeps a tick's work limited.
 const max_candidates = 32
@@ -128,34 +128,54 @@ pub fn Batches.oldest(self) -> Size {
   @ring.oldest()
 }
 
-// Chooses the batch to return from the run that holds the oldest one. Each is given by its last
-// page. It's the hindmost that may overtake the oldest, or the oldest itself if none is found.
-pub fn Batches.next_to_return(self, oldest: Size, hindmost: Size, decay: Decay) -> Size {
+// Chooses a batch to return from the run that holds the oldest one. It's the hindmost that may
+// overtake the oldest, or the oldest itself if none is found. Returns its last page, and the most
+// it may lose.
+pub fn Batches.next_to_return(self, oldest: Size, hindmost: Size, decay: Decay) -> (Size, Size) {
   proved require @is_last(oldest) and @is_last(hindmost) and oldest <= hindmost
-  claim @is_last(result) and oldest <= result <= hindmost
-  claim decay.may_overtake(@freed_steps[result], @freed_steps[oldest])
-  claim if decay.may_overtake(@freed_steps[hindmost], @freed_steps[oldest]) { result == hindmost }
+  claim @is_last(result.0) and oldest <= result.0 <= hindmost
+  claim result.1 >= 1
+    and result.1 == decay.overtaking_limit(@freed_steps[result.0], @freed_steps[oldest])
+  claim if counts_as_old(@freed_step(hindmost), @freed_step(oldest), decay.step) {
+    result.0 == hindmost
+  }
 
   var last = hindmost
   for tried in 0..max_candidates {
     invariant @is_last(last) and oldest <= last <= hindmost
-    invariant if decay.may_overtake(@freed_steps[hindmost], @freed_steps[oldest]) {
+    invariant if counts_as_old(@freed_step(hindmost), @freed_step(oldest), decay.step) {
       tried == 0 and last == hindmost
     }
 
-    if decay.may_overtake(@freed_steps[last], @freed_steps[oldest]) { return last }
+    limit = decay.overtaking_limit(@freed_steps[last], @freed_steps[oldest])
+    if limit > 0 { return (last, limit) }
     last = @lasts.last_up_to(last - 1) else panic("the oldest batch is further on")
   }
 
-  oldest
+  (oldest, max_pages)
 }
 
 // Takes up to `limit` pages off the back of the batch that ends at `last`, and none before `floor`.
-pub fn Batches.take_back(edit self, last: Size, floor: Size, limit: Size) -> Span {
+// It tells the decay that they've been returned.
+pub fn Batches.take_back(
+  edit self,
+  last: Size,
+  floor: Size,
+  limit: Size,
+  edit decay: Decay,
+) -> Span {
   proved require @is_last(last) and floor <= last and limit >= 1
   claim @capacity() == old @capacity()
   claim floor <= result.first and result.end() == last + 1 and 1 <= result.pages <= limit
   claim every page in result.first..last { not (old self).is_last(page) }
+
+  claim decay.has_same_clock(old decay)
+  claim every step: Int {
+    decay.can_spare(0, step) == (old decay).can_spare(
+      if step == (old self).freed_step(last) { result.pages } else { 0 },
+      step,
+    )
+  }
 
   // What's left of the batch keeps its age.
   claim every page: Int {
@@ -178,6 +198,7 @@ pub fn Batches.take_back(edit self, last: Size, floor: Size, limit: Size) -> Spa
   @lasts.remove(last)
   start = if @lasts.last_up_to(last) is some(before) { max(before + 1, floor) } else { floor }
   first = max(start, last + 1 - limit)
+  decay.note_returned(last + 1 - first, @freed_steps[last])
   if start < first {
     @lasts.add(first - 1)
     @ring.move_last(last, first - 1)

@@ -5,7 +5,7 @@
 //
 // Pages that are reused come off the count for their own age. So a working set that's freed and
 // reused over and over stays young, and each of its pages is counted just once.
-import ./span { Pages }
+import ./span { Pages, max_pages }
 
 const steps = 200
 
@@ -39,6 +39,7 @@ pub type Decay {
   progress: Int = 0,  // Toward the next step, which comes when this reaches `time` in microseconds.
   freed: [Int; steps] = [0; steps],  // By age. Returning a page doesn't take it out of here.
   reused: [Size; steps] = [0; steps],  // By age. `advance` takes these out of `freed`.
+  dirty: [Size; steps] = [0; steps],  // By age. These haven't been reused or returned.
 }
   claim @time >= 0s and @step >= 0 and @progress >= 0
   claim every pages in @freed { pages >= 0 }
@@ -53,7 +54,10 @@ pub fn Decay.new(time: Duration) -> Decay {
   Decay { time }
 }
 
-pub fn Decay.note_freed(edit self, pages: Pages) { @freed[0] += pages }
+pub fn Decay.note_freed(edit self, pages: Pages) {
+  @freed[0] += pages
+  @dirty[0] += pages
+}
 
 // Notes that dirty pages were handed out again, and at which step they had been freed.
 pub fn Decay.note_reused(edit self, pages: Pages, freed_step: Int) {
@@ -64,6 +68,17 @@ pub fn Decay.note_reused(edit self, pages: Pages, freed_step: Int) {
   newest = if age == 0 { min(pages, @freed[0]) } else { 0 }
   @freed[0] -= newest
   @reused[age] += pages - newest
+  @dirty[age] -= pages
+}
+
+pub fn Decay.note_returned(edit self, pages: Pages, freed_step: Int) {
+  claim @has_same_clock(old self)
+  claim every step: Int {
+    @can_spare(0, step) == (old self).can_spare(if step == freed_step { pages } else { 0 }, step)
+  }
+
+  age = @step - freed_step
+  if age < steps { @dirty[age] -= pages }
 }
 
 // Whether pages that were freed at one step count as being as old as those freed at another. They
@@ -73,14 +88,31 @@ pub spec fn counts_as_old(freed_step: Int, other_step: Int, now: Int) -> Bool {
   freed_step <= other_step or freed_step - other_step <= 20 < now - freed_step
 }
 
-// Whether pages that were freed at this step may go back ahead of the oldest ones. The rest of
-// their spike may, except for pages that were freed so lately that they could be a busy buffer.
-pub fn Decay.may_overtake(self, freed_step: Int, oldest_step: Int) -> Bool {
-  claim never panics
-  claim result == counts_as_old(freed_step, oldest_step, @step)
+// Whether the pages that were freed at this step have been idle for more than a tenth of the decay
+// time, and without this many, would still be at least as many as the curve keeps of them.
+pub spec fn Decay.can_spare(self, pages: Int, freed_step: Int) -> Bool {
+  opaque
+  age = @step - freed_step
+  age >= steps or age > 20 and (@dirty[age] - pages) * whole >= @freed[age] * shares[age]
+}
 
-  freed_step <= oldest_step
-    or freed_step < @step - spike_steps and freed_step <= oldest_step + spike_steps
+// Returns how many of the pages that were freed at this step may go back ahead of the oldest ones.
+pub fn Decay.overtaking_limit(self, freed_step: Int, oldest_step: Int) -> Size {
+  claim never panics
+  claim if counts_as_old(freed_step, oldest_step, @step) {
+    result == max_pages
+  } else {
+    result == 0 or @can_spare(result, freed_step)
+  }
+
+  if freed_step <= max(oldest_step, @step - steps) { return max_pages }
+  if freed_step >= @step - spike_steps { return 0 }  // They could be a busy buffer.
+  if freed_step <= oldest_step + spike_steps { return max_pages }
+
+  // A later spike gives up only what's due on its own curve. If it gave more, older pages would
+  // stay in their place.
+  age = @step - freed_step
+  Size(max(i128(@dirty[age]) * whole - i128(@freed[age]) * shares[age], 0) / whole)
 }
 
 // Moves the clock on, and returns how many dirty pages may now stay.
@@ -94,6 +126,8 @@ pub fn Decay.advance(edit self, elapsed: Duration) -> Int {
   @step += passed
   @freed.copy_items(0, passed, steps - passed)
   @freed[..passed].fill(0)
+  @dirty.copy_items(0, passed, steps - passed)
+  @dirty[..passed].fill(0)
 
   // Rounding up keeps the last page until the curve's last step.
   var kept: i128 = 0

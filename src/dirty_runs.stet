@@ -4,7 +4,7 @@
 // the back of the run that holds the oldest page, so that what's left of a spike stays in one
 // piece, but it passes over pages that are too young to go first.
 import ./batches { Batches }
-import ./decay { Decay }
+import ./decay { Decay, counts_as_old }
 import ./return_order
 import ./run_set { RunSet }
 import ./span { Pages, Span }
@@ -192,12 +192,14 @@ pub fn DirtyRuns.take_within(edit self, span: Span, edit decay: Decay) -> Size {
 
 // Takes a batch from the run that holds the oldest page, or as much of its back as the limit
 // allows.
-pub fn DirtyRuns.take_idle(edit self, limit: Size, decay: Decay) -> Span {
+pub fn DirtyRuns.take_idle(edit self, limit: Size, edit decay: Decay) -> Span {
   require limit >= 1
   proved require @pages() >= 1
   claim 1 <= result.pages <= limit and @pages() == old @pages() - result.pages
   claim (old @runs).holds_all(result) and @is_without(old self, result)
-  claim return_order.is_followed(old self, self, decay.step)
+  claim decay.has_same_clock(old decay)
+  claim return_order.is_followed(old self, self, decay)
+  claim return_order.leaves_later_spikes_their_share(old decay, decay, self)
 
   // Some page is dirty, so there's a batch.
   proof run_set.pages_counts_members(@runs)
@@ -210,8 +212,8 @@ pub fn DirtyRuns.take_idle(edit self, limit: Size, decay: Decay) -> Span {
 
   oldest = @batches.oldest()
   run = @runs.run_around(oldest)
-  last = @batches.next_to_return(oldest, run.end() - 1, decay)
-  taken = @batches.take_back(last, run.first, limit)
+  (last, spare) = @batches.next_to_return(oldest, run.end() - 1, decay)
+  taken = @batches.take_back(last, run.first, min(limit, spare), edit decay)
   @runs.remove(taken, run)
 
   // Only the batch that was cut short ends at another page.
@@ -242,7 +244,9 @@ pub fn DirtyRuns.take_idle(edit self, limit: Size, decay: Decay) -> Span {
     if @holds(kept) { (old self).freed_step(oldest) <= (old self).freed_step(kept) }
   }
 
-  prove return_order.spares_young_pages(old self, self, decay.step)
+  spec step = (old self).freed_step(last)
+  prove decay.can_spare(0, step) or counts_as_old(step, (old self).freed_step(oldest), decay.step)
+  prove return_order.spares_young_pages(old self, self, decay)
   prove last == run.end() - 1
     or return_order.has_to_wait(old self, run.end() - 1, oldest, decay.step)
   prove (old self).freed_at(last) != (old self).freed_at(last + 1) by {

@@ -1,13 +1,13 @@
-fn freed_in_order(spans: [(Pages, Pages)]) -> DirtyRuns {
-  var dirty = DirtyRuns.new(30), decay = Decay.new(10s)
+fn freed_in_order(spans: [(Pages, Pages)], edit decay: Decay) -> DirtyRuns {
+  var dirty = DirtyRuns.new(30)
   for (first, pages) in spans { dirty.add(Span { first, pages }, edit decay) }
   dirty
 }
 
-fn drain(edit dirty: DirtyRuns) -> List<(Int, Int)> {
+fn drain(edit dirty: DirtyRuns, edit decay: Decay) -> List<(Int, Int)> {
   var spans = List<(Int, Int)>()
   while dirty.pages() > 0 {
-    span = dirty.take_idle(30, Decay.new(10s))
+    span = dirty.take_idle(30, edit decay)
     spans.push((span.first, span.pages))
   }
 
@@ -15,33 +15,37 @@ fn drain(edit dirty: DirtyRuns) -> List<(Int, Int)> {
 }
 
 test "runs leave in the order that they were freed" {
-  var dirty = freed_in_order([(10, 2), (0, 5), (27, 3)])
-  expect drain(edit dirty) == [(10, 2), (0, 5), (27, 3)]
+  var decay = Decay.new(10s)
+  var dirty = freed_in_order([(10, 2), (0, 5), (27, 3)], edit decay)
+  expect drain(edit dirty, edit decay) == [(10, 2), (0, 5), (27, 3)]
 }
 
 test "a run is as old as its oldest page, and leaves from the back" {
-  var dirty = freed_in_order([(0, 2), (20, 1), (4, 2), (10, 1), (2, 2)])
-  expect drain(edit dirty) == [(4, 2), (2, 2), (0, 2), (20, 1), (10, 1)]
+  var decay = Decay.new(10s)
+  var dirty = freed_in_order([(0, 2), (20, 1), (4, 2), (10, 1), (2, 2)], edit decay)
+  expect drain(edit dirty, edit decay) == [(4, 2), (2, 2), (0, 2), (20, 1), (10, 1)]
 }
 
 test "a run keeps its age when either end is taken" {
-  var dirty = freed_in_order([(0, 10), (20, 1)]), decay = Decay.new(10s)
+  var decay = Decay.new(10s)
+  var dirty = freed_in_order([(0, 10), (20, 1)], edit decay)
   expect dirty.take_best_fit(3, edit decay) == Span { first: 0, pages: 3 }
-  expect dirty.take_idle(2, decay) == Span { first: 8, pages: 2 }
-  expect drain(edit dirty) == [(3, 5), (20, 1)]
+  expect dirty.take_idle(2, edit decay) == Span { first: 8, pages: 2 }
+  expect drain(edit dirty, edit decay) == [(3, 5), (20, 1)]
 }
 
 test "a request takes whole batches, and the front of the next" {
-  var dirty = freed_in_order([(6, 2), (20, 1), (3, 3), (10, 1), (2, 1), (0, 2)])
   var decay = Decay.new(10s)
+  var dirty = freed_in_order([(6, 2), (20, 1), (3, 3), (10, 1), (2, 1), (0, 2)], edit decay)
   expect dirty.take_best_fit(4, edit decay) == Span { first: 0, pages: 4 }
-  expect drain(edit dirty) == [(6, 2), (20, 1), (4, 2), (10, 1)]
+  expect drain(edit dirty, edit decay) == [(6, 2), (20, 1), (4, 2), (10, 1)]
 }
 
 test "a span takes the runs inside it, and the front of one that reaches out of it" {
-  var dirty = freed_in_order([(8, 4), (2, 2), (20, 1), (5, 1), (0, 1)]), decay = Decay.new(10s)
+  var decay = Decay.new(10s)
+  var dirty = freed_in_order([(8, 4), (2, 2), (20, 1), (5, 1), (0, 1)], edit decay)
   expect dirty.take_within(Span { first: 2, pages: 8 }, edit decay) == 5
-  expect drain(edit dirty) == [(10, 2), (20, 1), (0, 1)]
+  expect drain(edit dirty, edit decay) == [(10, 2), (20, 1), (0, 1)]
 }
 
 test "a page overtakes an older one in its run only if it's of the same spike, and isn't busy" {
@@ -53,7 +57,16 @@ test "a page overtakes an older one in its run only if it's of the same spike, a
     _ = decay.advance(pause)
   }
 
-  expect dirty.take_idle(2, decay) == Span { first: first_to_go, pages: 1 }
+  expect dirty.take_idle(2, edit decay) == Span { first: first_to_go, pages: 1 }
+}
+
+test "a later spike goes first only as far as its own curve has fallen" {
+  var dirty = DirtyRuns.new(30), decay = Decay.new(10s)
+  dirty.add(Span { first: 0, pages: 10 }, edit decay)
+  _ = decay.advance(2s)
+  dirty.add(Span { first: 10, pages: 20 }, edit decay)
+  _ = decay.advance(5s)
+  expect drain(edit dirty, edit decay) == [(20, 10), (0, 10), (10, 10)]
 }
 
 test "the search for the back of a spike gives up after 32 batches" {
@@ -64,5 +77,5 @@ test "the search for the back of a spike gives up after 32 batches" {
     dirty.add(Span { first, pages: 1 }, edit decay)
   }
 
-  expect dirty.take_idle(2, decay) == Span { first: first_to_go, pages: 1 }
+  expect dirty.take_idle(2, edit decay) == Span { first: first_to_go, pages: 1 }
 }

@@ -1,6 +1,6 @@
 // The words for which dirty pages a tick may return. Each compares the dirty pages before and
 // after, and `now` is the decay's step. None of this is compiled.
-import ./decay { counts_as_old }
+import ./decay { Decay, counts_as_old }
 import ./dirty_runs { DirtyRuns }
 
 // Each page that's gone, or one in front of it in its run, was as old as any that's left.
@@ -15,13 +15,15 @@ pub spec fn takes_from_oldest_runs(before: DirtyRuns, after: DirtyRuns) -> Bool 
   }
 }
 
-// Each page that's gone counts as being as old as any that's left.
-pub spec fn spares_young_pages(before: DirtyRuns, after: DirtyRuns, now: Int) -> Bool {
+// Each page that's gone counts as being as old as any that's left, or else was due on its own
+// curve.
+pub spec fn spares_young_pages(before: DirtyRuns, after: DirtyRuns, decay: Decay) -> Bool {
   opaque
   every gone: Int {
     every kept: Int {
       if before.holds(gone) and not after.holds(gone) and after.holds(kept) {
-        counts_as_old(before.freed_step(gone), before.freed_step(kept), now)
+        counts_as_old(before.freed_step(gone), before.freed_step(kept), decay.step)
+          or decay.can_spare(0, before.freed_step(gone))
       }
     }
   }
@@ -56,17 +58,39 @@ pub spec fn only_removes(before: DirtyRuns, after: DirtyRuns) -> Bool {
   }
 }
 
-pub spec fn is_followed(before: DirtyRuns, after: DirtyRuns, now: Int) -> Bool {
+pub spec fn is_followed(before: DirtyRuns, after: DirtyRuns, decay: Decay) -> Bool {
   only_removes(before, after)
     and takes_from_oldest_runs(before, after)
-    and spares_young_pages(before, after, now)
-    and splits_no_spike(before, after, now)
+    and spares_young_pages(before, after, decay)
+    and splits_no_spike(before, after, decay.step)
 }
 
-pub proof fn is_transitive(first: DirtyRuns, second: DirtyRuns, third: DirtyRuns, now: Int) {
-  require is_followed(first, second, now), is_followed(second, third, now)
-  claim is_followed(first, third, now)
+// An age has fallen below its own curve only if it counts as being as old as any that's left.
+pub spec fn leaves_later_spikes_their_share(before: Decay, after: Decay, left: DirtyRuns) -> Bool {
+  opaque
+  every step: Int {
+    every kept: Int {
+      if before.can_spare(0, step) and not after.can_spare(0, step) and left.holds(kept) {
+        counts_as_old(step, left.freed_step(kept), after.step)
+      }
+    }
+  }
+}
 
+// A tick follows the order if each of its passes does.
+pub proof fn is_transitive(
+  first: DirtyRuns,
+  second: DirtyRuns,
+  third: DirtyRuns,
+  second_decay: Decay,
+  decay: Decay,
+) {
+  require is_followed(first, second, second_decay), is_followed(second, third, decay)
+  require decay.has_same_clock(second_decay),
+    leaves_later_spikes_their_share(second_decay, decay, third)
+  claim is_followed(first, third, decay)
+
+  now = decay.step
   prove every a: Int {
     every b: Int {
       if second.joins(a, b) { first.joins(a, b) and second.holds(a) and second.holds(b) }
@@ -84,6 +108,6 @@ pub proof fn is_transitive(first: DirtyRuns, second: DirtyRuns, third: DirtyRuns
   }
 
   prove takes_from_oldest_runs(first, third)
-  prove spares_young_pages(first, third, now)
+  prove spares_young_pages(first, third, decay)
   prove splits_no_spike(first, third, now)
 }

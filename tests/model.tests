@@ -173,17 +173,28 @@ fn Model.count_reuse(edit self) {
   @reused.clear()
 }
 
+fn Model.dirty_pages(self) -> List<Int> {
+  List.filled_by(@states.size, page => page).filter(page => @states[page] == :dirty)
+}
+
+// Whether the pages that were freed at this step are over their own curve by a whole page.
+fn Model.has_spare_page(self, step: Int) -> Bool {
+  dirty = @dirty_pages().count(page => @freed_step[page] == step)
+  dirty > (@counted.count(other => other == step) * @share(step)).ceil_div(whole_page)
+}
+
 fn Model.may_overtake(self, page: Int, oldest: Int) -> Bool {
   tenth = curve_steps / 10
   later_by = @freed_step[page] - @freed_step[oldest]
-  later_by == 0 or @step() - @freed_step[page] > tenth and later_by <= tenth
+  later_by == 0
+    or @step() - @freed_step[page] > tenth
+      and (later_by <= tenth or @has_spare_page(@freed_step[page]))
 }
 
 // Finds the oldest page's run. Of its last 32 freed runs, the hindmost that may overtake that page
 // loses its back. If none may, the oldest does.
 fn Model.next_to_return(self) -> Int {
-  dirty = List.filled_by(@states.size, page => page).filter(page => @states[page] == :dirty)
-  oldest = dirty.min_by(page => (@freed_at[page], -page)) else panic("it's dirty")
+  oldest = @dirty_pages().min_by(page => (@freed_at[page], -page)) else panic("it's dirty")
   run = @stretch_around(oldest, [:dirty])
   backs = run.filter(page => page == run.last() or @freed_at[page + 1] != @freed_at[page])
   backs.last_items(32).last_where(page => @may_overtake(page, oldest)) else oldest

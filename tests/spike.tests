@@ -1,5 +1,6 @@
 // Checks that what's left of a spike of small runs can serve larger requests.
 import pagereturn { Allocator, Options }
+import random
 
 const pages = 10_000
 
@@ -21,6 +22,14 @@ test "a spike that was freed in scattered order still serves larger requests" {
   (frees_per_tick, left) = each((10_000, 5000), (1000, 5834))
   var heap = half_decayed(List.filled_by(pages, at => at * 3571 % pages), frees_per_tick)
   expect heap.stats().dirty_pages == left
+  for _ in 0..250 { _ = heap.allocate(16) }
+  expect heap.stats().page_faults == pages
+}
+
+test "so does one that ends over several seconds, in random order" {
+  var rng = random.new(each(0..3)), order = List.filled_by(pages, page => page)
+  rng.shuffle(edit order)
+  var heap = half_decayed(order, each(500, 334, 250))
   for _ in 0..250 { _ = heap.allocate(16) }
   expect heap.stats().page_faults == pages
 }
