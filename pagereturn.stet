@@ -23,6 +23,7 @@ pub data Options {
   page_size: Int = 4096,  // In bytes.
   decay_time: Duration = 10s,  // How long the curve takes to go from keeping all to keeping none.
   max_pages_per_tick: Int = 1024,  // The most that one tick returns.
+  id: Int = 0,  // Give each allocator its own, so that they refuse each other's runs.
 }
 
 pub table InvalidOptions | message: Str {
@@ -152,7 +153,7 @@ pub fn Allocator.new(options: Options) -> Allocator fails InvalidOptions {
       and every page in 0..options.pages { result.is_returned(page) }
   }
 
-  Options { pages, page_size, decay_time, max_pages_per_tick } = options
+  Options { pages, page_size, decay_time, max_pages_per_tick, .. } = options
   if not 1 <= pages <= max_pages { fail :pages }
   if not 1 <= page_size <= max_region_bytes / pages { fail :page_size }
   if decay_time < 0s { fail :decay_time }

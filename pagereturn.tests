@@ -61,6 +61,37 @@ test "another allocator's run is refused if it differs from this one's" {
   expect heap.free(other.allocate(1)) fails :not_live
 }
 
+test "a run from an allocator with another id is refused, though both did the same work" {
+  plain = Options { pages: 8, page_size: 1 }
+  (first_options, second_id) = each(
+    (Options { ..plain, id: 1 }, 2),
+    (plain, 1),
+    (Options { ..plain, id: -1 }, 1),
+    (Options { ..plain, id: 0 }, 1 << 32),
+    (Options { ..plain, id: Int.min_value() }, Int.max_value()),
+  )
+  var first = Allocator.new(first_options)
+  var second = Allocator.new(Options { ..plain, id: second_id })
+  foreign = first.allocate(2)
+  own = second.allocate(2)
+  second.edit_bytes(own).fill(7)
+
+  expect second.free(foreign) fails :not_live
+  expect second.bytes(foreign) fails :not_live
+  expect second.edit_bytes(foreign) fails :not_live
+  for to in [1, 99] { expect second.edit_part(foreign, 0, to) fails :not_live }
+  expect foreign != own and not second.is_live(foreign)
+
+  expect second.tick(10s).resident_bytes == 2 and second.bytes(own) == [7, 7]
+  first.free(foreign)
+}
+
+test "allocators that share an id, which is 0 by default, can't tell their runs apart" {
+  var heap = small(8), twin = Allocator.new(Options { pages: 8, id: 0 })
+  run = heap.allocate(2)
+  expect twin.allocate(2) == run and twin.is_live(run)
+}
+
 test "a write can't reach outside its run" {
   var heap = small(3)
   runs = [heap.allocate(1), heap.allocate(1), heap.allocate(1)]
