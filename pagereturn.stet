@@ -303,6 +303,7 @@ pub fn Allocator.free(edit self, run: Run) fails RunError {
   claim never allocates
   claim terminates
   claim fails == not (old self).is_live(run)
+  claim if fails { fails :not_live }
   claim if succeeds { @has_expired(run) } else { identical(self, old self) }
   claim if succeeds {
     every page: Int {
@@ -428,6 +429,7 @@ pub fn Allocator.is_live(self, run: Run) -> Bool {
 pub fn Allocator.bytes(self, run: Run) -> [u8] fails RunError {
   claim never panics
   claim fails == not @is_live(run)
+  claim if fails { fails :not_live }
   claim if succeeds {
     result
       == @region.bytes[run.first_page * @page_size()..(run.first_page + run.pages) * @page_size()]

@@ -1,10 +1,11 @@
 // This file is only here for its proofs, and the package's users can't import it.
 //
 // A function that lends bytes can't have claims, so they're on these, which write to what it lends.
-import ./pagereturn { Allocator, Run }
+import ./pagereturn { Allocator, Options, Run }
 
 pub fn write_all(edit heap: Allocator, run: Run, contents: [u8]) {
   claim fails == not (old heap).is_live(run)
+  claim if fails { fails :not_live }
   claim if fails { identical(heap, old heap) }
   claim heap.has_same_books(old heap)
   claim if succeeds { heap.bytes(run) == contents }
@@ -21,6 +22,7 @@ pub fn write_all(edit heap: Allocator, run: Run, contents: [u8]) {
 
 pub fn write_part(edit heap: Allocator, run: Run, from: Int, to: Int, contents: [u8]) {
   claim succeeds == ((old heap).is_live(run) and 0 <= from <= to <= run.pages * heap.page_size())
+  claim (fails :not_live) == not (old heap).is_live(run)
   claim if fails { identical(heap, old heap) }
   claim heap.has_same_books(old heap)
   claim if succeeds {
@@ -95,6 +97,30 @@ pub fn a_freed_run_never_comes_back(edit heap: Allocator, run: Run, calls: [Call
 
     make_call(edit heap, call) catch _ {}
   }
+}
+
+// Makes an allocator, and puts it through any calls.
+fn used_allocator(options: Options, calls: [Call]) -> Allocator {
+  var heap = Allocator.new(options)
+  for call in calls {
+    make_call(edit heap, call) catch _ {}
+  }
+
+  heap
+}
+
+// Whatever two allocators with different ids have done, no run is live in both. Each call's own
+// claims say that it refuses a run that isn't live, and changes nothing.
+pub fn is_live_in_both(
+  ours: Options,
+  our_calls: [Call],
+  theirs: Options,
+  their_calls: [Call],
+  run: Run,
+) -> Bool {
+  claim if succeeds and ours.id != theirs.id { not result }
+
+  used_allocator(ours, our_calls).is_live(run) and used_allocator(theirs, their_calls).is_live(run)
 }
 
 // Freeing a run makes no other page younger, wherever it lies. Otherwise a queue that's draining
