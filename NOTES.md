@@ -1,7 +1,6 @@
 # Notes
 
 ## Open questions about the spec
-- **Should a run from another allocator always be refused?** Here it's accepted if this allocator has a live run with the same pages that came at the same place in its order of allocations, as is likely when two do the same work. Freeing it then frees that run, and a tick wipes its data. Starting each allocator's serial numbers at a random one would stop that, but every importer would have to grant `may use Random`.
 - **If no dirty run fits, should a mostly dirty stretch beat a shorter returned one?** Here the shortest stretch wins. So a request for 1,000 pages can fault on all of a returned hole, while 975 dirty pages elsewhere could have served it with 25 faults. Finding the dirtiest stretch would need a search.
 - **Should pages that were freed since the last tick age by all of the next one?** Here they do, since the clock moves only in a tick. So `tick(1h)` after a quiet hour also returns what was freed just before the call, unless the caller ticks before it frees. Aging them from the end of the tick would keep every spike for one tick longer.
 - **Should reuse lower the allowance by exactly a page for each page?** Here each tick takes only whole pages off the curve's counts, so it can be as little as half of that, if pages are reused one to a tick. The spare allowance is gone within the decay time. Counting fractions of pages would make it exact.
@@ -18,6 +17,7 @@
 6. A tick never returns more pages than its limit, and what it reports is exact.
 7. I'm refused memory only if no stretch of free pages is long enough.
 8. A call that's refused changes nothing, and a run that I've freed is refused for good.
+9. If my allocators have different ids, a run from one can never read, change or free anything in another.
 
 ## Other rules
 - Pages count as freed at the start of the curve's current step, so they can go back up to a 200th of the decay time early.

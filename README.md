@@ -39,7 +39,7 @@ A page is **live** (allocated), **dirty** (free, but still resident) or **return
 | `tick(elapsed)` | Moves the clock on, and returns the dirty pages that the curve no longer allows, oldest spike first. It reports resident bytes, the faults since the last tick, and any pages that are overdue. |
 | `stats()`, `page_state(page)`, `is_live(run)` | Say how things stand. |
 
-Give a run only to the allocator that it came from. Another one can mistake it for a run of its own, and free or overwrite that.
+**If your program has several allocators, give each its own `id`.** A run from an allocator with another id is refused with `not_live`, and never equals one of this allocator's. Allocators that share an id, as they do by default, can mistake each other's runs for their own, and then read, overwrite or free the wrong pages.
 
 | Option | Default | |
 |-|-|-|
@@ -47,6 +47,7 @@ Give a run only to the allocator that it came from. Another one can mistake it f
 | `page_size` | 4096 | In bytes. |
 | `decay_time` | 10s | With 0s, the next tick keeps nothing. |
 | `max_pages_per_tick` | 1024 | If pages are overdue, `tick(0s)` returns more without moving the clock. |
+| `id` | 0 | Any integer. It tells this allocator's runs from another's. |
 
 When a fraction x of the decay time has passed since some pages were freed, 1 - (6x⁵ - 15x⁴ + 10x³) of them may stay: 99% at a tenth, half at a half, and 1% at nine tenths. The curve moves in 200 steps. Pages that are reused and freed again start over.
 
@@ -67,6 +68,7 @@ Allocating and freeing never search through the runs, and take constant time on 
 ## What's proved, and what's tested
 These are proved for every region and every sequence of calls, down to the bitmaps and the linked lists. The claims are in pagereturn.stet and proved.stet, and words.stet defines their terms.
 - **Live data is safe.** Until you free a run, none of its pages is returned or handed out again, and only your writes to that run change its bytes.
+- **Allocators with different ids are kept apart.** No run is live in both, and each call refuses a run that isn't live with `not_live`.
 - **Dirty pages come first.** If enough dirty pages lie side by side, a request gets only dirty pages, and causes no fault.
 - **Zeros are zeros.** A zeroed run holds only zeros, and so does a returned page.
 - **A page that's known to be zero is never passed to the function that clears pages.** It stays known until some of its bytes are lent for writing. `cleared_pages` counts just the others.

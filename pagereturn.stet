@@ -62,8 +62,13 @@ NegativeTime is Shown {
 }
 
 // Refers to allocated pages. Once they're freed, it and all its copies are refused, even if the
-// same pages are handed out again. Use it only with the allocator that it came from.
-pub type Run { pub readonly first_page: u32, pub readonly pages: u32, serial: Int } where pages >= 1
+// same pages are handed out again. An allocator with another id always refuses it.
+pub type Run {
+  pub readonly first_page: u32,
+  pub readonly pages: u32,
+  serial: Int,
+  allocator_id: Int,
+} where pages >= 1
 
 Run is Equal
 
@@ -95,6 +100,7 @@ type Owner { pages: u32 = 0, serial: Int = 0 }
 pub unique type Allocator {
   pub readonly pages: u32,
   pub readonly max_pages_per_tick: Int,
+  id: Int,
   region: Region,
   owners: List<Owner>,  // By first page.
   free_runs: RunSet,    // The dirty and the returned pages together.
@@ -147,13 +153,14 @@ pub fn Allocator.new(options: Options) -> Allocator fails InvalidOptions {
       and result.page_size() == options.page_size
       and result.decay_time() == options.decay_time
       and result.max_pages_per_tick == options.max_pages_per_tick
+      and result.id == options.id
       and result.page_faults == 0
       and result.reported_faults == 0
       and result.cleared_pages == 0
       and every page in 0..options.pages { result.is_returned(page) }
   }
 
-  Options { pages, page_size, decay_time, max_pages_per_tick, .. } = options
+  Options { pages, page_size, decay_time, max_pages_per_tick, id } = options
   if not 1 <= pages <= max_pages { fail :pages }
   if not 1 <= page_size <= max_region_bytes / pages { fail :page_size }
   if decay_time < 0s { fail :decay_time }
@@ -164,6 +171,7 @@ pub fn Allocator.new(options: Options) -> Allocator fails InvalidOptions {
   Allocator {
     pages: u32(pages),
     max_pages_per_tick,
+    id,
     region: Region.new(pages, page_size),
     owners: List.filled(pages, Owner {}),
     free_runs,
@@ -209,7 +217,7 @@ pub fn Allocator.allocate(edit self, pages: Int) -> Run fails AllocateError {
   taken = @take_dirty(pages) else @take_free(pages) else fail :out_of_memory
   count(edit @allocations, 1)
   @owners[taken.first] = Owner { pages: u32(pages), serial: @allocations }
-  Run { first_page: u32(taken.first), pages: u32(pages), serial: @allocations }
+  Run { first_page: u32(taken.first), pages: u32(pages), serial: @allocations, allocator_id: @id }
 }
 
 // Chooses pages as `allocate` does, and clears those that aren't known to be zero.
@@ -421,7 +429,8 @@ fn Allocator.return_oldest(edit self, pages: Size) {
 }
 
 pub fn Allocator.is_live(self, run: Run) -> Bool {
-  @owners.get(run.first_page) is some(owner)
+  run.allocator_id == @id
+    and @owners.get(run.first_page) is some(owner)
     and owner.serial == run.serial
     and owner.pages == run.pages
 }

@@ -101,8 +101,12 @@ pub fn a_freed_run_never_comes_back(edit heap: Allocator, run: Run, calls: [Call
 
 // Makes an allocator, and puts it through any calls.
 fn used_allocator(options: Options, calls: [Call]) -> Allocator {
+  claim if succeeds { result.has_id(options.id) }
+
   var heap = Allocator.new(options)
   for call in calls {
+    invariant heap.has_id(options.id)
+
     make_call(edit heap, call) catch _ {}
   }
 

@@ -31,6 +31,8 @@ pub spec fn Allocator.count_returned(self) -> Int {
 
 pub spec fn Allocator.decay_time(self) -> Duration { @decay.time }
 
+pub spec fn Allocator.has_id(self, id: Int) -> Bool { @id == id }
+
 pub spec fn Allocator.unreported_faults(self) -> Int { @page_faults - @reported_faults }
 
 pub spec fn Run.has(self, page: Int) -> Bool { @first_page <= page < @first_page + @pages }
@@ -79,6 +81,7 @@ spec fn Allocator.has_same_options(self, before: Allocator) -> Bool {
     and @page_size() == before.page_size()
     and @decay_time() == before.decay_time()
     and @max_pages_per_tick == before.max_pages_per_tick
+    and @id == before.id
 }
 
 // Nothing differs but the bytes, and what's known about them.
