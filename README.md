@@ -83,7 +83,7 @@ These are proved for every region and every sequence of calls, down to the bitma
 - `allocate`, `allocate_zeroed`, `free` and `tick` always end, and never use the real heap.
 
 The proofs stop at these, which are only tested. tests/model.tests predicts every answer from a plain model with a state for each page, tests/idle.tests checks what a busy service would notice, and test/large.stet drives two million pages.
-- **The allowance** after any shorter tick: that it follows the curve, and how reuse lowers it. So it's only tested that memory goes back within a step of the curve, that all of it does over many short ticks, and that busy buffers are kept.
+- **The allowance** after any shorter tick: that it follows the curve, and how reuse lowers it. (It's proved that `free` gives the curve all of a run's pages.) So it's only tested that memory goes back within a step of the curve, that all of it does over many short ticks, and that busy buffers are kept.
 - **The counts by age** that say whether a younger page is due anyway. The proof takes them as they are. So it's only tested that idle pages fall at most a tenth of the decay time behind the curve.
 - **That no other code writes zeros over known zeros,** which would leave no trace for a claim to see.
 - **Which run is chosen** when several fit equally well, and just where a tick cuts a run whose back has to wait.

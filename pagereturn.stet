@@ -323,6 +323,9 @@ pub fn Allocator.free(edit self, run: Run) fails RunError {
   // Its pages are now the youngest, and the rest keep their ages.
   claim if succeeds { @dirty.has_added_newest(old @dirty, run.span(), @decay.step) }
 
+  // The curve counts them all, however many they are.
+  claim if succeeds { @decay.has_gained(old @decay, 0, run.pages) }
+
   claim identical(@region, old @region)
   claim every other: Run {
     if other != run and (old self).is_live(other) { @keeps(old self, other) }

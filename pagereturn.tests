@@ -147,6 +147,24 @@ test "a spike is returned along the curve, and then reads as zero" {
   expect heap.stats().cleared_pages == 0 and heap.tick(0s).page_faults == 1000
 }
 
+test "the allowance follows the curve when a large run is freed, and when one is reused" {
+  pages = 1_000_000
+  var heap = Allocator.new(Options { pages, page_size: 1, max_pages_per_tick: pages })
+  heap.free(heap.allocate(pages))
+  for (elapsed, allowed, returned) in [
+    (0s, pages, 0),
+    (1s, 991_440, 8560),
+    (4s, 500_000, 491_440),
+  ] {
+    report = heap.tick(elapsed)
+    expect report.allowed_dirty_pages == allowed and report.pages_returned == returned
+  }
+
+  _ = heap.allocate(200_000)
+  last = heap.tick(0s)
+  expect last.allowed_dirty_pages == 300_000 and last.pages_returned == 0 and last.page_faults == 0
+}
+
 test "a second spike soon after the first pays for no faults" {
   var heap = small(2000)
   heap.free(heap.allocate(1000))

@@ -48,6 +48,18 @@ pub spec fn Decay.has_same_clock(self, before: Decay) -> Bool {
   @time == before.time and @step == before.step
 }
 
+// The pages of an age that are counted as freed, less those that were reused since the last tick.
+spec fn Decay.balance(self, age: Age) -> Int { @freed[age] - @reused[age] }
+
+// One age has gained this many pages, and the others are as they were.
+pub spec fn Decay.has_gained(self, before: Decay, age: Int, pages: Int) -> Bool {
+  opaque
+  every other in 0..steps {
+    spec gain = if other == age { pages } else { 0 }
+    @balance(other) == before.balance(other) + gain and @dirty[other] == before.dirty[other] + gain
+  }
+}
+
 pub fn Decay.new(time: Duration) -> Decay {
   require time >= 0s
 
@@ -55,12 +67,16 @@ pub fn Decay.new(time: Duration) -> Decay {
 }
 
 pub fn Decay.note_freed(edit self, pages: Pages) {
+  claim @has_gained(old self, 0, pages)
+
   @freed[0] += pages
   @dirty[0] += pages
 }
 
 // Notes that dirty pages were handed out again, and at which step they had been freed.
 pub fn Decay.note_reused(edit self, pages: Pages, freed_step: Int) {
+  claim @has_gained(old self, @step - freed_step, -pages)
+
   age = @step - freed_step
   if age >= steps { return }
 

@@ -92,6 +92,13 @@ test "pages that are reused halfway down start again, and leave no allowance beh
   expect decay.advance(5s) == 250
 }
 
+test "any number of pages can be freed or reused at once" (kept: u32, reused: u32) {
+  var decay = after_spike(2 * (Int(kept / 4) + reused / 4), 10s)
+  expect decay.advance(5s) == kept / 4 + reused / 4
+  decay.note_reused(reused / 4, 0)
+  expect decay.advance(0s) == kept / 4
+}
+
 test "reusing old pages leaves younger ones their whole curve" {
   var decay = after_spike(1000, 10s)
   expect decay.advance(each(5s, 10s, 1h)) <= 500

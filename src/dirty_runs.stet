@@ -117,6 +117,7 @@ pub fn DirtyRuns.add(edit self, span: Span, edit decay: Decay) {
   claim decay.has_same_clock(old decay)
   claim @runs.capacity() == old @runs.capacity() and @pages() == old @pages() + span.pages
   claim @has_added_newest(old self, span, decay.step)
+  claim decay.has_gained(old decay, 0, span.pages)
 
   @runs.add(span)
   @batches.add_newest(span.end() - 1, decay.step)
