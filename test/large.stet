@@ -32,20 +32,38 @@ fn fragment_everything() {
   check(heap.stats().page_faults == pages + pages / 4, "only returned pages fault")
 }
 
-// Makes one dirty run from two million ages, by freeing it from the back. It's then merged with the
-// page behind it, or else handed out a page at a time.
-fn free_backward(merges: Bool) {
+// Makes one dirty run from two million ages, by freeing it from the back, and hands it out again.
+fn free_backward(request: Int) {
   pages = 1 << 21
   var heap = Allocator.new(Options { pages, page_size: 1 })
   runs = List.filled_by(pages, _ => heap.allocate(1))
-  for at in reverse 0..pages - 1 { heap.free(runs[at]) }
-  if merges { heap.free(runs[pages - 1]) }
-
-  for at in 0..pages - 1 {
-    check(heap.allocate(1).first_page == at, "the front is handed out")
+  for run in reverse runs { heap.free(run) }
+  for at in 0..pages / request {
+    check(heap.allocate(request).first_page == at * request, "the front is handed out")
   }
 
   check(heap.stats().page_faults == pages, "no page faults twice")
+}
+
+// Makes one dirty run of a million idle pages, with a million behind them that are too young to go.
+fn pass_over_young_pages() {
+  half = 1 << 20
+  var heap = Allocator.new(Options { pages: 2 * half, page_size: 1 })
+  runs = List.filled_by(2 * half, _ => heap.allocate(1))
+
+  // A live page sets apart as many as the first tick returns, so that it leaves the long run whole.
+  divider = heap.max_pages_per_tick
+  for at, run in runs[..half] {
+    if at != divider { heap.free(run) }
+  }
+
+  heap.tick(10s)
+  for run in runs[half..] { heap.free(run) }
+  while heap.tick(0s).overdue_pages > 0 {}
+
+  for page in 0..2 * half {
+    check((heap.page_state(page) == :dirty) == (page >= half), "just the idle pages go back")
+  }
 }
 
 // Uses the last page of a region whose offsets don't fit in 32 bits.
@@ -63,6 +81,7 @@ fn reach_past_four_gibibytes() {
 
 fn main() {
   fragment_everything()
-  for merges in [true, false] { free_backward(merges) }
+  for request in [1, 1 << 21] { free_backward(request) }
+  pass_over_young_pages()
   reach_past_four_gibibytes()
 }
