@@ -1,12 +1,7 @@
 # Notes
 
 ## Open questions about the spec
-- **If no dirty run fits, should a mostly dirty stretch beat a shorter returned one?** Here the shortest stretch wins. So a request for 1,000 pages can fault on all of a returned hole, while 975 dirty pages elsewhere could have served it with 25 faults. Finding the dirtiest stretch would need a search.
-- **Should pages that were freed since the last tick age by all of the next one?** Here they do, since the clock moves only in a tick. So `tick(1h)` after a quiet hour also returns what was freed just before the call, unless the caller ticks before it frees. Aging them from the end of the tick would keep every spike for one tick longer.
-- **Should reuse lower the allowance by exactly a page for each page?** Here each tick takes only whole pages off the curve's counts, so it can be as little as half of that, if pages are reused one to a tick. The spare allowance is gone within the decay time. Counting fractions of pages would make it exact.
-- **When does a page fault?** The spec doesn't say whether it's on allocation or on first touch. Here a returned page faults, and becomes resident, when it's handed out.
-- **What if only dirty and returned pages together fit a request?** The spec speaks of runs that are one or the other. Here neighbors of both kinds are joined, since otherwise a request could fail in a region that's wholly free.
-- **Which wins, the curve or the limit on a tick's work?** Here the limit does. The tick reports how many pages are overdue, and later ticks return them.
+- **How long may an idle page wait, so that a spike stays in one piece?** Here it's up to a tenth of the decay time, so by default idle pages are gone in 11 s. A longer wait would leave longer runs from a spike that takes several seconds to end. With no wait, a spike that's freed in scattered order is left in scraps.
 
 ## Rules that must always hold
 1. My live data stays as I wrote it: its pages are never returned, cleared or handed to anyone else.
@@ -20,9 +15,16 @@
 9. If my allocators have different ids, a run from one can never read, change or free anything in another.
 
 ## Other rules
+- If no dirty run fits, the shortest free stretch wins, however few of its pages are dirty.
+- Dirty and returned neighbors join to fit a request.
+- A returned page faults, and becomes resident, when it's handed out.
+- Pages freed since the last tick age by all of the next one.
 - Pages count as freed at the start of the curve's current step, so they can go back up to a 200th of the decay time early.
 - An idle page can wait for pages behind it in its run that were freed up to a tenth of the decay time later, so it can go back that much late.
+- Pages that are freed in the same step are equally old. So a buffer that's freed just behind a spike, in the same step, counts as part of it until it's next used.
 - The allowance is rounded up, so the last page of a spike stays until the curve's last step.
+- Reuse may lower the allowance by less than a page for each page, since each tick takes only whole pages off the curve's counts. It can be as little as half, and the spare allowance is gone within the decay time.
+- A tick's limit wins over the curve. The tick reports how many pages are overdue, and later ticks return them.
 - The curve counts pages by age. A reused page comes off the count for its own age, or if that's used up, off an older one.
 - In the oldest page's run, a tick looks at the pages of the 32 hindmost frees, and takes the back of the hindmost that needn't wait. If they all have to, it takes the back of the oldest. It then chooses again.
 - Of runs that fit equally well, the one that was last freed, split or merged is chosen. If a tick cut a run into two of them, it's the front one.

@@ -55,6 +55,10 @@ A page's age counts from when it was freed, whatever happens beside it. A tick t
 - they were freed in the same step of the curve, or
 - it has been idle for more than a tenth of the decay time, and either was freed at most a tenth later, or is due anyway, since more pages of its age are dirty than the curve keeps.
 
+Two rules can cost you faults:
+- **If no dirty run fits, the shortest free stretch wins,** however few of its pages are dirty. A request for 1,000 pages can fault on all of a returned hole, though a longer stretch has 975 dirty ones.
+- **Pages freed since the last tick age by all of the next one.** After a quiet hour, `tick(1h)` also returns what you freed just before the call. So tick often, or tick before you free.
+
 ## Speed
 Allocating and freeing never search through the runs, and take constant time on average. One allocation can take longer, since it visits each earlier `free` whose dirty pages it uses up, which happens once for each. Zeroing visits the run's pages. The tables take up to 65 bytes a page. These are from bench/main.stet (`stet build bench/main.stet -o tmp/bench`), on one core of a shared Xeon.
 
