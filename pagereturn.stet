@@ -419,7 +419,6 @@ fn Allocator.return_oldest(edit self, pages: Size) {
   while returned < pages {
     // Each pass takes from the run with the oldest page that's left, and wipes what it took.
     invariant return_order.is_followed(old @dirty, @dirty, @decay)
-    invariant @decay.has_same_clock(old @decay)
     invariant @has_tables_for_every_page() and @has_wiped_returned_pages()
 
     spec before = @dirty

@@ -105,8 +105,6 @@ fn used_allocator(options: Options, calls: [Call]) -> Allocator {
 
   var heap = Allocator.new(options)
   for call in calls {
-    invariant heap.has_id(options.id)
-
     make_call(edit heap, call) catch _ {}
   }
 

@@ -134,6 +134,7 @@ pub fn DirtyRuns.add(edit self, span: Span, edit decay: Decay) {
     batch_is_dirty(old self, page)
   }
 
+  // The span is one batch, which is newer than all of those.
   prove every page in span.first..span.end() { @batches.last_of(page) == span.end() - 1 }
   prove every page in span.first..span.end() {
     @freed_at(page) == @batches.added_at(span.end() - 1) and @freed_step(page) == decay.step
@@ -230,17 +231,22 @@ pub fn DirtyRuns.take_idle(edit self, limit: Size, edit decay: Decay) -> Span {
   }
 
   prove return_order.only_removes(old self, self)
+
+  // The pages that were taken all had one age.
   prove every gone in taken.first..taken.end() { (old @batches).last_of(gone) == last }
   prove every gone in taken.first..taken.end() {
     (old self).freed_step(gone) == (old self).freed_step(last)
       and (old self).freed_at(gone) == (old self).freed_at(last)
   }
 
+  // They were in the oldest batch, or behind it in its run.
   prove (old self).has_none_older((old self).freed_at(oldest))
   spec front = min(oldest, taken.first)
   prove @has_none_older((old self).freed_at(front))
   prove every gone in taken.first..taken.end() { (old self).joins(front, gone) }
   prove return_order.takes_from_oldest_runs(old self, self)
+
+  // What may overtake the oldest page may overtake any.
   prove every kept: Int {
     if @holds(kept) { (old self).freed_step(oldest) <= (old self).freed_step(kept) }
   }
@@ -248,6 +254,8 @@ pub fn DirtyRuns.take_idle(edit self, limit: Size, edit decay: Decay) -> Span {
   spec step = (old self).freed_step(last)
   prove decay.can_spare(0, step) or counts_as_old(step, (old self).freed_step(oldest), decay.step)
   prove return_order.spares_young_pages(old self, self, decay)
+
+  // If the run was cut, it's between two batches, and its back had to wait.
   prove last == run.end() - 1
     or return_order.has_to_wait(old self, run.end() - 1, oldest, decay.step)
   prove (old self).freed_at(last) != (old self).freed_at(last + 1) by {

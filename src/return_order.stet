@@ -58,6 +58,7 @@ pub spec fn only_removes(before: DirtyRuns, after: DirtyRuns) -> Bool {
   }
 }
 
+// The whole rule.
 pub spec fn is_followed(before: DirtyRuns, after: DirtyRuns, decay: Decay) -> Bool {
   only_removes(before, after)
     and takes_from_oldest_runs(before, after)
@@ -90,7 +91,7 @@ pub proof fn is_transitive(
     leaves_later_spikes_their_share(second_decay, decay, third)
   claim is_followed(first, third, decay)
 
-  now = decay.step
+  // The pages that justify a pass were there from the first, with the same ages.
   prove every a: Int {
     every b: Int {
       if second.joins(a, b) { first.joins(a, b) and second.holds(a) and second.holds(b) }
@@ -103,11 +104,11 @@ pub proof fn is_transitive(
 
   prove every a: Int {
     every b: Int {
-      if has_to_wait(second, a, b, now) { has_to_wait(first, a, b, now) }
+      if has_to_wait(second, a, b, decay.step) { has_to_wait(first, a, b, decay.step) }
     }
   }
 
   prove takes_from_oldest_runs(first, third)
   prove spares_young_pages(first, third, decay)
-  prove splits_no_spike(first, third, now)
+  prove splits_no_spike(first, third, decay.step)
 }
