@@ -70,7 +70,7 @@ Allocating and freeing never search through the runs, and take constant time on 
 | A tick that wipes and returns 1,024 scattered pages | 0.8 ms |
 
 ## What's proved, and what's tested
-These are proved for every region and every sequence of calls, down to the bitmaps and the linked lists. The claims are in pagereturn.stet and proved.stet, and words.stet defines their terms.
+These are proved for every region and every sequence of calls, down to the bitmaps and the linked lists. The claims are in pagereturn.stet and proved.stet, and words.stet and src/return_order.stet define their terms.
 - **Live data is safe.** Until you free a run, none of its pages is returned or handed out again, and only your writes to that run change its bytes.
 - **Allocators with different ids are kept apart.** No run is live in both, and each call refuses a run that isn't live with `not_live`.
 - **Dirty pages come first.** If enough dirty pages lie side by side, a request gets only dirty pages, and causes no fault.
@@ -80,16 +80,18 @@ These are proved for every region and every sequence of calls, down to the bitma
 - **A request is refused only** if it's for less than a page, or no stretch of free pages is long enough. Otherwise it gets as many pages as it asked for.
 - **A refused call changes nothing,** and a freed run is refused for good.
 - **A tick returns only dirty pages,** and as many as are over the allowance that it reports, up to its limit.
-- **The oldest spike goes first.** Each page that's returned, or one in front of it in its run, was as old as any that stays. It goes before an older page only in the cases listed above. A run loses only its back, unless pages behind the cut had to wait for older ones, and pages that were freed by one call are never split.
+- **The oldest spike goes first.** Each page that's returned, or one in front of it in its run, was as old as any that stays. It goes before an older page only in the cases listed above. So a buffer that's reused within a tenth of the decay time never goes in place of pages from an earlier step.
+- **A tick takes only the back of a run, unless younger pages are in the way.** That is, some page behind the cut is from a later step than one up to the cut, and either was freed over a tenth of the decay time later, or has been idle for at most a tenth. Pages that were freed by one call are never split.
 - **Nothing makes an idle page younger.** Allocating, freeing and ticks all leave the other pages' ages alone.
 - **All idle memory goes back** if ticks of a whole decay time are repeated until none is overdue. The curve's formula falls at every step, from keeping all to keeping none.
 - **The numbers are exact** in `stats()` and in a tick's report, apart from the allowance.
 - `allocate`, `allocate_zeroed`, `free` and `tick` always end, and never use the real heap.
 
-The proofs stop at these, which are only tested. tests/model.tests predicts every answer from a plain model with a state for each page, tests/idle.tests checks what a busy service would notice, and test/large.stet drives two million pages.
+The proofs stop at these, which are only tested. tests/model.tests predicts every answer from a plain model with a state for each page, tests/idle.tests, queue.tests and spike.tests check what a service would notice, and test/large.stet drives two million pages.
 - **The allowance** after any shorter tick: that it follows the curve, and how reuse lowers it. (It's proved that `free` gives the curve all of a run's pages.) So it's only tested that memory goes back within a step of the curve, that all of it does over many short ticks, and that busy buffers are kept.
 - **The counts by age** that say whether a younger page is due anyway. The proof takes them as they are. So it's only tested that idle pages fall at most a tenth of the decay time behind the curve.
 - **That no other code writes zeros over known zeros,** which would leave no trace for a claim to see.
+- **That what's left of a spike serves larger requests,** if it was freed over several steps. One that's freed in scattered order over much more than a tenth of the decay time can be left in short runs, since its oldest pages can't wait for the rest.
 - **Which run is chosen** when several fit equally well, and just where a tick cuts a run whose back has to wait.
 
 Each call checks at run time that its run is live and its bytes are inside the run, and refuses it otherwise. The counts of allocations, faults and cleared pages, and the decay's bookkeeping in src/decay.stet, are checked at run time too, and would panic if a number went out of range. It's proved that nothing else in a call can panic, though `Allocator.new` can run out of memory.
