@@ -1,18 +1,19 @@
 # Notes
 
 ## Open questions about the spec
-- **How long may an idle page wait, so that a spike stays in one piece?** Here it's up to a tenth of the decay time, so by default idle pages are gone in 11 s. A longer wait would leave longer runs from a spike that takes several seconds to end. With no wait, a spike that's freed in scattered order is left in scraps.
+None.
 
 ## Rules that must always hold
 1. My live data stays as I wrote it: its pages are never returned, cleared or handed to anyone else.
-2. If a dirty run fits my request, I get it, and pay for no page fault.
-3. Memory that I ask to be zeroed holds only zeros, and so does a returned page.
-4. A page that's known to be zero is never cleared again.
+2. If a dirty run fits my request, I get it, and pay for no page fault. A run that I resize may take the dirty pages behind it instead.
+3. Memory that I ask to be zeroed holds only zeros, and so does a returned page. A zeroed resize adds only zeros.
+4. A page that's known to be zero is never cleared again, by an allocation or by a resize.
 5. Idle memory goes back along the curve: no sooner than it says, to within one of its 200 steps, and all of it in the end, whatever else is busy and whatever I free beside it. Buffers that I keep reusing aren't returned in its place.
 6. A tick never returns more pages than its limit, and what it reports is exact.
-7. I'm refused memory only if no stretch of free pages is long enough.
-8. A call that's refused changes nothing, and a run that I've freed is refused for good.
+7. I'm refused memory only if no stretch of free pages is long enough. For a resize, the run's own pages count as free.
+8. A call that's refused changes nothing. A run that I've freed, or whose size I've changed, is refused for good, even if I resize back.
 9. If my allocators have different ids, a run from one can never read, change or free anything in another.
+10. A resize never loses or changes the bytes that I keep, or any other run's, even when it's refused.
 
 ## Other rules
 - If no dirty run fits, the shortest free stretch wins, however few of its pages are dirty.
@@ -20,7 +21,7 @@
 - A returned page faults, and becomes resident, when it's handed out.
 - Pages freed since the last tick age by all of the next one.
 - Pages count as freed at the start of the curve's current step, so they can go back up to a 200th of the decay time early.
-- An idle page can wait for pages behind it in its run that were freed up to a tenth of the decay time later, so it can go back that much late.
+- An idle page may wait a tenth of the decay time, so that a spike stays in one piece. It waits for pages behind it in its run that were freed up to that much later, so by default idle pages are gone in 11 s.
 - Pages that are freed in the same step are equally old. So a buffer that's freed just behind a spike, in the same step, counts as part of it until it's next used.
 - The allowance is rounded up, so the last page of a spike stays until the curve's last step.
 - Reuse may lower the allowance by less than a page for each page, since each tick takes only whole pages off the curve's counts. It can be as little as half, and the spare allowance is gone within the decay time.
@@ -32,3 +33,10 @@
 - A page that was lent for writing is no longer known to be zero, even if nothing or only zeros were written.
 - Wiping a page as it's returned is the operating system's work, and isn't counted in `cleared_pages`.
 - A request for fewer than 1 page, a tick of negative time and options out of range are refused.
+- A resize to the same size gives the same run, and changes nothing. A smaller run stays in place.
+- A larger run takes the first of these that's possible: the dirty pages behind it, a dirty run that fits, the free pages behind it, the front of the stretch that it forms with its free neighbors, and the shortest free stretch that fits.
+- Pages that a resized run gains count as allocated. Then the pages that it gives up count as one free, made now. Pages that it holds both before and after count as neither.
+- A move copies only pages that aren't known to be zero. The others are still known in their new place, which is cleared only if it wasn't known to be zero before the call. That counts in `cleared_pages`, even for a plain resize.
+- Pages that a resize gives up keep their bytes, and what's known of them.
+- A resize is refused first if the run isn't live, then if the size is under 1 page, and then for want of room.
+- A resize in place does no work for the pages that it keeps.
