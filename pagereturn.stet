@@ -215,9 +215,7 @@ pub fn Allocator.allocate(edit self, pages: Int) -> Run fails AllocateError {
   if pages > @pages { fail :out_of_memory }
 
   taken = @take_dirty(pages) else @take_free(pages) else fail :out_of_memory
-  count(edit @allocations, 1)
-  @owners[taken.first] = Owner { pages: u32(pages), serial: @allocations }
-  Run { first_page: u32(taken.first), pages: u32(pages), serial: @allocations, allocator_id: @id }
+  @new_run(taken)
 }
 
 // Chooses pages as `allocate` does, and clears those that aren't known to be zero.
@@ -260,6 +258,14 @@ pub fn Allocator.allocate_zeroed(edit self, pages: Int) -> Run fails AllocateErr
 // This is a function so that claims can allow its overflow, at 2^63, and no other panic.
 fn count(edit total: Int, more: Int) { total += more }
 
+// Makes a live run of pages that have been taken. It differs from every earlier run.
+fn Allocator.new_run(edit self, span: Span) -> Run {
+  pages = u32(span.pages)
+  count(edit @allocations, 1)
+  @owners[span.first] = Owner { pages, serial: @allocations }
+  Run { first_page: u32(span.first), pages, serial: @allocations, allocator_id: @id }
+}
+
 fn Allocator.take_dirty(edit self, pages: Pages) -> Span? {
   proved require 1 <= pages <= @pages
   claim (result is not none) == (old self).has_dirty_room(pages)
@@ -298,11 +304,15 @@ fn Allocator.take_free(edit self, pages: Pages) -> Span? {
 
   stretch = try @free_runs.best_fit(pages)
   taken = Span { first: stretch.first, pages }
-  @free_runs.remove(taken, stretch)
-
-  reused = @dirty.take_within(taken, edit @decay)
-  count(edit @page_faults, pages - reused)
+  @take_part(taken, stretch)
   taken
+}
+
+// Takes some pages of a free stretch. The dirty ones are reused, and the returned ones fault.
+fn Allocator.take_part(edit self, part: Span, stretch: Span) {
+  @free_runs.remove(part, stretch)
+  reused = @dirty.take_within(part, edit @decay)
+  count(edit @page_faults, part.pages - reused)
 }
 
 // Makes a run's pages dirty. They stay resident until a tick returns them.
@@ -334,8 +344,13 @@ pub fn Allocator.free(edit self, run: Run) fails RunError {
   if not @is_live(run) { fail :not_live }
 
   @owners[run.first_page] = Owner {}
-  @free_runs.add(run.span())
-  @dirty.add(run.span(), edit @decay)
+  @release(run.span())
+}
+
+// Makes pages that no run owns any longer dirty, as one free.
+fn Allocator.release(edit self, span: Span) {
+  @free_runs.add(span)
+  @dirty.add(span, edit @decay)
 }
 
 // Moves the clock on, and returns the dirty pages that the curve no longer allows, oldest spike
