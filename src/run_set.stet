@@ -120,6 +120,17 @@ pub fn RunSet.run_around(self, page: Size) -> Span {
   @runs.run_at(@starts.last_up_to(page) else panic("the page is in the set"))
 }
 
+// Returns how many of the set's pages lie side by side just behind a span that isn't in it.
+pub fn RunSet.pages_behind(self, span: Span) -> Pages {
+  if @starts.has(span.end()) { @runs.run_at(span.end()).pages } else { 0 }
+}
+
+// The same, just in front of the span.
+pub fn RunSet.pages_in_front(self, span: Span) -> Pages {
+  run = @runs.run_at(@starts.last_up_to(span.first) else return 0)
+  if run.end() == span.first { run.pages } else { 0 }
+}
+
 // Adds pages that aren't in the set, and returns the run that they've become part of.
 pub fn RunSet.add(edit self, span: Span) -> ignorable Span {
   proved require span.pages >= 1 and span.end() <= @capacity()
