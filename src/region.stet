@@ -1,6 +1,6 @@
 // The bytes of the simulated memory, and which of its pages are known to be zero.
 //
-// The only way to change a byte is through `lend`, which notes the pages that it lends. So the
+// Only `lend` and `move` can put data in a page, and both note the pages that get it. So the
 // knowledge can't go stale, and no page is ever scanned to get it.
 import ./span { Pages, Span }
 
@@ -81,6 +81,48 @@ fn set_bits(edit words: List<u64>, first: Size, end: Size) {
 
   for word in first / 64..end.ceil_div(64) { words[word] |= mask(word, first, end) }
 }
+
+pub data Moved { copied_pages: Size = 0, cleared_pages: Size = 0 }
+
+// Makes the pages that start at `to` read as the source's did. Written pages are copied, and the
+// rest are known to be zero in their new place too. It works from the front, so the two places may
+// overlap if the new one starts first.
+pub fn Region.move(edit self, source: Span, to: Pages) -> Moved {
+  var moved = Moved {}, done = 0
+  while done < source.pages {
+    from = source.first + done
+    pages = stretch_end(@written, from, source.end()) - from
+    target = Span { first: to + done, pages }
+    if read_bit(@written, from) {
+      @copy_pages(from, target)
+      moved.copied_pages += pages
+    } else {
+      moved.cleared_pages += @zero(target)
+    }
+
+    done += pages
+  }
+
+  moved
+}
+
+fn Region.copy_pages(edit self, from: Size, target: Span) {
+  set_bits(edit @written, target.first, target.end())
+  @bytes.copy_items(from * @page_size, target.first * @page_size, target.pages * @page_size)
+}
+
+// Returns the first page before `end` whose bit differs from `first`'s, or else `end`.
+fn stretch_end(words: [u64], first: Size, end: Size) -> Size {
+  is_first_set = read_bit(words, first)
+  for word in first / 64..end.ceil_div(64) {
+    others = (if is_first_set { ~words[word] } else { words[word] }) & mask(word, first, end)
+    if others != 0 { return word * 64 + others.trailing_zeros() }
+  }
+
+  end
+}
+
+fn read_bit(words: [u64], page: Size) -> Bool { ((words[page / 64] >> (page % 64)) & 1) == 1 }
 
 // Makes these pages read as zero, and touches only those that aren't known to already. Returns how
 // many it had to clear.
