@@ -6,10 +6,11 @@
 
 pub module
 
-part words, proofs/allocator
+part resize, words, proofs/allocator
 
 import ./src/decay { Decay }
 import ./src/dirty_runs { DirtyRuns }
+import ./src/placement
 import ./src/region { Region }
 import ./src/return_order
 import ./src/run_set { RunSet }
@@ -61,8 +62,8 @@ NegativeTime is Shown {
   fn text(self) -> Text { "the clock can't go back" }
 }
 
-// Refers to allocated pages. Once they're freed, it and all its copies are refused, even if the
-// same pages are handed out again. An allocator with another id always refuses it.
+// Refers to allocated pages. Once it's freed or changes size, it and all its copies are refused,
+// even if the same pages are handed out again. An allocator with another id always refuses it.
 pub type Run {
   pub readonly first_page: u32,
   pub readonly pages: u32,
@@ -78,9 +79,10 @@ pub data Stats {
   live_pages: Int,
   dirty_pages: Int,
   returned_pages: Int,
-  resident_bytes: Int,  // The live and dirty pages.
-  page_faults: Int,     // The returned pages that have been handed out, in total.
-  cleared_pages: Int,   // The pages that `allocate_zeroed` has had to clear, in total.
+  resident_bytes: Int,    // The live and dirty pages.
+  page_faults: Int,       // The returned pages that have been handed out, in total.
+  cleared_pages: Int,     // The pages that allocating and resizing have had to clear, in total.
+  copied_pages: Int = 0,  // The pages that resizing has had to copy, in total.
 }
 
 pub data TickReport {
@@ -110,6 +112,7 @@ pub unique type Allocator {
   page_faults: Int = 0,
   reported_faults: Int = 0,
   cleared_pages: Int = 0,
+  copied_pages: Int = 0,
 } where max_pages_per_tick >= 1
   claim @has_tables_for_every_page()
   claim @owns_only_live_pages()
@@ -117,8 +120,8 @@ pub unique type Allocator {
   claim @dirty.was_freed_by(@decay.step)
   claim 0 <= @reported_faults <= @page_faults
   claim every owner in @owners { owner.pages == 0 or owner.serial <= @allocations }
-  // Only freeing a run or writing to it can change it. proved.stet covers those calls.
-  claim every pub method except [free, edit_bytes, edit_part] {
+  // Only freeing a run, resizing it or writing to it can change it. proved.stet covers those calls.
+  claim every pub method except [free, resize, edit_bytes, edit_part] {
     every run: Run {
       if (old self).is_live(run) { @keeps(old self, run) }
     }
@@ -130,11 +133,14 @@ pub unique type Allocator {
   }
   claim every pub method except [edit_bytes, edit_part] { @has_same_options(old self) }
   // Each counter is changed only by the calls that it's about.
-  claim every pub method except [allocate, allocate_zeroed, edit_bytes, edit_part] {
+  claim every pub method except [allocate, allocate_zeroed, resize, edit_bytes, edit_part] {
     @page_faults == old @page_faults
   }
-  claim every pub method except [allocate_zeroed, edit_bytes, edit_part] {
+  claim every pub method except [allocate_zeroed, resize, edit_bytes, edit_part] {
     @cleared_pages == old @cleared_pages
+  }
+  claim every pub method except [resize, edit_bytes, edit_part] {
+    @copied_pages == old @copied_pages
   }
   claim every pub method except [tick, edit_bytes, edit_part] {
     @reported_faults == old @reported_faults
@@ -157,6 +163,7 @@ pub fn Allocator.new(options: Options) -> Allocator fails InvalidOptions {
       and result.page_faults == 0
       and result.reported_faults == 0
       and result.cleared_pages == 0
+      and result.copied_pages == 0
       and every page in 0..options.pages { result.is_returned(page) }
   }
 
@@ -495,6 +502,7 @@ pub fn Allocator.stats(self) -> Stats {
   claim result.live_pages == @pages - @count_dirty() - @count_returned()
   claim result.resident_bytes == (@pages - @count_returned()) * @page_size()
   claim result.page_faults == @page_faults and result.cleared_pages == @cleared_pages
+  claim result.copied_pages == @copied_pages
 
   proof totals_count_pages(self)
   live_pages = Int(@pages) - @free_runs.pages
@@ -505,5 +513,6 @@ pub fn Allocator.stats(self) -> Stats {
     resident_bytes: (live_pages + @dirty.pages()) * @region.page_size,
     page_faults: @page_faults,
     cleared_pages: @cleared_pages,
+    copied_pages: @copied_pages,
   }
 }

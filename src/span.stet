@@ -12,3 +12,14 @@ pub data Span { first: Pages, pages: Pages }
 pub fn Span.end(self) -> Size { @first + @pages }
 
 pub spec fn Span.has(self, page: Int) -> Bool { @first <= page < @first + @pages }
+
+// The part that lies in front of another span, which may be no pages.
+pub fn Span.in_front_of(self, other: Span) -> Span {
+  Span { first: @first, pages: min(max(other.first - @first, 0), @pages) }
+}
+
+// The part that lies behind another span, which may be no pages.
+pub fn Span.behind(self, other: Span) -> Span {
+  first = min(max(other.end(), @first), @end())
+  Span { first, pages: @end() - first }
+}

@@ -1,0 +1,140 @@
+import pagereturn { Allocator, Options, Run }
+
+fn heap_of(pages: Int) -> Allocator { Allocator.new(Options { pages, page_size: 1 }) }
+
+fn filled(edit heap: Allocator, pages: Int, byte: u8) -> Run {
+  run = heap.allocate(pages)
+  heap.edit_bytes(run).fill(byte)
+  run
+}
+
+fn dirty_pages(heap: Allocator) -> List<Int> {
+  List.filled_by(heap.pages, page => page).filter(page => heap.page_state(page) == :dirty)
+}
+
+// Where a resize put a run, and what that cost.
+data Outcome { first_page: Int, faults: Int = 0, copied: Int = 0, cleared: Int = 0 }
+
+// Resizes a run, and leaves the new one in its place.
+fn resize(edit heap: Allocator, edit run: Run, pages: Int) -> Outcome {
+  before = heap.stats()
+  run = heap.resize(run, pages)
+  after = heap.stats()
+  expect run.pages == pages
+  Outcome {
+    first_page: run.first_page,
+    faults: after.page_faults - before.page_faults,
+    copied: after.copied_pages - before.copied_pages,
+    cleared: after.cleared_pages - before.cleared_pages,
+  }
+}
+
+test "a buffer that grows by a quarter at a time fills the region, and is never copied" {
+  var heap = heap_of(16_384), run = filled(edit heap, 16, 7)
+  while run.pages < 16_384 {
+    run = heap.resize(run, min(run.pages + run.pages / 4, 16_384))
+    expect run.first_page == 0 and heap.bytes(run)[..16] == [7; 16]
+  }
+
+  expect heap.stats().page_faults == 16_384 and heap.stats().copied_pages == 0
+  expect heap.resize(run, 16_385) fails :out_of_memory
+}
+
+// Leaves a run of two sevens at page 0, with pages 2 to 5 and then 7 to 12 freed behind it. Pages
+// 14 to 20 were never used.
+fn before_two_holes(edit heap: Allocator, between: Duration = 0s, after: Duration = 0s) -> Run {
+  run = filled(edit heap, 2, 7)
+  others = [4, 1, 6, 1].map(pages => heap.allocate(pages))
+  heap.free(others[0])
+  if between > 0s { heap.tick(between) }
+  heap.free(others[2])
+  if after > 0s { heap.tick(after) }
+  run
+}
+
+test "a run grows into dirty pages behind it" {
+  var heap = heap_of(21), run = before_two_holes(edit heap)
+  expect resize(edit heap, edit run, 5) == Outcome { first_page: 0 }
+  expect heap.bytes(run)[..2] == [7, 7]
+}
+
+test "a run moves to a dirty run before it faults on the pages behind it" {
+  var heap = heap_of(21), run = before_two_holes(edit heap, between: 10s)
+  expect resize(edit heap, edit run, 5) == Outcome { first_page: 7, copied: 2 }
+  expect heap.bytes(run)[..2] == [7, 7] and dirty_pages(heap) == [0, 1, 12]
+}
+
+test "a run grows into returned pages behind it, if no dirty run fits" {
+  var heap = heap_of(21), run = before_two_holes(edit heap, after: 10s)
+  expect resize(edit heap, edit run, 5) == Outcome { first_page: 0, faults: 3 }
+  expect heap.bytes(run)[..2] == [7, 7]
+}
+
+test "a run moves to a free stretch as a last resort" {
+  var heap = heap_of(21), run = before_two_holes(edit heap)
+  expect resize(edit heap, edit run, 7) == Outcome { first_page: 14, faults: 7, copied: 2 }
+  expect heap.bytes(run)[..2] == [7, 7]
+}
+
+test "a run that has no room stays as it was" {
+  var heap = heap_of(21)
+  run = before_two_holes(edit heap)
+  expect heap.resize(run, 8) fails :out_of_memory
+  expect heap.is_live(run) and heap.bytes(run) == [7, 7]
+}
+
+test "a slide reuses what it gains, and then frees what it gives up" {
+  var heap = heap_of(2000)
+  runs = [400, 400, 1].map(pages => heap.allocate(pages))
+  heap.free(runs[0])
+  expect heap.tick(5s).pages_returned == 200
+  expect dirty_pages(heap) == List.filled_by(200, at => at)
+
+  var run = copy runs[1]
+  expect resize(edit heap, edit run, 500) == Outcome { first_page: 0, faults: 200 }
+  expect dirty_pages(heap) == List.filled_by(300, at => 500 + at)
+  expect heap.tick(0s).allowed_dirty_pages == 300
+  report = heap.tick(5s)
+  expect report.allowed_dirty_pages == 150 and report.pages_returned == 150
+}
+
+test "a size that can't be met is refused, and the same size changes nothing" {
+  var heap = heap_of(8)
+  run = heap.allocate(2)
+  stats = heap.stats()
+  for pages in [0, -1, Int.min_value()] {
+    expect heap.resize(run, pages) fails :invalid_size
+    expect heap.is_live(run) and heap.stats() == stats
+  }
+
+  for pages in [9, (1 << 32) + 2, Int.max_value()] {
+    expect heap.resize(run, pages) fails :out_of_memory
+    expect heap.is_live(run) and heap.stats() == stats
+  }
+
+  expect heap.resize(run, 2) == run
+  expect heap.is_live(run) and heap.stats() == stats
+}
+
+test "a run that isn't live is refused before its size is looked at" {
+  var heap = heap_of(8), other = Allocator.new(Options { pages: 8, page_size: 1, id: 1 })
+  run = heap.allocate(2)
+  foreign = other.allocate(2)
+  pages = each(0, 2, 9)
+  expect heap.resize(foreign, pages) fails :not_live
+  heap.free(run)
+  expect heap.resize(run, pages) fails :not_live
+}
+
+test "every call refuses the old run, even after a resize back to its size" {
+  var heap = heap_of(8)
+  stale = heap.allocate(4)
+  fresh = heap.resize(heap.resize(stale, each(3, 5)), 4)
+  expect fresh.first_page == stale.first_page and fresh != stale
+  expect heap.resize(stale, 4) fails :not_live
+  expect heap.free(stale) fails :not_live
+  expect heap.bytes(stale) fails :not_live
+  expect heap.edit_bytes(stale) fails :not_live
+  expect heap.edit_part(stale, 0, 1) fails :not_live
+  expect heap.is_live(fresh) and not heap.is_live(stale)
+}
