@@ -121,7 +121,7 @@ pub unique type Allocator {
   claim 0 <= @reported_faults <= @page_faults
   claim every owner in @owners { owner.pages == 0 or owner.serial <= @allocations }
   // Only freeing a run, resizing it or writing to it can change it. proved.stet covers those calls.
-  claim every pub method except [free, resize, edit_bytes, edit_part] {
+  claim every pub method except [free, resize, resize_zeroed, edit_bytes, edit_part] {
     every run: Run {
       if (old self).is_live(run) { @keeps(old self, run) }
     }
@@ -133,13 +133,18 @@ pub unique type Allocator {
   }
   claim every pub method except [edit_bytes, edit_part] { @has_same_options(old self) }
   // Each counter is changed only by the calls that it's about.
-  claim every pub method except [allocate, allocate_zeroed, resize, edit_bytes, edit_part] {
-    @page_faults == old @page_faults
-  }
-  claim every pub method except [allocate_zeroed, resize, edit_bytes, edit_part] {
+  claim every pub method except [
+    allocate,
+    allocate_zeroed,
+    resize,
+    resize_zeroed,
+    edit_bytes,
+    edit_part,
+  ] { @page_faults == old @page_faults }
+  claim every pub method except [allocate_zeroed, resize, resize_zeroed, edit_bytes, edit_part] {
     @cleared_pages == old @cleared_pages
   }
-  claim every pub method except [resize, edit_bytes, edit_part] {
+  claim every pub method except [resize, resize_zeroed, edit_bytes, edit_part] {
     @copied_pages == old @copied_pages
   }
   claim every pub method except [tick, edit_bytes, edit_part] {

@@ -25,6 +25,18 @@ pub fn Allocator.resize(edit self, run: Run, pages: Int) -> Run fails RunError |
   @new_run(to)
 }
 
+// Resizes as `resize` does, and clears the added pages that aren't known to be zero.
+pub fn Allocator.resize_zeroed(edit self, run: Run, pages: Int) -> Run
+    fails RunError | AllocateError {
+  resized = @resize(run, pages)
+  if pages > run.pages {
+    added = Span { first: resized.span().first + run.pages, pages: pages - run.pages }
+    count(edit @cleared_pages, @region.zero(added))
+  }
+
+  resized
+}
+
 fn Allocator.gain(edit self, span: Span) {
   if span.pages > 0 { @take_part(span, @free_runs.run_around(span.first)) }
 }

@@ -12,13 +12,17 @@ fn dirty_pages(heap: Allocator) -> List<Int> {
   List.filled_by(heap.pages, page => page).filter(page => heap.page_state(page) == :dirty)
 }
 
+fn resized(edit heap: Allocator, run: Run, pages: Int, is_zeroed: Bool) -> Run {
+  if is_zeroed { heap.resize_zeroed(run, pages) } else { heap.resize(run, pages) }
+}
+
 // Where a resize put a run, and what that cost.
 data Outcome { first_page: Int, faults: Int = 0, copied: Int = 0, cleared: Int = 0 }
 
 // Resizes a run, and leaves the new one in its place.
-fn resize(edit heap: Allocator, edit run: Run, pages: Int) -> Outcome {
+fn resize(edit heap: Allocator, edit run: Run, pages: Int, is_zeroed: Bool = false) -> Outcome {
   before = heap.stats()
-  run = heap.resize(run, pages)
+  run = resized(edit heap, run, pages, is_zeroed)
   after = heap.stats()
   expect run.pages == pages
   Outcome {
@@ -102,17 +106,18 @@ test "a size that can't be met is refused, and the same size changes nothing" {
   var heap = heap_of(8)
   run = heap.allocate(2)
   stats = heap.stats()
+  is_zeroed = each(false, true)
   for pages in [0, -1, Int.min_value()] {
-    expect heap.resize(run, pages) fails :invalid_size
+    expect resized(edit heap, run, pages, is_zeroed) fails :invalid_size
     expect heap.is_live(run) and heap.stats() == stats
   }
 
   for pages in [9, (1 << 32) + 2, Int.max_value()] {
-    expect heap.resize(run, pages) fails :out_of_memory
+    expect resized(edit heap, run, pages, is_zeroed) fails :out_of_memory
     expect heap.is_live(run) and heap.stats() == stats
   }
 
-  expect heap.resize(run, 2) == run
+  expect resized(edit heap, run, 2, is_zeroed) == run
   expect heap.is_live(run) and heap.stats() == stats
 }
 
@@ -121,9 +126,10 @@ test "a run that isn't live is refused before its size is looked at" {
   run = heap.allocate(2)
   foreign = other.allocate(2)
   pages = each(0, 2, 9)
-  expect heap.resize(foreign, pages) fails :not_live
+  is_zeroed = each(false, true)
+  expect resized(edit heap, foreign, pages, is_zeroed) fails :not_live
   heap.free(run)
-  expect heap.resize(run, pages) fails :not_live
+  expect resized(edit heap, run, pages, is_zeroed) fails :not_live
 }
 
 test "every call refuses the old run, even after a resize back to its size" {
@@ -132,9 +138,83 @@ test "every call refuses the old run, even after a resize back to its size" {
   fresh = heap.resize(heap.resize(stale, each(3, 5)), 4)
   expect fresh.first_page == stale.first_page and fresh != stale
   expect heap.resize(stale, 4) fails :not_live
+  expect heap.resize_zeroed(stale, 4) fails :not_live
   expect heap.free(stale) fails :not_live
   expect heap.bytes(stale) fails :not_live
   expect heap.edit_bytes(stale) fails :not_live
   expect heap.edit_part(stale, 0, 1) fails :not_live
   expect heap.is_live(fresh) and not heap.is_live(stale)
+}
+
+test "what a run gives up decays, and a zeroed resize clears just what's left of it" {
+  var heap = heap_of(1000)
+  first = filled(edit heap, 1000, 7)
+  var run = heap.resize(first, 200)
+  expect run.first_page == 0 and not heap.is_live(first) and heap.stats().dirty_pages == 800
+
+  expect heap.tick(5s).resident_bytes == 600
+  for page in 600..1000 { expect heap.page_state(page) == :returned }
+
+  expect resize(edit heap, edit run, 700, is_zeroed: true)
+    == Outcome { first_page: 0, faults: 100, cleared: 400 }
+  expect heap.bytes(run)[..200] == [7; 200] and heap.bytes(run)[200..] == [0; 500]
+  expect heap.tick(0s).allowed_dirty_pages == 0
+
+  expect heap.resize(run, 1000) != first
+  expect heap.bytes(first) fails :not_live
+}
+
+// Leaves a run that reads 1, 2, 3, 4 at page 2, with dirty nines on both sides.
+fn between_two_holes(edit heap: Allocator) -> Run {
+  runs = [2, 4, 1].map(pages => filled(edit heap, pages, 9))
+  _ = heap.allocate(1)
+  heap.edit_bytes(runs[1]).copy_from([1, 2, 3, 4])
+  for at in [0, 2] { heap.free(runs[at]) }
+  runs[1]
+}
+
+test "a zeroed resize slides over the run's own pages, and clears those that it adds" {
+  var heap = heap_of(8), run = between_two_holes(edit heap)
+  expect resize(edit heap, edit run, 6, is_zeroed: true)
+    == Outcome { first_page: 0, copied: 4, cleared: 2 }
+  expect heap.bytes(run) == [1, 2, 3, 4, 0, 0] and dirty_pages(heap) == [6]
+}
+
+test "a slide can use the whole stretch, and no more" {
+  var heap = heap_of(8), run = between_two_holes(edit heap)
+  expect heap.resize_zeroed(run, 8) fails :out_of_memory
+  expect resize(edit heap, edit run, 7, is_zeroed: true)
+    == Outcome { first_page: 0, copied: 4, cleared: 3 }
+  expect heap.bytes(run) == [1, 2, 3, 4, 0, 0, 0] and dirty_pages(heap).is_empty()
+}
+
+// Leaves a run of 100 pages that can't grow in place, of which only byte 41 was written.
+fn sparse_run(edit heap: Allocator) -> Run {
+  run = heap.allocate(100)
+  _ = heap.allocate(1)
+  heap.edit_part(run, 41, 42).fill(7)
+  run
+}
+
+fn sparse_bytes(size: Int) -> List<u8> {
+  List.filled_by(size, at => u8(if at == 41 { 7 } else { 0 }))
+}
+
+test "a move copies only written pages, and the rest are still known to be zero" {
+  var heap = Allocator.new(Options { pages: 300, page_size: 4 }), run = sparse_run(edit heap)
+  expect resize(edit heap, edit run, 150, is_zeroed: true)
+    == Outcome { first_page: 101, faults: 150, copied: 1 }
+  expect heap.bytes(run) == sparse_bytes(600)
+
+  heap.free(run)
+  expect heap.allocate_zeroed(150).first_page == 101 and heap.stats().cleared_pages == 1
+}
+
+test "a move clears the written pages where its zeros go, even if it isn't a zeroed one" {
+  var heap = Allocator.new(Options { pages: 300, page_size: 4 }), run = sparse_run(edit heap)
+  heap.free(filled(edit heap, 199, 9))
+  (is_zeroed, cleared, size) = each((true, 149, 600), (false, 99, 400))
+  expect resize(edit heap, edit run, 150, is_zeroed)
+    == Outcome { first_page: 101, copied: 1, cleared }
+  expect heap.bytes(run)[..size] == sparse_bytes(size)
 }
