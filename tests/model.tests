@@ -1,6 +1,6 @@
 // Runs the package beside a plain model, which has a state for each page and finds everything by
 // looking at all of them. It works out every answer by itself, and takes none from the package.
-import pagereturn { Allocator, NegativeTime, Options, PageState, Run }
+import pagereturn { AllocateError, Allocator, NegativeTime, Options, PageState, Run }
 import random
 
 const page_size = 2
@@ -33,7 +33,10 @@ type Model {
   faults: Int = 0,
   unreported_faults: Int = 0,
   cleared: Int = 0,
+  copied: Int = 0,
 }
+
+fn pages_from(first: Int, pages: Int) -> List<Int> { List.filled_by(pages, at => first + at) }
 
 // Lists the first page and the length of each longest stretch of pages in these states.
 fn Model.stretches(self, states: [PageState]) -> List<(Int, Int)> {
@@ -53,7 +56,7 @@ fn Model.stretches(self, states: [PageState]) -> List<(Int, Int)> {
 // Lists the pages of the stretch that holds this page, if it's in one of these states.
 fn Model.stretch_around(self, page: Int, states: [PageState]) -> List<Int> {
   for (first, length) in @stretches(states) {
-    if first <= page < first + length { return List.filled_by(length, at => first + at) }
+    if first <= page < first + length { return pages_from(first, length) }
   }
 
   []
@@ -101,6 +104,16 @@ fn Model.allocate(edit self, edit heap: Allocator, pages: Int, is_zeroed: Bool) 
 
   first = Int(run.first_page)
   expect first == choice and run.pages == pages
+  @hand_out(first, pages)
+  if is_zeroed {
+    for page in first..first + pages { @clear(page) }
+    expect heap.bytes(run).all(byte => byte == 0)
+  }
+
+  @live.push(run)
+}
+
+fn Model.hand_out(edit self, first: Int, pages: Int) {
   @note_change(first + pages - 1)
   faults = @states[first..first + pages].count(state => state == :returned)
   @faults += faults
@@ -109,14 +122,88 @@ fn Model.allocate(edit self, edit heap: Allocator, pages: Int, is_zeroed: Bool) 
   for page in first..first + pages {
     if @states[page] == :dirty { @note_reused(@freed_step[page]) }
     @states[page] = :live
-    if is_zeroed and @written[page] {
-      @wipe(page)
-      @cleared += 1
+  }
+}
+
+fn Model.clear(edit self, page: Int) {
+  if @written[page] {
+    @wipe(page)
+    @cleared += 1
+  }
+}
+
+// Lists the pages of the stretch that a run forms with its neighbors in these states.
+fn Model.stretch_with(self, run: Run, states: [PageState]) -> List<Int> {
+  first = Int(run.first_page)
+  @stretch_around(first - 1, states)
+    + pages_from(first, run.pages)
+    + @stretch_around(first + run.pages, states)
+}
+
+// Returns where a run goes at another size.
+fn Model.place(self, run: Run, pages: Int) -> Int? {
+  first = Int(run.first_page)
+  if @stretch_with(run, [:dirty]).has(first + pages - 1) { return first }
+  if @best_fit(pages, [:dirty], @dirty_at) is some(fit) { return fit }
+
+  stretch = @stretch_with(run, [:dirty, :returned])
+  if stretch.has(first + pages - 1) { return first }
+  if stretch.size >= pages { return stretch[0] }
+  @best_fit(pages, [:dirty, :returned], @stretch_at)
+}
+
+// Gives each page at `to` what the run's page held before the call.
+fn Model.move(edit self, run: Run, to: Int) {
+  bytes = copy @bytes
+  written = copy @written
+  for offset in 0..run.pages {
+    (source, target) = (Int(run.first_page) + offset, to + offset)
+    if written[source] {
+      for at in 0..page_size {
+        @bytes[target * page_size + at] = bytes[source * page_size + at]
+      }
+
+      @written[target] = true
+      @copied += 1
+    } else {
+      @clear(target)
     }
   }
+}
 
-  if is_zeroed { expect heap.bytes(run).all(byte => byte == 0) }
-  @live.push(run)
+fn Model.resize(edit self, edit heap: Allocator, run: Run, pages: Int, is_zeroed: Bool) {
+  place = @place(run, pages)
+  kept = copy heap.bytes(run).first_items(pages * page_size)
+  resized = (if is_zeroed {
+    heap.resize_zeroed(run, pages)
+  } else {
+    heap.resize(run, pages)
+  }) catch e {
+    expect e is AllocateError(:out_of_memory) and place is none
+    return
+  }
+
+  first = Int(resized.first_page)
+  expect first == place and resized.pages == pages and heap.bytes(resized).starts_with(kept)
+  expect (resized == run) == (pages == run.pages)
+  if resized == run { return }
+
+  before = pages_from(run.first_page, run.pages)
+  after = pages_from(first, pages)
+  for page in after {
+    if not before.has(page) { @hand_out(page, 1) }
+  }
+
+  if first != run.first_page { @move(run, first) }
+  if is_zeroed {
+    for page in first + run.pages..first + pages { @clear(page) }
+    expect heap.bytes(resized)[kept.size..].all(byte => byte == 0)
+  }
+
+  given_up = before.filter(page => not after.has(page))
+  if given_up.first() is some(page) { @make_dirty(page, given_up.size) }
+  @retire(run)
+  @live.push(resized)
 }
 
 fn Model.write(edit self, edit heap: Allocator, run: Run, from: Int, to: Int, byte: u8) {
@@ -136,14 +223,22 @@ fn Model.write(edit self, edit heap: Allocator, run: Run, from: Int, to: Int, by
 fn Model.free(edit self, edit heap: Allocator, run: Run) {
   heap.free(run)
   expect heap.free(run) fails :not_live
+  @retire(run)
+  @make_dirty(run.first_page, run.pages)
+}
+
+fn Model.retire(edit self, run: Run) {
   @live.retain(other => other != run)
   @stale.push(run)
-  @states[run.first_page..run.first_page + run.pages].fill(:dirty)
-  @note_change(run.first_page)
-  @freed_at[run.first_page..run.first_page + run.pages].fill(@changes)
-  @frees.push(Event { step: @step(), pages: run.pages })
-  @counted.grow_by(run.pages, @step())
-  @freed_step[run.first_page..run.first_page + run.pages].fill(@step())
+}
+
+fn Model.make_dirty(edit self, first: Int, pages: Int) {
+  @states[first..first + pages].fill(:dirty)
+  @note_change(first)
+  @freed_at[first..first + pages].fill(@changes)
+  @frees.push(Event { step: @step(), pages })
+  @counted.grow_by(pages, @step())
+  @freed_step[first..first + pages].fill(@step())
 }
 
 const whole_page = curve_steps.pow(5)
@@ -262,6 +357,7 @@ fn Model.expect_same(self, heap: Allocator) {
     resident_bytes: (@count(:live) + @count(:dirty)) * page_size,
     page_faults: @faults,
     cleared_pages: @cleared,
+    copied_pages: @copied,
   }
 }
 
@@ -280,18 +376,31 @@ fn Model.make_refused_calls(self, edit heap: Allocator, edit rng: random.Rng) {
     for (from, to) in [(-1, size), (0, size + 1), (size, 0)] {
       expect heap.edit_part(run, from, to) fails :out_of_bounds
     }
+
+    too_many = max(longest, @stretch_with(run, [:dirty, :returned]).size) + 1
+    expect heap.resize(run, -rng.below(3)) fails :invalid_size
+    expect heap.resize_zeroed(run, -rng.below(3)) fails :invalid_size
+    expect heap.resize(run, too_many) fails :out_of_memory
+    expect heap.resize_zeroed(run, too_many) fails :out_of_memory
   }
 
   if rng.choice(@stale) is some(run) {
     expect heap.free(run) fails :not_live
+    expect heap.resize(run, rng.below(5)) fails :not_live
+    expect heap.resize_zeroed(run, rng.below(5)) fails :not_live
     expect heap.bytes(run) fails :not_live
     expect heap.edit_bytes(run) fails :not_live
     expect heap.edit_part(run, 0, 1) fails :not_live
   }
 }
 
-fn Model.random_step(edit self, edit heap: Allocator, edit rng: random.Rng) {
+fn Model.random_step(edit self, edit heap: Allocator, edit rng: random.Rng, resize_chance: F64) {
   if rng.chance(0.2) { @make_refused_calls(edit heap, edit rng) }
+  if rng.chance(resize_chance) and rng.choice(@live) is some(run) {
+    largest = if rng.chance(0.8) { Int(run.pages) + 6 } else { @states.size + 1 }
+    @resize(edit heap, run, 1 + rng.below(largest), rng.chance(0.5))
+    @expect_same(heap)
+  }
 
   kind = rng.below(10)
   if kind < 4 {
@@ -330,8 +439,9 @@ test "the allocator agrees with a plain model, and ends by returning everything"
       stretch_at: List.filled(pages, 0),
     }
 
+    resize_chance = [0.0, 0.2, 0.5, 0.5][rng.below(4)]
     for _ in 0..150 {
-      model.random_step(edit heap, edit rng)
+      model.random_step(edit heap, edit rng, resize_chance)
       model.expect_same(heap)
     }
 
