@@ -34,6 +34,15 @@ fn churn(pages: Int) {
   print_time("random churn in {pages} pages", start, rounds, "a free and an allocation")
 }
 
+fn resize_in_place() {
+  pages = 1 << 20
+  var heap = Allocator.new(Options { pages }), run = heap.allocate(1)
+  start = Clock.monotonic()
+  for size in 2..=pages { run = heap.resize(run, size) }
+  for size in reverse 1..pages { run = heap.resize(run, size) }
+  print_time("a page at a time, to {pages} and back", start, 2 * (pages - 1), "a resize")
+}
+
 // A tick's worst case: every page that it returns is a run of its own, and has to be wiped.
 fn return_scattered_pages() {
   pages = 1 << 18
@@ -56,5 +65,6 @@ fn return_scattered_pages() {
 fn main() {
   reuse_one_run()
   for pages in [1 << 14, 1 << 20, 1 << 22] { churn(pages) }
+  resize_in_place()
   return_scattered_pages()
 }

@@ -79,9 +79,66 @@ fn reach_past_four_gibibytes() {
   check(heap.bytes(last) == [7; 4096], "live data survives")
 }
 
+// Grows a run to a million pages and shrinks it again, a page at a time.
+fn resize_by_single_pages() {
+  pages = 1_000_000
+  start = Clock.monotonic()
+  var heap = Allocator.new(Options { pages, page_size: 1, max_pages_per_tick: pages })
+  var run = heap.allocate(1)
+  for size in 2..=pages {
+    run = heap.resize_zeroed(run, size)
+    check(run.first_page == 0, "it grows in place")
+  }
+
+  for size in reverse 1..pages {
+    run = heap.resize(run, size)
+    check(run.first_page == 0, "it shrinks in place")
+  }
+
+  stats = heap.stats()
+  check(stats.page_faults == pages, "each page faults once")
+  check(stats.copied_pages == 0 and stats.cleared_pages == 0, "nothing is copied or cleared")
+  report = heap.tick(5s)
+  check(report.allowed_dirty_pages == 500_000, "the curve keeps half, rounded up")
+  check(report.pages_returned == 499_999, "the rest go back")
+  check(Clock.monotonic() - start < 10s, "it takes under 10 seconds")
+}
+
+// Slides two million pages forward by one, when every other one is written.
+fn slide_alternating_pages() {
+  pages = 1 << 21
+  var heap = Allocator.new(Options { pages: pages + 1, page_size: 1 })
+  front = heap.allocate(1)
+  run = heap.allocate(pages)
+  for at in 0..pages by 2 { heap.edit_part(run, at, at + 1).fill(u8(1 + at % 255)) }
+  expected = concat([heap.bytes(run), [0]])
+  heap.free(front)
+
+  check(heap.bytes(heap.resize_zeroed(run, pages + 1)) == expected, "the bytes survive a slide")
+  check(heap.stats().copied_pages == pages / 2, "just the written pages are copied")
+  check(heap.stats().cleared_pages == pages / 2, "just the written pages are cleared")
+}
+
+// Moves a run to offsets that don't fit in 32 bits.
+fn move_past_four_gibibytes() {
+  half = (1 << 20) + 1
+  var heap = Allocator.new(Options { pages: 2 * half + 2 })
+  run = heap.allocate(half)
+  _ = heap.allocate(1)
+  last = half * 4096 - 1
+  heap.edit_part(run, last, last + 1).fill(7)
+
+  moved = heap.resize_zeroed(run, half + 1)
+  check(moved.first_page == half + 1 and heap.stats().copied_pages == 1, "one page is copied")
+  check(heap.bytes(moved)[last - 1..last + 2] == [0, 7, 0], "the bytes survive a move")
+}
+
 fn main() {
   fragment_everything()
   for request in [1, 1 << 21] { free_backward(request) }
   pass_over_young_pages()
   reach_past_four_gibibytes()
+  resize_by_single_pages()
+  slide_alternating_pages()
+  move_past_four_gibibytes()
 }
