@@ -272,6 +272,8 @@ fn count(edit total: Int, more: Int) { total += more }
 
 // Makes a live run of pages that have been taken. It differs from every earlier run.
 fn Allocator.new_run(edit self, span: Span) -> Run {
+  proved require @is_loose(span) and span.pages >= 1
+
   pages = u32(span.pages)
   count(edit @allocations, 1)
   @owners[span.first] = Owner { pages, serial: @allocations }
@@ -322,6 +324,12 @@ fn Allocator.take_free(edit self, pages: Pages) -> Span? {
 
 // Takes some pages of a free stretch. The dirty ones are reused, and the returned ones fault.
 fn Allocator.take_part(edit self, part: Span, stretch: Span) {
+  proved require @free_runs.is_run(stretch) and stretch.first <= part.first
+  proved require part.first < part.end() <= stretch.end() and not @is_dirty(part.first - 1)
+  claim @has_taken(old self, part)
+  claim @page_faults + @free_runs.pages - @dirty.pages()
+    == old @page_faults + old @free_runs.pages - old @dirty.pages()
+
   @free_runs.remove(part, stretch)
   reused = @dirty.take_within(part, edit @decay)
   count(edit @page_faults, part.pages - reused)
@@ -361,6 +369,8 @@ pub fn Allocator.free(edit self, run: Run) fails RunError {
 
 // Makes pages that no run owns any longer dirty, as one free.
 fn Allocator.release(edit self, span: Span) {
+  proved require @is_loose(span) and span.pages >= 1
+
   @free_runs.add(span)
   @dirty.add(span, edit @decay)
 }

@@ -47,6 +47,8 @@ pub fn write_part(edit heap: Allocator, run: Run, from: Int, to: Int, contents: 
 pub type Call =
   | allocate(Int)
   | allocate_zeroed(Int)
+  | resize(Run, Int)
+  | resize_zeroed(Run, Int)
   | free(Run)
   | write_all(Run, List<u8>)
   | write_part(Run, Int, Int, List<u8>)
@@ -55,6 +57,7 @@ pub type Call =
 fn Call.changes(self, run: Run) -> Bool {
   match self {
     :free(other) | :write_all(other, _) | :write_part(other, _, _, _) => other == run
+    :resize(other, _) | :resize_zeroed(other, _) => other == run
     :allocate(_) | :allocate_zeroed(_) | :tick(_) => false
   }
 }
@@ -63,6 +66,8 @@ fn make_call(edit heap: Allocator, call: Call) {
   match call {
     :allocate(pages) => _ = heap.allocate(pages)
     :allocate_zeroed(pages) => _ = heap.allocate_zeroed(pages)
+    :resize(run, pages) => _ = heap.resize(run, pages)
+    :resize_zeroed(run, pages) => _ = heap.resize_zeroed(run, pages)
     :free(run) => heap.free(run)
     :write_all(run, contents) => write_all(edit heap, run, contents)
     :write_part(run, from, to, contents) => write_part(edit heap, run, from, to, contents)
@@ -75,6 +80,7 @@ fn make_call(edit heap: Allocator, call: Call) {
 pub fn live_data_survives(edit heap: Allocator, mine: Run, calls: [Call]) {
   require heap.is_live(mine)
   claim heap.is_live(mine) and heap.bytes(mine) == (old heap).bytes(mine)
+  claim heap.page_size() == (old heap).page_size()
   claim every page: Int {
     if mine.has(page) { not heap.is_free(page) }
   }
@@ -97,6 +103,59 @@ pub fn a_freed_run_never_comes_back(edit heap: Allocator, run: Run, calls: [Call
 
     make_call(edit heap, call) catch _ {}
   }
+}
+
+fn resize(edit heap: Allocator, run: Run, pages: Int, is_zeroed: Bool) -> Run {
+  if is_zeroed { heap.resize_zeroed(run, pages) } else { heap.resize(run, pages) }
+}
+
+// The calls may include a resize back to its size.
+pub fn a_resized_run_never_comes_back(
+  edit heap: Allocator,
+  run: Run,
+  pages: Int,
+  is_zeroed: Bool,
+  calls: [Call],
+) {
+  claim if succeeds and pages != run.pages { not heap.is_live(run) }
+
+  _ = resize(edit heap, run, pages, is_zeroed)
+  for call in calls {
+    invariant pages == run.pages or heap.has_expired(run)
+
+    make_call(edit heap, call) catch _ {}
+  }
+}
+
+pub data Resize { pages: Int, is_zeroed: Bool, calls_before: List<Call> }
+
+// However often my buffer is resized or refused, and whatever else goes on, the pages that it has
+// had all along stay as I left them.
+pub fn a_buffer_keeps_its_front(
+  edit heap: Allocator,
+  first: Run,
+  kept_pages: Size,
+  resizes: [Resize],
+) -> Run {
+  require heap.is_live(first), kept_pages <= first.pages
+  require every step in resizes { step.pages >= kept_pages }
+
+  spec kept = kept_pages * (old heap).page_size()
+  claim succeeds and heap.is_live(result) and result.pages >= kept_pages
+  claim heap.bytes(result)[..kept] == (old heap).bytes(first)[..kept]
+
+  var buffer = first
+  for step in resizes {
+    invariant heap.is_live(buffer)
+      and buffer.pages >= kept_pages
+      and heap.page_size() == (old heap).page_size()
+    invariant heap.bytes(buffer)[..kept] == (old heap).bytes(first)[..kept]
+
+    live_data_survives(edit heap, buffer, step.calls_before)
+    buffer = resize(edit heap, buffer, step.pages, step.is_zeroed) catch _ { continue }
+  }
+
+  buffer
 }
 
 // Makes an allocator, and puts it through any calls.
@@ -155,6 +214,17 @@ pub fn a_busy_buffer_shelters_no_page(edit heap: Allocator, pages: Int) -> Run {
   buffer = heap.allocate(pages)
   heap.free(buffer)
   buffer
+}
+
+// Nor does resizing a buffer, whatever it gains or gives up.
+pub fn a_resized_run_shelters_no_page(edit heap: Allocator, run: Run, pages: Int, is_zeroed: Bool) {
+  claim every page: Int {
+    if heap.is_dirty(page) and (old heap).is_dirty(page) {
+      heap.freed_at(page) == (old heap).freed_at(page)
+    }
+  }
+
+  _ = resize(edit heap, run, pages, is_zeroed)
 }
 
 // If it's left alone, ticks of a whole decay time go on until every idle page has gone back.

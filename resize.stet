@@ -5,6 +5,70 @@ part of pagereturn
 // may hold what an earlier run left in them. If the size changes, the old run is refused for good.
 // A smaller run stays in place, and src/placement.stet says where a larger one goes.
 pub fn Allocator.resize(edit self, run: Run, pages: Int) -> Run fails RunError | AllocateError {
+  claim never panics except [count, Decay.note_reused, Decay.note_freed]
+  claim never allocates
+  claim terminates
+  claim (fails :not_live) == not (old self).is_live(run)
+  claim (fails :invalid_size) == ((old self).is_live(run) and pages < 1)
+  claim succeeds
+    == ((old self).is_live(run) and pages >= 1 and (old self).has_room_to_resize(run, pages))
+  claim if fails { not (fails :out_of_bounds) and identical(self, old self) }
+  claim if succeeds { result.pages == pages and @is_live(result) }
+  claim if succeeds {
+    if pages == run.pages { result == run and identical(self, old self) } else { @has_expired(run) }
+  }
+
+  // No byte that's kept changes, in this run or in any other.
+  claim if succeeds {
+    spec kept = min(pages, run.pages) * @page_size()
+    @bytes(result)[..kept] == (old self).bytes(run)[..kept]
+  }
+
+  claim every other: Run {
+    if other != run and (old self).is_live(other) { @keeps(old self, other) }
+  }
+
+  // A smaller run is never refused or moved, and the curve counts all that it gives up.
+  claim if (old self).is_live(run) and 1 <= pages < run.pages {
+    succeeds
+      and result.first_page == run.first_page
+      and @decay.has_gained(old @decay, 0, run.pages - pages)
+  }
+
+  // It takes the first place that's possible, and if a dirty run fits, nothing faults.
+  claim if succeeds {
+    placement.is_followed(result.span(), run.span(), (old @dirty).runs, old @free_runs)
+  }
+
+  claim if (old self).has_dirty_room(pages) { @page_faults == old @page_faults } by {
+    prove every page: Int { @is_returned(page) == (old self).is_returned(page) }
+    same_pages_are_returned(old self, self)
+  }
+
+  // What it gives up is one free, and each returned page that it gains is a fault.
+  claim if succeeds {
+    @has_exchanged(old self, run.span(), result.span()) and @has_freed_last(old self, run.span())
+  }
+
+  claim @page_faults - old @page_faults == (old self).count_returned() - @count_returned() by {
+    totals_count_pages(old self)
+    totals_count_pages(self)
+  }
+
+  // Only a move touches any bytes. It copies the written pages, and clears those in the way of the
+  // rest.
+  claim never uses Region.note_written
+  claim if succeeds and result.first_page != run.first_page {
+    @region.has_moved(old @region, run.span(), result.first_page)
+      and @copied_pages == old @copied_pages + (old @region).count_written(run.span())
+      and @cleared_pages
+        == old @cleared_pages + (old @region).count_in_the_way(run.span(), result.first_page)
+  } else {
+    identical(@region, old @region)
+      and @copied_pages == old @copied_pages
+      and @cleared_pages == old @cleared_pages
+  }
+
   if not @is_live(run) { fail :not_live }
   if pages < 1 { fail :invalid_size }
   if pages > @pages { fail :out_of_memory }
@@ -15,33 +79,151 @@ pub fn Allocator.resize(edit self, run: Run, pages: Int) -> Run fails RunError |
   to = Span { first, pages }
 
   @owners[from.first] = Owner {}
-  @gain(to.in_front_of(from))
-  @gain(to.behind(from))
+  @exchange(from, to)
   if to.first != from.first { @move(from, to.first) }
-
-  // A run that goes further back keeps none of its old pages.
-  given_up = if to.first > from.first { from } else { from.behind(to) }
-  if given_up.pages > 0 { @release(given_up) }
   @new_run(to)
 }
 
 // Resizes as `resize` does, and clears the added pages that aren't known to be zero.
 pub fn Allocator.resize_zeroed(edit self, run: Run, pages: Int) -> Run
     fails RunError | AllocateError {
+  claim never panics except [count, Decay.note_reused, Decay.note_freed]
+  claim never allocates
+  claim terminates
+  claim (fails :not_live) == not (old self).is_live(run)
+  claim (fails :invalid_size) == ((old self).is_live(run) and pages < 1)
+  claim succeeds
+    == ((old self).is_live(run) and pages >= 1 and (old self).has_room_to_resize(run, pages))
+  claim if fails { not (fails :out_of_bounds) and identical(self, old self) }
+  claim if succeeds { result.pages == pages and @is_live(result) }
+  claim if succeeds {
+    if pages == run.pages { result == run and identical(self, old self) } else { @has_expired(run) }
+  }
+
+  // No byte that's kept changes, in this run or in any other.
+  claim if succeeds {
+    spec kept = min(pages, run.pages) * @page_size()
+    @bytes(result)[..kept] == (old self).bytes(run)[..kept]
+  }
+
+  claim every other: Run {
+    if other != run and (old self).is_live(other) { @keeps(old self, other) }
+  }
+
+  // A smaller run is never refused or moved, and the curve counts all that it gives up.
+  claim if (old self).is_live(run) and 1 <= pages < run.pages {
+    succeeds
+      and result.first_page == run.first_page
+      and @decay.has_gained(old @decay, 0, run.pages - pages)
+  }
+
+  // It takes the first place that's possible, and if a dirty run fits, nothing faults.
+  claim if succeeds {
+    placement.is_followed(result.span(), run.span(), (old @dirty).runs, old @free_runs)
+  }
+
+  claim if (old self).has_dirty_room(pages) { @page_faults == old @page_faults }
+
+  // What it gives up is one free, and each returned page that it gains is a fault.
+  claim if succeeds {
+    @has_exchanged(old self, run.span(), result.span()) and @has_freed_last(old self, run.span())
+  }
+
+  claim @page_faults - old @page_faults == (old self).count_returned() - @count_returned()
+
+  // It adds only zeros, which are known to be. Other pages are as `resize` leaves them.
+  claim never uses Region.note_written
+  claim if succeeds and pages > run.pages {
+    @bytes(result)[run.pages * @page_size()..].all(byte => byte == 0)
+  }
+
+  claim if succeeds {
+    every page: Int {
+      spec was = page - result.first_page + run.first_page
+      @is_written(page)
+        == if result.has(page) {
+          run.has(was) and (old self).is_written(was)
+        } else {
+          (old self).is_written(page)
+        }
+    }
+  }
+
+  claim if succeeds {
+    every at in 0..@region.bytes.size {
+      result.has(at / @page_size()) or @region.bytes[at] == (old @region).bytes[at]
+    }
+  }
+
+  claim if succeeds {
+    spec has_moved = result.first_page != run.first_page
+    spec copied = if has_moved { (old @region).count_written(run.span()) } else { 0 }
+    spec in_the_way = if has_moved {
+      (old @region).count_in_the_way(run.span(), result.first_page)
+    } else {
+      0
+    }
+
+    spec stale = range_list(result.first_page + run.pages, result.first_page + pages)
+      .count(page => (old self).is_written(page))
+    @copied_pages == old @copied_pages + copied
+      and @cleared_pages == old @cleared_pages + in_the_way + stale
+  }
+
   resized = @resize(run, pages)
   if pages > run.pages {
     added = Span { first: resized.span().first + run.pages, pages: pages - run.pages }
+
+    // The resize left the added pages as they were, and no other run has any of them.
+    proof region.counts_agree(old @region, @region, added)
+    prove every other: Run {
+      if other != run and (old self).is_live(other) {
+        other.span().end() <= added.first or added.end() <= other.first_page
+      }
+    }
+
+    spec before = @region
     count(edit @cleared_pages, @region.zero(added))
+    prove every at in 0..added.first * @page_size() { @region.bytes[at] == before.bytes[at] }
+    prove every at in added.first * @page_size()..added.end() * @page_size() {
+      @region.bytes[at] == 0
+    }
   }
 
   resized
 }
 
+// Takes the pages that only `to` has, and then frees those that only `from` has.
+fn Allocator.exchange(edit self, from: Span, to: Span) {
+  proved require @is_loose(from) and from.pages >= 1 and to.pages >= 1 and to.end() <= @pages
+  proved require placement.fits(to.first, to.pages, from, @free_runs)
+  proved require to.first == from.first or not @is_dirty(to.first - 1) and not from.has(to.first)
+  claim @has_exchanged(old self, from, to) and @has_freed_last(old self, from) and @is_loose(to)
+  claim if to.first == from.first and to.pages < from.pages {
+    @decay.has_gained(old @decay, 0, from.pages - to.pages)
+  }
+
+  claim @page_faults + @free_runs.pages - @dirty.pages()
+    == old @page_faults + old @free_runs.pages - old @dirty.pages()
+
+  @gain(to.in_front_of(from))
+  @gain(to.behind(from))
+
+  // A run that goes further back keeps none of its old pages.
+  given_up = if to.first > from.first { from } else { from.behind(to) }
+  if given_up.pages > 0 { @release(given_up) }
+}
+
 fn Allocator.gain(edit self, span: Span) {
+  proved require span.pages == 0 or @free_runs.holds_all(span) and not @is_dirty(span.first - 1)
+
   if span.pages > 0 { @take_part(span, @free_runs.run_around(span.first)) }
 }
 
 fn Allocator.move(edit self, from: Span, to: Pages) {
+  proved require from.end() <= @pages and @is_loose(Span { first: to, pages: from.pages })
+  proved require to < from.first or to >= from.end()
+
   moved = @region.move(from, to)
   count(edit @copied_pages, moved.copied_pages)
   count(edit @cleared_pages, moved.cleared_pages)

@@ -9,8 +9,8 @@ pub spec fn Allocator.is_returned(self, page: Int) -> Bool {
   @is_free(page) and not @is_dirty(page)
 }
 
-// Whether a page has been lent for writing since it was last cleared or returned. If not, it's
-// known to be zero.
+// Whether a page has been lent for writing, or copied to, since it was last cleared or returned. If
+// not, it's known to be zero.
 pub spec fn Allocator.is_written(self, page: Int) -> Bool { @region.is_written(page) }
 
 // When a dirty page was freed. A later call has a larger number.
@@ -74,6 +74,41 @@ spec fn Allocator.has_taken(self, before: Allocator, span: Span) -> Bool {
   before.free_runs.holds_all(span) and @dirty.is_without(before.dirty, span) and every page: Int {
     @is_free(page) == (before.is_free(page) and not span.has(page))
   }
+}
+
+// Whether this many pages lie side by side, each of which is free or the run's own.
+pub spec fn Allocator.has_room_to_resize(self, run: Run, pages: Int) -> Bool {
+  placement.has_room(pages, run.span(), @free_runs)
+}
+
+// A run has gained the pages that only `to` has, and given up those that only `from` has. They're
+// now dirty, and every other page is in the state that it was.
+spec fn Allocator.has_exchanged(self, before: Allocator, from: Span, to: Span) -> Bool {
+  every page: Int {
+    @is_free(page) == ((before.is_free(page) or from.has(page)) and not to.has(page))
+      and @is_dirty(page) == ((before.is_dirty(page) or from.has(page)) and not to.has(page))
+  }
+}
+
+// The span's dirty pages are the youngest, as one free. The others are as old as they were.
+spec fn Allocator.has_freed_last(self, before: Allocator, span: Span) -> Bool {
+  opaque
+  (every page: Int {
+    if @is_dirty(page) and not span.has(page) { @dirty.has_same_age(before.dirty, page) }
+  })
+    and every page in span.first..span.end() {
+      if @is_dirty(page) {
+        @dirty.freed_step(page) == before.decay.step and every other: Int {
+          if @is_dirty(other) {
+            if span.has(other) {
+              @freed_at(other) == @freed_at(page)
+            } else {
+              @freed_at(other) < @freed_at(page)
+            }
+          }
+        }
+      }
+    }
 }
 
 spec fn Allocator.has_same_options(self, before: Allocator) -> Bool {

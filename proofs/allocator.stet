@@ -17,6 +17,16 @@ spec fn Allocator.owns_only_live_pages(self) -> Bool {
   }
 }
 
+// The span's pages are in the region, and are neither free nor in a live run. That only happens
+// partway through a call.
+spec fn Allocator.is_loose(self, span: Span) -> Bool {
+  span.end() <= @pages
+    and (every page in span.first..span.end() { not @is_free(page) })
+    and every first, owner in @owners {
+      owner.pages == 0 or first + owner.pages <= span.first or span.end() <= first
+    }
+}
+
 // Dirty pages are free, and the free pages that aren't dirty are known to be zero.
 spec fn Allocator.has_wiped_returned_pages(self) -> Bool {
   every page: Int {
@@ -39,4 +49,13 @@ proof fn totals_count_pages(heap: Allocator) {
         + range_list(0, n).count(page => heap.is_dirty(page))
       == range_list(0, n).count(page => heap.is_free(page))
   }
+}
+
+proof fn same_pages_are_returned(a: Allocator, b: Allocator) {
+  require a.pages == b.pages, every page: Int { a.is_returned(page) == b.is_returned(page) }
+  claim a.free_runs.pages - a.dirty.pages() == b.free_runs.pages - b.dirty.pages()
+
+  totals_count_pages(a)
+  totals_count_pages(b)
+  prove a.count_returned() == b.count_returned()
 }

@@ -2,7 +2,7 @@
 //
 // Only `lend` and `move` can put data in a page, and both note the pages that get it. So the
 // knowledge can't go stale, and no page is ever scanned to get it.
-import ./span { Pages, Span }
+import ./span { Pages, Span, max_pages }
 
 pub type PageSize = Size where it >= 1
 
@@ -27,12 +27,44 @@ pub spec fn Region.count_written(self, span: Span) -> Int {
   range_list(span.first, span.end()).count(page => is_set(@written, page))
 }
 
+pub proof fn counts_agree(a: Region, b: Region, span: Span) {
+  require every page in span.first..span.end() { a.is_written(page) == b.is_written(page) }
+  claim a.count_written(span) == b.count_written(span)
+}
+
 pub spec fn Region.holds_same(self, before: Region, span: Span) -> Bool {
   @page_size == before.page_size
     and @bytes.size == before.bytes.size
     and every at in 0..@bytes.size {
       if span.has(at / @page_size) { @bytes[at] == before.bytes[at] }
     }
+}
+
+// The pages that start at `to` read as the source's did, and the same is known of them. Every
+// other page is as it was.
+pub spec fn Region.has_moved(self, before: Region, source: Span, to: Int) -> Bool {
+  @page_size == before.page_size
+    and @bytes.size == before.bytes.size
+    and (every page: Int {
+      @is_written(page) == before.is_written(
+        if to <= page < to + source.pages { page - to + source.first } else { page }
+      )
+    })
+    and every at in 0..@bytes.size {
+      if to * @page_size <= at < (to + source.pages) * @page_size {
+        @bytes[at] == before.byte_at(at + (source.first - to) * @page_size)
+      } else {
+        @bytes[at] == before.bytes[at]
+      }
+    }
+}
+
+spec fn Region.byte_at(self, at: Int) -> u8 { @bytes.get(at) else 0 }
+
+// How many of the pages that start at `to` are written, where the source's are known to be zero.
+pub spec fn Region.count_in_the_way(self, source: Span, to: Int) -> Int {
+  range_list(to, to + source.pages)
+    .count(page => is_set(@written, page) and not is_set(@written, page - to + source.first))
 }
 
 pub fn Region.new(pages: Pages, page_size: PageSize) -> Region {
@@ -88,11 +120,47 @@ pub data Moved { copied_pages: Size = 0, cleared_pages: Size = 0 }
 // rest are known to be zero in their new place too. It works from the front, so the two places may
 // overlap if the new one starts first.
 pub fn Region.move(edit self, source: Span, to: Pages) -> Moved {
-  var moved = Moved {}, done = 0
+  proved require source.end() <= @pages and to + source.pages <= @pages
+  proved require to < source.first or to >= source.end()
+  claim never panics
+  claim @has_moved(old self, source, to)
+  claim result.copied_pages == (old self).count_written(source)
+  claim result.cleared_pages == (old self).count_in_the_way(source, to)
+
+  // It leaves clearing to `zero`, which passes over each page that was known to be zero before the
+  // move.
+  claim never uses clear except [Region.zero]
+  claim before Region.zero(region, target) {
+    every page in target.first..target.end() {
+      region.is_written(page) == (old self).is_written(page)
+    }
+  }
+
+  claim before Region.copy_pages(_, from, target) {
+    every page in from..from + target.pages { (old self).is_written(page) }
+  }
+
+  var moved = Moved {}, done: Pages = 0
   while done < source.pages {
+    spec front = Span { first: source.first, pages: done }
+
+    invariant done <= source.pages and @has_moved(old self, front, to)
+    invariant moved.copied_pages + moved.cleared_pages <= done
+    invariant moved.copied_pages == (old self).count_written(front)
+    invariant moved.cleared_pages == (old self).count_in_the_way(front, to)
+    decreases source.pages - done
+
     from = source.first + done
     pages = stretch_end(@written, from, source.end()) - from
     target = Span { first: to + done, pages }
+
+    // No earlier pass has touched this stretch, or the place where it goes.
+    prove every page in from..from + pages { (old self).is_written(page) == is_set(@written, from) }
+    prove every page in target.first..target.end() {
+      (old self).is_written(page) == @is_written(page)
+    }
+
+    proof count_stretch(old self, self, front, to, pages, is_set(@written, from))
     if read_bit(@written, from) {
       @copy_pages(from, target)
       moved.copied_pages += pages
@@ -106,15 +174,56 @@ pub fn Region.move(edit self, source: Span, to: Pages) -> Moved {
   moved
 }
 
-fn Region.copy_pages(edit self, from: Size, target: Span) {
+// How a move's counts grow with the next stretch of pages, which are all written or all zero.
+proof fn count_stretch(
+  before: Region,
+  now: Region,
+  front: Span,
+  to: Int,
+  pages: Int,
+  is_written: Bool,
+) {
+  require pages >= 1,
+    to >= 0,
+    front.end() + pages <= max_pages,
+    to + front.pages + pages <= max_pages
+  require every page in front.end()..front.end() + pages { before.is_written(page) == is_written }
+  require every page in to + front.pages..to + front.pages + pages {
+    before.is_written(page) == now.is_written(page)
+  }
+
+  spec longer = Span { first: front.first, pages: front.pages + pages }
+  spec target = Span { first: to + front.pages, pages }
+  claim before.count_written(longer)
+    == before.count_written(front) + if is_written { pages } else { 0 }
+  claim before.count_in_the_way(longer, to)
+    == before.count_in_the_way(front, to) + if is_written { 0 } else { now.count_written(target) }
+
+  range_list_join(front.first, front.end(), longer.end())
+  range_list_join(to, target.first, target.end())
+}
+
+fn Region.copy_pages(edit self, from: Pages, target: Span) {
+  proved require target.pages >= 1 and target.end() <= @pages and from + target.pages <= @pages
+  proved require every page in from..from + target.pages { @is_written(page) }
+  claim never panics
+  claim @has_moved(old self, Span { first: from, pages: target.pages }, target.first)
+
   set_bits(edit @written, target.first, target.end())
   @bytes.copy_items(from * @page_size, target.first * @page_size, target.pages * @page_size)
 }
 
 // Returns the first page before `end` whose bit differs from `first`'s, or else `end`.
 fn stretch_end(words: [u64], first: Size, end: Size) -> Size {
+  proved require first < end <= words.size * 64
+  claim never panics
+  claim first < result <= end
+  claim every page in first..result { is_set(words, page) == is_set(words, first) }
+
   is_first_set = read_bit(words, first)
   for word in first / 64..end.ceil_div(64) {
+    invariant every page in first..min(word * 64, end) { is_set(words, page) == is_first_set }
+
     others = (if is_first_set { ~words[word] } else { words[word] }) & mask(word, first, end)
     if others != 0 { return word * 64 + others.trailing_zeros() }
   }
@@ -122,7 +231,11 @@ fn stretch_end(words: [u64], first: Size, end: Size) -> Size {
   end
 }
 
-fn read_bit(words: [u64], page: Size) -> Bool { ((words[page / 64] >> (page % 64)) & 1) == 1 }
+fn read_bit(words: [u64], page: Size) -> Bool {
+  claim result == is_set(words, page)
+
+  ((words[page / 64] >> (page % 64)) & 1) == 1
+}
 
 // Makes these pages read as zero, and touches only those that aren't known to already. Returns how
 // many it had to clear.

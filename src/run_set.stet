@@ -122,11 +122,19 @@ pub fn RunSet.run_around(self, page: Size) -> Span {
 
 // Returns how many of the set's pages lie side by side just behind a span that isn't in it.
 pub fn RunSet.pages_behind(self, span: Span) -> Pages {
+  proved require span.end() <= @capacity() and not @holds(span.end() - 1)
+  claim span.end() + result <= @capacity() and not @holds(span.end() + result)
+  claim every page in span.end()..span.end() + result { @holds(page) }
+
   if @starts.has(span.end()) { @runs.run_at(span.end()).pages } else { 0 }
 }
 
 // The same, just in front of the span.
 pub fn RunSet.pages_in_front(self, span: Span) -> Pages {
+  proved require span.first <= @capacity() and not @holds(span.first)
+  claim result <= span.first and span.first - result == @start_of(span.first)
+
+  proof run_ends_before(self, span.first)
   run = @runs.run_at(@starts.last_up_to(span.first) else return 0)
   if run.end() == span.first { run.pages } else { 0 }
 }

@@ -20,6 +20,8 @@ pub fn Span.in_front_of(self, other: Span) -> Span {
 
 // The part that lies behind another span, which may be no pages.
 pub fn Span.behind(self, other: Span) -> Span {
+  proved require @end() <= max_pages
+
   first = min(max(other.end(), @first), @end())
   Span { first, pages: @end() - first }
 }
