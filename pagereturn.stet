@@ -118,6 +118,7 @@ pub unique type Allocator {
   claim @owns_only_live_pages()
   claim @has_wiped_returned_pages()
   claim @dirty.was_freed_by(@decay.step)
+  claim @dirty.is_counted_by(@decay)
   claim 0 <= @reported_faults <= @page_faults
   claim every owner in @owners { owner.pages == 0 or owner.serial <= @allocations }
   // Only freeing a run, resizing it or writing to it can change it. proved.stet covers those calls.
@@ -379,7 +380,7 @@ fn Allocator.release(edit self, span: Span) {
 // first. Pages that were freed since the last tick age by all of `elapsed`. To catch up on overdue
 // pages without moving the clock, pass 0s.
 pub fn Allocator.tick(edit self, elapsed: Duration) -> ignorable TickReport fails NegativeTime {
-  claim never panics except [Decay.advance, Decay.settle, Decay.note_returned]
+  claim never panics except [Decay.advance, Decay.settle]
   claim never allocates
   claim terminates
   claim fails == (elapsed < 0s)
@@ -426,6 +427,7 @@ pub fn Allocator.tick(edit self, elapsed: Duration) -> ignorable TickReport fail
   if elapsed < 0s { fail NegativeTime {} }
 
   allowed = @decay.advance(elapsed)
+  proof dirty_runs.counts_follow_the_clock(@dirty, old @decay, @decay)
   excess = max(@dirty.pages() - allowed, 0)
   quota = min(excess, @max_pages_per_tick)
   @return_oldest(quota)
@@ -457,6 +459,7 @@ fn Allocator.return_oldest(edit self, pages: Size) {
     // Each pass takes from the run with the oldest page that's left, and wipes what it took.
     invariant return_order.is_followed(old @dirty, @dirty, @decay)
     invariant @has_tables_for_every_page() and @has_wiped_returned_pages()
+    invariant @dirty.is_counted_by(@decay) and @decay.has_same_clock(old @decay)
 
     spec before = @dirty
     spec decay_before = @decay

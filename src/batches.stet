@@ -51,6 +51,30 @@ pub spec fn Batches.last_of(self, page: Int) -> Int {
   if page >= @capacity() or @is_last(page) { page } else { @last_of(page + 1) }
 }
 
+// How many of the pages `first..end` are in batches that were freed at this step.
+pub spec fn Batches.count_freed(self, first: Int, end: Int, step: Int) -> Int {
+  opaque
+  range_list(first, end).count(page => @freed_step(@last_of(page)) == step)
+}
+
+// Pages of one batch add only to the count for its step.
+pub proof fn count_with_batch(
+  batches: Batches,
+  start: Int,
+  first: Int,
+  end: Int,
+  last: Int,
+  step: Int,
+) {
+  require start <= first <= end
+  require every page in first..end { batches.last_of(page) == last }
+  claim batches.count_freed(start, end, step)
+    == batches.count_freed(start, first, step)
+      + if batches.freed_step(last) == step { end - first } else { 0 }
+
+  range_list_join(start, first, end)
+}
+
 // Returns no batches, for pages below `capacity`.
 pub fn Batches.new(capacity: Pages) -> Batches {
   claim result.capacity() == capacity
@@ -67,13 +91,35 @@ pub fn Batches.new(capacity: Pages) -> Batches {
 pub fn Batches.note_reused(self, span: Span, edit decay: Decay) {
   proved require any last in span.end() - 1..@capacity() { @is_last(last) }
   claim decay.has_same_clock(old decay)
+  claim every step: Int {
+    if decay.tracks(step) {
+      decay.dirty_from(step)
+        == (old decay).dirty_from(step) - @count_freed(span.first, span.end(), step)
+    }
+  }
 
   var first: Size = span.first
   while first < span.end() {
+    invariant decay.has_same_clock(old decay) and span.first <= first <= span.end()
+    invariant every step: Int {
+      if decay.tracks(step) {
+        decay.dirty_from(step)
+          == (old decay).dirty_from(step) - @count_freed(span.first, first, step)
+      }
+    }
+
     decreases span.end() - first
 
     last = @lasts.first_from(first) else panic("each page is in a batch")
     end = min(last + 1, span.end())
+    prove every step: Int {
+      @count_freed(span.first, end, step)
+        == @count_freed(span.first, first, step)
+          + if @freed_step(last) == step { end - first } else { 0 }
+    } by {
+      count_with_batch(self, span.first, first, end, last, step)
+    }
+
     decay.note_reused(end - first, @freed_steps[last])
     first = end
   }
@@ -119,6 +165,14 @@ pub fn Batches.add_newest(edit self, last: Size, freed_step: Int) {
   @freed_steps[last] = freed_step
 }
 
+// Returns the decay's step when the batch that ends at this page was freed.
+pub fn Batches.step_of(self, last: Size) -> Int {
+  proved require @is_last(last)
+  claim result == @freed_step(last)
+
+  @freed_steps[last]
+}
+
 // Returns the last page of the oldest batch. It means nothing if there are none.
 pub fn Batches.oldest(self) -> Size {
   claim every last: Int {
@@ -156,26 +210,11 @@ pub fn Batches.next_to_return(self, oldest: Size, hindmost: Size, decay: Decay) 
 }
 
 // Takes up to `limit` pages off the back of the batch that ends at `last`, and none before `floor`.
-// It tells the decay that they've been returned.
-pub fn Batches.take_back(
-  edit self,
-  last: Size,
-  floor: Size,
-  limit: Size,
-  edit decay: Decay,
-) -> Span {
+pub fn Batches.take_back(edit self, last: Size, floor: Size, limit: Size) -> Span {
   proved require @is_last(last) and floor <= last and limit >= 1
   claim @capacity() == old @capacity()
   claim floor <= result.first and result.end() == last + 1 and 1 <= result.pages <= limit
   claim every page in result.first..last { not (old self).is_last(page) }
-
-  claim decay.has_same_clock(old decay)
-  claim every step: Int {
-    decay.can_spare(0, step) == (old decay).can_spare(
-      if step == (old self).freed_step(last) { result.pages } else { 0 },
-      step,
-    )
-  }
 
   // What's left of the batch keeps its age.
   claim every page: Int {
@@ -198,7 +237,6 @@ pub fn Batches.take_back(
   @lasts.remove(last)
   start = if @lasts.last_up_to(last) is some(before) { max(before + 1, floor) } else { floor }
   first = max(start, last + 1 - limit)
-  decay.note_returned(last + 1 - first, @freed_steps[last])
   if start < first {
     @lasts.add(first - 1)
     @ring.move_last(last, first - 1)

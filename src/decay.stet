@@ -60,14 +60,34 @@ pub spec fn Decay.has_gained(self, before: Decay, age: Int, pages: Int) -> Bool 
   }
 }
 
+// Whether the pages that were freed at this step are still on the curve.
+pub spec fn Decay.tracks(self, freed_step: Int) -> Bool { 0 <= @step - freed_step < steps }
+
+// How many of those it counts as dirty.
+pub spec fn Decay.dirty_from(self, freed_step: Int) -> Int {
+  opaque
+  @dirty.get(@step - freed_step) else 0
+}
+
+// One step's dirty pages have changed by this many, and the others are as they were.
+pub spec fn Decay.has_counted(self, before: Decay, freed_step: Int, change: Int) -> Bool {
+  @has_same_clock(before) and every step: Int {
+    if @tracks(step) {
+      @dirty_from(step) == before.dirty_from(step) + if step == freed_step { change } else { 0 }
+    }
+  }
+}
+
 pub fn Decay.new(time: Duration) -> Decay {
   require time >= 0s
+  claim every step: Int { result.dirty_from(step) == 0 }
 
   Decay { time }
 }
 
 pub fn Decay.note_freed(edit self, pages: Pages) {
   claim @has_gained(old self, 0, pages)
+  claim @has_counted(old self, @step, pages)
 
   @freed[0] += pages
   @dirty[0] += pages
@@ -76,6 +96,7 @@ pub fn Decay.note_freed(edit self, pages: Pages) {
 // Notes that dirty pages were handed out again, and at which step they had been freed.
 pub fn Decay.note_reused(edit self, pages: Pages, freed_step: Int) {
   claim @has_gained(old self, @step - freed_step, -pages)
+  claim @has_counted(old self, freed_step, -pages)
 
   age = @step - freed_step
   if age >= steps { return }
@@ -88,7 +109,10 @@ pub fn Decay.note_reused(edit self, pages: Pages, freed_step: Int) {
 }
 
 pub fn Decay.note_returned(edit self, pages: Pages, freed_step: Int) {
-  claim @has_same_clock(old self)
+  proved require 0 <= freed_step <= @step
+  proved require not @tracks(freed_step) or pages <= @dirty_from(freed_step)
+  claim never panics
+  claim @has_counted(old self, freed_step, -pages)
   claim every step: Int {
     @can_spare(0, step) == (old self).can_spare(if step == freed_step { pages } else { 0 }, step)
   }
@@ -136,6 +160,11 @@ pub fn Decay.advance(edit self, elapsed: Duration) -> Int {
   require elapsed >= 0s
   claim result >= 0 and @step >= old @step
   claim if elapsed >= @time { result == 0 }
+  claim every step: Int {
+    if @tracks(step) {
+      @dirty_from(step) == if step <= old @step { (old self).dirty_from(step) } else { 0 }
+    }
+  }
 
   @settle()
   passed = @count_steps(elapsed)

@@ -3,6 +3,8 @@
 // A page keeps its age whatever happens beside it. Reuse takes the front of a run. Returning takes
 // the back of the run that holds the oldest page, so that what's left of a spike stays in one
 // piece, but it passes over pages that are too young to go first.
+part proofs/dirty_runs
+
 import ./batches { Batches }
 import ./decay { Decay, counts_as_old }
 import ./return_order
@@ -96,7 +98,22 @@ pub spec fn DirtyRuns.has_none_older(self, freed_at: Int) -> Bool {
 
 pub spec fn DirtyRuns.was_freed_by(self, step: Int) -> Bool {
   every page: Int {
-    if @holds(page) { @freed_step(page) <= step }
+    if @holds(page) { 0 <= @freed_step(page) <= step }
+  }
+}
+
+// How many dirty pages were freed at this step.
+spec fn DirtyRuns.count_freed(self, step: Int) -> Int {
+  opaque
+  range_list(0, @runs.capacity()).count(page => @holds(page) and @freed_step(page) == step)
+}
+
+// The decay's count for each age is the number of dirty pages that are that old. So taking pages
+// off a count never leaves it below 0.
+pub spec fn DirtyRuns.is_counted_by(self, decay: Decay) -> Bool {
+  opaque
+  every step: Int {
+    if decay.tracks(step) { decay.dirty_from(step) == @count_freed(step) }
   }
 }
 
@@ -113,7 +130,8 @@ pub fn DirtyRuns.pages(self) -> Size { @runs.pages }
 pub fn DirtyRuns.add(edit self, span: Span, edit decay: Decay) {
   proved require span.pages >= 1 and span.end() <= @runs.capacity()
   proved require every page in span.first..span.end() { not @holds(page) }
-  proved require @was_freed_by(decay.step)
+  proved require @was_freed_by(decay.step) and @is_counted_by(decay)
+  claim @is_counted_by(decay)
   claim decay.has_same_clock(old decay)
   claim @runs.capacity() == old @runs.capacity() and @pages() == old @pages() + span.pages
   claim @has_added_newest(old self, span, decay.step)
@@ -147,12 +165,13 @@ pub fn DirtyRuns.add(edit self, span: Span, edit decay: Decay) {
   }
 
   prove @has_added_newest(old self, span, decay.step)
+  proof counts_follow_a_free(old self, self, span, old decay, decay)
 }
 
 // Takes pages from the shortest run that has enough.
 pub fn DirtyRuns.take_best_fit(edit self, pages: Pages, edit decay: Decay) -> Span? {
-  proved require 1 <= pages <= @runs.capacity()
-  claim decay.has_same_clock(old decay)
+  proved require 1 <= pages <= @runs.capacity() and @is_counted_by(decay)
+  claim decay.has_same_clock(old decay) and @is_counted_by(decay)
   claim if result is some(taken) {
     taken.pages == pages
       and (old @runs).holds_all(taken)
@@ -174,7 +193,8 @@ pub fn DirtyRuns.take_best_fit(edit self, pages: Pages, edit decay: Decay) -> Sp
 // Takes all the dirty pages of a span, and returns how many there were.
 pub fn DirtyRuns.take_within(edit self, span: Span, edit decay: Decay) -> Size {
   proved require span.end() <= @runs.capacity() and not @holds(span.first - 1)
-  claim decay.has_same_clock(old decay)
+  proved require @is_counted_by(decay)
+  claim decay.has_same_clock(old decay) and @is_counted_by(decay)
   claim @is_without(old self, span) and result == old @pages() - @pages()
 
   var taken = 0
@@ -185,6 +205,7 @@ pub fn DirtyRuns.take_within(edit self, span: Span, edit decay: Decay) -> Size {
     }
 
     invariant every page: Int { span.has(page) or @holds(page) == (old self).holds(page) }
+    invariant @is_counted_by(decay)
 
     taken += @take_front(run, min(run.pages, span.end() - run.first), edit decay).pages
   }
@@ -196,10 +217,10 @@ pub fn DirtyRuns.take_within(edit self, span: Span, edit decay: Decay) -> Size {
 // allows.
 pub fn DirtyRuns.take_idle(edit self, limit: Size, edit decay: Decay) -> Span {
   require limit >= 1
-  proved require @pages() >= 1
+  proved require @pages() >= 1 and @was_freed_by(decay.step) and @is_counted_by(decay)
   claim 1 <= result.pages <= limit and @pages() == old @pages() - result.pages
   claim (old @runs).holds_all(result) and @is_without(old self, result)
-  claim decay.has_same_clock(old decay)
+  claim decay.has_same_clock(old decay) and @is_counted_by(decay)
   claim return_order.is_followed(old self, self, decay)
   claim return_order.leaves_later_spikes_their_share(old decay, decay, self)
 
@@ -215,7 +236,8 @@ pub fn DirtyRuns.take_idle(edit self, limit: Size, edit decay: Decay) -> Span {
   oldest = @batches.oldest()
   run = @runs.run_around(oldest)
   (last, spare) = @batches.next_to_return(oldest, run.end() - 1, decay)
-  taken = @batches.take_back(last, run.first, min(limit, spare), edit decay)
+  step = @batches.step_of(last)
+  taken = @batches.take_back(last, run.first, min(limit, spare))
   @runs.remove(taken, run)
 
   // Only the batch that was cut short ends at another page.
@@ -239,6 +261,12 @@ pub fn DirtyRuns.take_idle(edit self, limit: Size, edit decay: Decay) -> Span {
       and (old self).freed_at(gone) == (old self).freed_at(last)
   }
 
+  // So that age's count has at least as many.
+  prove step == (old self).freed_step(last) and @is_without(old self, taken)
+  proof count_covers_pages(old self, self, taken, step, decay)
+  decay.note_returned(taken.pages, step)
+  proof counts_follow_a_return(old self, self, taken, step, old decay, decay)
+
   // They were in the oldest batch, or behind it in its run.
   prove (old self).has_none_older((old self).freed_at(oldest))
   spec front = min(oldest, taken.first)
@@ -251,7 +279,6 @@ pub fn DirtyRuns.take_idle(edit self, limit: Size, edit decay: Decay) -> Span {
     if @holds(kept) { (old self).freed_step(oldest) <= (old self).freed_step(kept) }
   }
 
-  spec step = (old self).freed_step(last)
   prove decay.can_spare(0, step) or counts_as_old(step, (old self).freed_step(oldest), decay.step)
   prove return_order.spares_young_pages(old self, self, decay)
 
@@ -268,8 +295,8 @@ pub fn DirtyRuns.take_idle(edit self, limit: Size, edit decay: Decay) -> Span {
 
 // What's left of the run keeps its ages.
 fn DirtyRuns.take_front(edit self, run: Span, pages: Pages, edit decay: Decay) -> Span {
-  proved require @runs.is_run(run) and 1 <= pages <= run.pages
-  claim decay.has_same_clock(old decay)
+  proved require @runs.is_run(run) and 1 <= pages <= run.pages and @is_counted_by(decay)
+  claim decay.has_same_clock(old decay) and @is_counted_by(decay)
   claim result == Span { first: run.first, pages } and @pages() == old @pages() - pages
   claim @is_without(old self, result)
 
@@ -289,5 +316,6 @@ fn DirtyRuns.take_front(edit self, run: Span, pages: Pages, edit decay: Decay) -
     batch_is_dirty(old self, page)
   }
 
+  proof counts_follow_reuse(old self, self, taken, old decay, decay)
   taken
 }

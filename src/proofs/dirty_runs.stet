@@ -1,0 +1,120 @@
+// Why the decay's counts by age always agree with the dirty pages.
+part of dirty_runs
+
+// A step's count is that of a span's pages, and of all the rest.
+proof fn count_splits(whole: DirtyRuns, rest: DirtyRuns, span: Span, step: Int) {
+  require whole.runs.holds_all(span), rest.is_without(whole, span), span.pages >= 1
+  claim whole.count_freed(step)
+    == rest.count_freed(step) + whole.batches.count_freed(span.first, span.end(), step)
+
+  prove whole.holds(span.end() - 1)
+  prove every n in 0..whole.runs.capacity() + 1 {
+    range_list(0, n).count(page => whole.holds(page) and whole.freed_step(page) == step)
+      == range_list(0, n).count(page => rest.holds(page) and rest.freed_step(page) == step)
+        + range_list(span.first, min(n, span.end()))
+          .count(page => whole.batches.freed_step(whole.batches.last_of(page)) == step)
+  }
+}
+
+// The same, if the span's pages were all freed at one step.
+proof fn count_splits_at_one_step(whole: DirtyRuns, rest: DirtyRuns, span: Span, freed_step: Int) {
+  require whole.runs.holds_all(span), rest.is_without(whole, span), span.pages >= 1
+  require every page in span.first..span.end() { whole.freed_step(page) == freed_step }
+  claim every step: Int {
+    whole.count_freed(step)
+      == rest.count_freed(step) + if step == freed_step { span.pages } else { 0 }
+  } by {
+    count_splits(whole, rest, span, step)
+    prove every page in span.first..span.end() {
+      whole.batches.freed_step(whole.batches.last_of(page)) == freed_step
+    }
+  }
+}
+
+proof fn counts_follow_a_free(
+  before: DirtyRuns,
+  after: DirtyRuns,
+  span: Span,
+  decay_before: Decay,
+  decay: Decay,
+) {
+  require before.is_counted_by(decay_before),
+    decay.has_counted(decay_before, decay.step, span.pages)
+  require after.runs.holds_all(span), before.is_without(after, span), span.pages >= 1
+  require every page in span.first..span.end() { after.freed_step(page) == decay.step }
+  claim after.is_counted_by(decay)
+
+  count_splits_at_one_step(after, before, span, decay.step)
+}
+
+proof fn counts_follow_reuse(
+  before: DirtyRuns,
+  after: DirtyRuns,
+  span: Span,
+  decay_before: Decay,
+  decay: Decay,
+) {
+  require before.is_counted_by(decay_before), decay.has_same_clock(decay_before)
+  require before.runs.holds_all(span), after.is_without(before, span), span.pages >= 1
+  require every step: Int {
+    if decay.tracks(step) {
+      decay.dirty_from(step)
+        == decay_before.dirty_from(step) - before.batches.count_freed(span.first, span.end(), step)
+    }
+  }
+
+  claim after.is_counted_by(decay)
+
+  prove every step: Int {
+    before.count_freed(step)
+      == after.count_freed(step) + before.batches.count_freed(span.first, span.end(), step)
+  } by {
+    count_splits(before, after, span, step)
+  }
+}
+
+// The pages that a tick takes are still in their age's count.
+proof fn count_covers_pages(
+  before: DirtyRuns,
+  after: DirtyRuns,
+  span: Span,
+  step: Int,
+  decay: Decay,
+) {
+  require before.is_counted_by(decay)
+  require before.runs.holds_all(span), after.is_without(before, span), span.pages >= 1
+  require every page in span.first..span.end() { before.freed_step(page) == step }
+  claim not decay.tracks(step) or span.pages <= decay.dirty_from(step)
+
+  count_splits_at_one_step(before, after, span, step)
+}
+
+proof fn counts_follow_a_return(
+  before: DirtyRuns,
+  after: DirtyRuns,
+  span: Span,
+  step: Int,
+  decay_before: Decay,
+  decay: Decay,
+) {
+  require before.is_counted_by(decay_before), decay.has_counted(decay_before, step, -span.pages)
+  require before.runs.holds_all(span), after.is_without(before, span), span.pages >= 1
+  require every page in span.first..span.end() { before.freed_step(page) == step }
+  claim after.is_counted_by(decay)
+
+  count_splits_at_one_step(before, after, span, step)
+}
+
+// No page has been freed at any of the steps that the clock has just reached.
+pub proof fn counts_follow_the_clock(dirty: DirtyRuns, before: Decay, decay: Decay) {
+  require dirty.is_counted_by(before), dirty.was_freed_by(before.step), decay.step >= before.step
+  require every step: Int {
+    if decay.tracks(step) {
+      decay.dirty_from(step) == if step <= before.step { before.dirty_from(step) } else { 0 }
+    }
+  }
+
+  claim dirty.is_counted_by(decay)
+
+  prove every step: Int { step <= before.step or dirty.count_freed(step) == 0 }
+}
