@@ -459,7 +459,6 @@ fn Allocator.return_oldest(edit self, pages: Size) {
     // Each pass takes from the run with the oldest page that's left, and wipes what it took.
     invariant return_order.is_followed(old @dirty, @dirty, @decay)
     invariant @has_tables_for_every_page() and @has_wiped_returned_pages()
-    invariant @dirty.is_counted_by(@decay) and @decay.has_same_clock(old @decay)
 
     spec before = @dirty
     spec decay_before = @decay

@@ -146,6 +146,7 @@ pub fn a_buffer_keeps_its_front(
 
   var buffer = first
   for step in resizes {
+    // Each resize hands the bytes on to the next run, and a refusal leaves them in this one.
     invariant heap.is_live(buffer)
       and buffer.pages >= kept_pages
       and heap.page_size() == (old heap).page_size()

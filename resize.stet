@@ -41,7 +41,6 @@ pub fn Allocator.resize(edit self, run: Run, pages: Int) -> Run fails RunError |
   }
 
   claim if (old self).has_dirty_room(pages) { @page_faults == old @page_faults } by {
-    prove every page: Int { @is_returned(page) == (old self).is_returned(page) }
     same_pages_are_returned(old self, self)
   }
 

@@ -71,8 +71,6 @@ pub proof fn count_with_batch(
   claim batches.count_freed(start, end, step)
     == batches.count_freed(start, first, step)
       + if batches.freed_step(last) == step { end - first } else { 0 }
-
-  range_list_join(start, first, end)
 }
 
 // Returns no batches, for pages below `capacity`.
@@ -100,7 +98,6 @@ pub fn Batches.note_reused(self, span: Span, edit decay: Decay) {
 
   var first: Size = span.first
   while first < span.end() {
-    invariant decay.has_same_clock(old decay) and span.first <= first <= span.end()
     invariant every step: Int {
       if decay.tracks(step) {
         decay.dirty_from(step)

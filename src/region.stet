@@ -154,8 +154,10 @@ pub fn Region.move(edit self, source: Span, to: Pages) -> Moved {
     pages = stretch_end(@written, from, source.end()) - from
     target = Span { first: to + done, pages }
 
-    // No earlier pass has touched this stretch, or the place where it goes.
+    // No earlier pass has touched this stretch.
     prove every page in from..from + pages { (old self).is_written(page) == is_set(@written, from) }
+
+    // Nor has one touched the place where it goes.
     prove every page in target.first..target.end() {
       (old self).is_written(page) == @is_written(page)
     }
@@ -199,7 +201,6 @@ proof fn count_stretch(
   claim before.count_in_the_way(longer, to)
     == before.count_in_the_way(front, to) + if is_written { 0 } else { now.count_written(target) }
 
-  range_list_join(front.first, front.end(), longer.end())
   range_list_join(to, target.first, target.end())
 }
 

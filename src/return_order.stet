@@ -108,6 +108,7 @@ pub proof fn is_transitive(
     }
   }
 
+  // So each part of the rule carries over.
   prove takes_from_oldest_runs(first, third)
   prove spares_young_pages(first, third, decay)
   prove splits_no_spike(first, third, decay.step)

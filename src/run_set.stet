@@ -134,7 +134,6 @@ pub fn RunSet.pages_in_front(self, span: Span) -> Pages {
   proved require span.first <= @capacity() and not @holds(span.first)
   claim result <= span.first and span.first - result == @start_of(span.first)
 
-  proof run_ends_before(self, span.first)
   run = @runs.run_at(@starts.last_up_to(span.first) else return 0)
   if run.end() == span.first { run.pages } else { 0 }
 }

@@ -105,7 +105,6 @@ proof fn counts_follow_a_return(
   count_splits_at_one_step(before, after, span, step)
 }
 
-// No page has been freed at any of the steps that the clock has just reached.
 pub proof fn counts_follow_the_clock(dirty: DirtyRuns, before: Decay, decay: Decay) {
   require dirty.is_counted_by(before), dirty.was_freed_by(before.step), decay.step >= before.step
   require every step: Int {
@@ -116,5 +115,6 @@ pub proof fn counts_follow_the_clock(dirty: DirtyRuns, before: Decay, decay: Dec
 
   claim dirty.is_counted_by(decay)
 
+  // No page has been freed at any of the steps that the clock has just reached.
   prove every step: Int { step <= before.step or dirty.count_freed(step) == 0 }
 }
