@@ -33,6 +33,8 @@ A page is **live** (allocated), **dirty** (free, but still resident) or **return
 |-|-|
 | `allocate(pages)` | Takes the shortest dirty run that fits, or else the shortest stretch of free pages of either kind. The bytes may be an earlier run's. |
 | `allocate_zeroed(pages)` | The same, and clears the pages that aren't known to be zero. |
+| `resize(run, pages)` | Gives the run at its new size. The pages that both sizes have read as before, and added ones may hold an earlier run's bytes. |
+| `resize_zeroed(run, pages)` | The same, and clears the added pages that aren't known to be zero. |
 | `free(run)` | Makes the pages dirty. From then on, every call refuses the run. |
 | `bytes(run)` | Lends the run's bytes for reading. |
 | `edit_bytes(run)`, `edit_part(run, from, to)` | Lend bytes for writing. Just the pages that are lent stop being known to be zero. |
@@ -59,41 +61,78 @@ Two rules can cost you faults:
 - **If no dirty run fits, the shortest free stretch wins,** however few of its pages are dirty. A request for 1,000 pages can fault on all of a returned hole, though a longer stretch has 975 dirty ones.
 - **Pages freed since the last tick age by all of the next one.** After a quiet hour, `tick(1h)` also returns what you freed just before the call. So tick often, or tick before you free.
 
+## Growing a buffer
+```stet
+import memory/pagereturn { Allocator, Options }
+
+fn main() {
+  var heap = Allocator.new(Options { pages: 4096 })
+  var buffer = heap.allocate(1), used = 0
+  for number in 0..100_000 {
+    line = "{number}\n"
+    if used + line.size > heap.bytes(buffer).size {
+      buffer = heap.resize(buffer, 2 * buffer.pages)  // Keep the new run, since the old one is gone.
+    }
+
+    heap.edit_part(buffer, used, used + line.size).copy_from(line)
+    used += line.size
+  }
+
+  // Give back what wasn't needed.
+  buffer = heap.resize(buffer, used.ceil_div(heap.page_size()))
+  Console.print("{buffer.pages} pages")                // 144 pages
+  Console.print("{heap.stats().dirty_pages} dirty")    // 112 dirty
+  Console.print("{heap.stats().copied_pages} copied")  // 0 copied
+}
+```
+
+After a change of size, every call refuses the old run for good, as if it had been freed. The same size gives the same run, and a smaller run stays in place. A larger one takes the first of these that's possible:
+1. It stays, if all the pages that it needs behind it are dirty.
+2. It moves to a dirty run that fits its whole new size, chosen as an allocation would.
+3. It stays, if all the pages that it needs behind it are free.
+4. It slides to the front of the stretch that it forms with the free pages on both sides, if that's long enough.
+5. It moves to the shortest free stretch that fits, chosen as an allocation would.
+
+A resize fails with `RunError.not_live`, `AllocateError.invalid_size` or `AllocateError.out_of_memory`, in that order, and then the run is as it was. A move copies only the pages that aren't known to be zero, and `stats()` counts them in `copied_pages`.
+
 ## Speed
-Allocating and freeing never search through the runs, and take constant time on average. One allocation can take longer, since it visits each earlier `free` whose dirty pages it uses up, which happens once for each. Zeroing visits the run's pages. The tables take up to 65 bytes a page. These are from bench/main.stet (`stet build bench/main.stet -o tmp/bench`), on one core of a shared Xeon.
+Allocating and freeing never search through the runs, and take constant time on average. One allocation can take longer, since it visits each earlier `free` whose dirty pages it uses up, which happens once for each. Zeroing visits the run's pages, and so does a resize that moves it. A resize in place costs what allocating or freeing the difference would. The tables take up to 65 bytes a page. These are from bench/main.stet (`stet build bench/main.stet -o tmp/bench`), on one core of a shared Xeon.
 
 | Work | Time |
 |-|-|
 | A free and an allocation, at random in a half-full region of 64 MiB | 270 ns |
 | The same in 4 GiB, and in 16 GiB, where the tables miss the cache | 750 ns, 880 ns |
+| A resize in place by one page, for runs of up to 4 GiB | 65 ns |
 | A tick with nothing to return | 1.7 µs |
 | A tick that wipes and returns 1,024 scattered pages | 0.8 ms |
 
 ## What's proved, and what's tested
-These are proved for every region and every sequence of calls, down to the bitmaps and the linked lists. The claims are in pagereturn.stet and proved.stet, and words.stet and src/return_order.stet define their terms.
-- **Live data is safe.** Until you free a run, none of its pages is returned or handed out again, and only your writes to that run change its bytes.
+These are proved for every region and every sequence of calls, resizes included, down to the bitmaps and the linked lists. The claims are in pagereturn.stet, resize.stet and proved.stet, and words.stet, src/placement.stet and src/return_order.stet define their terms.
+- **Live data is safe.** Until you free or resize a run, none of its pages is returned or handed out again, and only your writes to that run change its bytes.
+- **A resize keeps your bytes.** The pages that both sizes have read as before, and no byte changes outside the resized run.
 - **Allocators with different ids are kept apart.** No run is live in both, and each call refuses a run that isn't live with `not_live`.
-- **Dirty pages come first.** If enough dirty pages lie side by side, a request gets only dirty pages, and causes no fault.
-- **Zeros are zeros.** A zeroed run holds only zeros, and so does a returned page.
-- **A page that's known to be zero is never passed to the function that clears pages.** It stays known until some of its bytes are lent for writing. `cleared_pages` counts just the others.
-- **The best fit is chosen.** A request gets the front of a shortest dirty run that fits, or if there's none, of a shortest free stretch that does.
-- **A request is refused only** if it's for less than a page, or no stretch of free pages is long enough. Otherwise it gets as many pages as it asked for.
-- **A refused call changes nothing,** and a freed run is refused for good.
+- **Dirty pages come first.** If enough dirty pages lie side by side, an allocation gets only dirty pages. Neither it nor a resize to that size causes a fault.
+- **Zeros are zeros.** A zeroed run holds only zeros, and so do a returned page and the pages that a zeroed resize adds.
+- **A page that's known to be zero is never passed to the function that clears pages.** It stays known until some of its bytes are lent for writing, or a resize copies a written page onto it. If its run moves, it isn't copied, and is still known in its new place. `cleared_pages` and `copied_pages` count just the others.
+- **The best fit is chosen.** An allocation gets the front of a shortest dirty run that fits, or if there's none, of a shortest free stretch that does. A resized run goes where the list above says.
+- **A request is refused only** if it's for less than a page, or no stretch of free pages is long enough. For a resize, the run has to be live, and its own pages count as free. Otherwise it gets as many pages as it asked for.
+- **A refused call changes nothing,** and nor does a resize to the same size. A run that was freed, or whose size was changed, is refused for good.
 - **A tick returns only dirty pages,** and as many as are over the allowance that it reports, up to its limit.
 - **The oldest spike goes first.** Each page that's returned, or one in front of it in its run, was as old as any that stays. It goes before an older page only in the cases listed above. So a buffer that's reused within a tenth of the decay time never goes in place of pages from an earlier step.
 - **A tick takes only the back of a run, unless younger pages are in the way.** That is, some page behind the cut is from a later step than one up to the cut, and either was freed over a tenth of the decay time later, or has been idle for at most a tenth. Pages that were freed by one call are never split.
-- **Nothing makes an idle page younger.** Allocating, freeing and ticks all leave the other pages' ages alone.
+- **Nothing makes an idle page younger.** Allocating, resizing, freeing and ticks all leave the other pages' ages alone. The pages that a resize gives up are one free, made then.
 - **All idle memory goes back** if ticks of a whole decay time are repeated until none is overdue. The curve's formula falls at every step, from keeping all to keeping none.
 - **The numbers are exact** in `stats()` and in a tick's report, apart from the allowance.
-- `allocate`, `allocate_zeroed`, `free` and `tick` always end, and never use the real heap.
+- Both kinds of allocation and of resize, `free` and `tick` always end, and never use the real heap.
 
 The proofs stop at these, which are only tested. tests/model.tests predicts every answer from a plain model with a state for each page, tests/idle.tests, queue.tests and spike.tests check what a service would notice, and test/large.stet drives two million pages.
-- **The allowance** after any shorter tick: that it follows the curve, and how reuse lowers it. (It's proved that `free` gives the curve all of a run's pages.) So it's only tested that memory goes back within a step of the curve, that all of it does over many short ticks, and that busy buffers are kept.
-- **The counts by age** that say whether a younger page is due anyway. The proof takes them as they are. So it's only tested that idle pages fall at most a tenth of the decay time behind the curve.
+- **The allowance** after any shorter tick: that it follows the curve, and how reuse lowers it. (It's proved that `free` gives the curve all of a run's pages, and a resize to a smaller size all that it gives up.) So it's only tested that memory goes back within a step of the curve, that all of it does over many short ticks, and that busy buffers are kept.
+- **How many pages of an age the curve keeps,** which says whether a younger page is due anyway. The proof takes that as it is, though it's proved that the count of dirty pages of each age is exact. So it's only tested that idle pages fall at most a tenth of the decay time behind the curve.
 - **That no other code writes zeros over known zeros,** which would leave no trace for a claim to see.
 - **That what's left of a spike serves larger requests,** if it was freed over several steps. One that's freed in scattered order over much more than a tenth of the decay time can be left in short runs, since its oldest pages can't wait for the rest.
+- **That a resize in place does no work for the pages that it keeps.** It's proved to leave their bytes alone, and test/large.stet times two million resizes.
 - **Which run is chosen** when several fit equally well, and just where a tick cuts a run whose back has to wait.
 
-Each call checks at run time that its run is live and its bytes are inside the run, and refuses it otherwise. The counts of allocations, faults and cleared pages, and the decay's bookkeeping in src/decay.stet, are checked at run time too, and would panic if a number went out of range. It's proved that nothing else in a call can panic, though `Allocator.new` can run out of memory.
+Each call checks at run time that its run is live and its bytes are inside the run, and refuses it otherwise. The counts of allocations, faults, and cleared and copied pages are checked at run time too, and would panic if a number went out of range. So is the decay's bookkeeping in src/decay.stet, where pages are freed or reused and where the clock moves. It's proved that nothing else in a call can panic, such as taking returned pages off the counts by age, though `Allocator.new` can run out of memory.
 
 A program that imports the package proves some of these claims again. After you change a proof, run slow/importer.sh to check that it still can.
