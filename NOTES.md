@@ -33,10 +33,6 @@ None.
 - A page that was lent for writing is no longer known to be zero, even if nothing or only zeros were written.
 - Wiping a page as it's returned is the operating system's work, and isn't counted in `cleared_pages`.
 - A request for fewer than 1 page, a tick of negative time and options out of range are refused.
-- A resize to the same size gives the same run, and changes nothing. A smaller run stays in place.
-- A larger run takes the first of these that's possible: the dirty pages behind it, a dirty run that fits, the free pages behind it, the front of the stretch that it forms with its free neighbors, and the shortest free stretch that fits.
 - Pages that a resized run gains count as allocated. Then the pages that it gives up count as one free, made now. Pages that it holds both before and after count as neither.
-- A move copies only pages that aren't known to be zero. The others are still known in their new place, which is cleared only if it wasn't known to be zero before the call. That counts in `cleared_pages`, even for a plain resize.
+- When a page that's known to be zero moves, its new place is cleared only if it wasn't known to be zero before the call. That counts in `cleared_pages`, even for a plain resize.
 - Pages that a resize gives up keep their bytes, and what's known of them.
-- A resize is refused first if the run isn't live, then if the size is under 1 page, and then for want of room.
-- A resize in place does no work for the pages that it keeps.
