@@ -14,6 +14,8 @@ None.
 8. A call that's refused changes nothing. A run that I've freed, or whose size I've changed, is refused for good, even if I resize back.
 9. If my allocators have different ids, a run from one can never read, change or free anything in another.
 10. A resize never loses or changes the bytes that I keep, or any other run's, even when it's refused.
+11. Setting the decay time never touches my runs or their bytes, returns no page and changes no statistic.
+12. Idle pages keep their place on the curve, however often I set the decay time. Those that have reached its end stay there.
 
 ## Other rules
 - If no dirty run fits, the shortest free stretch wins, however few of its pages are dirty.
@@ -21,7 +23,7 @@ None.
 - A returned page faults, and becomes resident, when it's handed out.
 - Pages freed since the last tick age by all of the next one.
 - Pages count as freed at the start of the curve's current step, so they can go back up to a 200th of the decay time early.
-- An idle page may wait a tenth of the decay time, so that a spike stays in one piece. It waits for pages behind it in its run that were freed up to that much later, so by default idle pages are gone in 11 s.
+- An idle page may wait a tenth of the way along the curve, so that a spike stays in one piece. It waits for pages behind it in its run that were freed up to that much later, so by default idle pages are gone in 11 s.
 - Pages that are freed in the same step are equally old. So a buffer that's freed just behind a spike, in the same step, counts as part of it until it's next used.
 - The allowance is rounded up, so the last page of a spike stays until the curve's last step.
 - Reuse may lower the allowance by less than a page for each page, since each tick takes only whole pages off the curve's counts. It can be as little as half, and the spare allowance is gone within the decay time.
@@ -32,7 +34,11 @@ None.
 - Zeroed requests take dirty runs first too, even if those need clearing and a returned run wouldn't.
 - A page that was lent for writing is no longer known to be zero, even if nothing or only zeros were written.
 - Wiping a page as it's returned is the operating system's work, and isn't counted in `cleared_pages`.
-- A request for fewer than 1 page, a tick of negative time and options out of range are refused.
+- A request for fewer than 1 page, a tick of negative time, a negative decay time and options out of range are refused.
+- All of a tick goes by the decay time that was set last. A time that's replaced before any tick has no effect, even if it's 0 s.
+- A new decay time keeps the part of the current step that has passed. So pages that are freed later can still go back up to a 200th of the new time early.
+- That part is rounded up to a 2^62nd of a step when the time changes, but never to a whole step.
+- A tick with a decay time of 0 s takes every idle page to the end of the curve, and starts a fresh step.
 - Pages that a resized run gains count as allocated. Then the pages that it gives up count as one free, made now. Pages that it holds both before and after count as neither.
 - When a page that's known to be zero moves, its new place is cleared only if it wasn't known to be zero before the call. That counts in `cleared_pages`, even for a plain resize.
 - Pages that a resize gives up keep their bytes, and what's known of them.
