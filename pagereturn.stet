@@ -133,6 +133,9 @@ pub unique type Allocator {
     }
   }
   claim every pub method except [edit_bytes, edit_part] { @has_same_options(old self) }
+  claim every pub method except [set_decay_time, edit_bytes, edit_part] {
+    @decay_time() == (old self).decay_time()
+  }
   // Each counter is changed only by the calls that it's about.
   claim every pub method except [
     allocate,
@@ -194,6 +197,15 @@ pub fn Allocator.new(options: Options) -> Allocator fails InvalidOptions {
 }
 
 pub fn Allocator.page_size(self) -> Int { @region.page_size }
+
+pub fn Allocator.decay_time(self) -> Duration { @decay.time }
+
+// Sets the pace of later ticks, and returns no page itself. Idle pages keep their place on the
+// curve, so one that was halfway down has half of the new time left.
+pub fn Allocator.set_decay_time(edit self, decay_time: Duration) fails InvalidOptions {
+  if decay_time < 0s { fail :decay_time }
+  @decay.set_time(decay_time)
+}
 
 // Hands out the front of the shortest dirty run that fits, or failing that, of the shortest free
 // stretch that does. The pages may still hold what an earlier run left in them.

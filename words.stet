@@ -29,8 +29,6 @@ pub spec fn Allocator.count_returned(self) -> Int {
   range_list(0, @pages).count(page => @is_returned(page))
 }
 
-pub spec fn Allocator.decay_time(self) -> Duration { @decay.time }
-
 pub spec fn Allocator.has_id(self, id: Int) -> Bool { @id == id }
 
 pub spec fn Allocator.unreported_faults(self) -> Int { @page_faults - @reported_faults }
@@ -111,10 +109,10 @@ spec fn Allocator.has_freed_last(self, before: Allocator, span: Span) -> Bool {
     }
 }
 
+// These are the options that can't be set later.
 spec fn Allocator.has_same_options(self, before: Allocator) -> Bool {
   @pages == before.pages
     and @page_size() == before.page_size()
-    and @decay_time() == before.decay_time()
     and @max_pages_per_tick == before.max_pages_per_tick
     and @id == before.id
 }

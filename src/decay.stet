@@ -32,14 +32,20 @@ pub proof fn the_curve_falls_from_all_to_none(age: Int) {
 
 const shares: List<Int> = List.filled_by(steps, age => share_kept(age))
 
+// When the decay time changes, a step is measured in this many slivers.
+const slivers = 1 << 62
+
 pub type Decay {
   pub readonly time: Duration,
   // The time, in steps. A longer jump than the decay time is cut short.
   pub readonly step: Int = 0,
   progress: Int = 0,  // Toward the next step, which comes when this reaches `time` in microseconds.
-  freed: [Int; steps] = [0; steps],  // By age. Returning a page doesn't take it out of here.
+  // What a change of time left over, in slivers of a unit of `progress`. Ticks add only whole
+  // units, so it matters only to the next change.
+  remainder: Int = 0,
+  freed: [Int; steps] = [0; steps],    // By age. Returning a page doesn't take it out of here.
   reused: [Size; steps] = [0; steps],  // By age. `advance` takes these out of `freed`.
-  dirty: [Size; steps] = [0; steps],  // By age. These haven't been reused or returned.
+  dirty: [Size; steps] = [0; steps],   // By age. These haven't been reused or returned.
 }
   claim @time >= 0s and @step >= 0 and @progress >= 0
   claim every pages in @freed { pages >= 0 }
@@ -83,6 +89,25 @@ pub fn Decay.new(time: Duration) -> Decay {
   claim every step: Int { result.dirty_from(step) == 0 }
 
   Decay { time }
+}
+
+// How many units of `progress` make a step. Even 0s has one, so that it can hold the clock's place.
+fn Decay.step_length(self) -> Int { max(@time.micros(), 1) }
+
+// Ages are in steps, so only the part of the current step that has passed needs converting. If that
+// were lost, a caller who often set the time could stop the clock.
+pub fn Decay.set_time(edit self, time: Duration) {
+  require time >= 0s
+
+  if time == @time { return }
+
+  // Rounding up lets ticks that add up to a step reach it. But only a tick may finish one.
+  before = i128(@progress) * slivers + @remainder
+  passed = min((before + @step_length() - 1) / @step_length(), slivers - 1)
+  @time = time
+  after = passed * @step_length()
+  @progress = Int(after / slivers)
+  @remainder = Int(after % slivers)
 }
 
 pub fn Decay.note_freed(edit self, pages: Pages) {
@@ -205,7 +230,10 @@ fn Decay.count_steps(edit self, elapsed: Duration) -> Age {
   require elapsed >= 0s
   claim if elapsed >= @time { result == steps }
 
-  if @time == 0s { return steps }
+  if @time == 0s {
+    @remainder = 0  // No page is left on the curve, so later ones can have a whole step.
+    return steps
+  }
 
   total = i128(elapsed.micros()) * steps + @progress
   @progress = Int(total % @time.micros())
