@@ -6,6 +6,12 @@ import random
 const page_size = 2
 const curve_steps = 200
 
+// A millisecond is several of the curve's steps, just one, or part of one.
+const decay_times_ms = [30, 200, 777]
+
+// Each of those divides this, so the way along the curve is measured exactly.
+const curve_length = 30 * 200 * 777
+
 data Event { step: Int, pages: Int }
 
 type Model {
@@ -29,7 +35,7 @@ type Model {
   stale: List<Run> = [],
   frees: List<Event> = [],
   reuses: List<Event> = [],
-  now_ms: Int = 0,
+  traveled: Int = 0,  // How far the ticks have gone along the curve, in all.
   faults: Int = 0,
   unreported_faults: Int = 0,
   cleared: Int = 0,
@@ -80,7 +86,21 @@ fn Model.note_change(edit self, page: Int) {
   for other in @stretch_around(page, [:dirty, :returned]) { @stretch_at[other] = @changes }
 }
 
-fn Model.step(self) -> Int { @now_ms * curve_steps / @decay_ms }
+fn Model.step(self) -> Int { @traveled * curve_steps / curve_length }
+
+fn Model.advance(edit self, elapsed_ms: Int) {
+  if @decay_ms == 0 {
+    @traveled = (@step() + curve_steps) * curve_length / curve_steps
+  } else {
+    @traveled += elapsed_ms * curve_length / @decay_ms
+  }
+}
+
+fn Model.set_decay_time(edit self, edit heap: Allocator, decay_ms: Int) {
+  heap.set_decay_time(decay_ms * 1ms)
+  @decay_ms = decay_ms
+  @expect_same(heap)
+}
 
 fn Model.wipe(edit self, page: Int) {
   @bytes[page * page_size..(page + 1) * page_size].fill(0)
@@ -323,7 +343,7 @@ fn Model.count(self, wanted: PageState) -> Int { @states.count(state => state ==
 
 fn Model.tick(edit self, edit heap: Allocator, elapsed_ms: Int) {
   @count_reuse()
-  @now_ms += elapsed_ms
+  @advance(elapsed_ms)
   report = heap.tick(elapsed_ms * 1ms)
   allowed = @counted.sum(step => @share(step)).ceil_div(whole_page)
   expect report.allowed_dirty_pages == allowed
@@ -344,6 +364,7 @@ fn Model.tick(edit self, edit heap: Allocator, elapsed_ms: Int) {
 }
 
 fn Model.expect_same(self, heap: Allocator) {
+  expect heap.decay_time() == @decay_ms * 1ms
   for page, state in @states { expect heap.page_state(page) == state }
   for run in @live {
     start = Int(run.first_page) * page_size
@@ -361,9 +382,15 @@ fn Model.expect_same(self, heap: Allocator) {
   }
 }
 
+// Random times are in proportion to this.
+fn Model.time_scale_ms(self) -> Int {
+  if @decay_ms == 0 { 30 } else { @decay_ms }
+}
+
 // The model doesn't change, so the later steps notice anything that a refused call did.
 fn Model.make_refused_calls(self, edit heap: Allocator, edit rng: random.Rng) {
-  expect heap.tick(-1ms * (1 + rng.below(@decay_ms))) fails NegativeTime {}
+  expect heap.tick(-1ms * (1 + rng.below(@time_scale_ms()))) fails NegativeTime {}
+  expect heap.set_decay_time(-1ms * (1 + rng.below(@time_scale_ms()))) fails :decay_time
   expect heap.allocate(-rng.below(3)) fails :invalid_size
   expect heap.allocate_zeroed(-rng.below(3)) fails :invalid_size
 
@@ -414,17 +441,16 @@ fn Model.random_step(edit self, edit heap: Allocator, edit rng: random.Rng, resi
   } else if kind < 7 {
     @free(edit heap, rng.choice(@live) else return)
   } else {
-    @tick(edit heap, rng.below(if rng.chance(0.9) { @decay_ms * 3 / 10 } else { 2 * @decay_ms }))
+    scale = @time_scale_ms()
+    @tick(edit heap, rng.below(if rng.chance(0.9) { scale * 3 / 10 } else { 2 * scale }))
   }
 }
 
-test "the allocator agrees with a plain model, and ends by returning everything" (seed: u32) {
+fn run_beside_model(seed: u32, set_chance: F64) {
   var rng = random.new(seed)
   for pages in [1 + rng.below(20), 63 + rng.below(70)] {
     limit = 1 + rng.below(pages)
-
-    // A millisecond is several of the curve's steps, just one, or part of one.
-    decay_ms = [30, 200, 777][rng.below(3)]
+    decay_ms = decay_times_ms[rng.below(3)]
     options = Options { pages, page_size, decay_time: decay_ms * 1ms, max_pages_per_tick: limit }
     var heap = Allocator.new(options)
     var model = Model {
@@ -441,16 +467,31 @@ test "the allocator agrees with a plain model, and ends by returning everything"
 
     resize_chance = [0.0, 0.2, 0.5, 0.5][rng.below(4)]
     for _ in 0..150 {
+      while rng.chance(set_chance) {
+        model.set_decay_time(
+          edit heap,
+          if rng.chance(0.1) { 0 } else { decay_times_ms[rng.below(3)] },
+        )
+      }
+
       model.random_step(edit heap, edit rng, resize_chance)
       model.expect_same(heap)
     }
 
     for run in copy model.live { model.free(edit heap, run) }
-    model.tick(edit heap, decay_ms)
+    model.tick(edit heap, model.decay_ms)
     for _ in 1..pages.ceil_div(limit) { model.tick(edit heap, 0) }
     expect heap.stats().resident_bytes == 0
 
     // Even without asking for zeros, returned pages have nothing else.
     expect heap.bytes(heap.allocate(pages)).all(byte => byte == 0)
   }
+}
+
+test "the allocator agrees with a plain model, and ends by returning everything" (seed: u32) {
+  run_beside_model(seed, set_chance: 0.0)
+}
+
+test "it still agrees while the decay time keeps changing" (seed: u32) {
+  run_beside_model(seed, set_chance: if seed % 2 == 0 { 0.05 } else { 0.5 })
 }
