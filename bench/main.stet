@@ -62,9 +62,19 @@ fn return_scattered_pages() {
   print_time("nothing to return", start, 100_000, "a tick")
 }
 
+fn change_pace() {
+  var heap = Allocator.new(Options { pages: 1 << 20 })
+  heap.free(heap.allocate(1 << 20))
+  heap.tick(1ms)
+  start = Clock.monotonic()
+  for round in 0..rounds { heap.set_decay_time(1s + round * 1us) }
+  print_time("changing the decay time, to {heap.decay_time()}", start, rounds, "a change")
+}
+
 fn main() {
   reuse_one_run()
   for pages in [1 << 14, 1 << 20, 1 << 22] { churn(pages) }
   resize_in_place()
   return_scattered_pages()
+  change_pace()
 }

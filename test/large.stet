@@ -133,6 +133,34 @@ fn move_past_four_gibibytes() {
   check(heap.bytes(moved)[last - 1..last + 2] == [0, 7, 0], "the bytes survive a move")
 }
 
+// Takes a million idle runs down the curve, and changes the pace before every tick.
+fn keep_changing_pace() {
+  pages = 1 << 21
+  var heap = Allocator.new(Options { pages, page_size: 1 })
+  runs = List.filled_by(pages, _ => heap.allocate(1))
+  for run in runs { heap.edit_bytes(run).fill(7) }
+  for at in 0..pages by 2 { heap.free(runs[at]) }
+
+  // Three ticks make a round, which is a 100,000th of the curve.
+  rounds = 100_000
+  for round in 1..=rounds {
+    for time in [3s, 21s, 30_000 * 365 * 24h] {
+      heap.set_decay_time(time)
+      report = heap.tick(time / (3 * rounds))
+      if round < rounds {
+        check(report.allowed_dirty_pages > 0, "the curve doesn't end early")
+      }
+    }
+
+    if round == rounds / 2 {
+      check(heap.tick(0s).allowed_dirty_pages == pages / 4, "half may stay, halfway down")
+    }
+  }
+
+  check(heap.stats().dirty_pages == 0, "the curve ends on time")
+  for at in 1..pages by 2 { check(heap.bytes(runs[at]) == [7], "live data survives") }
+}
+
 fn main() {
   fragment_everything()
   for request in [1, 1 << 21] { free_backward(request) }
@@ -141,4 +169,5 @@ fn main() {
   resize_by_single_pages()
   slide_alternating_pages()
   move_past_four_gibibytes()
+  keep_changing_pace()
 }
