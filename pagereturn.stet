@@ -136,6 +136,9 @@ pub unique type Allocator {
   claim every pub method except [set_decay_time, edit_bytes, edit_part] {
     @decay_time() == (old self).decay_time()
   }
+  claim every pub method except [tick, set_decay_time, edit_bytes, edit_part] {
+    @decay.has_same_clock(old @decay)
+  }
   // Each counter is changed only by the calls that it's about.
   claim every pub method except [
     allocate,
@@ -203,6 +206,19 @@ pub fn Allocator.decay_time(self) -> Duration { @decay.time }
 // Sets the pace of later ticks, and returns no page itself. Idle pages keep their place on the
 // curve, so one that was halfway down has half of the new time left.
 pub fn Allocator.set_decay_time(edit self, decay_time: Duration) fails InvalidOptions {
+  claim never panics
+  claim never allocates
+  claim terminates
+  claim fails == (decay_time < 0s)
+  claim if fails { fails :decay_time and identical(self, old self) }
+  claim if succeeds {
+    @decay_time() == decay_time and @decay.has_same_place(old @decay)
+  }
+
+  // No run, byte, page or count changes.
+  claim identical(self, Allocator { ..old self, decay: @decay })
+  claim @stats() == (old self).stats()
+
   if decay_time < 0s { fail :decay_time }
   @decay.set_time(decay_time)
 }
@@ -413,6 +429,11 @@ pub fn Allocator.tick(edit self, elapsed: Duration) -> ignorable TickReport fail
 
   // After a whole decay time, it allows nothing to stay.
   claim if succeeds and elapsed >= (old self).decay_time() { result.allowed_dirty_pages == 0 }
+
+  // A shorter tick moves the clock by its share of the time that was set last.
+  claim if succeeds and elapsed < (old self).decay_time() {
+    @decay.has_advanced(old @decay, elapsed)
+  }
 
   // Its report is exact.
   claim if succeeds {

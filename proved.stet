@@ -53,12 +53,13 @@ pub type Call =
   | write_all(Run, List<u8>)
   | write_part(Run, Int, Int, List<u8>)
   | tick(Duration)
+  | set_decay_time(Duration)
 
 fn Call.changes(self, run: Run) -> Bool {
   match self {
     :free(other) | :write_all(other, _) | :write_part(other, _, _, _) => other == run
     :resize(other, _) | :resize_zeroed(other, _) => other == run
-    :allocate(_) | :allocate_zeroed(_) | :tick(_) => false
+    :allocate(_) | :allocate_zeroed(_) | :tick(_) | :set_decay_time(_) => false
   }
 }
 
@@ -72,6 +73,7 @@ fn make_call(edit heap: Allocator, call: Call) {
     :write_all(run, contents) => write_all(edit heap, run, contents)
     :write_part(run, from, to, contents) => write_part(edit heap, run, from, to, contents)
     :tick(elapsed) => heap.tick(elapsed)
+    :set_decay_time(time) => heap.set_decay_time(time)
   }
 }
 
@@ -226,6 +228,23 @@ pub fn a_resized_run_shelters_no_page(edit heap: Allocator, run: Run, pages: Int
   }
 
   _ = resize(edit heap, run, pages, is_zeroed)
+}
+
+// Whatever times I set, no idle page gets older or younger until time passes. Otherwise a service
+// that set the time from each memory reading could lose its pages early, or keep them for good.
+pub fn setting_the_time_ages_no_page(edit heap: Allocator, times: [Duration], last: Duration) {
+  proved require last > 0s
+  claim succeeds
+  claim every page: Int {
+    if heap.is_dirty(page) { heap.age(page) == (old heap).age(page) }
+  }
+
+  for time in times {
+    heap.set_decay_time(time) catch _ {}
+  }
+
+  heap.set_decay_time(last)
+  heap.tick(0s)
 }
 
 // If it's left alone, ticks of a whole decay time go on until every idle page has gone back.

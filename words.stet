@@ -16,6 +16,9 @@ pub spec fn Allocator.is_written(self, page: Int) -> Bool { @region.is_written(p
 // When a dirty page was freed. A later call has a larger number.
 pub spec fn Allocator.freed_at(self, page: Int) -> Int { @dirty.freed_at(page) }
 
+// How many of the curve's steps a dirty page has gone down. From 200 on, it's at the end.
+pub spec fn Allocator.age(self, page: Int) -> Int { @decay.step - @dirty.freed_step(page) }
+
 pub spec fn Allocator.count_dirty(self) -> Int {
   opaque
 

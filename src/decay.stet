@@ -1,7 +1,8 @@
 // Decides how many dirty pages may stay resident.
 //
 // Freed pages are counted by age, in steps of a 200th of the decay time. Each age may keep a share
-// of its pages, which falls from all to none along the smootherstep curve.
+// of its pages, which falls from all to none along the smootherstep curve. The decay time
+// only sets the pace, and can change, so a tenth of it always means a tenth of the steps.
 //
 // Pages that are reused come off the count for their own age. So a working set that's freed and
 // reused over and over stays young, and each of its pages is counted just once.
@@ -47,11 +48,32 @@ pub type Decay {
   reused: [Size; steps] = [0; steps],  // By age. `advance` takes these out of `freed`.
   dirty: [Size; steps] = [0; steps],   // By age. These haven't been reused or returned.
 }
-  claim @time >= 0s and @step >= 0 and @progress >= 0
+  claim @time >= 0s and @step >= 0
+  claim 0 <= @progress < step_length(@time) and 0 <= @remainder < slivers
   claim every pages in @freed { pages >= 0 }
 
 pub spec fn Decay.has_same_clock(self, before: Decay) -> Bool {
-  @time == before.time and @step == before.step
+  @time == before.time
+    and @step == before.step
+    and @progress == before.progress
+    and @remainder == before.remainder
+}
+
+// The clock has gone `elapsed / time` of the way along the curve, exactly.
+pub spec fn Decay.has_advanced(self, before: Decay, elapsed: Duration) -> Bool {
+  opaque
+  @remainder == before.remainder
+    and (@step - before.step) * @time.micros() + @progress - before.progress
+      == elapsed.micros() * steps
+}
+
+// Every count is as it was, at the same age. The same part of the current step has passed, to
+// within a sliver.
+pub spec fn Decay.has_same_place(self, before: Decay) -> Bool {
+  spec now = (@progress * slivers + @remainder) * step_length(before.time)
+  spec then = (before.progress * slivers + before.remainder) * step_length(@time)
+  identical(self, Decay { ..before, time: @time, progress: @progress, remainder: @remainder })
+    and (now - then).abs() < step_length(@time) * step_length(before.time)
 }
 
 // The pages of an age that are counted as freed, less those that were reused since the last tick.
@@ -92,20 +114,22 @@ pub fn Decay.new(time: Duration) -> Decay {
 }
 
 // How many units of `progress` make a step. Even 0s has one, so that it can hold the clock's place.
-fn Decay.step_length(self) -> Int { max(@time.micros(), 1) }
+fn step_length(time: Duration) -> Int { max(time.micros(), 1) }
 
 // Ages are in steps, so only the part of the current step that has passed needs converting. If that
 // were lost, a caller who often set the time could stop the clock.
 pub fn Decay.set_time(edit self, time: Duration) {
   require time >= 0s
+  claim @time == time and @has_same_place(old self)
+  claim every step: Int { @dirty_from(step) == (old self).dirty_from(step) }
 
   if time == @time { return }
 
   // Rounding up lets ticks that add up to a step reach it. But only a tick may finish one.
   before = i128(@progress) * slivers + @remainder
-  passed = min((before + @step_length() - 1) / @step_length(), slivers - 1)
+  passed = min((before + step_length(@time) - 1) / step_length(@time), slivers - 1)
   @time = time
-  after = passed * @step_length()
+  after = passed * step_length(time)
   @progress = Int(after / slivers)
   @remainder = Int(after % slivers)
 }
@@ -184,7 +208,7 @@ pub fn Decay.overtaking_limit(self, freed_step: Int, oldest_step: Int) -> Size {
 pub fn Decay.advance(edit self, elapsed: Duration) -> Int {
   require elapsed >= 0s
   claim result >= 0 and @step >= old @step
-  claim if elapsed >= @time { result == 0 }
+  claim if elapsed >= @time { result == 0 } else { @has_advanced(old self, elapsed) }
   claim every step: Int {
     if @tracks(step) {
       @dirty_from(step) == if step <= old @step { (old self).dirty_from(step) } else { 0 }
@@ -228,7 +252,12 @@ fn Decay.settle(edit self) {
 // Returns by how many steps the pages age. Part of a step is carried over to the next call.
 fn Decay.count_steps(edit self, elapsed: Duration) -> Age {
   require elapsed >= 0s
-  claim if elapsed >= @time { result == steps }
+  claim if elapsed >= @time {
+    result == steps
+  } else {
+    result * @time.micros() + @progress == old @progress + elapsed.micros() * steps
+      and @remainder == old @remainder
+  }
 
   if @time == 0s {
     @remainder = 0  // No page is left on the curve, so later ones can have a whole step.
