@@ -35,7 +35,7 @@ None.
 - A page that was lent for writing is no longer known to be zero, even if nothing or only zeros were written.
 - Wiping a page as it's returned is the operating system's work, and isn't counted in `cleared_pages`.
 - A request for fewer than 1 page, a tick of negative time, a negative decay time and options out of range are refused.
-- All of a tick goes by the decay time that was set last. A time that's replaced before any tick has no effect, even if it's 0 s.
+- A decay time that's replaced before any tick moves no page along the curve, even if it's 0 s.
 - A new decay time keeps the part of the current step that has passed. So pages that are freed later can still go back up to a 200th of the new time early.
 - That part is rounded up to a 2^62nd of a step when the time changes, but never to a whole step.
 - A tick with a decay time of 0 s takes every idle page to the end of the curve, and starts a fresh step.

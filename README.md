@@ -39,6 +39,7 @@ A page is **live** (allocated), **dirty** (free, but still resident) or **return
 | `bytes(run)` | Lends the run's bytes for reading. |
 | `edit_bytes(run)`, `edit_part(run, from, to)` | Lend bytes for writing. Just the pages that are lent stop being known to be zero. |
 | `tick(elapsed)` | Moves the clock on, and returns the dirty pages that the curve no longer allows, oldest spike first. It reports resident bytes, the faults since the last tick, and any pages that are overdue. |
+| `set_decay_time(time)`, `decay_time()` | Set and read the decay time that later ticks go by. |
 | `stats()`, `page_state(page)`, `is_live(run)` | Say how things stand. |
 
 **If your program has several allocators, give each its own `id`.** A run from an allocator with another id is refused with `not_live`, and never equals one of this allocator's. Allocators that share an id, as they do by default, can mistake each other's runs for their own, and then read, overwrite or free the wrong pages.
@@ -47,7 +48,7 @@ A page is **live** (allocated), **dirty** (free, but still resident) or **return
 |-|-|-|
 | `pages` | | From 1 to 2^32 - 1, as far as the machine's memory allows. A region that it can't hold stops the program. |
 | `page_size` | 4096 | In bytes. |
-| `decay_time` | 10s | With 0s, the next tick keeps nothing. |
+| `decay_time` | 10s | With 0s, the next tick keeps nothing. It can be set again later. |
 | `max_pages_per_tick` | 1024 | If pages are overdue, `tick(0s)` returns more without moving the clock. |
 | `id` | 0 | Any integer. It tells this allocator's runs from another's. |
 
@@ -95,6 +96,31 @@ After a change of size, every call refuses the old run for good, as if it had be
 
 A resize fails with `RunError.not_live`, `AllocateError.invalid_size` or `AllocateError.out_of_memory`, in that order, and then the run is as it was. A move copies only the pages that aren't known to be zero, and `stats()` counts them in `copied_pages`.
 
+## Giving memory back quickly
+```stet
+import memory/pagereturn { Allocator, Options }
+
+fn main() {
+  var heap = Allocator.new(Options { pages: 4096 })
+  heap.free(heap.allocate(3000))
+
+  // Memory is short, so keep nothing. A tick has a limit, so it can take several.
+  usual = heap.decay_time()
+  heap.set_decay_time(0s)
+  while heap.tick(0s).overdue_pages > 0 {}
+  Console.print("{heap.stats().dirty_pages} dirty")  // 0 dirty
+
+  // Go back to the slow curve.
+  heap.set_decay_time(usual)
+  heap.free(heap.allocate(1000))
+  Console.print("{heap.tick(5s).pages_returned} returned")  // 500 returned
+}
+```
+
+Setting the time returns no page and changes no statistic. All of a tick goes by the time that was set last, so tick first if the time that has passed should count at the old pace. A negative time fails with `InvalidOptions.decay_time`.
+
+For a gentler squeeze, set a short time such as 2s. Idle pages keep their place on the curve, so one that was halfway down has half of the new time left, and pages that are freed later get all of it. Pages that a tick has taken to the end of the curve stay there, even under a longer time. Wherever this page speaks of a fraction of the decay time, such as a tenth, it means that much of the way along the curve.
+
 ## Speed
 Allocating and freeing never search through the runs, and take constant time on average. One allocation can take longer, since it visits each earlier `free` whose dirty pages it uses up, which happens once for each. Zeroing visits the run's pages, and so does a resize that moves it. A resize in place costs what allocating or freeing the difference would. The tables take up to 65 bytes a page. These are from bench/main.stet (`stet build bench/main.stet -o tmp/bench`), on one core of a shared Xeon.
 
@@ -103,11 +129,12 @@ Allocating and freeing never search through the runs, and take constant time on 
 | A free and an allocation, at random in a half-full region of 64 MiB | 270 ns |
 | The same in 4 GiB, and in 16 GiB, where the tables miss the cache | 750 ns, 880 ns |
 | A resize in place by one page, for runs of up to 4 GiB | 65 ns |
+| Changing the decay time | 25 ns |
 | A tick with nothing to return | 1.7 µs |
 | A tick that wipes and returns 1,024 scattered pages | 0.8 ms |
 
 ## What's proved, and what's tested
-These are proved for every region and every sequence of calls, resizes included, down to the bitmaps and the linked lists. The claims are in pagereturn.stet, resize.stet and proved.stet, and words.stet, src/placement.stet and src/return_order.stet define their terms.
+These are proved for every region and every sequence of calls, resizes and changes of the decay time included, down to the bitmaps and the linked lists. The claims are in pagereturn.stet, resize.stet and proved.stet, and words.stet, src/decay.stet, src/placement.stet and src/return_order.stet define their terms.
 - **Live data is safe.** Until you free or resize a run, none of its pages is returned or handed out again, and only your writes to that run change its bytes.
 - **A resize keeps your bytes.** The pages that both sizes have read as before, and no byte changes outside the resized run.
 - **Allocators with different ids are kept apart.** No run is live in both, and each call refuses a run that isn't live with `not_live`.
@@ -120,13 +147,15 @@ These are proved for every region and every sequence of calls, resizes included,
 - **A tick returns only dirty pages,** and as many as are over the allowance that it reports, up to its limit.
 - **The oldest spike goes first.** Each page that's returned, or one in front of it in its run, was as old as any that stays. It goes before an older page only in the cases listed above. So a buffer that's reused within a tenth of the decay time never goes in place of pages from an earlier step.
 - **A tick takes only the back of a run, unless younger pages are in the way.** That is, some page behind the cut is from a later step than one up to the cut, and either was freed over a tenth of the decay time later, or has been idle for at most a tenth. Pages that were freed by one call are never split.
-- **Nothing makes an idle page younger.** Allocating, resizing, freeing and ticks all leave the other pages' ages alone. The pages that a resize gives up are one free, made then.
+- **Nothing makes an idle page younger.** Allocating, resizing, freeing, setting the decay time and ticks all leave the other pages' ages alone. The pages that a resize gives up are one free, made then.
+- **Setting the decay time changes only the pace.** It's refused just if it's negative, and otherwise reads back until it's set again. No run, byte or statistic changes, each idle page stays at its step of the curve, and the part of a step that has passed is kept to within a 2^62nd. A tick that's shorter than the decay time moves the clock by exactly its share of it.
 - **All idle memory goes back** if ticks of a whole decay time are repeated until none is overdue. The curve's formula falls at every step, from keeping all to keeping none.
 - **The numbers are exact** in `stats()` and in a tick's report, apart from the allowance.
-- Both kinds of allocation and of resize, `free` and `tick` always end, and never use the real heap.
+- Both kinds of allocation and of resize, `free`, `set_decay_time` and `tick` always end, and never use the real heap.
 
 The proofs stop at these, which are only tested. tests/model.tests predicts every answer from a plain model with a state for each page, tests/idle.tests, queue.tests and spike.tests check what a service would notice, and test/large.stet drives two million pages.
 - **The allowance** after any shorter tick: that it follows the curve, and how reuse lowers it. (It's proved that `free` gives the curve all of a run's pages, and a resize to a smaller size all that it gives up.) So it's only tested that memory goes back within a step of the curve, that all of it does over many short ticks, and that busy buffers are kept.
+- **That ticks at several paces add up** to end the curve on the right microsecond, and that a tick at 0s starts a fresh step. tests/decay_time.tests and the model check these.
 - **How many pages of an age the curve keeps,** which says whether a younger page is due anyway. The proof takes that as it is, though it's proved that the count of dirty pages of each age is exact. So it's only tested that idle pages fall at most a tenth of the decay time behind the curve.
 - **That no other code writes zeros over known zeros,** which would leave no trace for a claim to see.
 - **That what's left of a spike serves larger requests,** if it was freed over several steps. One that's freed in scattered order over much more than a tenth of the decay time can be left in short runs, since its oldest pages can't wait for the rest.

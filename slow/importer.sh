@@ -26,3 +26,5 @@ try_example 1 "hello
 try_example 2 "144 pages
 112 dirty
 0 copied"
+try_example 3 "0 dirty
+500 returned"
