@@ -135,30 +135,30 @@ Allocating and freeing never search through the runs, and take constant time on 
 
 ## What's proved, and what's tested
 These are proved for every region and every sequence of calls, resizes and changes of the decay time included, down to the bitmaps and the linked lists. The claims are in pagereturn.stet, resize.stet and proved.stet, and words.stet, src/decay.stet, src/placement.stet and src/return_order.stet define their terms.
-- **Live data is safe.** Until you free or resize a run, none of its pages is returned or handed out again, and only your writes to that run change its bytes.
+- **Live data is safe.** Until you free or resize a run, none of its pages is returned or handed out again, and only your writes to that run change its bytes. A run from another allocator with the same id can still be mistaken for it.
 - **A resize keeps your bytes.** The pages that both sizes have read as before, and no byte changes outside the resized run.
 - **Allocators with different ids are kept apart.** No run is live in both, and each call refuses a run that isn't live with `not_live`.
 - **Dirty pages come first.** If enough dirty pages lie side by side, an allocation gets only dirty pages. Neither it nor a resize to that size causes a fault.
 - **Zeros are zeros.** A zeroed run holds only zeros, and so do a returned page and the pages that a zeroed resize adds.
-- **A page that's known to be zero is never passed to the function that clears pages.** It stays known until some of its bytes are lent for writing, or a resize copies a written page onto it. If its run moves, it isn't copied, and is still known in its new place. `cleared_pages` and `copied_pages` count just the others.
+- **Clearing and copying skip the pages that are known to be zero,** and `cleared_pages` and `copied_pages` count just the others. A page stays known until some of its bytes are lent for writing, or a resize copies a written page onto it. If its run moves, it's still known in its new place.
 - **The best fit is chosen.** An allocation gets the front of a shortest dirty run that fits, or if there's none, of a shortest free stretch that does. A resized run goes where the list above says.
 - **A request is refused only** if it's for less than a page, or no stretch of free pages is long enough. For a resize, the run has to be live, and its own pages count as free. Otherwise it gets as many pages as it asked for.
 - **A refused call changes nothing,** and nor does a resize to the same size. A run that was freed, or whose size was changed, is refused for good.
-- **A tick returns only dirty pages,** and as many as are over the allowance that it reports, up to its limit.
-- **The oldest spike goes first.** Each page that's returned, or one in front of it in its run, was as old as any that stays. It goes before an older page only in the cases listed above. So a buffer that's reused within a tenth of the decay time never goes in place of pages from an earlier step.
-- **A tick takes only the back of a run, unless younger pages are in the way.** That is, some page behind the cut is from a later step than one up to the cut, and either was freed over a tenth of the decay time later, or has been idle for at most a tenth. Pages that were freed by one call are never split.
-- **Nothing makes an idle page younger.** Allocating, resizing, freeing, setting the decay time and ticks all leave the other pages' ages alone. The pages that a resize gives up are one free, made then.
-- **Setting the decay time changes only the pace.** It's refused just if it's negative, and otherwise reads back until it's set again. No run, byte or statistic changes, each idle page stays at its step of the curve, and the part of a step that has passed is kept to within a 2^62nd. A tick that's shorter than the decay time moves the clock by exactly its share of it.
+- **A tick returns only dirty pages,** and as many as are over its allowance, up to its limit. The allowance is how many dirty pages may stay, which it reports as `allowed_dirty_pages`.
+- **The oldest spike goes first.** A tick takes from the dirty run that holds the oldest page, and a younger page goes before an older one only in the two cases under "How it works". So a buffer that's reused within a tenth of the decay time never goes in place of pages that were freed in an earlier step. It can still lose pages once those have gone.
+- **A tick takes only the back of a dirty run, unless younger pages are in the way.** Those are from a later step, and either were freed over a tenth of the decay time later, or have been idle for at most a tenth. Pages that were freed by one call go from the back, so the rest of them stay in one piece.
+- **Nothing makes an idle page younger.** While a page stays dirty, no call changes when it counts as freed. The pages that a resize gives up count as freed together, by that call.
+- **Setting the decay time changes only the pace.** Only a negative time is refused, and any other reads back until you set another. No run, byte or statistic changes, and each idle page keeps its place on the curve, to within a 2^62nd of a step. A tick for a fraction of the decay time then moves idle pages exactly that fraction of the way along it.
 - **All idle memory goes back** if ticks of a whole decay time are repeated until none is overdue. The curve's formula falls at every step, from keeping all to keeping none.
 - **The numbers are exact** in `stats()` and in a tick's report, apart from the allowance.
-- Both kinds of allocation and of resize, `free`, `set_decay_time` and `tick` always end, and never use the real heap.
+- Both kinds of allocation and of resize, `free`, `set_decay_time` and `tick` always end, and allocate no memory of their own.
 
 The proofs stop at these, which are only tested. tests/model.tests predicts every answer from a plain model with a state for each page, tests/idle.tests, queue.tests and spike.tests check what a service would notice, and test/large.stet drives two million pages.
-- **The allowance** after any shorter tick: that it follows the curve, and how reuse lowers it. (It's proved that `free` gives the curve all of a run's pages, and a resize to a smaller size all that it gives up.) So it's only tested that memory goes back within a step of the curve, that all of it does over many short ticks, and that busy buffers are kept.
+- **The allowance** after a tick that's shorter than the decay time: that it follows the curve, and how reuse lowers it. (It's proved that `free` gives the curve all of a run's pages, and a resize to a smaller size all that it gives up.) So it's only tested that memory goes back within a step of the curve, that all of it does over many short ticks, and that busy buffers are kept.
 - **That ticks at several paces add up** to end the curve on the right microsecond, and that a tick at 0s starts a fresh step. tests/decay_time.tests and the model check these.
-- **How many pages of an age the curve keeps,** which says whether a younger page is due anyway. The proof takes that as it is, though it's proved that the count of dirty pages of each age is exact. So it's only tested that idle pages fall at most a tenth of the decay time behind the curve.
+- **How many pages of an age the curve keeps,** which says whether a younger page is due anyway. The proof takes that as it is, though it's proved that the count of dirty pages of each age is exact. So it's only tested that idle pages fall at most a tenth of the decay time behind the curve, and only for spikes that aren't reused. After part of a spike is reused, they can fall further behind, as REVIEWS.md shows.
 - **That no other code writes zeros over known zeros,** which would leave no trace for a claim to see.
-- **That what's left of a spike serves larger requests,** if it was freed over several steps. One that's freed in scattered order over much more than a tenth of the decay time can be left in short runs, since its oldest pages can't wait for the rest.
+- **That what's left of a spike serves larger requests,** if it was freed over several steps. The tests ask for 16 pages at a time. A spike that's freed in scattered order, or from front to back, can be left in pieces, so a large request may fault though enough pages are dirty.
 - **That a resize in place does no work for the pages that it keeps.** It's proved to leave their bytes alone, and test/large.stet times two million resizes.
 - **Which run is chosen** when several fit equally well, and just where a tick cuts a run whose back has to wait.
 
