@@ -32,6 +32,7 @@ type Model {
   freed_step: List<Int>,   // By page. It's the step when it was freed.
   reused: List<Int> = [],  // That step, for each page that's been reused since the last tick.
   live: List<Run> = [],
+  growing: List<Run> = [],  // The live runs whose last change of size made them larger.
   stale: List<Run> = [],
   frees: List<Event> = [],
   reuses: List<Event> = [],
@@ -75,8 +76,16 @@ fn Model.best_fit(self, pages: Int, states: [PageState], changed_at: [Int]) -> I
   (try fits.min_by(((first, length)) => (length, -changed_at[first], first))).0
 }
 
+// Returns where an allocation starts, if it comes from a stretch of pages in these states.
+fn Model.choice_among(self, pages: Int, states: [PageState], changed_at: [Int]) -> Int? {
+  first = try @best_fit(pages, states, changed_at)
+  is_in_the_way = @growing.any(run => run.first_page + run.pages == first)
+  if is_in_the_way { first + @stretch_around(first, states).size - pages } else { first }
+}
+
 fn Model.choice(self, pages: Int) -> Int? {
-  @best_fit(pages, [:dirty], @dirty_at) else @best_fit(pages, [:dirty, :returned], @stretch_at)
+  @choice_among(pages, [:dirty], @dirty_at)
+    else @choice_among(pages, [:dirty, :returned], @stretch_at)
 }
 
 // Notes that a page is about to leave its stretches, or has just joined them.
@@ -134,7 +143,7 @@ fn Model.allocate(edit self, edit heap: Allocator, pages: Int, is_zeroed: Bool) 
 }
 
 fn Model.hand_out(edit self, first: Int, pages: Int) {
-  @note_change(first + pages - 1)
+  for page in [first, first + pages - 1] { @note_change(page) }
   faults = @states[first..first + pages].count(state => state == :returned)
   @faults += faults
   @unreported_faults += faults
@@ -224,6 +233,7 @@ fn Model.resize(edit self, edit heap: Allocator, run: Run, pages: Int, is_zeroed
   if given_up.first() is some(page) { @make_dirty(page, given_up.size) }
   @retire(run)
   @live.push(resized)
+  if pages > run.pages { @growing.push(resized) }
 }
 
 fn Model.write(edit self, edit heap: Allocator, run: Run, from: Int, to: Int, byte: u8) {
@@ -249,6 +259,7 @@ fn Model.free(edit self, edit heap: Allocator, run: Run) {
 
 fn Model.retire(edit self, run: Run) {
   @live.retain(other => other != run)
+  @growing.retain(other => other != run)
   @stale.push(run)
 }
 
