@@ -324,7 +324,9 @@ fn Allocator.take_dirty(edit self, pages: Pages) -> Span? {
 
   claim @free_runs.pages - @dirty.pages() == old @free_runs.pages - old @dirty.pages()
 
-  taken = try @dirty.take_best_fit(pages, edit @decay)
+  run = try @dirty.runs.best_fit(pages)
+  taken = run.part_at(:front, pages)
+  @dirty.take_end(taken, run, edit @decay)
   @free_runs.remove(taken, @free_runs.run_around(taken.first))
   taken
 }
@@ -354,7 +356,8 @@ fn Allocator.take_free(edit self, pages: Pages) -> Span? {
 // Takes some pages of a free stretch. The dirty ones are reused, and the returned ones fault.
 fn Allocator.take_part(edit self, part: Span, stretch: Span) {
   proved require @free_runs.is_run(stretch) and stretch.first <= part.first
-  proved require part.first < part.end() <= stretch.end() and not @is_dirty(part.first - 1)
+  proved require part.first < part.end() <= stretch.end()
+  proved require not @is_dirty(part.first - 1) or not @is_dirty(part.end())
   claim @has_taken(old self, part)
   claim @page_faults + @free_runs.pages - @dirty.pages()
     == old @page_faults + old @free_runs.pages - old @dirty.pages()

@@ -145,6 +145,36 @@ pub fn Batches.remove_within(edit self, span: Span) {
   }
 }
 
+// Makes a page the last of its batch, which keeps its age.
+pub fn Batches.cut_behind(edit self, page: Size) {
+  proved require @last_of(page) < @capacity()
+
+  spec was = (old self).last_of(page)
+  claim @capacity() == old @capacity()
+  claim every other: Int {
+    @added_at(other)
+      == if other == page {
+        (old self).added_at(was)
+      } else if other == was {
+        0
+      } else {
+        (old self).added_at(other)
+      }
+  }
+
+  claim every other: Int {
+    @freed_step(other) == (old self).freed_step(if other == page { was } else { other })
+  }
+
+  last = @lasts.first_from(page) else panic("each page is in a batch")
+  if last == page { return }
+
+  @lasts.remove(last)
+  @lasts.add(page)
+  @ring.move_last(last, page)
+  @freed_steps[page] = @freed_steps[last]
+}
+
 pub fn Batches.add_newest(edit self, last: Size, freed_step: Int) {
   proved require last < @capacity() and not @is_last(last)
   claim @capacity() == old @capacity()

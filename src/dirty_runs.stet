@@ -1,6 +1,6 @@
 // The dirty pages, as runs that can be found by length for reuse, and by age for returning.
 //
-// A page keeps its age whatever happens beside it. Reuse takes the front of a run. Returning takes
+// A page keeps its age whatever happens beside it. Reuse takes one end of a run. Returning takes
 // the back of the run that holds the oldest page, so that what's left of a spike stays in one
 // piece, but it passes over pages that are too young to go first.
 part proofs/dirty_runs
@@ -168,37 +168,17 @@ pub fn DirtyRuns.add(edit self, span: Span, edit decay: Decay) {
   proof counts_follow_a_free(old self, self, span, old decay, decay)
 }
 
-// Takes pages from the shortest run that has enough.
-pub fn DirtyRuns.take_best_fit(edit self, pages: Pages, edit decay: Decay) -> Span? {
-  proved require 1 <= pages <= @runs.capacity() and @is_counted_by(decay)
-  claim decay.has_same_clock(old decay) and @is_counted_by(decay)
-  claim if result is some(taken) {
-    taken.pages == pages
-      and (old @runs).holds_all(taken)
-      and (old @runs).is_best_fit(taken)
-      and not @holds(taken.first - 1)
-      and @is_without(old self, taken)
-      and @pages() == old @pages() - pages
-  } else {
-    identical(self, old self) and identical(decay, old decay)
-  }
-
-  claim every span: Span {
-    if span.pages >= pages and (old @runs).holds_all(span) { result is not none }
-  }
-
-  @take_front(try @runs.best_fit(pages), pages, edit decay)
-}
-
-// Takes all the dirty pages of a span, and returns how many there were.
+// Takes all the dirty pages of a span that isn't in the middle of a run, and returns how many there
+// were.
 pub fn DirtyRuns.take_within(edit self, span: Span, edit decay: Decay) -> Size {
-  proved require span.end() <= @runs.capacity() and not @holds(span.first - 1)
+  proved require span.pages >= 1 and span.end() <= @runs.capacity()
+  proved require not @holds(span.first - 1) or not @holds(span.end())
   proved require @is_counted_by(decay)
   claim decay.has_same_clock(old decay) and @is_counted_by(decay)
   claim @is_without(old self, span) and result == old @pages() - @pages()
 
   var taken = 0
-  while @runs.first_from(span.first) is some(run) and run.first < span.end() {
+  while @runs.last_up_to(span.end() - 1) is some(run) and run.end() > span.first {
     invariant @runs.capacity() == old @runs.capacity() and taken == old @pages() - @pages()
     invariant every page: Int {
       if @holds(page) { (old self).holds(page) and @has_same_age(old self, page) }
@@ -207,7 +187,10 @@ pub fn DirtyRuns.take_within(edit self, span: Span, edit decay: Decay) -> Size {
     invariant every page: Int { span.has(page) or @holds(page) == (old self).holds(page) }
     invariant @is_counted_by(decay)
 
-    taken += @take_front(run, min(run.pages, span.end() - run.first), edit decay).pages
+    first = max(run.first, span.first)
+    part = Span { first, pages: min(run.end(), span.end()) - first }
+    @take_end(part, run, edit decay)
+    taken += part.pages
   }
 
   taken
@@ -293,29 +276,31 @@ pub fn DirtyRuns.take_idle(edit self, limit: Size, edit decay: Decay) -> Span {
   taken
 }
 
-// What's left of the run keeps its ages.
-fn DirtyRuns.take_front(edit self, run: Span, pages: Pages, edit decay: Decay) -> Span {
-  proved require @runs.is_run(run) and 1 <= pages <= run.pages and @is_counted_by(decay)
+// Takes the front or the back of a run, for reuse. What's left of the run keeps its ages.
+pub fn DirtyRuns.take_end(edit self, taken: Span, run: Span, edit decay: Decay) {
+  proved require @runs.is_run(run) and run.first <= taken.first < taken.end() <= run.end()
+  proved require taken.first == run.first or taken.end() == run.end()
+  proved require @is_counted_by(decay)
   claim decay.has_same_clock(old decay) and @is_counted_by(decay)
-  claim result == Span { first: run.first, pages } and @pages() == old @pages() - pages
-  claim @is_without(old self, result)
+  claim @is_without(old self, taken) and @pages() == old @pages() - taken.pages
 
-  taken = Span { first: run.first, pages }
   prove @batches.is_last(run.end() - 1)
   @batches.note_reused(taken, edit decay)
   @runs.remove(taken, run)
+  if run.first < taken.first { @batches.cut_behind(taken.first - 1) }
   @batches.remove_within(taken)
 
-  // Each page that's left is in the batch that it was.
+  // Only a batch that lost its back ends at another page.
   prove every page: Int {
     if @holds(page) {
-      @batches.last_of(page) == (old @batches).last_of(page)
-        and not taken.has(@batches.last_of(page))
+      spec was = (old @batches).last_of(page)
+      @batches.last_of(page) == if taken.has(was) { taken.first - 1 } else { was }
+        and @batches.added_at(@batches.last_of(page)) == (old @batches).added_at(was)
+        and @batches.freed_step(@batches.last_of(page)) == (old @batches).freed_step(was)
     }
   } by {
     batch_is_dirty(old self, page)
   }
 
   proof counts_follow_reuse(old self, self, taken, old decay, decay)
-  taken
 }

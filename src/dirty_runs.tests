@@ -29,7 +29,7 @@ test "a run is as old as its oldest page, and leaves from the back" {
 test "a run keeps its age when either end is taken" {
   var decay = Decay.new(10s)
   var dirty = freed_in_order([(0, 10), (20, 1)], edit decay)
-  expect dirty.take_best_fit(3, edit decay) == Span { first: 0, pages: 3 }
+  expect dirty.take_within(Span { first: 0, pages: 3 }, edit decay) == 3
   expect dirty.take_idle(2, edit decay) == Span { first: 8, pages: 2 }
   expect drain(edit dirty, edit decay) == [(3, 5), (20, 1)]
 }
@@ -37,7 +37,7 @@ test "a run keeps its age when either end is taken" {
 test "a request takes whole batches, and the front of the next" {
   var decay = Decay.new(10s)
   var dirty = freed_in_order([(6, 2), (20, 1), (3, 3), (10, 1), (2, 1), (0, 2)], edit decay)
-  expect dirty.take_best_fit(4, edit decay) == Span { first: 0, pages: 4 }
+  expect dirty.take_within(Span { first: 0, pages: 4 }, edit decay) == 4
   expect drain(edit dirty, edit decay) == [(6, 2), (20, 1), (4, 2), (10, 1)]
 }
 
@@ -78,4 +78,12 @@ test "the search for the back of a spike gives up after 32 batches" {
   }
 
   expect dirty.take_idle(2, edit decay) == Span { first: first_to_go, pages: 1 }
+}
+
+test "a span that begins inside a run takes its back, and the batch that's cut keeps its age" {
+  var decay = Decay.new(10s)
+  var dirty = freed_in_order([(20, 1), (2, 4), (10, 1), (6, 1), (8, 1)], edit decay)
+  (first, left) = each((4, 2), (6, 4))
+  expect dirty.take_within(Span { first, pages: 9 - first }, edit decay) == 6 - left
+  expect drain(edit dirty, edit decay) == [(20, 1), (2, left), (10, 1)]
 }

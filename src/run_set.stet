@@ -33,13 +33,19 @@ pub spec fn RunSet.is_run(self, run: Span) -> Bool {
     and not @holds(run.end())
 }
 
-// Whether these pages are the front of a run, and no shorter run has as many.
+// Whether this is a run that has enough pages, and no shorter run has.
+pub spec fn RunSet.is_shortest_for(self, pages: Int, run: Span) -> Bool {
+  opaque
+  @is_run(run) and run.pages >= pages and every other: Span {
+    if @is_run(other) and other.pages >= pages { other.pages >= run.pages }
+  }
+}
+
+// Whether these pages are the front of such a run.
 pub spec fn RunSet.is_best_fit(self, span: Span) -> Bool {
   opaque
   any run: Span {
-    @is_run(run) and run.first == span.first and run.pages >= span.pages and every other: Span {
-      if @is_run(other) and other.pages >= span.pages { other.pages >= run.pages }
-    }
+    @is_shortest_for(span.pages, run) and run.first == span.first
   }
 }
 
@@ -91,24 +97,24 @@ pub fn RunSet.best_fit(self, pages: Pages) -> Span? {
     if other.pages >= pages and @is_run(other) { result is some(run) and run.pages <= other.pages }
   }
 
-  claim if result is some(run) { @is_best_fit(Span { first: run.first, pages }) }
+  claim if result is some(run) {
+    @is_shortest_for(pages, run) and @is_best_fit(Span { first: run.first, pages })
+  }
 
   @runs.best_fit(pages)
 }
 
-// Returns the run that starts at a page, or else the next one after it.
-pub fn RunSet.first_from(self, page: Size) -> Span? {
+// Returns the run that holds a page, or else the nearest one in front of it.
+pub fn RunSet.last_up_to(self, page: Size) -> Span? {
   proved require page <= @capacity()
-  claim if result is some(run) { @is_run(run) and run.first >= page }
+  claim if result is some(run) { @is_run(run) and run.first <= page }
   claim every other: Int {
-    if other >= page and @holds(other) and not @holds(page - 1) {
-      result is some(run) and run.first <= other
-    }
+    if other <= page and @holds(other) { result is some(run) and other < run.end() }
   } by {
     page_is_in_a_run(self, other)
   }
 
-  @runs.run_at(try @starts.first_from(page))
+  @runs.run_at(try @starts.last_up_to(page))
 }
 
 // Returns the run that holds a page.

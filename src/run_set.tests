@@ -49,7 +49,7 @@ test "it agrees with a flag for each page" (seed: u32) {
     expect set.pages == members.count(is_member => is_member)
     page = rng.below(capacity + 1)
     expect set.has(page) == (members.get(page) == true)
-    expect set.first_from(page) == runs.filter(run => run.first >= page).first()
+    expect set.last_up_to(page) == runs.filter(run => run.first <= page).last()
     for pages in [1, 2, 3, 1 + rng.below(capacity)] {
       fit = set.best_fit(pages)
       expect fit?.pages == runs.map(run => run.pages).filter(length => length >= pages).min()
