@@ -31,7 +31,7 @@ A page is **live** (allocated), **dirty** (free, but still resident) or **return
 
 | Call | What it does |
 |-|-|
-| `allocate(pages)` | Takes the shortest dirty run that fits, or else the shortest stretch of free pages of either kind. The bytes may be an earlier run's. |
+| `allocate(pages)` | Takes the shortest dirty run that fits, or else the shortest stretch of free pages of either kind. It takes the front, or the back if that leaves a growing run its room. The bytes may be an earlier run's. |
 | `allocate_zeroed(pages)` | The same, and clears the pages that aren't known to be zero. |
 | `resize(run, pages)` | Gives the run at its new size. The pages that both sizes have read as before, and added ones may hold an earlier run's bytes. |
 | `resize_zeroed(run, pages)` | The same, and clears the added pages that aren't known to be zero. |
@@ -89,10 +89,12 @@ fn main() {
 
 After a change of size, every call refuses the old run for good, as if it had been freed. The same size gives the same run, and a smaller run stays in place. A larger one takes the first of these that's possible:
 1. It stays, if all the pages that it needs behind it are dirty.
-2. It moves to a dirty run that fits its whole new size, chosen as an allocation would.
+2. It moves to the front of a dirty run that fits its whole new size, chosen as an allocation would.
 3. It stays, if all the pages that it needs behind it are free.
 4. It slides to the front of the stretch that it forms with the free pages on both sides, if that's long enough.
-5. It moves to the shortest free stretch that fits, chosen as an allocation would.
+5. It moves to the front of the shortest free stretch that fits, chosen as an allocation would.
+
+A live run is **growing** if its last change of size made it larger. If the dirty run or free stretch that an allocation chooses begins just behind a growing run, the allocation takes its back instead of its front. Other runs can still get in the way: one that was there first, one that moves there, or one that fills the gap. Each move copies the buffer, so **it's safest to grow by doubling.**
 
 A resize fails with `RunError.not_live`, `AllocateError.invalid_size` or `AllocateError.out_of_memory`, in that order, and then the run is as it was. A move copies only the pages that aren't known to be zero, and `stats()` counts them in `copied_pages`.
 
@@ -141,7 +143,7 @@ These are proved for every region and every sequence of calls, resizes and chang
 - **Dirty pages come first.** If enough dirty pages lie side by side, an allocation gets only dirty pages. Neither it nor a resize to that size causes a fault.
 - **Zeros are zeros.** A zeroed run holds only zeros, and so do a returned page and the pages that a zeroed resize adds.
 - **Clearing and copying skip the pages that are known to be zero,** and `cleared_pages` and `copied_pages` count just the others. A page stays known until some of its bytes are lent for writing, or a resize copies a written page onto it. If its run moves, it's still known in its new place.
-- **The best fit is chosen.** An allocation gets the front of a shortest dirty run that fits, or if there's none, of a shortest free stretch that does. A resized run goes where the list above says.
+- **The best fit is chosen.** An allocation comes from a shortest dirty run that fits, or if there's none, from a shortest free stretch that does. It gets the back if that begins just behind a growing run, and otherwise the front. A run is growing from a resize that makes it larger, until one makes it smaller or it's freed. A resized run goes where the list above says.
 - **A request is refused only** if it's for less than a page, or no stretch of free pages is long enough. For a resize, the run has to be live, and its own pages count as free. Otherwise it gets as many pages as it asked for.
 - **A refused call changes nothing,** and nor does a resize to the same size. A run that was freed, or whose size was changed, is refused for good.
 - **A tick returns only dirty pages,** and as many as are over its allowance, up to its limit. The allowance is how many dirty pages may stay, which it reports as `allowed_dirty_pages`.
@@ -160,6 +162,7 @@ The proofs stop at these, which are only tested. tests/model.tests predicts ever
 - **That no other code writes zeros over known zeros,** which would leave no trace for a claim to see.
 - **That what's left of a spike serves larger requests,** if it was freed over several steps. The tests ask for 16 pages at a time. A spike that's freed in scattered order, or from front to back, can be left in pieces, so a large request may fault though enough pages are dirty.
 - **That a resize in place does no work for the pages that it keeps.** It's proved to leave their bytes alone, and test/large.stet times two million resizes.
+- **That a growing buffer is seldom copied** while one scratch run comes and goes. tests/growing.tests checks this.
 - **Which run is chosen** when several fit equally well, and just where a tick cuts a run whose back has to wait.
 
 Each call checks at run time that its run is live and its bytes are inside the run, and refuses it otherwise. The counts of allocations, faults, and cleared and copied pages are checked at run time too, and would panic if a number went out of range. So is the decay's bookkeeping in src/decay.stet, where pages are freed or reused and where the clock moves. It's proved that nothing else in a call can panic, such as taking returned pages off the counts by age, though `Allocator.new` can run out of memory.

@@ -10,6 +10,7 @@ part resize, words, proofs/allocator
 
 import ./src/decay { Decay }
 import ./src/dirty_runs { DirtyRuns }
+import ./src/number_set { NumberSet }
 import ./src/placement
 import ./src/region { Region }
 import ./src/return_order
@@ -105,6 +106,7 @@ pub unique type Allocator {
   id: Int,
   region: Region,
   owners: List<Owner>,  // By first page.
+  growing: NumberSet,   // The last page of each live run whose last change of size made it larger.
   free_runs: RunSet,    // The dirty and the returned pages together.
   dirty: DirtyRuns,
   decay: Decay,
@@ -116,6 +118,7 @@ pub unique type Allocator {
 } where max_pages_per_tick >= 1
   claim @has_tables_for_every_page()
   claim @owns_only_live_pages()
+  claim @marks_only_last_pages()
   claim @has_wiped_returned_pages()
   claim @dirty.was_freed_by(@decay.step)
   claim @dirty.is_counted_by(@decay)
@@ -193,6 +196,7 @@ pub fn Allocator.new(options: Options) -> Allocator fails InvalidOptions {
     id,
     region: Region.new(pages, page_size),
     owners: List.filled(pages, Owner {}),
+    growing: NumberSet.new(pages),
     free_runs,
     dirty: DirtyRuns.new(pages),
     decay: Decay.new(decay_time),
@@ -224,12 +228,16 @@ pub fn Allocator.set_decay_time(edit self, decay_time: Duration) fails InvalidOp
 }
 
 // Hands out the front of the shortest dirty run that fits, or failing that, of the shortest free
-// stretch that does. The pages may still hold what an earlier run left in them.
+// stretch that does. If that begins just behind a growing run, it hands out the back. The pages may
+// still hold what an earlier run left in them.
 pub fn Allocator.allocate(edit self, pages: Int) -> Run fails AllocateError {
   claim never panics except [count, Decay.note_reused]
   claim never allocates
   claim terminates
-  claim if succeeds { result.pages == pages and @is_live(result) }
+  claim if succeeds {
+    result.pages == pages and @is_live(result) and not @is_growing(result)
+  }
+
   claim if fails { identical(self, old self) }
   claim (fails :invalid_size) == (pages < 1)
   claim succeeds == (pages >= 1 and (old self).has_room(pages))
@@ -237,9 +245,8 @@ pub fn Allocator.allocate(edit self, pages: Int) -> Run fails AllocateError {
     @has_taken(old self, result.span()) and identical(@region, old @region)
   }
 
-  // It takes the best fit, and leaves no dirty page just in front of the run.
+  // It takes the best fit, from the end that leaves a growing run its room.
   claim if succeeds { (old self).is_best_choice(result.span()) }
-  claim if succeeds { not @is_dirty(result.span().first - 1) }
 
   // A dirty run that fits is always chosen, so nothing faults.
   claim if succeeds and (old self).has_dirty_room(pages) {
@@ -264,13 +271,15 @@ pub fn Allocator.allocate_zeroed(edit self, pages: Int) -> Run fails AllocateErr
   claim never panics except [count, Decay.note_reused]
   claim never allocates
   claim terminates
-  claim if succeeds { result.pages == pages and @is_live(result) }
+  claim if succeeds {
+    result.pages == pages and @is_live(result) and not @is_growing(result)
+  }
+
   claim if fails { identical(self, old self) }
   claim (fails :invalid_size) == (pages < 1)
   claim succeeds == (pages >= 1 and (old self).has_room(pages))
   claim if succeeds { @has_taken(old self, result.span()) }
   claim if succeeds { (old self).is_best_choice(result.span()) }
-  claim if succeeds { not @is_dirty(result.span().first - 1) }
   claim if succeeds and (old self).has_dirty_room(pages) {
     (old @dirty).runs.holds_all(result.span()) and @page_faults == old @page_faults
   }
@@ -318,14 +327,12 @@ fn Allocator.take_dirty(edit self, pages: Pages) -> Span? {
     identical(self, old self)
   }
 
-  claim if result is some(taken) {
-    (old @dirty).runs.is_best_fit(taken) and not @is_dirty(taken.first - 1)
-  }
+  claim if result is some(taken) { (old self).is_best_choice_in((old @dirty).runs, taken) }
 
   claim @free_runs.pages - @dirty.pages() == old @free_runs.pages - old @dirty.pages()
 
   run = try @dirty.runs.best_fit(pages)
-  taken = run.part_at(:front, pages)
+  taken = @part_to_allocate(run, pages)
   @dirty.take_end(taken, run, edit @decay)
   @free_runs.remove(taken, @free_runs.run_around(taken.first))
   taken
@@ -340,17 +347,24 @@ fn Allocator.take_free(edit self, pages: Pages) -> Span? {
     identical(self, old self)
   }
 
-  claim if result is some(taken) {
-    (old @free_runs).is_best_fit(taken) and not @is_dirty(taken.first - 1)
-  }
+  claim if result is some(taken) { (old self).is_best_choice_in(old @free_runs, taken) }
 
   claim @page_faults + @free_runs.pages - @dirty.pages()
     == old @page_faults + old @free_runs.pages - old @dirty.pages()
 
   stretch = try @free_runs.best_fit(pages)
-  taken = Span { first: stretch.first, pages }
+  taken = @part_to_allocate(stretch, pages)
   @take_part(taken, stretch)
   taken
+}
+
+// A growing run is likely to want the pages behind it, and would have to move if they were taken.
+fn Allocator.part_to_allocate(self, stretch: Span, pages: Pages) -> Span {
+  proved require pages <= stretch.pages and stretch.end() <= @pages
+
+  is_in_the_way = stretch.first > 0 and @growing.has(stretch.first - 1)
+  proof marks_find_growing_runs(self, stretch.first)
+  stretch.part_at(if is_in_the_way { :back } else { :front }, pages)
 }
 
 // Takes some pages of a free stretch. The dirty ones are reused, and the returned ones fault.
@@ -395,8 +409,17 @@ pub fn Allocator.free(edit self, run: Run) fails RunError {
 
   if not @is_live(run) { fail :not_live }
 
-  @owners[run.first_page] = Owner {}
+  @retire(run)
   @release(run.span())
+}
+
+// Ends a live run. Its pages aren't free yet.
+fn Allocator.retire(edit self, run: Run) {
+  proved require @is_live(run)
+
+  @owners[run.first_page] = Owner {}
+  last = run.span().end() - 1
+  if @growing.has(last) { @growing.remove(last) }
 }
 
 // Makes pages that no run owns any longer dirty, as one free.

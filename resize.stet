@@ -18,6 +18,8 @@ pub fn Allocator.resize(edit self, run: Run, pages: Int) -> Run fails RunError |
     if pages == run.pages { result == run and identical(self, old self) } else { @has_expired(run) }
   }
 
+  claim if succeeds and pages != run.pages { @is_growing(result) == (pages > run.pages) }
+
   // No byte that's kept changes, in this run or in any other.
   claim if succeeds {
     spec kept = min(pages, run.pages) * @page_size()
@@ -77,10 +79,12 @@ pub fn Allocator.resize(edit self, run: Run, pages: Int) -> Run fails RunError |
   first = placement.choose(from, pages, @dirty.runs, @free_runs) else fail :out_of_memory
   to = Span { first, pages }
 
-  @owners[from.first] = Owner {}
+  @retire(run)
   @exchange(from, to)
   if to.first != from.first { @move(from, to.first) }
-  @new_run(to)
+  resized = @new_run(to)
+  if pages > run.pages { @growing.add(to.end() - 1) }
+  resized
 }
 
 // Resizes as `resize` does, and clears the added pages that aren't known to be zero.
@@ -98,6 +102,8 @@ pub fn Allocator.resize_zeroed(edit self, run: Run, pages: Int) -> Run
   claim if succeeds {
     if pages == run.pages { result == run and identical(self, old self) } else { @has_expired(run) }
   }
+
+  claim if succeeds and pages != run.pages { @is_growing(result) == (pages > run.pages) }
 
   // No byte that's kept changes, in this run or in any other.
   claim if succeeds {

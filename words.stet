@@ -43,11 +43,18 @@ pub spec fn Allocator.has_expired(self, run: Run) -> Bool {
   not @is_live(run) and run.serial <= @allocations
 }
 
-// The run is live, none of its pages is free, and its bytes are as they were.
+// The run is live, and its last change of size made it larger.
+pub spec fn Allocator.is_growing(self, run: Run) -> Bool {
+  @is_live(run) and @growing.holds(run.span().end() - 1)
+}
+
+// The run is live, none of its pages is free, and its bytes are as they were. So is whether it's
+// growing.
 pub spec fn Allocator.keeps(self, before: Allocator, run: Run) -> Bool {
   @is_live(run)
     and (every page in run.span().first..run.span().end() { not @is_free(page) })
     and @region.holds_same(before.region, run.span())
+    and @is_growing(run) == before.is_growing(run)
 }
 
 // Whether this many free pages lie side by side.
@@ -60,14 +67,32 @@ pub spec fn Allocator.has_dirty_room(self, pages: Int) -> Bool {
   any span: Span { span.pages == pages and @dirty.runs.holds_all(span) }
 }
 
-// Whether the span is the front of the shortest dirty run that's long enough, or if there's none,
-// of the shortest such stretch of free pages.
+// Whether the span is the proper end of the shortest dirty run that's long enough, or if there's
+// none, of the shortest such stretch of free pages.
 spec fn Allocator.is_best_choice(self, span: Span) -> Bool {
   if @has_dirty_room(span.pages) {
-    @dirty.runs.is_best_fit(span)
+    @is_best_choice_in(@dirty.runs, span)
   } else {
-    @free_runs.is_best_fit(span)
+    @is_best_choice_in(@free_runs, span)
   }
+}
+
+// The proper end is the back if the stretch begins just behind a growing run, and else the front.
+spec fn Allocator.is_best_choice_in(self, set: RunSet, span: Span) -> Bool {
+  opaque
+  any stretch: Span {
+    set.is_shortest_for(span.pages, stretch)
+      and if @is_behind_growing_run(stretch.first) {
+        span.end() == stretch.end()
+      } else {
+        span.first == stretch.first
+      }
+  }
+}
+
+spec fn Allocator.is_behind_growing_run(self, page: Int) -> Bool {
+  opaque
+  any run: Run { @is_growing(run) and run.span().end() == page }
 }
 
 // The span's pages were free and now aren't, and every other page is in the state that it was.

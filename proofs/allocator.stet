@@ -3,6 +3,7 @@ part of pagereturn
 
 spec fn Allocator.has_tables_for_every_page(self) -> Bool {
   @owners.size == @pages
+    and @growing.limit == @pages
     and @free_runs.capacity() == @pages
     and @dirty.runs.capacity() == @pages
     and @region.pages == @pages
@@ -13,6 +14,16 @@ spec fn Allocator.owns_only_live_pages(self) -> Bool {
   every first, owner in @owners {
     first + owner.pages <= @pages and every page in first..first + owner.pages {
       not @is_free(page) and (page == first or @owners.get(page)?.pages == 0)
+    }
+  }
+}
+
+// Each page that's marked as growing is the last of a live run.
+spec fn Allocator.marks_only_last_pages(self) -> Bool {
+  opaque
+  every last: Int {
+    if @growing.holds(last) {
+      any first, owner in @owners { owner.pages > 0 and first + owner.pages == last + 1 }
     }
   }
 }
@@ -35,6 +46,25 @@ spec fn Allocator.has_wiped_returned_pages(self) -> Bool {
     } else {
       not @is_free(page) or not @region.is_written(page)
     }
+  }
+}
+
+proof fn marks_find_growing_runs(heap: Allocator, page: Int) {
+  claim heap.is_behind_growing_run(page) == heap.growing.holds(page - 1)
+
+  prove every first, owner in heap.owners {
+    if owner.pages > 0 and first + owner.pages == page and heap.growing.holds(page - 1) {
+      heap.is_behind_growing_run(page)
+    }
+  } by {
+    spec run = Run {
+      first_page: u32(first),
+      pages: owner.pages,
+      serial: owner.serial,
+      allocator_id: heap.id,
+    }
+
+    prove heap.is_growing(run)
   }
 }
 

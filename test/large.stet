@@ -1,6 +1,6 @@
 // Drives regions that are too large for the plain model. A scan of the runs in any call would make
 // this take hours.
-import pagereturn { Allocator, Options }
+import pagereturn { Allocator, Options, Run }
 
 fn check(is_true: Bool, what: Str) {
   if not is_true { panic("expected that {what}") }
@@ -104,6 +104,21 @@ fn resize_by_single_pages() {
   check(Clock.monotonic() - start < 10s, "it takes under 10 seconds")
 }
 
+// Grows a buffer to 256 MiB a page at a time, with scratch pages held across every other resize.
+fn grow_beside_scratch() {
+  pages = 1 << 16
+  var heap = Allocator.new(Options { pages: 8 * pages }), buffer = heap.allocate(1)
+  for size in 2..=pages {
+    scratch: Run? = if size % 2 == 0 { heap.allocate(4) } else { none }
+    buffer = heap.resize(buffer, size)
+    heap.edit_part(buffer, (size - 1) * 4096, size * 4096).fill(7)
+    if scratch is some(run) { heap.free(run) }
+    check(heap.stats().copied_pages <= 10 * size, "the copying is in proportion to the buffer")
+  }
+
+  check(heap.bytes(buffer)[4096..].all(byte => byte == 7), "the buffer keeps its bytes")
+}
+
 // Slides two million pages forward by one, when every other one is written.
 fn slide_alternating_pages() {
   pages = 1 << 21
@@ -167,6 +182,7 @@ fn main() {
   pass_over_young_pages()
   reach_past_four_gibibytes()
   resize_by_single_pages()
+  grow_beside_scratch()
   slide_alternating_pages()
   move_past_four_gibibytes()
   keep_changing_pace()

@@ -13,6 +13,77 @@ fn grow(edit heap: Allocator, edit buffer: Run) {
   heap.edit_part(buffer, page, page + 1).fill(byte_for(page))
 }
 
+fn dirty_pages(heap: Allocator) -> List<Int> {
+  List.filled_by(heap.pages, page => page).filter(page => heap.page_state(page) == :dirty)
+}
+
+// Returns a run of 2 at page 0 and a run of 1 at page 12, with dirty pages between them.
+fn around_a_hole(edit heap: Allocator) -> (Run, Run) {
+  runs = [2, 10, 1, 1].map(pages => heap.allocate(pages))
+  heap.free(runs[1])
+  (runs[0], runs[2])
+}
+
+test "an allocation takes the front of a hole behind a run that never grew" {
+  var heap = heap_of(30)
+  _ = around_a_hole(edit heap)
+  expect heap.allocate(3).first_page == 2
+}
+
+test "it takes the back behind a growing run, even if that was then left as it was" {
+  var heap = heap_of(30)
+  run = heap.resize(around_a_hole(edit heap).0, 4)
+  if each(false, true) { expect heap.resize(run, 4) == run }
+  if each(false, true) { expect heap.resize(run, 99) fails :out_of_memory }
+
+  faults = heap.stats().page_faults
+  scratch = if each(false, true) { heap.allocate_zeroed(3) } else { heap.allocate(3) }
+  expect scratch.first_page == 9 and heap.stats().page_faults == faults
+}
+
+test "a run stops growing when it shrinks" {
+  var heap = heap_of(30)
+  run = heap.resize(around_a_hole(edit heap).0, 4)
+  _ = heap.resize(run, 3)
+  expect heap.allocate(3).first_page == 3
+}
+
+test "or when it's freed, and the next run to get its pages isn't growing" {
+  var heap = heap_of(30)
+  heap.free(heap.resize(around_a_hole(edit heap).0, 4))
+  pages = each(3, 4)
+  expect heap.allocate(pages).first_page == 0
+  expect heap.allocate(3).first_page == pages
+}
+
+test "a stretch that's elsewhere still gives its front" {
+  var heap = heap_of(30)
+  _ = heap.resize(around_a_hole(edit heap).0, 4)
+  expect heap.allocate(9).first_page == 14
+}
+
+test "a run that moves goes to the front, even behind a growing run" {
+  var heap = heap_of(30)
+  (first, second) = around_a_hole(edit heap)
+  _ = heap.resize(first, 4)
+  expect heap.resize(second, 3).first_page == 4
+}
+
+test "the back of a free stretch can begin inside a dirty run" {
+  var heap = heap_of(12)
+  run = heap.allocate(2)
+  other = heap.allocate(6)
+  heap.edit_bytes(other).fill(9)
+  heap.free(other)
+  _ = heap.resize(run, 4)
+
+  faults = heap.stats().page_faults
+  zeroed = heap.allocate_zeroed(6)
+  expect zeroed.first_page == 6 and heap.bytes(zeroed) == [0; 6]
+  expect heap.stats().page_faults == faults + 4 and heap.stats().cleared_pages == 2
+  expect dirty_pages(heap) == [4, 5]
+}
+
 test "a buffer that grows beside scratch pages is seldom copied" {
   has_ticks = each(false, true)
   var heap = heap_of(131_072), buffer = heap.allocate(1), moves = 0

@@ -219,8 +219,8 @@ fn Model.resize(edit self, edit heap: Allocator, run: Run, pages: Int, is_zeroed
 
   before = pages_from(run.first_page, run.pages)
   after = pages_from(first, pages)
-  for page in after {
-    if not before.has(page) { @hand_out(page, 1) }
+  for gained in after.split_where(page => before.has(page)) {
+    if gained.first() is some(page) { @hand_out(page, gained.size) }
   }
 
   if first != run.first_page { @move(run, first) }
