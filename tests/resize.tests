@@ -1,4 +1,4 @@
-import pagereturn { Allocator, Options, Run }
+import pagereturn { Allocator, Options, Run, RunError }
 
 fn heap_of(pages: Int) -> Allocator { Allocator.new(Options { pages, page_size: 1 }) }
 
@@ -144,6 +144,14 @@ test "every call refuses the old run, even after a resize back to its size" {
   expect heap.edit_bytes(stale) fails :not_live
   expect heap.edit_part(stale, 0, 1) fails :not_live
   expect heap.is_live(fresh) and not heap.is_live(stale)
+}
+
+test "the refusal of a resized run says that it may have been resized" {
+  var heap = heap_of(8)
+  stale = heap.allocate(2)
+  _ = heap.resize(stale, 3)
+  expect heap.free(stale) fails :not_live
+  expect "{RunError.not_live}" == "the run was freed or resized, or came from another allocator"
 }
 
 test "what a run gives up decays, and a zeroed resize clears just what's left of it" {
