@@ -86,6 +86,27 @@ test "a run from an allocator with another id is refused, though both did the sa
   first.free(foreign)
 }
 
+test "however a run came not to be live, its refusal gives that among the reasons" {
+  var heap = small(8), other = Allocator.new(Options { pages: 8, id: 1 })
+  (freed, grown, shrunk) = (heap.allocate(1), heap.allocate(1), heap.allocate(2))
+  heap.free(freed)
+  _ = heap.resize(grown, 2)
+  _ = heap.resize_zeroed(shrunk, 1)
+
+  (run, reason) = each(
+    (freed, "freed"),
+    (grown, "resized"),
+    (shrunk, "resized"),
+    (other.allocate(1), "another allocator"),
+  )
+  heap.free(run) catch e {
+    expect "{e}".contains(reason)
+    return
+  }
+
+  panic("the run isn't live")
+}
+
 test "allocators that share an id, which is 0 by default, can't tell their runs apart" {
   var heap = small(8), twin = Allocator.new(Options { pages: 8, id: 0 })
   run = heap.allocate(2)
