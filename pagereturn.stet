@@ -49,7 +49,7 @@ AllocateError is Shown {
 }
 
 pub table RunError | message: Str {
-  not_live         | "the run was freed, or came from another allocator"
+  not_live         | "the run was freed or resized, or came from another allocator"
   out_of_bounds    | "the bytes aren't inside the run"
 }
 
