@@ -50,7 +50,8 @@ pub type Decay {
 }
   claim @time >= 0s and @step >= 0
   claim 0 <= @progress < step_length(@time) and 0 <= @remainder < slivers
-  claim every pages in @freed { pages >= 0 }
+  // A page that's still dirty is still counted, whatever else has been reused.
+  claim every age in 0..steps { @freed[age] >= @dirty[age] }
 
 pub spec fn Decay.has_same_clock(self, before: Decay) -> Bool {
   @time == before.time
@@ -95,6 +96,13 @@ pub spec fn Decay.tracks(self, freed_step: Int) -> Bool { 0 <= @step - freed_ste
 pub spec fn Decay.dirty_from(self, freed_step: Int) -> Int {
   opaque
   @dirty.get(@step - freed_step) else 0
+}
+
+// Whether an allowance is at least what the curve keeps of these dirty pages, once the clock has
+// reached the step `now`.
+pub spec fn Decay.is_covered_by(self, allowed: Int, now: Int) -> Bool {
+  opaque
+  allowed * whole >= range_list(0, steps).sum(age => @dirty_from(now - age) * shares[age])
 }
 
 // One step's dirty pages have changed by this many, and the others are as they were.
@@ -208,6 +216,7 @@ pub fn Decay.overtaking_limit(self, freed_step: Int, oldest_step: Int) -> Size {
 pub fn Decay.advance(edit self, elapsed: Duration) -> Int {
   require elapsed >= 0s
   claim result >= 0 and @step >= old @step
+  claim (old self).is_covered_by(result, @step)
   claim if elapsed >= @time { result == 0 } else { @has_advanced(old self, elapsed) }
   claim every step: Int {
     if @tracks(step) {

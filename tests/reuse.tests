@@ -1,5 +1,6 @@
 // Checks when idle pages go back, after others have been reused.
-import pagereturn { Allocator, Options, Run }
+import pagereturn { Allocator, Options, Run, TickReport }
+import random
 
 fn heap_of(pages: Int) -> Allocator { Allocator.new(Options { pages, page_size: 1 }) }
 
@@ -37,4 +38,74 @@ test "a spike keeps its curve when the one that was freed after it is reused" {
   }
 
   allocate_without_faults(edit heap, 500)
+}
+
+// It's whole if all its pages have been dirty after each reuse since it was freed.
+data Spike { run: Run, freed_at: Duration, is_whole: Bool = true }
+
+// Frees runs, reuses some or all of their pages, and ticks, at random.
+type Service {
+  heap: Allocator,
+  rng: random.Rng,
+  live: List<Run>,
+  spikes: List<Spike> = [],
+  now: Duration = 0s,
+}
+
+// The runs lie side by side or apart, and the tick's limit may leave pages overdue.
+fn Service.new(seed: u32) -> Service {
+  var rng = random.new(seed), live = List<Run>()
+  max_pages_per_tick = if rng.chance(0.2) { 1 + rng.below(30) } else { 1024 }
+  var heap = Allocator.new(Options { pages: 1000, page_size: 1, max_pages_per_tick })
+  for _ in 0..3 + rng.below(6) {
+    live.push(heap.allocate(1 + rng.below([2, 10, 120][rng.below(3)])))
+    if rng.chance(0.5) { _ = heap.allocate(1) }
+  }
+
+  Service { heap, rng, live }
+}
+
+fn Service.free_one(edit self) {
+  if @live.is_empty() { return }
+  run = @live.swap_remove(@rng.below(@live.size))
+  @heap.free(run)
+  @spikes.push(Spike { run, freed_at: @now })
+}
+
+fn Service.reuse(edit self) {
+  spike = @rng.choice(@spikes) else return
+  left = count_dirty(@heap, spike.run)
+  if left == 0 { return }
+
+  pages = if @rng.chance(0.4) { left } else { 1 + @rng.below(min(left, 3)) }
+  run = @heap.allocate(pages) catch :out_of_memory { return }
+  if @rng.chance(0.3) { @live.push(run) }
+  for edit other in @spikes {
+    if count_dirty(@heap, other.run) < other.run.pages { other.is_whole = false }
+  }
+}
+
+// Ticks are whole steps of the curve, which are 50 ms.
+fn Service.act_and_tick(edit self) -> TickReport {
+  while @rng.chance(0.2) { @free_one() }
+  while @rng.chance(0.3) { @reuse() }
+  longest = if @rng.chance(0.02) { 300 } else { [0, 4, 30][@rng.below(3)] }
+  elapsed = 50ms * @rng.below(longest + 1)
+  @now += elapsed
+  @heap.tick(elapsed)
+}
+
+// What README.md's curve keeps of a spike.
+fn Spike.kept(self, now: Duration) -> F64 {
+  x = min(now - @freed_at, 10s).float_seconds() / 10.0
+  F64(@run.pages) * (1.0 - (6.0 * x.powi(5) - 15.0 * x.powi(4) + 10.0 * x.powi(3)))
+}
+
+test "spikes that are whole keep their allowance, whatever else is reused" (seed: u32) {
+  var service = Service.new(seed)
+  for _ in 0..120 {
+    allowed = service.act_and_tick().allowed_dirty_pages
+    kept = service.spikes.filter(spike => spike.is_whole).sum(spike => spike.kept(service.now))
+    expect F64(allowed) >= kept - 1e-9  // The 1e-9 covers the floats.
+  }
 }
