@@ -16,6 +16,7 @@ None.
 10. A resize never loses or changes the bytes that I keep, or any other run's, even when it's refused.
 11. Setting the decay time never touches my runs or their bytes, returns no page and changes no statistic.
 12. Idle pages keep their place on the curve, however often I set the decay time. Those that have reached its end stay there.
+13. Reusing one spike never takes away the allowance of another whose pages are all still dirty.
 
 ## Other rules
 - If no dirty run fits, the shortest free stretch wins, however few of its pages are dirty.
@@ -28,7 +29,7 @@ None.
 - The allowance is rounded up, so the last page of a spike stays until the curve's last step.
 - Reuse may lower the allowance by less than a page for each page, since each tick takes only whole pages off the curve's counts. It can be as little as half, and the spare allowance is gone within the decay time.
 - A tick's limit wins over the curve. The tick reports how many pages are overdue, and later ticks return them.
-- The curve counts pages by age. A reused page comes off the count for its own age, or if that's used up, off an older one.
+- The curve counts pages by age. A reused page comes off the count for its own age, which never falls below the pages of that age that are still dirty. The rest comes off older ages that keep more than they have dirty.
 - In the oldest page's run, a tick looks at the pages of the 32 hindmost frees, and takes the back of the hindmost that needn't wait. If they all have to, it takes the back of the oldest. It then chooses again.
 - Of runs that fit equally well, the one that was last freed, split or merged is chosen. If a tick cut a run into two of them, it's the front one.
 - Zeroed requests take dirty runs first too, even if those need clearing and a returned run wouldn't.

@@ -454,7 +454,9 @@ pub fn Allocator.tick(edit self, elapsed: Duration) -> ignorable TickReport fail
   }
 
   // Each dirty page has its own share of the allowance, whatever else has been reused.
-  claim if succeeds { (old @decay).is_covered_by(result.allowed_dirty_pages, @decay.step) }
+  claim if succeeds {
+    (old @decay).is_covered_by(result.allowed_dirty_pages, @decay.step)
+  }
 
   // After a whole decay time, it allows nothing to stay.
   claim if succeeds and elapsed >= (old self).decay_time() { result.allowed_dirty_pages == 0 }

@@ -234,28 +234,43 @@ pub fn Decay.advance(edit self, elapsed: Duration) -> Int {
 
   // Rounding up keeps the last page until the curve's last step.
   var kept: i128 = 0
-  for age, pages in @freed { kept += i128(pages) * shares[age] }
+  for age, pages in @freed {
+    invariant kept >= range_list(0, age).sum(at => (old self).dirty_from(@step - at) * shares[at])
+
+    kept += i128(pages) * shares[age]
+  }
+
   Int((kept + whole - 1) / whole)
 }
 
 // Each reused page lowers the allowance by up to one page. An age that has half decayed counts two
-// pages for each that it still keeps, so it loses two. Only whole pages are lost, which errs toward
-// keeping memory. If more pages are reused than their age keeps, older ones went back in their
-// place, so the rest come off the older counts. They never come off a younger one.
+// pages for each that it still keeps, so it loses two. If its count can't cover them, older pages
+// went back in their place, so the rest comes off older ages that keep more than they have dirty.
 fn Decay.settle(edit self) {
+  claim @has_same_clock(old self) and @dirty == old @dirty
+
   var owed: i128 = 0
   for age in 0..steps {
     if owed == 0 and @reused[age] == 0 { continue }
 
-    owed += i128(replace(edit @reused[age], 0)) * whole
-    kept = i128(@freed[age]) * shares[age]
-    if kept > owed {
-      @freed[age] -= Int(replace(edit owed, 0) / shares[age])
-    } else {
-      owed -= kept
-      @freed[age] = 0
-    }
+    unpaid = @lower(age, i128(replace(edit @reused[age], 0)) * whole)
+    covered = min(owed, @unused(age))
+    @lower(age, covered)
+    owed += unpaid - covered
   }
+}
+
+// How much more the curve keeps of an age than it has dirty pages.
+fn Decay.unused(self, age: Int) -> i128 {
+  max(i128(@freed[age]) * shares[age] - i128(@dirty[age]) * whole, 0)
+}
+
+// Lowers what the curve keeps of an age, but goes on counting the pages that are still dirty.
+// Returns how much of the amount that leaves unpaid. Only whole pages are taken off the count.
+fn Decay.lower(edit self, age: Int, amount: i128) -> ignorable i128 {
+  paid = min(amount, i128(@freed[age] - @dirty[age]) * shares[age])
+  @freed[age] -= Int(paid / shares[age])
+  amount - paid
 }
 
 // Returns by how many steps the pages age. Part of a step is carried over to the next call.

@@ -84,6 +84,7 @@ test "a working set is kept, and doesn't shelter the rest of a spike" {
 test "pages that are reused halfway down start again, and leave no allowance behind" {
   var decay = after_spike(1000, 10s)
   expect decay.advance(5s) == 500
+  decay.note_returned(500, 0)
   decay.note_reused(200, 0)
   expect decay.advance(0s) == 300
   decay.note_reused(300, 0)
@@ -95,6 +96,7 @@ test "pages that are reused halfway down start again, and leave no allowance beh
 test "any number of pages can be freed or reused at once" (kept: u32, reused: u32) {
   var decay = after_spike(2 * (Int(kept / 4) + reused / 4), 10s)
   expect decay.advance(5s) == kept / 4 + reused / 4
+  decay.note_returned(kept / 4 + reused / 4, 0)
   decay.note_reused(reused / 4, 0)
   expect decay.advance(0s) == kept / 4
 }
@@ -102,8 +104,10 @@ test "any number of pages can be freed or reused at once" (kept: u32, reused: u3
 test "reusing old pages leaves younger ones their whole curve" {
   var decay = after_spike(1000, 10s)
   expect decay.advance(each(5s, 10s, 1h)) <= 500
+  reused = each(500, 1000)
+  decay.note_returned(1000 - reused, 0)
   decay.note_freed(400)
-  decay.note_reused(each(500, 1000), 0)
+  decay.note_reused(reused, 0)
   expect decay.advance(0s) == 400
   expect decay.advance(5s) == 200
 }
@@ -111,6 +115,7 @@ test "reusing old pages leaves younger ones their whole curve" {
 test "reuse takes only whole pages off a count, and never more than it should" {
   var decay = after_spike(100_000, 10s)
   expect decay.advance(4s) == 68_256
+  decay.note_returned(31_744, 0)
 
   // Each counted page now stands for 0.68 of one. These 100 together cover 146 of them.
   decay.note_reused(100, 0)

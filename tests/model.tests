@@ -27,8 +27,8 @@ type Model {
   stretch_at: List<Int>,  // The same for its stretch of free pages of either kind.
   changes: Int = 0,
 
-  // The curve's step when each counted page was freed, oldest first.
-  counted: List<Int> = [],
+  // The pages that the curve counts, by the step that they were freed at.
+  counted: Map<Int, Int> = Map(),
   freed_step: List<Int>,   // By page. It's the step when it was freed.
   reused: List<Int> = [],  // That step, for each page that's been reused since the last tick.
   live: List<Run> = [],
@@ -116,14 +116,6 @@ fn Model.wipe(edit self, page: Int) {
   @written[page] = false
 }
 
-fn Model.note_reused(edit self, freed_step: Int) {
-  if freed_step == @step() and @counted.last() == freed_step {
-    _ = @counted.pop()
-  } else {
-    @reused.push(freed_step)
-  }
-}
-
 fn Model.allocate(edit self, edit heap: Allocator, pages: Int, is_zeroed: Bool) {
   choice = @choice(pages)
   run = (if is_zeroed { heap.allocate_zeroed(pages) } else { heap.allocate(pages) }) catch e {
@@ -149,7 +141,7 @@ fn Model.hand_out(edit self, first: Int, pages: Int) {
   @unreported_faults += faults
   @reuses.push(Event { step: @step(), pages: pages - faults })
   for page in first..first + pages {
-    if @states[page] == :dirty { @note_reused(@freed_step[page]) }
+    if @states[page] == :dirty { @reused.push(@freed_step[page]) }
     @states[page] = :live
   }
 }
@@ -268,7 +260,7 @@ fn Model.make_dirty(edit self, first: Int, pages: Int) {
   @note_change(first)
   @freed_at[first..first + pages].fill(@changes)
   @frees.push(Event { step: @step(), pages })
-  @counted.grow_by(pages, @step())
+  @counted.get_or_insert(@step(), 0) += pages
   @freed_step[first..first + pages].fill(@step())
 }
 
@@ -281,19 +273,30 @@ fn Model.share(self, freed_step: Int) -> Int {
   6 * left.pow(5) - 15 * left.pow(4) * curve_steps + 10 * left.pow(3) * curve_steps.pow(2)
 }
 
-// Reuse stops pages of the same age from being counted, and then older ones, for as long as that
-// doesn't cost the allowance more than a page for each that was reused.
+// What the curve keeps of the pages that were freed at this step, and how many of them are dirty.
+fn Model.kept(self, step: Int) -> Int { @counted[step] * @share(step) }
+
+fn Model.dirty_from(self, step: Int) -> Int {
+  @dirty_pages().count(page => @freed_step[page] == step)
+}
+
+// Takes up to this much off what's kept of a step's pages, which leaves its dirty ones counted.
+// Returns how much it took.
+fn Model.take_off(edit self, step: Int, most: Int) -> Int {
+  taken = min(most, @kept(step) - @dirty_from(step) * @share(step))
+  if taken > 0 { @counted[step] -= taken / @share(step) }
+  taken
+}
+
+// Each reused page costs the allowance a page. Its own age pays first, and then older ones that
+// keep more than they have dirty, from the youngest on.
 fn Model.count_reuse(edit self) {
   var owed = 0
-  for at, step in reverse copy @counted {
-    owed += @reused.count(freed_step => freed_step >= step) * whole_page
-    @reused.retain(freed_step => freed_step < step)
-    if @share(step) <= owed {
-      owed -= @share(step)
-      _ = @counted.remove(at)
-    } else {
-      owed = 0
-    }
+  for step in reverse @counted.keys() {
+    cost = @reused.count(freed_step => freed_step == step) * whole_page
+    unpaid = cost - @take_off(step, cost)
+    unused = max(@kept(step) - @dirty_from(step) * whole_page, 0)
+    owed += unpaid - @take_off(step, min(owed, unused))
   }
 
   @reused.clear()
@@ -305,8 +308,7 @@ fn Model.dirty_pages(self) -> List<Int> {
 
 // Whether the pages that were freed at this step are over their own curve by a whole page.
 fn Model.has_spare_page(self, step: Int) -> Bool {
-  dirty = @dirty_pages().count(page => @freed_step[page] == step)
-  dirty > (@counted.count(other => other == step) * @share(step)).ceil_div(whole_page)
+  @dirty_from(step) > @kept(step).ceil_div(whole_page)
 }
 
 fn Model.may_overtake(self, page: Int, oldest: Int) -> Bool {
@@ -356,7 +358,7 @@ fn Model.tick(edit self, edit heap: Allocator, elapsed_ms: Int) {
   @count_reuse()
   @advance(elapsed_ms)
   report = heap.tick(elapsed_ms * 1ms)
-  allowed = @counted.sum(step => @share(step)).ceil_div(whole_page)
+  allowed = @counted.keys().sum(step => @kept(step)).ceil_div(whole_page)
   expect report.allowed_dirty_pages == allowed
 
   // However reuse is counted, the allowance is the curve rounded up, less at most a page for each

@@ -109,3 +109,13 @@ test "spikes that are whole keep their allowance, whatever else is reused" (seed
     expect F64(allowed) >= kept - 1e-9  // The 1e-9 covers the floats.
   }
 }
+
+test "a spike keeps its allowance when one of the same step is reused, even if pages are overdue" {
+  var heap = Allocator.new(Options { pages: 3001, page_size: 1, max_pages_per_tick: 100 })
+  runs = [2000, 1, 1000].map(pages => heap.allocate(pages))
+  for at in [0, 2] { heap.free(runs[at]) }
+  expect heap.tick(5s).allowed_dirty_pages == 1500
+
+  expect allocate_without_faults(edit heap, 1900).first_page == 0
+  expect heap.tick(0s).allowed_dirty_pages == 500
+}
