@@ -119,3 +119,22 @@ test "a spike keeps its allowance when one of the same step is reused, even if p
   expect allocate_without_faults(edit heap, 1900).first_page == 0
   expect heap.tick(0s).allowed_dirty_pages == 500
 }
+
+test "an idle page is gone in 11 s, though younger ones are reused a few at a time" {
+  var heap = heap_of(12)
+  runs = [1, 1, 1, 9].map(pages => heap.allocate(pages))
+  heap.free(runs[0])
+  heap.tick(5s)
+  for at in [1, 3] { heap.free(runs[at]) }
+  heap.tick(2.5s)
+  expect heap.page_state(1) == :returned
+
+  for _ in 0..3 {
+    allocate_without_faults(edit heap, 3)
+    heap.tick(0s)
+  }
+
+  expect count_dirty(heap, runs[3]) == 0
+  tick_times(edit heap, 35)
+  expect heap.stats().dirty_pages == 0
+}
