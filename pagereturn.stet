@@ -461,6 +461,13 @@ pub fn Allocator.tick(edit self, elapsed: Duration) -> ignorable TickReport fail
   // After a whole decay time, it allows nothing to stay.
   claim if succeeds and elapsed >= (old self).decay_time() { result.allowed_dirty_pages == 0 }
 
+  // Unless some pages are overdue, none is left a tenth beyond the end of the curve's 200 steps.
+  claim if succeeds and result.overdue_pages == 0 {
+    every page: Int {
+      if @is_dirty(page) { @age(page) < 220 }
+    }
+  }
+
   // A shorter tick moves the clock by its share of the time that was set last.
   claim if succeeds and elapsed < (old self).decay_time() {
     @decay.has_advanced(old @decay, elapsed)

@@ -49,6 +49,7 @@ type Service {
   rng: random.Rng,
   live: List<Run>,
   spikes: List<Spike> = [],
+  freed_at: Map<Int, Duration> = Map(),  // When each page was last freed.
   now: Duration = 0s,
 }
 
@@ -70,6 +71,7 @@ fn Service.free_one(edit self) {
   run = @live.swap_remove(@rng.below(@live.size))
   @heap.free(run)
   @spikes.push(Spike { run, freed_at: @now })
+  for at in 0..run.pages { @freed_at[run.first_page + at] = @now }
 }
 
 fn Service.reuse(edit self) {
@@ -137,4 +139,42 @@ test "an idle page is gone in 11 s, though younger ones are reused a few at a ti
   expect count_dirty(heap, runs[3]) == 0
   tick_times(edit heap, 35)
   expect heap.stats().dirty_pages == 0
+}
+
+test "an idle page is gone in 11 s, however the younger ones behind it are reused" (seed: u32) {
+  var rng = random.new(seed), heap = heap_of(300)
+  idle = heap.allocate(1 + rng.below(3))
+  younger = List.filled_by(1 + rng.below(3), _ => {
+    run = heap.allocate(1 + rng.below(60))
+    if rng.chance(0.5) { _ = heap.allocate(1) }
+    run
+  })
+
+  heap.free(idle)
+  freed_at = 100ms * rng.below(60)
+  heap.tick(freed_at)
+  for run in younger { heap.free(run) }
+  reused_at = freed_at + 100ms * rng.below(50)
+  heap.tick(reused_at - freed_at)
+
+  // Requests that are larger than the idle run are served from the others first.
+  pages = idle.pages + 1 + rng.below(3)
+  for _ in 0..rng.below(40) {
+    _ = heap.allocate(pages) catch :out_of_memory { break }
+    heap.tick(0s)
+  }
+
+  tick_times(edit heap, (11s - reused_at).ms() / 100)
+  expect count_dirty(heap, idle) == 0
+}
+
+test "no page is idle for 11 s, unless the tick says that some are overdue" (seed: u32) {
+  var service = Service.new(seed)
+  for _ in 0..120 {
+    if service.act_and_tick().overdue_pages > 0 { continue }
+
+    for page, freed_at in service.freed_at {
+      if service.heap.page_state(page) == :dirty { expect service.now - freed_at < 11s }
+    }
+  }
 }
