@@ -17,6 +17,7 @@ None.
 11. Setting the decay time never touches my runs or their bytes, returns no page and changes no statistic.
 12. Idle pages keep their place on the curve, however often I set the decay time. Those that have reached its end stay there.
 13. Reusing one spike never takes away the allowance of another whose pages are all still dirty.
+14. Whatever I reuse, a tick that leaves nothing overdue leaves no page that has been idle for more than the decay time and a tenth.
 
 ## Other rules
 - If no dirty run fits, the shortest free stretch wins, however few of its pages are dirty.
@@ -27,7 +28,6 @@ None.
 - An idle page may wait a tenth of the way along the curve, so that a spike stays in one piece. It waits for pages behind it in its run that were freed up to that much later, so by default idle pages are gone in 11 s.
 - Pages that are freed in the same step are equally old. So a buffer that's freed just behind a spike, in the same step, counts as part of it until it's next used.
 - The allowance is rounded up, so the last page of a spike stays until the curve's last step.
-- Reuse may lower the allowance by less than a page for each page, since each tick takes only whole pages off the curve's counts. It can be as little as half, and the spare allowance is gone within the decay time.
 - A tick's limit wins over the curve. The tick reports how many pages are overdue, and later ticks return them.
 - The curve counts pages by age. A reused page comes off the count for its own age, which never falls below the pages of that age that are still dirty. The rest comes off older ages that keep more than they have dirty.
 - In the oldest page's run, a tick looks at the pages of the 32 hindmost frees, and takes the back of the hindmost that needn't wait. If they all have to, it takes the back of the oldest. It then chooses again.

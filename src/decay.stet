@@ -33,6 +33,12 @@ pub proof fn the_curve_falls_from_all_to_none(age: Int) {
 
 const shares: List<Int> = List.filled_by(steps, age => share_kept(age))
 
+// Freed pages are counted in this many grains each, since reuse takes part of a page off a count.
+const grains = 1 << 30
+
+// What the curve keeps is a count times a share, so one page of it is this much.
+const one_page = i128(grains) * whole
+
 // When the decay time changes, a step is measured in this many slivers.
 const slivers = 1 << 62
 
@@ -44,14 +50,14 @@ pub type Decay {
   // What a change of time left over, in slivers of a unit of `progress`. Ticks add only whole
   // units, so it matters only to the next change.
   remainder: Int = 0,
-  freed: [Int; steps] = [0; steps],    // By age. Returning a page doesn't take it out of here.
+  freed: [Int; steps] = [0; steps],    // By age, in grains. Returning a page doesn't change it.
   reused: [Size; steps] = [0; steps],  // By age. `advance` takes these out of `freed`.
   dirty: [Size; steps] = [0; steps],   // By age. These haven't been reused or returned.
 }
   claim @time >= 0s and @step >= 0
   claim 0 <= @progress < step_length(@time) and 0 <= @remainder < slivers
   // A page that's still dirty is still counted, whatever else has been reused.
-  claim every age in 0..steps { @freed[age] >= @dirty[age] }
+  claim every age in 0..steps { @freed[age] >= @dirty[age] * grains }
 
 pub spec fn Decay.has_same_clock(self, before: Decay) -> Bool {
   @time == before.time
@@ -77,15 +83,16 @@ pub spec fn Decay.has_same_place(self, before: Decay) -> Bool {
     and (now - then).abs() < step_length(@time) * step_length(before.time)
 }
 
-// The pages of an age that are counted as freed, less those that were reused since the last tick.
-spec fn Decay.balance(self, age: Age) -> Int { @freed[age] - @reused[age] }
+// The grains of an age that are counted as freed, less those that were reused since the last tick.
+spec fn Decay.balance(self, age: Age) -> Int { @freed[age] - @reused[age] * grains }
 
 // One age has gained this many pages, and the others are as they were.
 pub spec fn Decay.has_gained(self, before: Decay, age: Int, pages: Int) -> Bool {
   opaque
   every other in 0..steps {
     spec gain = if other == age { pages } else { 0 }
-    @balance(other) == before.balance(other) + gain and @dirty[other] == before.dirty[other] + gain
+    @balance(other) == before.balance(other) + gain * grains
+      and @dirty[other] == before.dirty[other] + gain
   }
 }
 
@@ -146,7 +153,7 @@ pub fn Decay.note_freed(edit self, pages: Pages) {
   claim @has_gained(old self, 0, pages)
   claim @has_counted(old self, @step, pages)
 
-  @freed[0] += pages
+  @freed[0] += pages * grains
   @dirty[0] += pages
 }
 
@@ -158,10 +165,8 @@ pub fn Decay.note_reused(edit self, pages: Pages, freed_step: Int) {
   age = @step - freed_step
   if age >= steps { return }
 
-  // These need no rounding. Taking them off at once keeps the counts small if there's no tick.
-  newest = if age == 0 { min(pages, @freed[0]) } else { 0 }
-  @freed[0] -= newest
-  @reused[age] += pages - newest
+  // The newest need no rounding. Taking them off at once keeps the counts small if there's no tick.
+  if age == 0 { @freed[0] -= pages * grains } else { @reused[age] += pages }
   @dirty[age] -= pages
 }
 
@@ -190,7 +195,7 @@ pub spec fn counts_as_old(freed_step: Int, other_step: Int, now: Int) -> Bool {
 pub spec fn Decay.can_spare(self, pages: Int, freed_step: Int) -> Bool {
   opaque
   age = @step - freed_step
-  age >= steps or age > 20 and (@dirty[age] - pages) * whole >= @freed[age] * shares[age]
+  age >= steps or age > 20 and (@dirty[age] - pages) * one_page >= @freed[age] * shares[age]
 }
 
 // Returns how many of the pages that were freed at this step may go back ahead of the oldest ones.
@@ -209,7 +214,7 @@ pub fn Decay.overtaking_limit(self, freed_step: Int, oldest_step: Int) -> Size {
   // A later spike gives up only what's due on its own curve. If it gave more, older pages would
   // stay in their place.
   age = @step - freed_step
-  Size(max(i128(@dirty[age]) * whole - i128(@freed[age]) * shares[age], 0) / whole)
+  Size(max(-@unused(age), 0) / one_page)
 }
 
 // Moves the clock on, and returns how many dirty pages may now stay.
@@ -234,16 +239,17 @@ pub fn Decay.advance(edit self, elapsed: Duration) -> Int {
 
   // Rounding up keeps the last page until the curve's last step.
   var kept: i128 = 0
-  for age, pages in @freed {
-    invariant kept >= range_list(0, age).sum(at => (old self).dirty_from(@step - at) * shares[at])
+  for age, count in @freed {
+    invariant kept
+      >= grains * range_list(0, age).sum(at => (old self).dirty_from(@step - at) * shares[at])
 
-    kept += i128(pages) * shares[age]
+    kept += i128(count) * shares[age]
   }
 
-  Int((kept + whole - 1) / whole)
+  Int((kept + one_page - 1) / one_page)
 }
 
-// Each reused page lowers the allowance by up to one page. An age that has half decayed counts two
+// Each reused page lowers the allowance by one page. An age that has half decayed counts two
 // pages for each that it still keeps, so it loses two. If its count can't cover them, older pages
 // went back in their place, so the rest comes off older ages that keep more than they have dirty.
 fn Decay.settle(edit self) {
@@ -253,23 +259,25 @@ fn Decay.settle(edit self) {
   for age in 0..steps {
     if owed == 0 and @reused[age] == 0 { continue }
 
-    unpaid = @lower(age, i128(replace(edit @reused[age], 0)) * whole)
-    covered = min(owed, @unused(age))
+    unpaid = @lower(age, i128(replace(edit @reused[age], 0)) * one_page)
+    covered = min(owed, max(@unused(age), 0))
     @lower(age, covered)
     owed += unpaid - covered
   }
 }
 
-// How much more the curve keeps of an age than it has dirty pages.
+// How much more the curve keeps of an age than it has dirty pages. It's negative if some are due.
 fn Decay.unused(self, age: Int) -> i128 {
-  max(i128(@freed[age]) * shares[age] - i128(@dirty[age]) * whole, 0)
+  i128(@freed[age]) * shares[age] - i128(@dirty[age]) * one_page
 }
 
 // Lowers what the curve keeps of an age, but goes on counting the pages that are still dirty.
-// Returns how much of the amount that leaves unpaid. Only whole pages are taken off the count.
+// Returns how much of the amount that leaves unpaid.
 fn Decay.lower(edit self, age: Int, amount: i128) -> ignorable i128 {
-  paid = min(amount, i128(@freed[age] - @dirty[age]) * shares[age])
-  @freed[age] -= Int(paid / shares[age])
+  paid = min(amount, i128(@freed[age] - @dirty[age] * grains) * shares[age])
+
+  // Allowances are rounded up, so even a grain that was left here could shelter an older page.
+  @freed[age] -= Int((paid + shares[age] - 1) / shares[age])
   amount - paid
 }
 

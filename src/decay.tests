@@ -112,22 +112,19 @@ test "reusing old pages leaves younger ones their whole curve" {
   expect decay.advance(5s) == 200
 }
 
-test "reuse takes only whole pages off a count, and never more than it should" {
+test "each reused page lowers the allowance by one, however few are reused at a time" {
   var decay = after_spike(100_000, 10s)
   expect decay.advance(4s) == 68_256
   decay.note_returned(31_744, 0)
 
-  // Each counted page now stands for 0.68 of one. These 100 together cover 146 of them.
+  // Each counted page now stands for 0.68 of one.
   decay.note_reused(100, 0)
-  expect decay.advance(0s) == 68_157
-
-  // One for each tick covers just one of them.
-  for _ in 0..100 {
+  expect decay.advance(0s) == 68_156
+  for reused in 1..=100 {
     decay.note_reused(1, 0)
-    _ = decay.advance(0s)
+    expect decay.advance(0s) == 68_156 - reused
   }
 
-  expect decay.advance(0s) == 68_089
   expect decay.advance(6s) == 0
 }
 

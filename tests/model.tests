@@ -27,7 +27,7 @@ type Model {
   stretch_at: List<Int>,  // The same for its stretch of free pages of either kind.
   changes: Int = 0,
 
-  // The pages that the curve counts, by the step that they were freed at.
+  // The grains of pages that the curve counts, by the step that they were freed at.
   counted: Map<Int, Int> = Map(),
   freed_step: List<Int>,   // By page. It's the step when it was freed.
   reused: List<Int> = [],  // That step, for each page that's been reused since the last tick.
@@ -260,13 +260,16 @@ fn Model.make_dirty(edit self, first: Int, pages: Int) {
   @note_change(first)
   @freed_at[first..first + pages].fill(@changes)
   @frees.push(Event { step: @step(), pages })
-  @counted.get_or_insert(@step(), 0) += pages
+  @counted.get_or_insert(@step(), 0) += pages * grains
   @freed_step[first..first + pages].fill(@step())
 }
 
-const whole_page = curve_steps.pow(5)
+const grains = 1 << 30
+const whole_page = i128(curve_steps.pow(5)) * grains
 
-// How much of a page the curve keeps now, if it was freed at this step. Since smootherstep is
+fn ceil_div(a: i128, b: i128) -> Int { Int((a + b - 1) / b) }
+
+// How much of a grain the curve keeps now, if it was freed at this step. Since smootherstep is
 // symmetric, that's its value for the time that's left.
 fn Model.share(self, freed_step: Int) -> Int {
   left = max(freed_step + curve_steps - @step(), 0)
@@ -274,7 +277,7 @@ fn Model.share(self, freed_step: Int) -> Int {
 }
 
 // What the curve keeps of the pages that were freed at this step, and how many of them are dirty.
-fn Model.kept(self, step: Int) -> Int { @counted[step] * @share(step) }
+fn Model.kept(self, step: Int) -> i128 { i128(@counted[step]) * @share(step) }
 
 fn Model.dirty_from(self, step: Int) -> Int {
   @dirty_pages().count(page => @freed_step[page] == step)
@@ -282,16 +285,16 @@ fn Model.dirty_from(self, step: Int) -> Int {
 
 // Takes up to this much off what's kept of a step's pages, which leaves its dirty ones counted.
 // Returns how much it took.
-fn Model.take_off(edit self, step: Int, most: Int) -> Int {
-  taken = min(most, @kept(step) - @dirty_from(step) * @share(step))
-  if taken > 0 { @counted[step] -= taken / @share(step) }
+fn Model.take_off(edit self, step: Int, most: i128) -> i128 {
+  taken = min(most, @kept(step) - i128(@dirty_from(step) * grains) * @share(step))
+  if taken > 0 { @counted[step] -= ceil_div(taken, @share(step)) }
   taken
 }
 
 // Each reused page costs the allowance a page. Its own age pays first, and then older ones that
 // keep more than they have dirty, from the youngest on.
 fn Model.count_reuse(edit self) {
-  var owed = 0
+  var owed: i128 = 0
   for step in reverse @counted.keys() {
     cost = @reused.count(freed_step => freed_step == step) * whole_page
     unpaid = cost - @take_off(step, cost)
@@ -308,7 +311,7 @@ fn Model.dirty_pages(self) -> List<Int> {
 
 // Whether the pages that were freed at this step are over their own curve by a whole page.
 fn Model.has_spare_page(self, step: Int) -> Bool {
-  @dirty_from(step) > @kept(step).ceil_div(whole_page)
+  @dirty_from(step) > ceil_div(@kept(step), whole_page)
 }
 
 fn Model.may_overtake(self, page: Int, oldest: Int) -> Bool {
@@ -358,7 +361,7 @@ fn Model.tick(edit self, edit heap: Allocator, elapsed_ms: Int) {
   @count_reuse()
   @advance(elapsed_ms)
   report = heap.tick(elapsed_ms * 1ms)
-  allowed = @counted.keys().sum(step => @kept(step)).ceil_div(whole_page)
+  allowed = ceil_div(@counted.keys().sum(step => @kept(step)), whole_page)
   expect report.allowed_dirty_pages == allowed
 
   // However reuse is counted, the allowance is the curve rounded up, less at most a page for each
