@@ -178,3 +178,27 @@ test "no page is idle for 11 s, unless the tick says that some are overdue" (see
     }
   }
 }
+
+// Leaves a spike of 10,000 pages dirty, while the one that was freed behind it goes in its place.
+// Returns a live run of 1,000.
+fn after_two_spikes(edit heap: Allocator, ticks: Int) -> Run {
+  runs = [1000, 1, 10_000, 10_000, 1, 1000].map(pages => heap.allocate(pages))
+  for at in [0, 2] { heap.free(runs[at]) }
+  tick_times(edit heap, 10)
+  heap.free(runs[3])
+  tick_times(edit heap, ticks)
+  runs[5]
+}
+
+test "reusing every dirty page leaves no allowance to hold the next spike back" {
+  (ticks, dirty) = each((50, 8492), (80, 674))
+  var heap = heap_of(22_002)
+  next = after_two_spikes(edit heap, ticks)
+  expect heap.stats().dirty_pages == dirty
+
+  allocate_without_faults(edit heap, dirty)
+  expect heap.tick(0s).allowed_dirty_pages == 0
+  heap.free(next)
+  tick_times(edit heap, 30)
+  expect count_dirty(heap, next) == 837
+}
