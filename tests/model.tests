@@ -370,6 +370,9 @@ fn Model.tick(edit self, edit heap: Allocator, elapsed_ms: Int) {
   expect F64(report.allowed_dirty_pages) < @curve() + 1.0
   expect F64(report.allowed_dirty_pages + reused) >= @curve() - 1e-9
 
+  // None of it is left over from pages that are no longer dirty.
+  expect report.allowed_dirty_pages <= @count(:dirty)
+
   excess = max(@count(:dirty) - allowed, 0)
   returned = min(excess, @limit)
   for _ in 0..returned { @return_page() }

@@ -48,6 +48,7 @@ type Service {
   heap: Allocator,
   rng: random.Rng,
   live: List<Run>,
+  reuse_chance: F64,
   spikes: List<Spike> = [],
   freed_at: Map<Int, Duration> = Map(),  // When each page was last freed.
   now: Duration = 0s,
@@ -63,7 +64,8 @@ fn Service.new(seed: u32) -> Service {
     if rng.chance(0.5) { _ = heap.allocate(1) }
   }
 
-  Service { heap, rng, live }
+  reuse_chance = [0.05, 0.3][rng.below(2)]
+  Service { heap, rng, live, reuse_chance }
 }
 
 fn Service.free_one(edit self) {
@@ -90,7 +92,7 @@ fn Service.reuse(edit self) {
 // Ticks are whole steps of the curve, which are 50 ms.
 fn Service.act_and_tick(edit self) -> TickReport {
   while @rng.chance(0.2) { @free_one() }
-  while @rng.chance(0.3) { @reuse() }
+  while @rng.chance(@reuse_chance) { @reuse() }
   longest = if @rng.chance(0.02) { 300 } else { [0, 4, 30][@rng.below(3)] }
   elapsed = 50ms * @rng.below(longest + 1)
   @now += elapsed
@@ -201,4 +203,18 @@ test "reusing every dirty page leaves no allowance to hold the next spike back" 
   heap.free(next)
   tick_times(edit heap, 30)
   expect count_dirty(heap, next) == 837
+}
+
+test "if nothing is overdue, each page that's reused lowers the allowance by one" (seed: u32) {
+  var service = Service.new(seed)
+  for _ in 0..120 {
+    report = service.act_and_tick()
+    dirty = service.heap.stats().dirty_pages
+    expect report.allowed_dirty_pages == dirty - report.overdue_pages
+    if report.overdue_pages > 0 or not service.rng.chance(service.reuse_chance) { continue }
+
+    service.reuse()
+    reused = dirty - service.heap.stats().dirty_pages
+    expect service.heap.tick(0s).allowed_dirty_pages == report.allowed_dirty_pages - reused
+  }
 }
