@@ -29,7 +29,7 @@ None.
 - Pages that are freed in the same step are equally old. So a buffer that's freed just behind a spike, in the same step, counts as part of it until it's next used.
 - The allowance is rounded up, so the last page of a spike stays until the curve's last step.
 - A tick's limit wins over the curve. The tick reports how many pages are overdue, and later ticks return them.
-- The curve counts pages by age. A reused page comes off the count for its own age, which never falls below the pages of that age that are still dirty. The rest comes off older ages that keep more than they have dirty.
+- The curve counts pages by age. A reused page comes off the count for its own age, which never falls below the pages of that age that are still dirty. The rest comes off the ages that keep more than they have dirty, youngest first.
 - In the oldest page's run, a tick looks at the pages of the 32 hindmost frees, and takes the back of the hindmost that needn't wait. If they all have to, it takes the back of the oldest. It then chooses again.
 - Of runs that fit equally well, the one that was last freed, split or merged is chosen. If a tick cut a run into two of them, it's the front one.
 - Zeroed requests take dirty runs first too, even if those need clearing and a returned run wouldn't.

@@ -52,6 +52,7 @@ pub type Decay {
   remainder: Int = 0,
   freed: [Int; steps] = [0; steps],    // By age, in grains. Returning a page doesn't change it.
   reused: [Size; steps] = [0; steps],  // By age. `advance` takes these out of `freed`.
+  reused_past_end: Size = 0,           // These were too old to have a count.
   dirty: [Size; steps] = [0; steps],   // By age. These haven't been reused or returned.
 }
   claim @time >= 0s and @step >= 0
@@ -163,7 +164,10 @@ pub fn Decay.note_reused(edit self, pages: Pages, freed_step: Int) {
   claim @has_counted(old self, freed_step, -pages)
 
   age = @step - freed_step
-  if age >= steps { return }
+  if age >= steps {
+    @reused_past_end += pages
+    return
+  }
 
   // The newest need no rounding. Taking them off at once keeps the counts small if there's no tick.
   if age == 0 { @freed[0] -= pages * grains } else { @reused[age] += pages }
@@ -249,20 +253,25 @@ pub fn Decay.advance(edit self, elapsed: Duration) -> Int {
   Int((kept + one_page - 1) / one_page)
 }
 
-// Each reused page lowers the allowance by one page. An age that has half decayed counts two
-// pages for each that it still keeps, so it loses two. If its count can't cover them, older pages
-// went back in their place, so the rest comes off older ages that keep more than they have dirty.
+// Each reused page lowers the allowance by one page. An age that has half decayed counts two pages
+// for each that it still keeps, so it loses two. If its count can't cover them, other pages went
+// back in their place, so the rest comes off the ages that keep more than they have dirty.
 fn Decay.settle(edit self) {
   claim @has_same_clock(old self) and @dirty == old @dirty
 
-  var owed: i128 = 0
+  var owed = replace(edit @reused_past_end, 0) * one_page
   for age in 0..steps {
-    if owed == 0 and @reused[age] == 0 { continue }
+    if @reused[age] > 0 {
+      owed += @lower(age, replace(edit @reused[age], 0) * one_page)
+    }
+  }
 
-    unpaid = @lower(age, i128(replace(edit @reused[age], 0)) * one_page)
+  for age in 0..steps {
+    if owed == 0 { break }
+
     covered = min(owed, max(@unused(age), 0))
     @lower(age, covered)
-    owed += unpaid - covered
+    owed -= covered
   }
 }
 

@@ -291,15 +291,17 @@ fn Model.take_off(edit self, step: Int, most: i128) -> i128 {
   taken
 }
 
-// Each reused page costs the allowance a page. Its own age pays first, and then older ones that
-// keep more than they have dirty, from the youngest on.
+// Each reused page costs the allowance a page. Its own age pays first, and then those that keep
+// more than they have dirty, from the youngest on.
 fn Model.count_reuse(edit self) {
-  var owed: i128 = 0
+  var owed = @reused.size * whole_page
+  for step in @counted.keys() {
+    owed -= @take_off(step, @reused.count(freed_step => freed_step == step) * whole_page)
+  }
+
   for step in reverse @counted.keys() {
-    cost = @reused.count(freed_step => freed_step == step) * whole_page
-    unpaid = cost - @take_off(step, cost)
     unused = max(@kept(step) - @dirty_from(step) * whole_page, 0)
-    owed += unpaid - @take_off(step, min(owed, unused))
+    owed -= @take_off(step, min(owed, unused))
   }
 
   @reused.clear()

@@ -205,6 +205,20 @@ test "reusing every dirty page leaves no allowance to hold the next spike back" 
   expect count_dirty(heap, next) == 837
 }
 
+test "nor does reusing pages that are past the end of the curve" {
+  var heap = heap_of(1000)
+  runs = [5, 995].map(pages => heap.allocate(pages))
+  heap.free(runs[0])
+  heap.tick(50ms)
+  heap.free(runs[1])
+  heap.tick(9950ms)
+
+  // The first run has waited for the second, whose curve still keeps a page.
+  expect count_dirty(heap, runs[0]) == 1 and heap.stats().dirty_pages == 1
+  allocate_without_faults(edit heap, 1)
+  expect heap.tick(0s).allowed_dirty_pages == 0
+}
+
 test "if nothing is overdue, each page that's reused lowers the allowance by one" (seed: u32) {
   var service = Service.new(seed)
   for _ in 0..120 {
