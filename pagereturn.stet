@@ -122,6 +122,7 @@ pub unique type Allocator {
   claim @has_wiped_returned_pages()
   claim @dirty.was_freed_by(@decay.step)
   claim @dirty.is_counted_by(@decay)
+  claim @dirty.is_sheltered_only_by_own_spike(@decay)
   claim 0 <= @reported_faults <= @page_faults
   claim every owner in @owners { owner.pages == 0 or owner.serial <= @allocations }
   // Only freeing a run, resizing it or writing to it can change it. proved.stet covers those calls.
@@ -502,6 +503,11 @@ pub fn Allocator.tick(edit self, elapsed: Duration) -> ignorable TickReport fail
   excess = max(@dirty.pages() - allowed, 0)
   quota = min(excess, @max_pages_per_tick)
   @return_oldest(quota)
+  prove every page: Int {
+    if @is_dirty(page) and @age(page) >= 220 { allowed < @dirty.pages() }
+  } by {
+    dirty_runs.late_pages_are_over_the_allowance(@dirty, @decay, allowed, page)
+  }
 
   TickReport {
     resident_bytes: @stats().resident_bytes,
@@ -516,7 +522,7 @@ fn Allocator.return_oldest(edit self, pages: Size) {
   proved require pages <= @dirty.pages()
   claim @dirty.pages() == old @dirty.pages() - pages
   claim return_order.is_followed(old @dirty, @dirty, @decay)
-  claim @region.page_size == old @region.page_size and @decay.has_same_clock(old @decay)
+  claim @region.page_size == old @region.page_size and @decay.has_same_allowance(old @decay)
   claim every page: Int {
     @is_written(page) == ((old self).is_written(page) and not @is_returned(page))
   }

@@ -88,7 +88,7 @@ pub fn Batches.new(capacity: Pages) -> Batches {
 // Tells the decay how old a span's pages are, as they're handed out again.
 pub fn Batches.note_reused(self, span: Span, edit decay: Decay) {
   proved require any last in span.end() - 1..@capacity() { @is_last(last) }
-  claim decay.has_same_clock(old decay)
+  claim decay.has_same_clock(old decay) and decay.has_no_new_unused(old decay)
   claim every step: Int {
     if decay.tracks(step) {
       decay.dirty_from(step)
@@ -105,6 +105,7 @@ pub fn Batches.note_reused(self, span: Span, edit decay: Decay) {
       }
     }
 
+    invariant decay.has_no_new_unused(old decay)
     decreases span.end() - first
 
     last = @lasts.first_from(first) else panic("each page is in a batch")

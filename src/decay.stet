@@ -6,6 +6,8 @@
 //
 // Pages that are reused come off the count for their own age. So a working set that's freed and
 // reused over and over stays young, and each of its pages is counted just once.
+part proofs/decay
+
 import ./span { Pages, max_pages }
 
 const steps = 200
@@ -113,6 +115,31 @@ pub spec fn Decay.is_covered_by(self, allowed: Int, now: Int) -> Bool {
   allowed * whole >= range_list(0, steps).sum(age => @dirty_from(now - age) * shares[age])
 }
 
+// Whether the curve keeps more of a step's pages than are dirty, once reuse has been taken off.
+// Only that can let other pages stay beyond their own curve.
+pub spec fn Decay.has_unused(self, freed_step: Int) -> Bool {
+  opaque
+  age = @step - freed_step
+  0 <= age < steps and @freed[age] * shares[age] > (@dirty[age] + @reused[age]) * one_page
+}
+
+pub spec fn Decay.has_no_new_unused(self, before: Decay) -> Bool {
+  every step: Int {
+    if @has_unused(step) { before.has_unused(step) }
+  }
+}
+
+// No reuse is waiting to be taken off, and this is what the curve keeps, rounded up.
+pub spec fn Decay.allows(self, pages: Int) -> Bool {
+  opaque
+  spec kept = range_list(0, steps).sum(age => @freed[age] * shares[age])
+  (every reused in @reused { reused == 0 }) and (pages - 1) * one_page < kept <= pages * one_page
+}
+
+pub spec fn Decay.has_same_allowance(self, before: Decay) -> Bool {
+  identical(self, Decay { ..before, dirty: @dirty })
+}
+
 // One step's dirty pages have changed by this many, and the others are as they were.
 pub spec fn Decay.has_counted(self, before: Decay, freed_step: Int, change: Int) -> Bool {
   @has_same_clock(before) and every step: Int {
@@ -124,7 +151,7 @@ pub spec fn Decay.has_counted(self, before: Decay, freed_step: Int, change: Int)
 
 pub fn Decay.new(time: Duration) -> Decay {
   require time >= 0s
-  claim every step: Int { result.dirty_from(step) == 0 }
+  claim every step: Int { result.dirty_from(step) == 0 and not result.has_unused(step) }
 
   Decay { time }
 }
@@ -136,7 +163,7 @@ fn step_length(time: Duration) -> Int { max(time.micros(), 1) }
 // were lost, a caller who often set the time could stop the clock.
 pub fn Decay.set_time(edit self, time: Duration) {
   require time >= 0s
-  claim @time == time and @has_same_place(old self)
+  claim @time == time and @has_same_place(old self) and @has_no_new_unused(old self)
   claim every step: Int { @dirty_from(step) == (old self).dirty_from(step) }
 
   if time == @time { return }
@@ -152,7 +179,7 @@ pub fn Decay.set_time(edit self, time: Duration) {
 
 pub fn Decay.note_freed(edit self, pages: Pages) {
   claim @has_gained(old self, 0, pages)
-  claim @has_counted(old self, @step, pages)
+  claim @has_counted(old self, @step, pages) and @has_no_new_unused(old self)
 
   @freed[0] += pages * grains
   @dirty[0] += pages
@@ -161,7 +188,7 @@ pub fn Decay.note_freed(edit self, pages: Pages) {
 // Notes that dirty pages were handed out again, and at which step they had been freed.
 pub fn Decay.note_reused(edit self, pages: Pages, freed_step: Int) {
   claim @has_gained(old self, @step - freed_step, -pages)
-  claim @has_counted(old self, freed_step, -pages)
+  claim @has_counted(old self, freed_step, -pages) and @has_no_new_unused(old self)
 
   age = @step - freed_step
   if age >= steps {
@@ -178,7 +205,13 @@ pub fn Decay.note_returned(edit self, pages: Pages, freed_step: Int) {
   proved require 0 <= freed_step <= @step
   proved require not @tracks(freed_step) or pages <= @dirty_from(freed_step)
   claim never panics
-  claim @has_counted(old self, freed_step, -pages)
+  claim @has_counted(old self, freed_step, -pages) and @has_same_allowance(old self)
+  claim every step: Int {
+    if @has_unused(step) {
+      (old self).has_unused(step) or step == freed_step and not @can_spare(0, step)
+    }
+  }
+
   claim every step: Int {
     @can_spare(0, step) == (old self).can_spare(if step == freed_step { pages } else { 0 }, step)
   }
@@ -225,7 +258,8 @@ pub fn Decay.overtaking_limit(self, freed_step: Int, oldest_step: Int) -> Size {
 pub fn Decay.advance(edit self, elapsed: Duration) -> Int {
   require elapsed >= 0s
   claim result >= 0 and @step >= old @step
-  claim (old self).is_covered_by(result, @step)
+  claim @allows(result) and (old self).is_covered_by(result, @step)
+  claim @has_no_new_unused(old self)
   claim if elapsed >= @time { result == 0 } else { @has_advanced(old self, elapsed) }
   claim every step: Int {
     if @tracks(step) {
@@ -234,6 +268,7 @@ pub fn Decay.advance(edit self, elapsed: Duration) -> Int {
   }
 
   @settle()
+  spec settled = self
   passed = @count_steps(elapsed)
   @step += passed
   @freed.copy_items(0, passed, steps - passed)
@@ -241,11 +276,23 @@ pub fn Decay.advance(edit self, elapsed: Duration) -> Int {
   @dirty.copy_items(0, passed, steps - passed)
   @dirty[..passed].fill(0)
 
+  // Each count has moved to a share that's no larger.
+  prove every step: Int {
+    if @has_unused(step) { settled.has_unused(step) }
+  } by {
+    spec age = @step - step
+    prove passed <= age < steps
+    shares_never_rise(age - passed, age)
+    prove @freed[age] * shares[age] <= settled.freed[age - passed] * shares[age - passed]
+  }
+
   // Rounding up keeps the last page until the curve's last step.
   var kept: i128 = 0
   for age, count in @freed {
     invariant kept
       >= grains * range_list(0, age).sum(at => (old self).dirty_from(@step - at) * shares[at])
+
+    invariant kept == range_list(0, age).sum(at => @freed[at] * shares[at])
 
     kept += i128(count) * shares[age]
   }
@@ -257,7 +304,8 @@ pub fn Decay.advance(edit self, elapsed: Duration) -> Int {
 // for each that it still keeps, so it loses two. If its count can't cover them, other pages went
 // back in their place, so the rest comes off the ages that keep more than they have dirty.
 fn Decay.settle(edit self) {
-  claim @has_same_clock(old self) and @dirty == old @dirty
+  claim @has_same_clock(old self) and @dirty == old @dirty and @has_no_new_unused(old self)
+  claim every reused in @reused { reused == 0 }
 
   var owed = replace(edit @reused_past_end, 0) * one_page
   for age in 0..steps {

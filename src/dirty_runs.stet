@@ -6,7 +6,7 @@
 part proofs/dirty_runs
 
 import ./batches { Batches }
-import ./decay { Decay, counts_as_old }
+import ./decay { Decay, allows_only_tracked_pages, counts_as_old }
 import ./return_order
 import ./run_set { RunSet }
 import ./span { Pages, Span }
@@ -117,6 +117,17 @@ pub spec fn DirtyRuns.is_counted_by(self, decay: Decay) -> Bool {
   }
 }
 
+// Only pages that were freed at most a tenth of the decay time later have gone back in place of a
+// dirty one. So it can't live on the allowance of any that are younger still.
+pub spec fn DirtyRuns.is_sheltered_only_by_own_spike(self, decay: Decay) -> Bool {
+  opaque
+  every page: Int {
+    every step: Int {
+      if @holds(page) and decay.has_unused(step) { step <= @freed_step(page) + 20 }
+    }
+  }
+}
+
 pub fn DirtyRuns.new(capacity: Pages) -> DirtyRuns {
   claim result.runs.capacity() == capacity and result.pages() == 0
   claim every page: Int { not result.holds(page) }
@@ -132,7 +143,7 @@ pub fn DirtyRuns.add(edit self, span: Span, edit decay: Decay) {
   proved require every page in span.first..span.end() { not @holds(page) }
   proved require @was_freed_by(decay.step) and @is_counted_by(decay)
   claim @is_counted_by(decay)
-  claim decay.has_same_clock(old decay)
+  claim decay.has_same_clock(old decay) and decay.has_no_new_unused(old decay)
   claim @runs.capacity() == old @runs.capacity() and @pages() == old @pages() + span.pages
   claim @has_added_newest(old self, span, decay.step)
   claim decay.has_gained(old decay, 0, span.pages)
@@ -175,6 +186,7 @@ pub fn DirtyRuns.take_within(edit self, span: Span, edit decay: Decay) -> Size {
   proved require not @holds(span.first - 1) or not @holds(span.end())
   proved require @is_counted_by(decay)
   claim decay.has_same_clock(old decay) and @is_counted_by(decay)
+  claim decay.has_no_new_unused(old decay)
   claim @is_without(old self, span) and result == old @pages() - @pages()
 
   var taken = 0
@@ -185,7 +197,7 @@ pub fn DirtyRuns.take_within(edit self, span: Span, edit decay: Decay) -> Size {
     }
 
     invariant every page: Int { span.has(page) or @holds(page) == (old self).holds(page) }
-    invariant @is_counted_by(decay)
+    invariant @is_counted_by(decay) and decay.has_no_new_unused(old decay)
 
     first = max(run.first, span.first)
     part = Span { first, pages: min(run.end(), span.end()) - first }
@@ -201,6 +213,8 @@ pub fn DirtyRuns.take_within(edit self, span: Span, edit decay: Decay) -> Size {
 pub fn DirtyRuns.take_idle(edit self, limit: Size, edit decay: Decay) -> Span {
   require limit >= 1
   proved require @pages() >= 1 and @was_freed_by(decay.step) and @is_counted_by(decay)
+  proved require @is_sheltered_only_by_own_spike(decay)
+  claim @is_sheltered_only_by_own_spike(decay) and decay.has_same_allowance(old decay)
   claim 1 <= result.pages <= limit and @pages() == old @pages() - result.pages
   claim (old @runs).holds_all(result) and @is_without(old self, result)
   claim decay.has_same_clock(old decay) and @is_counted_by(decay)
@@ -282,6 +296,7 @@ pub fn DirtyRuns.take_end(edit self, taken: Span, run: Span, edit decay: Decay) 
   proved require taken.first == run.first or taken.end() == run.end()
   proved require @is_counted_by(decay)
   claim decay.has_same_clock(old decay) and @is_counted_by(decay)
+  claim decay.has_no_new_unused(old decay)
   claim @is_without(old self, taken) and @pages() == old @pages() - taken.pages
 
   prove @batches.is_last(run.end() - 1)

@@ -118,3 +118,46 @@ pub proof fn counts_follow_the_clock(dirty: DirtyRuns, before: Decay, decay: Dec
   // No page has been freed at any of the steps that the clock has just reached.
   prove every step: Int { step <= before.step or dirty.count_freed(step) == 0 }
 }
+
+// A page that's a tenth past the end of the curve leaves no age with allowance to spare. So the
+// allowance is at most the pages that are still on the curve, and that page is one more.
+pub proof fn late_pages_are_over_the_allowance(
+  dirty: DirtyRuns,
+  decay: Decay,
+  allowed: Int,
+  late: Int,
+) {
+  require dirty.is_counted_by(decay), dirty.is_sheltered_only_by_own_spike(decay)
+  require decay.allows(allowed), dirty.holds(late), decay.step - dirty.freed_step(late) >= 220
+  claim allowed < dirty.pages()
+
+  allows_only_tracked_pages(decay, allowed)
+  counts_add_up(dirty, decay, 200)
+  run_set.pages_counts_members(dirty.runs)
+  prove every n in 0..dirty.runs.capacity() + 1 {
+    dirty.count_younger(200, decay.step, n) + (if late < n { 1 } else { 0 })
+      <= range_list(0, n).count(page => dirty.runs.holds(page))
+  }
+}
+
+// How many of the dirty pages in front of `end` are under this age.
+spec fn DirtyRuns.count_younger(self, age: Int, now: Int, end: Int) -> Int {
+  range_list(0, end).count(page => @holds(page) and 0 <= now - @freed_step(page) < age)
+}
+
+proof fn counts_add_up(dirty: DirtyRuns, decay: Decay, ages: Int) {
+  require dirty.is_counted_by(decay), 0 <= ages <= 200
+  decreases ages
+  claim range_list(0, ages).sum(age => decay.dirty_from(decay.step - age))
+    == dirty.count_younger(ages, decay.step, dirty.runs.capacity())
+
+  if ages > 0 {
+    counts_add_up(dirty, decay, ages - 1)
+    spec step = decay.step - (ages - 1)
+    prove every n in 0..dirty.runs.capacity() + 1 {
+      dirty.count_younger(ages, decay.step, n)
+        == dirty.count_younger(ages - 1, decay.step, n)
+          + range_list(0, n).count(page => dirty.holds(page) and dirty.freed_step(page) == step)
+    }
+  }
+}
