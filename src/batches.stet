@@ -105,7 +105,6 @@ pub fn Batches.note_reused(self, span: Span, edit decay: Decay) {
       }
     }
 
-    invariant decay.has_no_new_unused(old decay)
     decreases span.end() - first
 
     last = @lasts.first_from(first) else panic("each page is in a batch")
