@@ -45,6 +45,21 @@ fn free_backward(request: Int) {
   check(heap.stats().page_faults == pages, "no page faults twice")
 }
 
+// Makes one dirty run from a million frees, just behind a growing run, and hands it out again in
+// pieces of another size.
+fn allocate_from_the_back() {
+  pages = 3 << 20
+  var heap = Allocator.new(Options { pages: 2 + pages, page_size: 1 })
+  _ = heap.resize(heap.allocate(1), 2)
+  runs = List.filled_by(pages / 3, _ => heap.allocate(3))
+  for run in runs { heap.free(run) }
+  for at in reverse 0..pages by 2 {
+    check(heap.allocate(2).first_page == 2 + at, "the back is handed out")
+  }
+
+  check(heap.stats().page_faults == 2 + pages, "no page faults twice")
+}
+
 // Makes one dirty run of a million idle pages, with a million behind them that are too young to go.
 fn pass_over_young_pages() {
   half = 1 << 20
@@ -179,6 +194,7 @@ fn keep_changing_pace() {
 fn main() {
   fragment_everything()
   for request in [1, 1 << 21] { free_backward(request) }
+  allocate_from_the_back()
   pass_over_young_pages()
   reach_past_four_gibibytes()
   resize_by_single_pages()

@@ -232,3 +232,18 @@ test "if nothing is overdue, each page that's reused lowers the allowance by one
     expect service.heap.tick(0s).allowed_dirty_pages == report.allowed_dirty_pages - reused
   }
 }
+
+test "the curve sets the total, so a large buffer that lies idle between uses hurries a spike" {
+  var heap = heap_of(101_001)
+  runs = [1000, 1, 100_000].map(pages => heap.allocate(pages))
+  for at in [0, 2] { heap.free(runs[at]) }
+  faults = heap.stats().page_faults
+
+  // The buffer faults only once the spike has gone, whose own curve would keep half of it for 5 s.
+  for round in 1..=10 {
+    tick_times(edit heap, 5)
+    heap.free(heap.allocate(100_000))
+    expect (count_dirty(heap, runs[0]) == 0) == (round >= 8)
+    expect (heap.stats().page_faults > faults) == (round >= 8)
+  }
+}
