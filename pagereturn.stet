@@ -459,8 +459,10 @@ pub fn Allocator.tick(edit self, elapsed: Duration) -> ignorable TickReport fail
     (old @decay).is_covered_by(result.allowed_dirty_pages, @decay.step)
   }
 
-  // After a whole decay time, it allows nothing to stay.
-  claim if succeeds and elapsed >= (old self).decay_time() { result.allowed_dirty_pages == 0 }
+  // After a whole decay time, every page has aged by the whole curve, and none may stay.
+  claim if succeeds and elapsed >= (old self).decay_time() {
+    @decay.step == old @decay.step + 200 and result.allowed_dirty_pages == 0
+  }
 
   // Unless some pages are overdue, none is left a tenth beyond the end of the curve's 200 steps.
   claim if succeeds and result.overdue_pages == 0 {

@@ -260,7 +260,12 @@ pub fn Decay.advance(edit self, elapsed: Duration) -> Int {
   claim result >= 0 and @step >= old @step
   claim @allows(result) and (old self).is_covered_by(result, @step)
   claim @has_no_new_unused(old self)
-  claim if elapsed >= @time { result == 0 } else { @has_advanced(old self, elapsed) }
+  claim if elapsed >= @time {
+    result == 0 and @step == old @step + steps
+  } else {
+    @has_advanced(old self, elapsed)
+  }
+
   claim every step: Int {
     if @tracks(step) {
       @dirty_from(step) == if step <= old @step { (old self).dirty_from(step) } else { 0 }
