@@ -52,13 +52,16 @@ A page is **live** (allocated), **dirty** (free, but still resident) or **return
 | `max_pages_per_tick` | 1024 | If pages are overdue, `tick(0s)` returns more without moving the clock. |
 | `id` | 0 | Any integer. It tells this allocator's runs from another's. |
 
-When a fraction x of the decay time has passed since some pages were freed, 1 - (6x⁵ - 15x⁴ + 10x³) of them may stay: 99% at a tenth, half at a half, and 1% at nine tenths. The curve moves in 200 steps. Pages that are reused and freed again start over.
+When a fraction x of the decay time has passed since some pages were freed, 1 - (6x⁵ - 15x⁴ + 10x³) of them may stay: 99% at a tenth, half at a half, and 1% at nine tenths. The curve moves in 200 steps. It sets the total of dirty pages, and that falls no sooner than it says.
+
+Each page that's reused lowers the total by one, and starts over when it's freed again. While pages are overdue it may lower it by less, since each page that's still dirty keeps its own share. Whatever is reused, a tick that leaves nothing overdue leaves no page that has been idle for more than the decay time and a tenth, which is 11 s by default.
 
 A page's age counts from when it was freed, whatever happens beside it. A tick takes pages from the dirty run that holds the oldest one. It starts at the back of that run, so that what's left of a spike stays in one piece, and passes over pages that have to wait. A younger page may go before an older one only if:
 - they were freed in the same step of the curve, or
 - it has been idle for more than a tenth of the decay time, and either was freed at most a tenth later, or is due anyway, since more pages of its age are dirty than the curve keeps.
 
-Two rules can cost you faults:
+Three rules can cost you faults:
+- **What's due is taken from the oldest pages,** whichever pages it's due from. So a large buffer that lies idle between uses can hurry a small spike, and then fault itself. Beside 100,000 pages that are reused every 0.5 s, a spike of 1,000 is gone in 4 s.
 - **If no dirty run fits, the shortest free stretch wins,** however few of its pages are dirty. A request for 1,000 pages can fault on all of a returned hole, though a longer stretch has 975 dirty ones.
 - **Pages freed since the last tick age by all of the next one.** After a quiet hour, `tick(1h)` also returns what you freed just before the call. So tick often, or tick before you free.
 
@@ -147,6 +150,8 @@ These are proved for every region and every sequence of calls, resizes and chang
 - **A request is refused only** if it's for less than a page, or no stretch of free pages is long enough. For a resize, the run has to be live, and its own pages count as free. Otherwise it gets as many pages as it asked for.
 - **A refused call changes nothing,** and nor does a resize to the same size. A run that was freed, or whose size was changed, is refused for good.
 - **A tick returns only dirty pages,** and as many as are over its allowance, up to its limit. The allowance is how many dirty pages may stay, which it reports as `allowed_dirty_pages`.
+- **Each dirty page has its share of the allowance.** A tick allows at least what the curve keeps of the pages that were dirty before it, each by its own age. So reusing one spike can't take away the allowance of another whose pages are all still dirty.
+- **No page is left a tenth past the end of the curve** by a tick that reports nothing overdue, whatever has been reused. Here a tick that's longer than the decay time counts as just the decay time.
 - **The oldest spike goes first.** A tick takes from the dirty run that holds the oldest page, and a younger page goes before an older one only in the two cases under "How it works". So a buffer that's reused within a tenth of the decay time never goes in place of pages that were freed in an earlier step. It can still lose pages once those have gone.
 - **A tick takes only the back of a dirty run, unless younger pages are in the way.** Those are from a later step, and either were freed over a tenth of the decay time later, or have been idle for at most a tenth. Pages that were freed by one call go from the back, so the rest of them stay in one piece.
 - **Nothing makes an idle page younger.** While a page stays dirty, no call changes when it counts as freed. The pages that a resize gives up count as freed together, by that call.
@@ -155,10 +160,10 @@ These are proved for every region and every sequence of calls, resizes and chang
 - **The numbers are exact** in `stats()` and in a tick's report, apart from the allowance.
 - Both kinds of allocation and of resize, `free`, `set_decay_time` and `tick` always end, and allocate no memory of their own.
 
-The proofs stop at these, which are only tested. tests/model.tests predicts every answer from a plain model with a state for each page, tests/idle.tests, queue.tests and spike.tests check what a service would notice, and test/large.stet drives two million pages.
-- **The allowance** after a tick that's shorter than the decay time: that it follows the curve, and how reuse lowers it. (It's proved that `free` gives the curve all of a run's pages, and a resize to a smaller size all that it gives up.) So it's only tested that memory goes back within a step of the curve, that all of it does over many short ticks, and that busy buffers are kept.
+The proofs stop at these, which are only tested. tests/model.tests predicts every answer from a plain model with a state for each page, tests/idle.tests, queue.tests, reuse.tests and spike.tests check what a service would notice, and test/large.stet drives two million pages.
+- **The allowance** after a tick that's shorter than the decay time: that it's no more than the curve keeps, that it's no less once some of a spike has gone back, and that reuse lowers it by a page for each page. (It's proved that `free` gives the curve all of a run's pages, and a resize to a smaller size all that it gives up.) So it's only tested that memory goes back within a step of the curve, that busy buffers are kept, and that the bound of 11 s holds when ticks that are longer than the decay time count in full.
 - **That ticks at several paces add up** to end the curve on the right microsecond, and that a tick at 0s starts a fresh step. tests/decay_time.tests and the model check these.
-- **How many pages of an age the curve keeps,** which says whether a younger page is due anyway. The proof takes that as it is, though it's proved that the count of dirty pages of each age is exact. So it's only tested that idle pages fall at most a tenth of the decay time behind the curve, and only for spikes that aren't reused. After part of a spike is reused, they can fall further behind, as REVIEWS.md shows.
+- **How many pages of an age the curve keeps,** which says whether a younger page is due anyway. The proof takes that as it is, though it's proved that the count of dirty pages of each age is exact. So it's only tested that idle pages are at most a tenth of the decay time behind on their way down the curve, and only for spikes that aren't reused.
 - **That no other code writes zeros over known zeros,** which would leave no trace for a claim to see.
 - **That what's left of a spike serves larger requests,** if it was freed over several steps. The tests ask for 16 pages at a time. A spike that's freed in scattered order, or from front to back, can be left in pieces, so a large request may fault though enough pages are dirty.
 - **That a resize in place does no work for the pages that it keeps.** It's proved to leave their bytes alone, and test/large.stet times two million resizes.
