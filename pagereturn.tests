@@ -1,4 +1,4 @@
-fn small(pages: Int) -> Allocator { Allocator.new(Options { pages, page_size: 4 }) }
+import ./tests/helpers { heap_of }
 
 test "options out of range are refused" {
   expect Allocator.new(Options { pages: each(-1, 0, 1 << 32) }) fails :pages
@@ -9,7 +9,7 @@ test "options out of range are refused" {
 }
 
 test "a size that can't be met is refused" {
-  var heap = small(8)
+  var heap = heap_of(8, page_size: 4)
   expect heap.allocate(each(Int.min_value(), -1, 0)) fails :invalid_size
   expect heap.allocate(each(9, Int.max_value())) fails :out_of_memory
   expect heap.allocate(8).first_page == 0
@@ -17,7 +17,7 @@ test "a size that can't be met is refused" {
 }
 
 test "a dirty run is chosen before a returned one that fits better" {
-  var heap = small(10)
+  var heap = heap_of(10, page_size: 4)
   first = heap.allocate(7)
   _ = heap.allocate(1)
   heap.free(first)
@@ -33,14 +33,14 @@ test "a dirty run is chosen before a returned one that fits better" {
 }
 
 test "dirty and returned neighbors together serve a request that neither fits" {
-  var heap = small(10)
+  var heap = heap_of(10, page_size: 4)
   heap.free(heap.allocate(6))
   expect heap.allocate(10).first_page == 0
   expect heap.stats().page_faults == 10 and heap.stats().dirty_pages == 0
 }
 
 test "a freed run is refused, even after its pages are handed out again" {
-  var heap = small(4)
+  var heap = heap_of(4, page_size: 4)
   stale = heap.allocate(2)
   heap.free(stale)
   expect heap.free(stale) fails :not_live
@@ -55,7 +55,7 @@ test "a freed run is refused, even after its pages are handed out again" {
 }
 
 test "another allocator's run is refused if it differs from this one's" {
-  var heap = small(2), other = small(8)
+  var heap = heap_of(2, page_size: 4), other = heap_of(8, page_size: 4)
   _ = heap.allocate(1)
   expect heap.free(other.allocate(4)) fails :not_live
   expect heap.free(other.allocate(1)) fails :not_live
@@ -87,7 +87,7 @@ test "a run from an allocator with another id is refused, though both did the sa
 }
 
 test "however a run came not to be live, its refusal gives that among the reasons" {
-  var heap = small(8), other = Allocator.new(Options { pages: 8, id: 1 })
+  var heap = heap_of(8, page_size: 4), other = Allocator.new(Options { pages: 8, id: 1 })
   (freed, grown, shrunk) = (heap.allocate(1), heap.allocate(1), heap.allocate(2))
   heap.free(freed)
   _ = heap.resize(grown, 2)
@@ -108,13 +108,13 @@ test "however a run came not to be live, its refusal gives that among the reason
 }
 
 test "allocators that share an id, which is 0 by default, can't tell their runs apart" {
-  var heap = small(8), twin = Allocator.new(Options { pages: 8, id: 0 })
+  var heap = heap_of(8, page_size: 4), twin = Allocator.new(Options { pages: 8, id: 0 })
   run = heap.allocate(2)
   expect twin.allocate(2) == run and twin.is_live(run)
 }
 
 test "a write can't reach outside its run" {
-  var heap = small(3)
+  var heap = heap_of(3, page_size: 4)
   runs = [heap.allocate(1), heap.allocate(1), heap.allocate(1)]
   (from, to) = each((-1, 1), (0, 5), (3, 2), (5, 5), (0, Int.max_value()))
   expect heap.edit_part(runs[1], from, to) fails :out_of_bounds
@@ -126,7 +126,7 @@ test "a write can't reach outside its run" {
 }
 
 test "a zeroed request clears only the pages that were written" {
-  var heap = small(5)
+  var heap = heap_of(5, page_size: 4)
   first = heap.allocate_zeroed(4)
   expect heap.stats().cleared_pages == 0
 
@@ -141,7 +141,7 @@ test "a zeroed request clears only the pages that were written" {
 }
 
 test "old data that passes through a plain allocation is still cleared" {
-  var heap = small(2)
+  var heap = heap_of(2, page_size: 4)
   first = heap.allocate(2)
   heap.edit_bytes(first).fill(0xff)
   heap.free(first)
@@ -150,7 +150,7 @@ test "old data that passes through a plain allocation is still cleared" {
 }
 
 test "a spike is returned along the curve, and then reads as zero" {
-  var heap = small(1000)
+  var heap = heap_of(1000, page_size: 4)
   spike = heap.allocate(1000)
   heap.edit_bytes(spike).fill(0xff)
   heap.free(spike)
@@ -187,7 +187,7 @@ test "the allowance follows the curve when a large run is freed, and when one is
 }
 
 test "a second spike soon after the first pays for no faults" {
-  var heap = small(2000)
+  var heap = heap_of(2000, page_size: 4)
   heap.free(heap.allocate(1000))
   heap.tick(1s)
   _ = heap.allocate(990)
@@ -195,7 +195,7 @@ test "a second spike soon after the first pays for no faults" {
 }
 
 test "dirty pages that are reused along with returned ones come off the allowance" {
-  var heap = small(10)
+  var heap = heap_of(10, page_size: 4)
   heap.free(heap.allocate(6))
   expect heap.tick(0s).allowed_dirty_pages == 6
   _ = heap.allocate(8)
@@ -211,7 +211,7 @@ test "a tick stops at its limit, and later ticks catch up" {
 }
 
 test "idle scraps are returned, and a busy buffer never faults again" {
-  var heap = small(100)
+  var heap = heap_of(100, page_size: 4)
   scraps = List.filled_by(40, _ => heap.allocate(1))
   heap.free(heap.allocate(50))
   for at in 0..scraps.size by 2 { heap.free(scraps[at]) }
@@ -228,7 +228,7 @@ test "idle scraps are returned, and a busy buffer never faults again" {
 }
 
 test "a busy neighbor doesn't keep idle pages resident, at another buffer's cost" {
-  var heap = small(200)
+  var heap = heap_of(200, page_size: 4)
   runs = [1, 90, 1, 100].map(pages => heap.allocate(pages))
   for at in [1, 3, 0] { heap.free(runs[at]) }
   heap.tick(0s)
@@ -246,7 +246,7 @@ test "a busy neighbor doesn't keep idle pages resident, at another buffer's cost
 }
 
 test "buffers that are used in turn are all kept" {
-  var heap = small(200)
+  var heap = heap_of(200, page_size: 4)
   runs = [90, 1, 100].map(pages => heap.allocate(pages))
   for at in [0, 2] { heap.free(runs[at]) }
   heap.tick(0s)
@@ -261,12 +261,12 @@ test "buffers that are used in turn are all kept" {
 }
 
 test "the clock can't go back" {
-  var heap = small(1)
+  var heap = heap_of(1, page_size: 4)
   expect heap.tick(-1us) fails NegativeTime {}
 }
 
 test "a refused tick keeps the faults that are still to be reported" {
-  var heap = small(4)
+  var heap = heap_of(4, page_size: 4)
   heap.free(heap.allocate(4))
   expect heap.tick(-5s) fails NegativeTime {}
   report = heap.tick(5s)
@@ -274,7 +274,7 @@ test "a refused tick keeps the faults that are still to be reported" {
 }
 
 test "a refused write leaves its pages known to be zero" {
-  var heap = small(2)
+  var heap = heap_of(2, page_size: 4)
   run = heap.allocate(2)
   (from, to) = each((-1, 1), (0, 9), (3, 2))
   expect heap.edit_part(run, from, to) fails :out_of_bounds

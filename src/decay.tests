@@ -1,11 +1,13 @@
-fn after_spike(pages: Pages, time: Duration) -> Decay {
+import /tests/helpers { smooth_share }
+
+fn decay_with_spike(pages: Pages, time: Duration) -> Decay {
   var decay = Decay.new(time)
   decay.note_freed(pages)
   decay
 }
 
 test "a spike follows the smootherstep curve" {
-  var decay = after_spike(100_000, 10s)
+  var decay = decay_with_spike(100_000, 10s)
   expect decay.advance(0s) == 100_000
   for kept in [99_144, 94_208, 83_692, 68_256, 50_000, 31_744, 16_308, 5_792, 856, 0] {
     expect decay.advance(1s) == kept
@@ -14,23 +16,17 @@ test "a spike follows the smootherstep curve" {
 
 test "the last page stays for the whole decay time, and no longer" {
   time = each(1us, 7us, 201us, 10s, Duration.from_seconds(Int.max_value()))
-  var decay = after_spike(each(1, 0xffff_ffff), time)
+  var decay = decay_with_spike(each(1, 0xffff_ffff), time)
   expect decay.advance(time - 1us) > 0
   expect decay.advance(1us) == 0
 }
 
 test "how the time is cut into ticks makes no difference" (ticks: List<u16>) {
-  var often = after_spike(1_000_000, 333ms), total = 0s
+  var often = decay_with_spike(1_000_000, 333ms), total = 0s
   for micros in ticks {
     total += Int(micros) * 1us
-    expect often.advance(Int(micros) * 1us) == after_spike(1_000_000, 333ms).advance(total)
+    expect often.advance(Int(micros) * 1us) == decay_with_spike(1_000_000, 333ms).advance(total)
   }
-}
-
-// The curve as README.md gives it, with no steps.
-fn smooth_share(idle: Duration, time: Duration) -> F64 {
-  x = (idle.float_seconds() / time.float_seconds()).clamp(0.0, 1.0)
-  1.0 - (6.0 * x.powi(5) - 15.0 * x.powi(4) + 10.0 * x.powi(3))
 }
 
 test "a spike is within a step of the smooth curve, whenever it ends" (
@@ -45,8 +41,8 @@ test "a spike is within a step of the smooth curve, whenever it ends" (
   for micros in ticks {
     idle += Int(micros) * 1us
     kept = F64(decay.advance(Int(micros) * 1us))
-    expect kept >= 1e6 * smooth_share(idle + step, time)
-    expect kept <= 1e6 * smooth_share(idle - step, time) + 1.0
+    expect kept >= 1e6 * smooth_share((idle + step).float_seconds() / time.float_seconds())
+    expect kept <= 1e6 * smooth_share((idle - step).float_seconds() / time.float_seconds()) + 1.0
   }
 }
 
@@ -59,7 +55,7 @@ test "pages that are freed late in a step age by all of it" {
 }
 
 test "each spike decays from when it was freed" {
-  var decay = after_spike(1000, 10s)
+  var decay = decay_with_spike(1000, 10s)
   expect decay.advance(5s) == 500
   decay.note_freed(200)
   expect decay.advance(0s) == 700
@@ -67,7 +63,7 @@ test "each spike decays from when it was freed" {
 }
 
 test "a working set is kept, and doesn't shelter the rest of a spike" {
-  var decay = after_spike(1000, 10s), kept = 0, freed_step = 0
+  var decay = decay_with_spike(1000, 10s), kept = 0, freed_step = 0
   for _ in 0..100 {
     for _ in 0..5 {
       decay.note_reused(30, freed_step)
@@ -82,7 +78,7 @@ test "a working set is kept, and doesn't shelter the rest of a spike" {
 }
 
 test "pages that are reused halfway down start again, and leave no allowance behind" {
-  var decay = after_spike(1000, 10s)
+  var decay = decay_with_spike(1000, 10s)
   expect decay.advance(5s) == 500
   decay.note_returned(500, 0)
   decay.note_reused(200, 0)
@@ -94,7 +90,7 @@ test "pages that are reused halfway down start again, and leave no allowance beh
 }
 
 test "any number of pages can be freed or reused at once" (kept: u32, reused: u32) {
-  var decay = after_spike(2 * (Int(kept / 4) + reused / 4), 10s)
+  var decay = decay_with_spike(2 * (Int(kept / 4) + reused / 4), 10s)
   expect decay.advance(5s) == kept / 4 + reused / 4
   decay.note_returned(kept / 4 + reused / 4, 0)
   decay.note_reused(reused / 4, 0)
@@ -102,7 +98,7 @@ test "any number of pages can be freed or reused at once" (kept: u32, reused: u3
 }
 
 test "reusing old pages leaves younger ones their whole curve" {
-  var decay = after_spike(1000, 10s)
+  var decay = decay_with_spike(1000, 10s)
   expect decay.advance(each(5s, 10s, 1h)) <= 500
   reused = each(500, 1000)
   decay.note_returned(1000 - reused, 0)
@@ -113,7 +109,7 @@ test "reusing old pages leaves younger ones their whole curve" {
 }
 
 test "each reused page lowers the allowance by one, however few are reused at a time" {
-  var decay = after_spike(100_000, 10s)
+  var decay = decay_with_spike(100_000, 10s)
   expect decay.advance(4s) == 68_256
   decay.note_returned(31_744, 0)
 
@@ -128,8 +124,8 @@ test "each reused page lowers the allowance by one, however few are reused at a 
   expect decay.advance(6s) == 0
 }
 
-test "with no decay time, nothing is kept" { expect after_spike(1000, 0s).advance(0s) == 0 }
+test "with no decay time, nothing is kept" { expect decay_with_spike(1000, 0s).advance(0s) == 0 }
 
 test "a jump of thousands of years ends the decay" {
-  expect after_spike(1000, 1us).advance(Duration.from_seconds(Int.max_value())) == 0
+  expect decay_with_spike(1000, 1us).advance(Duration.from_seconds(Int.max_value())) == 0
 }

@@ -1,50 +1,45 @@
 import pagereturn { Allocator, InvalidOptions, Options }
-
-fn heap_of(pages: Int, decay_time: Duration = 10s) -> Allocator {
-  Allocator.new(Options { pages, page_size: 1, decay_time })
-}
+import ./helpers { heap_of, pages_from }
 
 // Returns a heap whose 1,000 pages have just been freed.
-fn after_spike(decay_time: Duration = 10s) -> Allocator {
-  var heap = heap_of(1000, decay_time)
+fn heap_with_spike(decay_time: Duration = 10s) -> Allocator {
+  var heap = Allocator.new(Options { pages: 1000, page_size: 1, decay_time })
   heap.free(heap.allocate(1000))
   heap
 }
 
-data Outcome { allowed: Int, returned: Int }
+data Ticked { allowed: Int, returned: Int }
 
-fn tick(edit heap: Allocator, elapsed: Duration) -> Outcome {
+fn tick(edit heap: Allocator, elapsed: Duration) -> Ticked {
   report = heap.tick(elapsed)
-  Outcome { allowed: report.allowed_dirty_pages, returned: report.pages_returned }
+  Ticked { allowed: report.allowed_dirty_pages, returned: report.pages_returned }
 }
-
-fn pages_from(first: Int, pages: Int) -> List<Int> { List.filled_by(pages, at => first + at) }
 
 fn returned_pages(heap: Allocator) -> List<Int> {
   pages_from(0, heap.pages).filter(page => heap.page_state(page) == :returned)
 }
 
 test "setting the decay time changes no statistic, and later ticks go by it" {
-  var heap = after_spike()
+  var heap = heap_with_spike()
   before = heap.stats()
   expect heap.decay_time() == 10s
 
   heap.set_decay_time(2s)
   expect heap.decay_time() == 2s and heap.stats() == before and before.dirty_pages == 1000
-  expect tick(edit heap, 1s) == Outcome { allowed: 500, returned: 500 }
+  expect tick(edit heap, 1s) == Ticked { allowed: 500, returned: 500 }
   expect returned_pages(heap) == pages_from(500, 500)
-  expect tick(edit heap, 1s) == Outcome { allowed: 0, returned: 500 }
+  expect tick(edit heap, 1s) == Ticked { allowed: 0, returned: 500 }
 }
 
 test "pages that are halfway down have half of a shorter or longer time left" {
   (time, quarter) = each((2s, 0.5s), (100s, 25s))
-  var heap = after_spike()
+  var heap = heap_with_spike()
   expect heap.tick(5s).pages_returned == 500
 
   heap.set_decay_time(time)
-  expect tick(edit heap, 0s) == Outcome { allowed: 500, returned: 0 }
-  expect tick(edit heap, quarter) == Outcome { allowed: 104, returned: 396 }
-  expect tick(edit heap, quarter) == Outcome { allowed: 0, returned: 104 }
+  expect tick(edit heap, 0s) == Ticked { allowed: 500, returned: 0 }
+  expect tick(edit heap, quarter) == Ticked { allowed: 104, returned: 396 }
+  expect tick(edit heap, quarter) == Ticked { allowed: 0, returned: 104 }
 }
 
 test "pages that are freed later get all of the new time" {
@@ -55,9 +50,9 @@ test "pages that are freed later get all of the new time" {
 
   heap.set_decay_time(4s)
   heap.free(runs[2])
-  expect tick(edit heap, 1s) == Outcome { allowed: 1000, returned: 500 }
+  expect tick(edit heap, 1s) == Ticked { allowed: 1000, returned: 500 }
   expect returned_pages(heap) == pages_from(0, 1000)
-  expect tick(edit heap, 1s) == Outcome { allowed: 500, returned: 500 }
+  expect tick(edit heap, 1s) == Ticked { allowed: 500, returned: 500 }
   expect returned_pages(heap) == pages_from(0, 1000) + pages_from(1501, 500)
 }
 
@@ -82,18 +77,18 @@ test "pages that 0s has made overdue stay so under a longer time" {
   expect heap.bytes(zeroed) == [0; 1000]
   expect heap.stats().page_faults == faults + 1000 and heap.stats().cleared_pages == 0
   heap.free(zeroed)
-  expect tick(edit heap, 5s) == Outcome { allowed: 500, returned: 500 }
+  expect tick(edit heap, 5s) == Ticked { allowed: 500, returned: 500 }
 }
 
 test "an allocator that was made with 0s can be given a curve" {
-  var heap = heap_of(1000, 0s)
+  var heap = Allocator.new(Options { pages: 1000, page_size: 1, decay_time: 0s })
   heap.set_decay_time(10s)
   heap.free(heap.allocate(1000))
-  expect tick(edit heap, 5s) == Outcome { allowed: 500, returned: 500 }
+  expect tick(edit heap, 5s) == Ticked { allowed: 500, returned: 500 }
 }
 
 test "a negative decay time is refused, and changes nothing" {
-  var heap = after_spike()
+  var heap = heap_with_spike()
   time = each(-1us, Duration.from_seconds(Int.min_value()))
   expect heap.set_decay_time(time) fails InvalidOptions.decay_time
   expect heap.decay_time() == 10s and heap.tick(5s).pages_returned == 500
@@ -102,7 +97,7 @@ test "a negative decay time is refused, and changes nothing" {
 const longest = Duration.from_seconds(Int.max_value())
 
 test "a time that's replaced before any tick has no effect" {
-  var heap = after_spike()
+  var heap = heap_with_spike()
   heap.tick(5049ms)  // This is most of the way through a step.
   time = each(0s, 1us, 7us, 10s, longest)
   for _ in 0..1000 {
@@ -115,7 +110,7 @@ test "a time that's replaced before any tick has no effect" {
 }
 
 test "setting the time before each of many short ticks neither stops nor hurries the curve" {
-  var heap = after_spike()
+  var heap = heap_with_spike()
   for round in 1..=1000 {
     // Each round is a fifth of a step. The time in the middle is too short to measure that in.
     for (time, elapsed) in [(3s, 1ms), (1us, 0s), (21s, 14ms)] {
@@ -129,7 +124,7 @@ test "setting the time before each of many short ticks neither stops nor hurries
 }
 
 test "parts of the curve at different paces add up, to the microsecond" {
-  var heap = after_spike(3s)
+  var heap = heap_with_spike(3s)
   heap.tick(1s)
   time = each(2us, 14us, 10s, longest)
   heap.set_decay_time(time)

@@ -1,8 +1,7 @@
 // Checks that allocations keep out of a growing run's way.
-import pagereturn { Allocator, Options, Run }
+import pagereturn { Allocator, Run }
 import random
-
-fn heap_of(pages: Int) -> Allocator { Allocator.new(Options { pages, page_size: 1 }) }
+import ./helpers { dirty_pages, heap_of }
 
 fn byte_for(page: Int) -> u8 { u8(1 + page % 255) }
 
@@ -11,10 +10,6 @@ fn grow(edit heap: Allocator, edit buffer: Run) {
   page = Int(buffer.pages)
   buffer = heap.resize(buffer, page + 1)
   heap.edit_part(buffer, page, page + 1).fill(byte_for(page))
-}
-
-fn dirty_pages(heap: Allocator) -> List<Int> {
-  List.filled_by(heap.pages, page => page).filter(page => heap.page_state(page) == :dirty)
 }
 
 // Returns a run of 2 at page 0 and a run of 1 at page 12, with dirty pages between them.

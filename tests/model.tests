@@ -2,6 +2,7 @@
 // looking at all of them. It works out every answer by itself, and takes none from the package.
 import pagereturn { AllocateError, Allocator, NegativeTime, Options, PageState, Run }
 import random
+import ./helpers { pages_from, smooth_share }
 
 const page_size = 2
 const curve_steps = 200
@@ -42,8 +43,6 @@ type Model {
   cleared: Int = 0,
   copied: Int = 0,
 }
-
-fn pages_from(first: Int, pages: Int) -> List<Int> { List.filled_by(pages, at => first + at) }
 
 // Lists the first page and the length of each longest stretch of pages in these states.
 fn Model.stretches(self, states: [PageState]) -> List<(Int, Int)> {
@@ -348,13 +347,7 @@ fn Model.return_page(edit self) {
 
 // What the curve keeps of everything that was freed, if none of it is reused.
 fn Model.curve(self) -> F64 {
-  var kept = 0.0
-  for free in @frees {
-    x = F64(min(@step() - free.step, curve_steps)) / F64(curve_steps)
-    kept += F64(free.pages) * (1.0 - (6.0 * x.powi(5) - 15.0 * x.powi(4) + 10.0 * x.powi(3)))
-  }
-
-  kept
+  @frees.sum(free => F64(free.pages) * smooth_share(F64(@step() - free.step) / F64(curve_steps)))
 }
 
 fn Model.count(self, wanted: PageState) -> Int { @states.count(state => state == wanted) }

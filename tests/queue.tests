@@ -1,18 +1,13 @@
 // Checks that idle pages go back while the runs beside them are still being freed.
-import pagereturn { Allocator, Options, Run }
+import pagereturn { Allocator, Run }
 import random
-
-fn count_dirty(heap: Allocator, run: Run) -> Int {
-  List
-    .filled_by(run.pages, at => heap.page_state(run.first_page + at))
-    .count(state => state == :dirty)
-}
+import ./helpers { count_dirty, heap_of, smooth_share }
 
 test "idle pages beside a draining queue go back, and a busy buffer doesn't" {
   in_front = each(0, 600)
   uses_buffer_first = each(true, false)
   pages = in_front + 19_601
-  var heap = Allocator.new(Options { pages, page_size: 1 })
+  var heap = heap_of(pages)
   var front_queue = List.filled_by(in_front, _ => heap.allocate(1))
   idle = heap.allocate(9000)
   back_queue = List.filled_by(600, _ => heap.allocate(1))
@@ -36,12 +31,9 @@ test "idle pages beside a draining queue go back, and a busy buffer doesn't" {
 
 data Freed { run: Run, tick: Int }
 
-// What README.md's curve keeps of these runs, with the default decay time and ticks of 100 ms.
+// What the curve keeps of these runs, with the default decay time and ticks of 100 ms.
 fn curve(frees: [Freed], now: Int) -> F64 {
-  frees.sum(freed => {
-    x = F64(min(now - freed.tick, 100)) / 100.0
-    F64(freed.run.pages) * (1.0 - (6.0 * x.powi(5) - 15.0 * x.powi(4) + 10.0 * x.powi(3)))
-  })
+  frees.sum(freed => F64(freed.run.pages) * smooth_share(F64(now - freed.tick) / 100.0))
 }
 
 // Allocates some runs side by side, and plans when each is freed. They go all at once or over many
@@ -57,7 +49,7 @@ fn plan_queue(edit heap: Allocator, edit rng: random.Rng) -> List<Freed> {
 }
 
 test "idle pages are at most a second behind the curve, whatever is freed around them" (seed: u32) {
-  var rng = random.new(seed), heap = Allocator.new(Options { pages: 4000, page_size: 1 })
+  var rng = random.new(seed), heap = heap_of(4000)
   var plan = List<Freed>()
   for _ in 0..2 + rng.below(4) { plan += plan_queue(edit heap, edit rng) }
   _ = heap.allocate(1)

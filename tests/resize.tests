@@ -1,6 +1,5 @@
 import pagereturn { Allocator, Options, Run, RunError }
-
-fn heap_of(pages: Int) -> Allocator { Allocator.new(Options { pages, page_size: 1 }) }
+import ./helpers { dirty_pages, heap_of, pages_from }
 
 fn filled(edit heap: Allocator, pages: Int, byte: u8) -> Run {
   run = heap.allocate(pages)
@@ -8,24 +7,20 @@ fn filled(edit heap: Allocator, pages: Int, byte: u8) -> Run {
   run
 }
 
-fn dirty_pages(heap: Allocator) -> List<Int> {
-  List.filled_by(heap.pages, page => page).filter(page => heap.page_state(page) == :dirty)
-}
-
 fn resized(edit heap: Allocator, run: Run, pages: Int, is_zeroed: Bool) -> Run {
   if is_zeroed { heap.resize_zeroed(run, pages) } else { heap.resize(run, pages) }
 }
 
 // Where a resize put a run, and what that cost.
-data Outcome { first_page: Int, faults: Int = 0, copied: Int = 0, cleared: Int = 0 }
+data Placed { first_page: Int, faults: Int = 0, copied: Int = 0, cleared: Int = 0 }
 
 // Resizes a run, and leaves the new one in its place.
-fn resize(edit heap: Allocator, edit run: Run, pages: Int, is_zeroed: Bool = false) -> Outcome {
+fn resize(edit heap: Allocator, edit run: Run, pages: Int, is_zeroed: Bool = false) -> Placed {
   before = heap.stats()
   run = resized(edit heap, run, pages, is_zeroed)
   after = heap.stats()
   expect run.pages == pages
-  Outcome {
+  Placed {
     first_page: run.first_page,
     faults: after.page_faults - before.page_faults,
     copied: after.copied_pages - before.copied_pages,
@@ -58,25 +53,25 @@ fn before_two_holes(edit heap: Allocator, between: Duration = 0s, after: Duratio
 
 test "a run grows into dirty pages behind it" {
   var heap = heap_of(21), run = before_two_holes(edit heap)
-  expect resize(edit heap, edit run, 5) == Outcome { first_page: 0 }
+  expect resize(edit heap, edit run, 5) == Placed { first_page: 0 }
   expect heap.bytes(run)[..2] == [7, 7]
 }
 
 test "a run moves to a dirty run before it faults on the pages behind it" {
   var heap = heap_of(21), run = before_two_holes(edit heap, between: 10s)
-  expect resize(edit heap, edit run, 5) == Outcome { first_page: 7, copied: 2 }
+  expect resize(edit heap, edit run, 5) == Placed { first_page: 7, copied: 2 }
   expect heap.bytes(run)[..2] == [7, 7] and dirty_pages(heap) == [0, 1, 12]
 }
 
 test "a run grows into returned pages behind it, if no dirty run fits" {
   var heap = heap_of(21), run = before_two_holes(edit heap, after: 10s)
-  expect resize(edit heap, edit run, 5) == Outcome { first_page: 0, faults: 3 }
+  expect resize(edit heap, edit run, 5) == Placed { first_page: 0, faults: 3 }
   expect heap.bytes(run)[..2] == [7, 7]
 }
 
 test "a run moves to a free stretch as a last resort" {
   var heap = heap_of(21), run = before_two_holes(edit heap)
-  expect resize(edit heap, edit run, 7) == Outcome { first_page: 14, faults: 7, copied: 2 }
+  expect resize(edit heap, edit run, 7) == Placed { first_page: 14, faults: 7, copied: 2 }
   expect heap.bytes(run)[..2] == [7, 7]
 }
 
@@ -92,11 +87,11 @@ test "a slide reuses what it gains, and then frees what it gives up" {
   runs = [400, 400, 1].map(pages => heap.allocate(pages))
   heap.free(runs[0])
   expect heap.tick(5s).pages_returned == 200
-  expect dirty_pages(heap) == List.filled_by(200, at => at)
+  expect dirty_pages(heap) == pages_from(0, 200)
 
   var run = copy runs[1]
-  expect resize(edit heap, edit run, 500) == Outcome { first_page: 0, faults: 200 }
-  expect dirty_pages(heap) == List.filled_by(300, at => 500 + at)
+  expect resize(edit heap, edit run, 500) == Placed { first_page: 0, faults: 200 }
+  expect dirty_pages(heap) == pages_from(500, 300)
   expect heap.tick(0s).allowed_dirty_pages == 300
   report = heap.tick(5s)
   expect report.allowed_dirty_pages == 150 and report.pages_returned == 150
@@ -164,7 +159,7 @@ test "what a run gives up decays, and a zeroed resize clears just what's left of
   for page in 600..1000 { expect heap.page_state(page) == :returned }
 
   expect resize(edit heap, edit run, 700, is_zeroed: true)
-    == Outcome { first_page: 0, faults: 100, cleared: 400 }
+    == Placed { first_page: 0, faults: 100, cleared: 400 }
   expect heap.bytes(run)[..200] == [7; 200] and heap.bytes(run)[200..] == [0; 500]
   expect heap.tick(0s).allowed_dirty_pages == 0
 
@@ -184,7 +179,7 @@ fn between_two_holes(edit heap: Allocator) -> Run {
 test "a zeroed resize slides over the run's own pages, and clears those that it adds" {
   var heap = heap_of(8), run = between_two_holes(edit heap)
   expect resize(edit heap, edit run, 6, is_zeroed: true)
-    == Outcome { first_page: 0, copied: 4, cleared: 2 }
+    == Placed { first_page: 0, copied: 4, cleared: 2 }
   expect heap.bytes(run) == [1, 2, 3, 4, 0, 0] and dirty_pages(heap) == [6]
 }
 
@@ -192,7 +187,7 @@ test "a slide can use the whole stretch, and no more" {
   var heap = heap_of(8), run = between_two_holes(edit heap)
   expect heap.resize_zeroed(run, 8) fails :out_of_memory
   expect resize(edit heap, edit run, 7, is_zeroed: true)
-    == Outcome { first_page: 0, copied: 4, cleared: 3 }
+    == Placed { first_page: 0, copied: 4, cleared: 3 }
   expect heap.bytes(run) == [1, 2, 3, 4, 0, 0, 0] and dirty_pages(heap).is_empty()
 }
 
@@ -209,9 +204,9 @@ fn sparse_bytes(size: Int) -> List<u8> {
 }
 
 test "a move copies only written pages, and the rest are still known to be zero" {
-  var heap = Allocator.new(Options { pages: 300, page_size: 4 }), run = sparse_run(edit heap)
+  var heap = heap_of(300, page_size: 4), run = sparse_run(edit heap)
   expect resize(edit heap, edit run, 150, is_zeroed: true)
-    == Outcome { first_page: 101, faults: 150, copied: 1 }
+    == Placed { first_page: 101, faults: 150, copied: 1 }
   expect heap.bytes(run) == sparse_bytes(600)
 
   heap.free(run)
@@ -219,10 +214,10 @@ test "a move copies only written pages, and the rest are still known to be zero"
 }
 
 test "a move clears the written pages where its zeros go, even if it isn't a zeroed one" {
-  var heap = Allocator.new(Options { pages: 300, page_size: 4 }), run = sparse_run(edit heap)
+  var heap = heap_of(300, page_size: 4), run = sparse_run(edit heap)
   heap.free(filled(edit heap, 199, 9))
   (is_zeroed, cleared, size) = each((true, 149, 600), (false, 99, 400))
   expect resize(edit heap, edit run, 150, is_zeroed)
-    == Outcome { first_page: 101, copied: 1, cleared }
+    == Placed { first_page: 101, copied: 1, cleared }
   expect heap.bytes(run)[..size] == sparse_bytes(size)
 }

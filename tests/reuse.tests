@@ -1,17 +1,10 @@
 // Checks when idle pages go back, after others have been reused.
 import pagereturn { Allocator, Options, Run, TickReport }
 import random
-
-fn heap_of(pages: Int) -> Allocator { Allocator.new(Options { pages, page_size: 1 }) }
+import ./helpers { count_dirty, heap_of, smooth_share }
 
 fn tick_times(edit heap: Allocator, times: Int) {
   for _ in 0..times { heap.tick(100ms) }
-}
-
-fn count_dirty(heap: Allocator, run: Run) -> Int {
-  List
-    .filled_by(run.pages, at => heap.page_state(run.first_page + at))
-    .count(state => state == :dirty)
 }
 
 fn allocate_without_faults(edit heap: Allocator, pages: Int) -> ignorable Run {
@@ -99,10 +92,9 @@ fn Service.act_and_tick(edit self) -> TickReport {
   @heap.tick(elapsed)
 }
 
-// What README.md's curve keeps of a spike.
+// What the curve keeps of a spike.
 fn Spike.kept(self, now: Duration) -> F64 {
-  x = min(now - @freed_at, 10s).float_seconds() / 10.0
-  F64(@run.pages) * (1.0 - (6.0 * x.powi(5) - 15.0 * x.powi(4) + 10.0 * x.powi(3)))
+  F64(@run.pages) * smooth_share((now - @freed_at).float_seconds() / 10.0)
 }
 
 test "spikes that are whole keep their allowance, whatever else is reused" (seed: u32) {

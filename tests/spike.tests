@@ -1,13 +1,14 @@
 // Checks that what's left of a spike of small runs can serve larger requests.
-import pagereturn { Allocator, Options }
+import pagereturn { Allocator }
 import random
+import ./helpers { heap_of }
 
 const pages = 10_000
 
 // Frees one-page runs in this order, with a tick of 100 ms after each `frees_per_tick` of them, and
 // returns the heap after its 50th tick.
 fn half_decayed(order: [Int], frees_per_tick: Int) -> Allocator {
-  var heap = Allocator.new(Options { pages, page_size: 1 })
+  var heap = heap_of(pages)
   runs = List.filled_by(pages, _ => heap.allocate(1))
   for chunk in order.chunks(frees_per_tick) {
     for page in chunk { heap.free(runs[page]) }
