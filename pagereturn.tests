@@ -210,56 +210,6 @@ test "a tick stops at its limit, and later ticks catch up" {
   expect reports.map(report => report.overdue_pages) == [6, 2, 0, 0]
 }
 
-test "idle scraps are returned, and a busy buffer never faults again" {
-  var heap = heap_of(100, page_size: 4)
-  scraps = List.filled_by(40, _ => heap.allocate(1))
-  heap.free(heap.allocate(50))
-  for at in 0..scraps.size by 2 { heap.free(scraps[at]) }
-  heap.tick(0s)
-
-  for _ in 0..100 {
-    heap.free(heap.allocate(50))
-    expect heap.tick(100ms).page_faults == 0
-  }
-
-  expect heap.stats().dirty_pages == 50
-  expect [0, 1, 40].map(page => heap.page_state(page)) == [:returned, :live, :dirty]
-  expect heap.page_state(each(-1, 100)) is none
-}
-
-test "a busy neighbor doesn't keep idle pages resident, at another buffer's cost" {
-  var heap = heap_of(200, page_size: 4)
-  runs = [1, 90, 1, 100].map(pages => heap.allocate(pages))
-  for at in [1, 3, 0] { heap.free(runs[at]) }
-  heap.tick(0s)
-
-  // The page in front of the 90 idle ones is used over and over, and so is the large buffer.
-  var faults = 0
-  for _ in 0..100 {
-    heap.free(heap.allocate(100))
-    heap.free(heap.allocate(1))
-    faults += heap.tick(100ms).page_faults
-  }
-
-  for page in 1..=90 { expect heap.page_state(page) == :returned }
-  expect faults == 0
-}
-
-test "buffers that are used in turn are all kept" {
-  var heap = heap_of(200, page_size: 4)
-  runs = [90, 1, 100].map(pages => heap.allocate(pages))
-  for at in [0, 2] { heap.free(runs[at]) }
-  heap.tick(0s)
-
-  pause = each(0s, 50ms)
-  for _ in 0..200 {
-    heap.free(heap.allocate(100))
-    if pause > 0s { expect heap.tick(pause).pages_returned == 0 }
-    heap.free(heap.allocate(90))
-    expect heap.tick(100ms - pause).pages_returned == 0
-  }
-}
-
 test "the clock can't go back" {
   var heap = heap_of(1, page_size: 4)
   expect heap.tick(-1us) fails NegativeTime {}

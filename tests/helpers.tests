@@ -22,3 +22,8 @@ pub fn smooth_share(fraction: F64) -> F64 {
   x = fraction.clamp(0.0, 1.0)
   1.0 - (6.0 * x.powi(5) - 15.0 * x.powi(4) + 10.0 * x.powi(3))
 }
+
+// Ticks 100 ms at a time.
+pub fn tick_times(edit heap: Allocator, times: Int) {
+  for _ in 0..times { heap.tick(100ms) }
+}

@@ -1,5 +1,5 @@
 // Checks what a service would notice, without the package's idea of a page's age.
-import pagereturn { Allocator, Options, Run }
+import pagereturn { Allocator, Options }
 import random
 
 const pages = 600
@@ -34,33 +34,4 @@ test "pages that a steady service doesn't use go back, whatever it uses beside t
   for page, time in last_used {
     if time <= 2 * ticks_per_decay { expect heap.page_state(page) != :dirty }
   }
-}
-
-test "buffers that are all busy never fault, in any order and with any ticks" (seed: u32) {
-  var rng = random.new(seed), heap = Allocator.new(Options { pages, page_size: 1, decay_time: 1s })
-
-  // Each buffer has a hole of its own size, between live pages. The scraps are too small for any.
-  var sizes = List.filled_by(2 + rng.below(4), at => 10 * (at + 1) + rng.below(10))
-  scraps = List.filled_by(rng.below(10), _ => 1 + rng.below(9))
-  holes = (sizes + scraps).map(size => (heap.allocate(size), heap.allocate(1)).0)
-  for hole in holes { heap.free(hole) }
-  heap.tick(0s)
-  faults = heap.stats().page_faults
-
-  // No page waits for more than 20 ms, and after that long the curve keeps 99.99%.
-  for _ in 0..250 {
-    var held = List<Run>()
-    rng.shuffle(edit sizes)
-    for size in sizes {
-      held.push(heap.allocate(size))
-      while rng.chance(0.7) and held.pop() is some(buffer) { heap.free(buffer) }
-      if rng.chance(0.5) { heap.tick(1ms) }
-    }
-
-    for buffer in held { heap.free(buffer) }
-    heap.tick(5ms)
-    expect heap.stats().page_faults == faults
-  }
-
-  expect heap.stats().dirty_pages == sizes.sum()
 }

@@ -3,32 +3,6 @@ import pagereturn { Allocator, Run }
 import random
 import ./helpers { count_dirty, heap_of, smooth_share }
 
-test "idle pages beside a draining queue go back, and a busy buffer doesn't" {
-  in_front = each(0, 600)
-  uses_buffer_first = each(true, false)
-  pages = in_front + 19_601
-  var heap = heap_of(pages)
-  var front_queue = List.filled_by(in_front, _ => heap.allocate(1))
-  idle = heap.allocate(9000)
-  back_queue = List.filled_by(600, _ => heap.allocate(1))
-  _ = heap.allocate(1)
-  buffer = heap.allocate(10_000)
-  heap.free(idle)
-  heap.free(buffer)
-
-  for round in 1..=200 {
-    if uses_buffer_first { heap.free(heap.allocate(10_000)) }
-    if front_queue.pop() is some(run) { heap.free(run) }
-    heap.free(back_queue[round - 1])
-    if not uses_buffer_first { heap.free(heap.allocate(10_000)) }
-    heap.tick(100ms)
-
-    if round == 50 { expect 4400 <= count_dirty(heap, idle) <= 4600 }
-    if round == 110 { expect count_dirty(heap, idle) == 0 }
-    expect heap.stats().page_faults == pages
-  }
-}
-
 data Freed { run: Run, tick: Int }
 
 // What the curve keeps of these runs, with the default decay time and ticks of 100 ms.

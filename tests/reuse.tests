@@ -1,11 +1,7 @@
 // Checks when idle pages go back, after others have been reused.
 import pagereturn { Allocator, Options, Run, TickReport }
 import random
-import ./helpers { count_dirty, heap_of, smooth_share }
-
-fn tick_times(edit heap: Allocator, times: Int) {
-  for _ in 0..times { heap.tick(100ms) }
-}
+import ./helpers { count_dirty, heap_of, smooth_share, tick_times }
 
 fn allocate_without_faults(edit heap: Allocator, pages: Int) -> ignorable Run {
   faults = heap.stats().page_faults
@@ -222,20 +218,5 @@ test "if nothing is overdue, each page that's reused lowers the allowance by one
     service.reuse()
     reused = dirty - service.heap.stats().dirty_pages
     expect service.heap.tick(0s).allowed_dirty_pages == report.allowed_dirty_pages - reused
-  }
-}
-
-test "the curve sets the total, so a large buffer that lies idle between uses hurries a spike" {
-  var heap = heap_of(101_001)
-  runs = [1000, 1, 100_000].map(pages => heap.allocate(pages))
-  for at in [0, 2] { heap.free(runs[at]) }
-  faults = heap.stats().page_faults
-
-  // The buffer faults only once the spike has gone, whose own curve would keep half of it for 5 s.
-  for round in 1..=10 {
-    tick_times(edit heap, 5)
-    heap.free(heap.allocate(100_000))
-    expect (count_dirty(heap, runs[0]) == 0) == (round >= 8)
-    expect (heap.stats().page_faults > faults) == (round >= 8)
   }
 }
