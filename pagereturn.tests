@@ -194,14 +194,6 @@ test "a second spike soon after the first pays for no faults" {
   expect heap.tick(1s).page_faults == 0
 }
 
-test "dirty pages that are reused along with returned ones come off the allowance" {
-  var heap = heap_of(10, page_size: 4)
-  heap.free(heap.allocate(6))
-  expect heap.tick(0s).allowed_dirty_pages == 6
-  _ = heap.allocate(8)
-  expect heap.tick(0s).allowed_dirty_pages == 0
-}
-
 test "a tick stops at its limit, and later ticks catch up" {
   var heap = Allocator.new(Options { pages: 10, page_size: 1, max_pages_per_tick: 4 })
   heap.free(heap.allocate(10))

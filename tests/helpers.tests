@@ -27,3 +27,10 @@ pub fn smooth_share(fraction: F64) -> F64 {
 pub fn tick_times(edit heap: Allocator, times: Int) {
   for _ in 0..times { heap.tick(100ms) }
 }
+
+pub fn allocate_without_faults(edit heap: Allocator, pages: Int) -> ignorable Run {
+  faults = heap.stats().page_faults
+  run = heap.allocate(pages)
+  expect heap.stats().page_faults == faults
+  run
+}
