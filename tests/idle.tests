@@ -2,26 +2,28 @@
 // their own clocks, and don't use the package's idea of a page's age.
 import pagereturn { Allocator, Options, Run }
 import random
-import ./helpers { allocate_without_faults, count_dirty, heap_of, smooth_share, tick_times }
+import ./helpers {
+  allocate_without_faults, count_dirty, dirty_pages, heap_of, smooth_share, tick_times,
+}
 import ./service { Service }
-
-const ticks_per_decay = 50
 
 // Returns a heap whose spike has just ended. A few of its runs are still live.
 fn heap_with_scattered_frees(edit rng: random.Rng) -> Allocator {
-  var heap = Allocator.new(Options { pages: 600, page_size: 1, decay_time: ticks_per_decay * 1s })
+  var heap = Allocator.new(Options { pages: 600, page_size: 1, decay_time: 50s })
   var runs = List.filled_by(30, _ => heap.allocate(1 + rng.below(12)))
   rng.shuffle(edit runs)
   for run in runs[rng.below(8)..] { heap.free(run) }
   heap
 }
 
-test "pages that a steady service doesn't use go back, whatever it uses beside them" (seed: u32) {
+test "pages that a steady service doesn't use are gone in the decay time and a tenth" (seed: u32) {
   var rng = random.new(seed)
   var heap = heap_with_scattered_frees(edit rng)
-  var last_used = List.filled(heap.pages, 0)
+  var last_used = List.filled(heap.pages, 0s)
   sizes = List.filled_by(1 + rng.below(4), _ => 1 + rng.below(if rng.chance(0.5) { 3 } else { 60 }))
-  for now in 1..=4 * ticks_per_decay {
+  longest_idle = heap.decay_time() + heap.decay_time() / 10
+  for second in 0..200 {
+    now = second * 1s
     var buffers = sizes.map(size => heap.allocate(size))
     rng.shuffle(edit buffers)
     for buffer in buffers {
@@ -30,11 +32,7 @@ test "pages that a steady service doesn't use go back, whatever it uses beside t
     }
 
     heap.tick(1s)
-  }
-
-  // The curve counts pages and doesn't follow each one, so one decay time isn't always enough.
-  for page, time in last_used {
-    if time <= 2 * ticks_per_decay { expect heap.page_state(page) != :dirty }
+    for page in dirty_pages(heap) { expect now + 1s - last_used[page] < longest_idle }
   }
 }
 
