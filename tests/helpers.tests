@@ -34,3 +34,7 @@ pub fn allocate_without_faults(edit heap: Allocator, pages: Int) -> ignorable Ru
   expect heap.stats().page_faults == faults
   run
 }
+
+pub fn resized(edit heap: Allocator, run: Run, pages: Int, is_zeroed: Bool) -> Run {
+  if is_zeroed { heap.resize_zeroed(run, pages) } else { heap.resize(run, pages) }
+}

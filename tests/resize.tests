@@ -1,14 +1,11 @@
-import pagereturn { Allocator, Options, Run, RunError }
-import ./helpers { dirty_pages, heap_of, pages_from }
+// Checks where a resized run goes, what it keeps, and what that costs.
+import pagereturn { Allocator, Run }
+import ./helpers { dirty_pages, heap_of, pages_from, resized }
 
 fn filled(edit heap: Allocator, pages: Int, byte: u8) -> Run {
   run = heap.allocate(pages)
   heap.edit_bytes(run).fill(byte)
   run
-}
-
-fn resized(edit heap: Allocator, run: Run, pages: Int, is_zeroed: Bool) -> Run {
-  if is_zeroed { heap.resize_zeroed(run, pages) } else { heap.resize(run, pages) }
 }
 
 // Where a resize put a run, and what that cost.
@@ -95,58 +92,6 @@ test "a slide reuses what it gains, and then frees what it gives up" {
   expect heap.tick(0s).allowed_dirty_pages == 300
   report = heap.tick(5s)
   expect report.allowed_dirty_pages == 150 and report.pages_returned == 150
-}
-
-test "a size that can't be met is refused, and the same size changes nothing" {
-  var heap = heap_of(8)
-  run = heap.allocate(2)
-  stats = heap.stats()
-  is_zeroed = each(false, true)
-  for pages in [0, -1, Int.min_value()] {
-    expect resized(edit heap, run, pages, is_zeroed) fails :invalid_size
-    expect heap.is_live(run) and heap.stats() == stats
-  }
-
-  for pages in [9, (1 << 32) + 2, Int.max_value()] {
-    expect resized(edit heap, run, pages, is_zeroed) fails :out_of_memory
-    expect heap.is_live(run) and heap.stats() == stats
-  }
-
-  expect resized(edit heap, run, 2, is_zeroed) == run
-  expect heap.is_live(run) and heap.stats() == stats
-}
-
-test "a run that isn't live is refused before its size is looked at" {
-  var heap = heap_of(8), other = Allocator.new(Options { pages: 8, page_size: 1, id: 1 })
-  run = heap.allocate(2)
-  foreign = other.allocate(2)
-  pages = each(0, 2, 9)
-  is_zeroed = each(false, true)
-  expect resized(edit heap, foreign, pages, is_zeroed) fails :not_live
-  heap.free(run)
-  expect resized(edit heap, run, pages, is_zeroed) fails :not_live
-}
-
-test "every call refuses the old run, even after a resize back to its size" {
-  var heap = heap_of(8)
-  stale = heap.allocate(4)
-  fresh = heap.resize(heap.resize(stale, each(3, 5)), 4)
-  expect fresh.first_page == stale.first_page and fresh != stale
-  expect heap.resize(stale, 4) fails :not_live
-  expect heap.resize_zeroed(stale, 4) fails :not_live
-  expect heap.free(stale) fails :not_live
-  expect heap.bytes(stale) fails :not_live
-  expect heap.edit_bytes(stale) fails :not_live
-  expect heap.edit_part(stale, 0, 1) fails :not_live
-  expect heap.is_live(fresh) and not heap.is_live(stale)
-}
-
-test "the refusal of a resized run says that it may have been resized" {
-  var heap = heap_of(8)
-  stale = heap.allocate(2)
-  _ = heap.resize(stale, 3)
-  expect heap.free(stale) fails :not_live
-  expect "{RunError.not_live}" == "the run was freed or resized, or came from another allocator"
 }
 
 test "what a run gives up decays, and a zeroed resize clears just what's left of it" {
