@@ -1,3 +1,4 @@
+// Checks that setting the decay time changes only the pace.
 import pagereturn { Allocator, InvalidOptions, Options }
 import ./helpers { heap_of, pages_from }
 

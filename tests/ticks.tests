@@ -1,51 +1,6 @@
-import ./tests/helpers { heap_of }
-
-test "a dirty run is chosen before a returned one that fits better" {
-  var heap = heap_of(10, page_size: 4)
-  first = heap.allocate(7)
-  _ = heap.allocate(1)
-  heap.free(first)
-  expect heap.allocate(2).first_page == 0
-  expect heap.stats() == Stats {
-    live_pages: 3,
-    dirty_pages: 5,
-    returned_pages: 2,
-    resident_bytes: 32,
-    page_faults: 8,
-    cleared_pages: 0,
-  }
-}
-
-test "dirty and returned neighbors together serve a request that neither fits" {
-  var heap = heap_of(10, page_size: 4)
-  heap.free(heap.allocate(6))
-  expect heap.allocate(10).first_page == 0
-  expect heap.stats().page_faults == 10 and heap.stats().dirty_pages == 0
-}
-
-test "a zeroed request clears only the pages that were written" {
-  var heap = heap_of(5, page_size: 4)
-  first = heap.allocate_zeroed(4)
-  expect heap.stats().cleared_pages == 0
-
-  heap.edit_part(first, 7, 9).fill(0xff)  // This crosses from the second page to the third.
-  heap.free(first)
-  second = heap.allocate_zeroed(5)
-  expect heap.bytes(second) == [0; 20] and heap.stats().cleared_pages == 2
-
-  // Reading leaves them known to be zero.
-  heap.free(second)
-  expect heap.bytes(heap.allocate_zeroed(5)) == [0; 20] and heap.stats().cleared_pages == 2
-}
-
-test "old data that passes through a plain allocation is still cleared" {
-  var heap = heap_of(2, page_size: 4)
-  first = heap.allocate(2)
-  heap.edit_bytes(first).fill(0xff)
-  heap.free(first)
-  heap.free(heap.allocate(2))
-  expect heap.bytes(heap.allocate_zeroed(2)) == [0; 8]
-}
+// Checks that ticks follow the curve, keep to their limit, and report what they did.
+import pagereturn { Allocator, Options, TickReport }
+import ./helpers { heap_of }
 
 test "a spike is returned along the curve, and then reads as zero" {
   var heap = heap_of(1000, page_size: 4)

@@ -1,0 +1,26 @@
+// Checks which pages an allocation gets. growing.tests covers which end of a stretch it takes.
+import pagereturn { Stats }
+import ./helpers { heap_of }
+
+test "a dirty run is chosen before a returned one that fits better" {
+  var heap = heap_of(10, page_size: 4)
+  first = heap.allocate(7)
+  _ = heap.allocate(1)
+  heap.free(first)
+  expect heap.allocate(2).first_page == 0
+  expect heap.stats() == Stats {
+    live_pages: 3,
+    dirty_pages: 5,
+    returned_pages: 2,
+    resident_bytes: 32,
+    page_faults: 8,
+    cleared_pages: 0,
+  }
+}
+
+test "dirty and returned neighbors together serve a request that neither fits" {
+  var heap = heap_of(10, page_size: 4)
+  heap.free(heap.allocate(6))
+  expect heap.allocate(10).first_page == 0
+  expect heap.stats().page_faults == 10 and heap.stats().dirty_pages == 0
+}
