@@ -6,7 +6,7 @@ fn expect_same(set: NumberSet, model: [Int], number: Size) {
   expect set.last_up_to(number) == model.filter(member => member <= number).max()
 }
 
-test "it agrees with a list, at limits on both sides of each new level" (seed: u32) {
+test "a NumberSet agrees with a list, at limits on both sides of each new level" (seed: u32) {
   var rng = random.new(seed)
   for limit in [1, 63, 64, 65, 4031, 4032, 4096, 4097, 262_144] {
     var set = NumberSet.new(limit), model = List<Int>()

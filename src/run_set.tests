@@ -29,7 +29,7 @@ test "pages that are added between two runs join them" {
   expect set.best_fit(1) == Span { first: 0, pages: 10 }
 }
 
-test "it agrees with a flag for each page" (seed: u32) {
+test "a RunSet agrees with a flag for each page" (seed: u32) {
   capacity = 130
   var rng = random.new(seed), set = RunSet.new(capacity), members = List.filled(capacity, false)
   for _ in 0..80 {

@@ -43,7 +43,7 @@ test "pages that are halfway down have half of a shorter or longer time left" {
   expect tick(edit heap, quarter) == Ticked { allowed: 0, returned: 104 }
 }
 
-test "pages that are freed later get all of the new time" {
+test "pages that are freed after the decay time is set get all of the new time" {
   var heap = heap_of(2001)
   runs = [1000, 1, 1000].map(pages => heap.allocate(pages))
   heap.free(runs[0])

@@ -25,7 +25,7 @@ test "an allocation takes the front of a hole behind a run that never grew" {
   expect heap.allocate(3).first_page == 2
 }
 
-test "it takes the back behind a growing run, even if that was then left as it was" {
+test "an allocation takes the back behind a growing run, even after resizes that changed nothing" {
   var heap = heap_of(30)
   run = heap.resize(around_a_hole(edit heap).0, 4)
   if each(false, true) { expect heap.resize(run, 4) == run }
@@ -43,7 +43,7 @@ test "a run stops growing when it shrinks" {
   expect heap.allocate(3).first_page == 3
 }
 
-test "or when it's freed, and the next run to get its pages isn't growing" {
+test "a run stops growing when it's freed, and the next run to get its pages isn't growing" {
   var heap = heap_of(30)
   heap.free(heap.resize(around_a_hole(edit heap).0, 4))
   pages = each(3, 4)
@@ -51,7 +51,7 @@ test "or when it's freed, and the next run to get its pages isn't growing" {
   expect heap.allocate(3).first_page == pages
 }
 
-test "a stretch that's elsewhere still gives its front" {
+test "an allocation takes the front of a stretch that isn't just behind the growing run" {
   var heap = heap_of(30)
   _ = heap.resize(around_a_hole(edit heap).0, 4)
   expect heap.allocate(9).first_page == 14
@@ -101,7 +101,7 @@ test "a buffer that grows beside scratch pages is seldom copied" {
   }
 }
 
-test "the copying is in proportion to the buffer, whenever scratch pages are held" (seed: u32) {
+test "a growing buffer's copying is in proportion to its size, despite scratch pages" (seed: u32) {
   size = 1000
   var rng = random.new(seed), heap = heap_of(8 * size), buffer = heap.allocate(1)
   heap.edit_bytes(buffer).fill(byte_for(0))

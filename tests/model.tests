@@ -506,6 +506,6 @@ test "the allocator agrees with a plain model, and ends by returning everything"
   run_beside_model(seed, set_chance: 0.0)
 }
 
-test "it still agrees while the decay time keeps changing" (seed: u32) {
+test "the allocator agrees with a plain model while the decay time keeps changing" (seed: u32) {
   run_beside_model(seed, set_chance: if seed % 2 == 0 { 0.05 } else { 0.5 })
 }

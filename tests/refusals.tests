@@ -10,7 +10,7 @@ test "options out of range are refused" {
   expect Allocator.new(Options { pages: 1, max_pages_per_tick: 0 }) fails :max_pages_per_tick
 }
 
-test "a size that can't be met is refused" {
+test "an allocation that can't be met is refused" {
   var heap = heap_of(8, page_size: 4)
   expect heap.allocate(each(Int.min_value(), -1, 0)) fails :invalid_size
   expect heap.allocate(each(9, Int.max_value())) fails :out_of_memory
@@ -52,7 +52,7 @@ test "a freed run is refused, even after its pages are handed out again" {
   expect heap.is_live(fresh)
 }
 
-test "every call refuses the old run, even after a resize back to its size" {
+test "every call refuses a run that was resized, even after a resize back to its size" {
   var heap = heap_of(8)
   stale = heap.allocate(4)
   fresh = heap.resize(heap.resize(stale, each(3, 5)), 4)

@@ -65,7 +65,7 @@ test "reusing every dirty page leaves no allowance to hold the next spike back" 
   expect count_dirty(heap, next) == 837
 }
 
-test "nor does reusing pages that are past the end of the curve" {
+test "reusing pages that are past the end of the curve leaves no allowance behind" {
   var heap = heap_of(1000)
   runs = [5, 995].map(pages => heap.allocate(pages))
   heap.free(runs[0])

@@ -27,7 +27,7 @@ test "a spike that was freed in scattered order still serves larger requests" {
   expect heap.stats().page_faults == pages
 }
 
-test "so does one that ends over several seconds, in random order" {
+test "a spike that was freed over several seconds, in random order, still serves larger requests" {
   var rng = random.new(each(0..3)), order = List.filled_by(pages, page => page)
   rng.shuffle(edit order)
   var heap = half_decayed(order, each(500, 334, 250))
