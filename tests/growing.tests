@@ -1,7 +1,7 @@
 // Checks that allocations keep out of a growing run's way.
 import pagereturn { Allocator, Run }
 import random
-import ./helpers { dirty_pages, heap_of }
+import ./helpers { allocate_without_faults, dirty_pages, heap_of }
 
 fn byte_for(page: Int) -> u8 { u8(1 + page % 255) }
 
@@ -62,6 +62,20 @@ test "a run that moves goes to the front, even behind a growing run" {
   (first, second) = around_a_hole(edit heap)
   _ = heap.resize(first, 4)
   expect heap.resize(second, 3).first_page == 4
+}
+
+test "a run that moves as it grows is growing in its new place, until it shrinks" {
+  var heap = heap_of(30)
+  first = heap.allocate(2)
+  _ = heap.allocate(1)
+  moved = heap.resize_zeroed(first, 4)
+  expect moved.first_page == 3
+  expect heap.allocate(3).first_page == 27
+  expect allocate_without_faults(edit heap, 1).first_page == 0
+
+  _ = heap.resize(moved, 3)
+  faults = heap.stats().page_faults
+  expect heap.allocate(2).first_page == 6 and heap.stats().page_faults == faults + 1
 }
 
 test "the back of a free stretch can begin inside a dirty run" {

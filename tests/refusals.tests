@@ -2,12 +2,40 @@
 import pagereturn { Allocator, NegativeTime, Options, RunError }
 import ./helpers { heap_of, resized }
 
+// Returns the message that a call is refused with.
+fn refusal<E: Shown>(call: fn() fails E) -> Text {
+  call() catch e { return "{e}" }
+  panic("the call wasn't refused")
+}
+
 test "options out of range are refused" {
   expect Allocator.new(Options { pages: each(-1, 0, 1 << 32) }) fails :pages
   page_size = each(-1, 0, (1 << 47) + 1, Int.max_value())
   expect Allocator.new(Options { pages: 2, page_size }) fails :page_size
   expect Allocator.new(Options { pages: 1, decay_time: -1us }) fails :decay_time
   expect Allocator.new(Options { pages: 1, max_pages_per_tick: 0 }) fails :max_pages_per_tick
+}
+
+test "of several options that are out of range, the refusal names the first" {
+  var options = Options { pages: 0, page_size: 0, decay_time: -1us, max_pages_per_tick: 0 }
+  expect refusal(() => { _ = Allocator.new(options) }) == "a region has from 1 to 2^32 - 1 pages"
+  options.pages = 1
+  expect refusal(() => { _ = Allocator.new(options) })
+    == "a page has at least 1 byte, and a region at most 2^48"
+  options.page_size = 1
+  expect refusal(() => { _ = Allocator.new(options) }) == "the decay time can't be negative"
+  options.decay_time = 0s
+  expect refusal(() => { _ = Allocator.new(options) })
+    == "a tick has to be able to return at least 1 page"
+}
+
+test "a refused allocation, write or tick says what was wrong" {
+  var heap = heap_of(4)
+  expect refusal(() => { _ = heap.allocate(0) }) == "a run has at least 1 page"
+  expect refusal(() => { _ = heap.allocate(5) }) == "no stretch of free pages is long enough"
+  run = heap.allocate(1)
+  expect refusal(() => heap.edit_part(run, 0, 2).fill(1)) == "the bytes aren't inside the run"
+  expect refusal(() => { heap.tick(-1us) }) == "the clock can't go back"
 }
 
 test "an allocation that can't be met is refused" {
@@ -128,12 +156,7 @@ test "however a run came not to be live, its refusal gives that among the reason
     (shrunk, "resized"),
     (other.allocate(1), "another allocator"),
   )
-  heap.free(run) catch e {
-    expect "{e}".contains(reason)
-    return
-  }
-
-  panic("the run isn't live")
+  expect refusal(() => heap.free(run)).contains(reason)
 }
 
 test "the refusal of a resized run says that it may have been resized" {

@@ -100,3 +100,32 @@ test "dirty pages that are reused along with returned ones come off the allowanc
   _ = heap.allocate(8)
   expect heap.tick(0s).allowed_dirty_pages == 0
 }
+
+test "reuse that its own age can't cover comes off the youngest age that keeps more than is dirty" {
+  var heap = heap_of(2202)
+  [first, _, middle, _, last] =
+    [100, 1, 100, 1, 2000].map(pages => heap.allocate(pages)) else panic("there are five")
+  for run in [first, middle] {
+    heap.free(run)
+    heap.tick(1s)
+  }
+
+  heap.free(last)
+  expect heap.tick(2s).allowed_dirty_pages == 2037
+  expect [first, middle, last].map(run => count_dirty(heap, run)) == [0, 37, 2000]
+
+  expect heap.allocate(1000).first_page == 202
+  expect heap.tick(0s).allowed_dirty_pages == 1037
+  expect heap.tick(3s).allowed_dirty_pages == 528
+}
+
+test "while pages are overdue, reuse may lower the allowance by less than half a page for each" {
+  var heap = Allocator.new(Options { pages: 1000, page_size: 1, max_pages_per_tick: 1 })
+  heap.free(heap.allocate(1000))
+  before = heap.tick(9s)
+  expect before.allowed_dirty_pages == 9 and before.overdue_pages == 990
+
+  allocate_without_faults(edit heap, 500)
+  after = heap.tick(0s)
+  expect after.allowed_dirty_pages == 5 and after.overdue_pages == 493
+}

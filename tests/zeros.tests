@@ -24,3 +24,16 @@ test "old data that passes through a plain allocation is still cleared" {
   heap.free(heap.allocate(2))
   expect heap.bytes(heap.allocate_zeroed(2)) == [0; 8]
 }
+
+test "a zeroed request takes a dirty run that it has to clear, though a returned page fits exactly" {
+  var heap = heap_of(4)
+  first = heap.allocate(2)
+  _ = heap.allocate(1)
+  heap.edit_bytes(first).fill(0)  // Writing zeros counts as writing.
+  heap.free(first)
+  expect heap.page_state(3) == :returned
+
+  faults = heap.stats().page_faults
+  expect heap.allocate_zeroed(1).first_page == 0
+  expect heap.stats().page_faults == faults and heap.stats().cleared_pages == 1
+}
