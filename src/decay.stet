@@ -8,38 +8,17 @@
 // reused over and over stays young, and each of its pages is counted just once.
 part proofs/decay
 
+import ./curve { Age, full_share, shares, steps }
 import ./span { Pages, max_pages }
-
-const steps = 200
 
 // Pages that are freed within this many steps of each other count as one spike.
 const spike_steps = steps / 10
-
-type Age = Int where 0 <= it <= steps
-
-// Shares are fractions of this, which makes the curve exact in integers.
-const whole = steps * steps * steps * steps * steps
-
-// 1 - (6x^5 - 15x^4 + 10x^3), where x is the fraction of the decay time that has passed.
-fn share_kept(age: Age) -> Int {
-  claim 0 <= result <= whole
-
-  whole - age * age * age * (6 * age * age - 15 * age * steps + 10 * steps * steps)
-}
-
-pub proof fn the_curve_falls_from_all_to_none(age: Int) {
-  require 0 <= age < steps
-  claim share_kept(0) == whole and share_kept(steps) == 0
-  claim share_kept(age + 1) < share_kept(age)
-}
-
-const shares: List<Int> = List.filled_by(steps, age => share_kept(age))
 
 // Freed pages are counted in this many grains each, since reuse takes part of a page off a count.
 const grains = 1 << 30
 
 // What the curve keeps is a count times a share, so one page of it is this much.
-const one_page = i128(grains) * whole
+const one_page = i128(grains) * full_share
 
 // When the decay time changes, a step is measured in this many slivers.
 const slivers = 1 << 62
@@ -112,7 +91,7 @@ pub spec fn Decay.dirty_from(self, freed_step: Int) -> Int {
 // reached the step `now`.
 pub spec fn Decay.is_covered_by(self, allowed: Int, now: Int) -> Bool {
   opaque
-  allowed * whole >= range_list(0, steps).sum(age => @dirty_from(now - age) * shares[age])
+  allowed * full_share >= range_list(0, steps).sum(age => @dirty_from(now - age) * shares[age])
 }
 
 // Whether the curve keeps more of a step's pages than are dirty, once reuse has been taken off.
@@ -287,7 +266,7 @@ pub fn Decay.advance(edit self, elapsed: Duration) -> Int {
   } by {
     spec age = @step - step
     prove passed <= age < steps
-    shares_never_rise(age - passed, age)
+    curve.shares_never_rise(age - passed, age)
     prove @freed[age] * shares[age] <= settled.freed[age - passed] * shares[age - passed]
   }
 

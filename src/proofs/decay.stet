@@ -1,14 +1,6 @@
 // What bounds the allowance.
 part of decay
 
-proof fn shares_never_rise(younger: Int, older: Int) {
-  require 0 <= younger <= older < steps
-  decreases older - younger
-  claim shares[older] <= shares[younger]
-
-  if younger < older { shares_never_rise(younger, older - 1) }
-}
-
 // How many dirty pages are still on the curve.
 pub spec fn Decay.count_tracked(self) -> Int {
   range_list(0, steps).sum(age => @dirty_from(@step - age))
