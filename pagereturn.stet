@@ -16,6 +16,7 @@ import ./src/region { Region }
 import ./src/return_order
 import ./src/run_set { RunSet }
 import ./src/span { Pages, Span, max_pages }
+import ./src/step_clock { StepClock }
 
 // A list can't be any longer.
 const max_region_bytes = 1 << 48
@@ -120,7 +121,7 @@ pub unique type Allocator {
   claim @owns_only_live_pages()
   claim @marks_only_last_pages()
   claim @has_wiped_returned_pages()
-  claim @dirty.was_freed_by(@decay.step)
+  claim @dirty.was_freed_by(@decay.step())
   claim @dirty.is_counted_by(@decay)
   claim @dirty.is_sheltered_only_by_own_spike(@decay)
   claim 0 <= @reported_faults <= @page_faults
@@ -206,7 +207,7 @@ pub fn Allocator.new(options: Options) -> Allocator fails InvalidOptions {
 
 pub fn Allocator.page_size(self) -> Int { @region.page_size }
 
-pub fn Allocator.decay_time(self) -> Duration { @decay.time }
+pub fn Allocator.decay_time(self) -> Duration { @decay.clock.time }
 
 // Sets the pace of later ticks, and returns no page itself. Idle pages keep their place on the
 // curve, so one that was halfway down has half of the new time left.
@@ -398,7 +399,9 @@ pub fn Allocator.free(edit self, run: Run) fails RunError {
   }
 
   // Its pages are now the youngest, and the rest keep their ages.
-  claim if succeeds { @dirty.has_added_newest(old @dirty, run.span(), @decay.step) }
+  claim if succeeds {
+    @dirty.has_added_newest(old @dirty, run.span(), @decay.step())
+  }
 
   // The curve counts them all, however many they are.
   claim if succeeds { @decay.has_gained(old @decay, 0, run.pages) }
@@ -435,7 +438,7 @@ fn Allocator.release(edit self, span: Span) {
 // first. Pages that were freed since the last tick age by all of `elapsed`. To catch up on overdue
 // pages without moving the clock, pass 0s.
 pub fn Allocator.tick(edit self, elapsed: Duration) -> ignorable TickReport fails NegativeTime {
-  claim never panics except [Decay.advance, Decay.settle]
+  claim never panics except [Decay.advance, Decay.settle, StepClock.advance]
   claim never allocates
   claim terminates
   claim fails == (elapsed < 0s)
@@ -456,12 +459,12 @@ pub fn Allocator.tick(edit self, elapsed: Duration) -> ignorable TickReport fail
 
   // Each dirty page has its own share of the allowance, whatever else has been reused.
   claim if succeeds {
-    (old @decay).is_covered_by(result.allowed_dirty_pages, @decay.step)
+    (old @decay).is_covered_by(result.allowed_dirty_pages, @decay.step())
   }
 
   // After a whole decay time, every page has aged by the whole curve, and none may stay.
   claim if succeeds and elapsed >= (old self).decay_time() {
-    @decay.step == old @decay.step + 200 and result.allowed_dirty_pages == 0
+    @decay.step() == old @decay.step() + 200 and result.allowed_dirty_pages == 0
   }
 
   // Unless some pages are overdue, none is left a tenth beyond the end of the curve's 200 steps.
@@ -473,7 +476,7 @@ pub fn Allocator.tick(edit self, elapsed: Duration) -> ignorable TickReport fail
 
   // A shorter tick moves the clock by its share of the time that was set last.
   claim if succeeds and elapsed < (old self).decay_time() {
-    @decay.has_advanced(old @decay, elapsed)
+    @decay.clock.has_advanced(old @decay.clock, elapsed)
   }
 
   // Its report is exact.

@@ -17,7 +17,7 @@ pub spec fn Allocator.is_written(self, page: Int) -> Bool { @region.is_written(p
 pub spec fn Allocator.freed_at(self, page: Int) -> Int { @dirty.freed_at(page) }
 
 // How many of the curve's steps a dirty page has gone down. From 200 on, it's at the end.
-pub spec fn Allocator.age(self, page: Int) -> Int { @decay.step - @dirty.freed_step(page) }
+pub spec fn Allocator.age(self, page: Int) -> Int { @decay.step() - @dirty.freed_step(page) }
 
 pub spec fn Allocator.count_dirty(self) -> Int {
   opaque
@@ -124,7 +124,7 @@ spec fn Allocator.has_freed_last(self, before: Allocator, span: Span) -> Bool {
   })
     and every page in span.first..span.end() {
       if @is_dirty(page) {
-        @dirty.freed_step(page) == before.decay.step and every other: Int {
+        @dirty.freed_step(page) == before.decay.step() and every other: Int {
           if @is_dirty(other) {
             if span.has(other) {
               @freed_at(other) == @freed_at(page)

@@ -217,14 +217,14 @@ pub fn Batches.next_to_return(self, oldest: Size, hindmost: Size, decay: Decay) 
   claim @is_last(result.0) and oldest <= result.0 <= hindmost
   claim result.1 >= 1
     and result.1 == decay.overtaking_limit(@freed_steps[result.0], @freed_steps[oldest])
-  claim if counts_as_old(@freed_step(hindmost), @freed_step(oldest), decay.step) {
+  claim if counts_as_old(@freed_step(hindmost), @freed_step(oldest), decay.step()) {
     result.0 == hindmost
   }
 
   var last = hindmost
   for tried in 0..max_candidates {
     invariant @is_last(last) and oldest <= last <= hindmost
-    invariant if counts_as_old(@freed_step(hindmost), @freed_step(oldest), decay.step) {
+    invariant if counts_as_old(@freed_step(hindmost), @freed_step(oldest), decay.step()) {
       tried == 0 and last == hindmost
     }
 

@@ -1,8 +1,7 @@
 // Decides how many dirty pages may stay resident.
 //
 // Freed pages are counted by age, in steps of a 200th of the decay time. Each age may keep a share
-// of its pages, which falls from all to none along the smootherstep curve. The decay time
-// only sets the pace, and can change, so a tenth of it always means a tenth of the steps.
+// of its pages, which falls from all to none along the smootherstep curve.
 //
 // Pages that are reused come off the count for their own age. So a working set that's freed and
 // reused over and over stays young, and each of its pages is counted just once.
@@ -10,6 +9,7 @@ part proofs/decay
 
 import ./curve { Age, full_share, shares, steps }
 import ./span { Pages, max_pages }
+import ./step_clock { StepClock }
 
 // Pages that are freed within this many steps of each other count as one spike.
 const spike_steps = steps / 10
@@ -20,49 +20,21 @@ const grains = 1 << 30
 // What the curve keeps is a count times a share, so one page of it is this much.
 const one_page = i128(grains) * full_share
 
-// When the decay time changes, a step is measured in this many slivers.
-const slivers = 1 << 62
-
 pub type Decay {
-  pub readonly time: Duration,
-  // The time, in steps. A longer jump than the decay time is cut short.
-  pub readonly step: Int = 0,
-  progress: Int = 0,  // Toward the next step, which comes when this reaches `time` in microseconds.
-  // What a change of time left over, in slivers of a unit of `progress`. Ticks add only whole
-  // units, so it matters only to the next change.
-  remainder: Int = 0,
+  pub readonly clock: StepClock,
   freed: [Int; steps] = [0; steps],    // By age, in grains. Returning a page doesn't change it.
   reused: [Size; steps] = [0; steps],  // By age. `advance` takes these out of `freed`.
   reused_past_end: Size = 0,           // These were too old to have a count.
   dirty: [Size; steps] = [0; steps],   // By age. These haven't been reused or returned.
 }
-  claim @time >= 0s and @step >= 0
-  claim 0 <= @progress < step_length(@time) and 0 <= @remainder < slivers
   // A page that's still dirty is still counted, whatever else has been reused.
   claim every age in 0..steps { @freed[age] >= @dirty[age] * grains }
 
-pub spec fn Decay.has_same_clock(self, before: Decay) -> Bool {
-  @time == before.time
-    and @step == before.step
-    and @progress == before.progress
-    and @remainder == before.remainder
-}
+pub spec fn Decay.has_same_clock(self, before: Decay) -> Bool { identical(@clock, before.clock) }
 
-// The clock has gone `elapsed / time` of the way along the curve, exactly.
-pub spec fn Decay.has_advanced(self, before: Decay, elapsed: Duration) -> Bool {
-  opaque
-  @remainder == before.remainder
-    and (@step - before.step) * @time.micros() + @progress - before.progress
-      == elapsed.micros() * steps
-}
-
-// Every count is as it was, at the same age. The same part of the current step has passed, to
-// within a sliver.
+// Every count is as it was, at the same age, and the clock has kept its place.
 pub spec fn Decay.has_same_place(self, before: Decay) -> Bool {
-  spec now = (@progress * slivers + @remainder) * step_length(before.time)
-  spec then = (before.progress * slivers + before.remainder) * step_length(@time)
-  identical(self, Decay { ..before, time: @time, progress: @progress, remainder: @remainder })
-    and (now - then).abs() < step_length(@time) * step_length(before.time)
+  identical(self, Decay { ..before, clock: @clock }) and @clock.has_same_place(before.clock)
 }
 
 // The grains of an age that are counted as freed, less those that were reused since the last tick.
@@ -79,12 +51,12 @@ pub spec fn Decay.has_gained(self, before: Decay, age: Int, pages: Int) -> Bool 
 }
 
 // Whether the pages that were freed at this step are still on the curve.
-pub spec fn Decay.tracks(self, freed_step: Int) -> Bool { 0 <= @step - freed_step < steps }
+pub spec fn Decay.tracks(self, freed_step: Int) -> Bool { 0 <= @step() - freed_step < steps }
 
 // How many of those it counts as dirty.
 pub spec fn Decay.dirty_from(self, freed_step: Int) -> Int {
   opaque
-  @dirty.get(@step - freed_step) else 0
+  @dirty.get(@step() - freed_step) else 0
 }
 
 // Whether an allowance is at least what the curve keeps of these dirty pages, once the clock has
@@ -98,7 +70,7 @@ pub spec fn Decay.is_covered_by(self, allowed: Int, now: Int) -> Bool {
 // Only that can let other pages stay beyond their own curve.
 pub spec fn Decay.has_unused(self, freed_step: Int) -> Bool {
   opaque
-  age = @step - freed_step
+  age = @step() - freed_step
   0 <= age < steps and @freed[age] * shares[age] > (@dirty[age] + @reused[age]) * one_page
 }
 
@@ -132,33 +104,22 @@ pub fn Decay.new(time: Duration) -> Decay {
   require time >= 0s
   claim every step: Int { result.dirty_from(step) == 0 and not result.has_unused(step) }
 
-  Decay { time }
+  Decay { clock: StepClock.new(time) }
 }
 
-// How many units of `progress` make a step. Even 0s has one, so that it can hold the clock's place.
-fn step_length(time: Duration) -> Int { max(time.micros(), 1) }
+pub fn Decay.step(self) -> Int { @clock.step }
 
-// Ages are in steps, so only the part of the current step that has passed needs converting. If that
-// were lost, a caller who often set the time could stop the clock.
 pub fn Decay.set_time(edit self, time: Duration) {
   require time >= 0s
-  claim @time == time and @has_same_place(old self) and @has_no_new_unused(old self)
+  claim @clock.time == time and @has_same_place(old self) and @has_no_new_unused(old self)
   claim every step: Int { @dirty_from(step) == (old self).dirty_from(step) }
 
-  if time == @time { return }
-
-  // Rounding up lets ticks that add up to a step reach it. But only a tick may finish one.
-  before = i128(@progress) * slivers + @remainder
-  passed = min((before + step_length(@time) - 1) / step_length(@time), slivers - 1)
-  @time = time
-  after = passed * step_length(time)
-  @progress = Int(after / slivers)
-  @remainder = Int(after % slivers)
+  @clock.set_time(time)
 }
 
 pub fn Decay.note_freed(edit self, pages: Pages) {
   claim @has_gained(old self, 0, pages)
-  claim @has_counted(old self, @step, pages) and @has_no_new_unused(old self)
+  claim @has_counted(old self, @step(), pages) and @has_no_new_unused(old self)
 
   @freed[0] += pages * grains
   @dirty[0] += pages
@@ -166,10 +127,10 @@ pub fn Decay.note_freed(edit self, pages: Pages) {
 
 // Notes that dirty pages were handed out again, and at which step they had been freed.
 pub fn Decay.note_reused(edit self, pages: Pages, freed_step: Int) {
-  claim @has_gained(old self, @step - freed_step, -pages)
+  claim @has_gained(old self, @step() - freed_step, -pages)
   claim @has_counted(old self, freed_step, -pages) and @has_no_new_unused(old self)
 
-  age = @step - freed_step
+  age = @step() - freed_step
   if age >= steps {
     @reused_past_end += pages
     return
@@ -181,7 +142,7 @@ pub fn Decay.note_reused(edit self, pages: Pages, freed_step: Int) {
 }
 
 pub fn Decay.note_returned(edit self, pages: Pages, freed_step: Int) {
-  proved require 0 <= freed_step <= @step
+  proved require 0 <= freed_step <= @step()
   proved require not @tracks(freed_step) or pages <= @dirty_from(freed_step)
   claim never panics
   claim @has_counted(old self, freed_step, -pages) and @has_same_allowance(old self)
@@ -195,7 +156,7 @@ pub fn Decay.note_returned(edit self, pages: Pages, freed_step: Int) {
     @can_spare(0, step) == (old self).can_spare(if step == freed_step { pages } else { 0 }, step)
   }
 
-  age = @step - freed_step
+  age = @step() - freed_step
   if age < steps { @dirty[age] -= pages }
 }
 
@@ -210,51 +171,50 @@ pub spec fn counts_as_old(freed_step: Int, other_step: Int, now: Int) -> Bool {
 // time, and without this many, would still be at least as many as the curve keeps of them.
 pub spec fn Decay.can_spare(self, pages: Int, freed_step: Int) -> Bool {
   opaque
-  age = @step - freed_step
+  age = @step() - freed_step
   age >= steps or age > 20 and (@dirty[age] - pages) * one_page >= @freed[age] * shares[age]
 }
 
 // Returns how many of the pages that were freed at this step may go back ahead of the oldest ones.
 pub fn Decay.overtaking_limit(self, freed_step: Int, oldest_step: Int) -> Size {
   claim never panics
-  claim if counts_as_old(freed_step, oldest_step, @step) {
+  claim if counts_as_old(freed_step, oldest_step, @step()) {
     result == max_pages
   } else {
     result == 0 or @can_spare(result, freed_step)
   }
 
-  if freed_step <= max(oldest_step, @step - steps) { return max_pages }
-  if freed_step >= @step - spike_steps { return 0 }  // They could be a busy buffer.
+  if freed_step <= max(oldest_step, @step() - steps) { return max_pages }
+  if freed_step >= @step() - spike_steps { return 0 }  // They could be a busy buffer.
   if freed_step <= oldest_step + spike_steps { return max_pages }
 
   // A later spike gives up only what's due on its own curve. If it gave more, older pages would
   // stay in their place.
-  age = @step - freed_step
+  age = @step() - freed_step
   Size(max(-@unused(age), 0) / one_page)
 }
 
 // Moves the clock on, and returns how many dirty pages may now stay.
 pub fn Decay.advance(edit self, elapsed: Duration) -> Int {
   require elapsed >= 0s
-  claim result >= 0 and @step >= old @step
-  claim @allows(result) and (old self).is_covered_by(result, @step)
+  claim result >= 0 and @step() >= old @step()
+  claim @allows(result) and (old self).is_covered_by(result, @step())
   claim @has_no_new_unused(old self)
-  claim if elapsed >= @time {
-    result == 0 and @step == old @step + steps
+  claim if elapsed >= @clock.time {
+    result == 0 and @step() == old @step() + steps
   } else {
-    @has_advanced(old self, elapsed)
+    @clock.has_advanced(old @clock, elapsed)
   }
 
   claim every step: Int {
     if @tracks(step) {
-      @dirty_from(step) == if step <= old @step { (old self).dirty_from(step) } else { 0 }
+      @dirty_from(step) == if step <= old @step() { (old self).dirty_from(step) } else { 0 }
     }
   }
 
   @settle()
   spec settled = self
-  passed = @count_steps(elapsed)
-  @step += passed
+  passed = @clock.advance(elapsed)
   @freed.copy_items(0, passed, steps - passed)
   @freed[..passed].fill(0)
   @dirty.copy_items(0, passed, steps - passed)
@@ -264,7 +224,7 @@ pub fn Decay.advance(edit self, elapsed: Duration) -> Int {
   prove every step: Int {
     if @has_unused(step) { settled.has_unused(step) }
   } by {
-    spec age = @step - step
+    spec age = @step() - step
     prove passed <= age < steps
     curve.shares_never_rise(age - passed, age)
     prove @freed[age] * shares[age] <= settled.freed[age - passed] * shares[age - passed]
@@ -274,7 +234,7 @@ pub fn Decay.advance(edit self, elapsed: Duration) -> Int {
   var kept: i128 = 0
   for age, count in @freed {
     invariant kept
-      >= grains * range_list(0, age).sum(at => (old self).dirty_from(@step - at) * shares[at])
+      >= grains * range_list(0, age).sum(at => (old self).dirty_from(@step() - at) * shares[at])
 
     invariant kept == range_list(0, age).sum(at => @freed[at] * shares[at])
 
@@ -320,24 +280,4 @@ fn Decay.lower(edit self, age: Int, amount: i128) -> ignorable i128 {
   // Allowances are rounded up, so even a grain that was left here could shelter an older page.
   @freed[age] -= Int((paid + shares[age] - 1) / shares[age])
   amount - paid
-}
-
-// Returns by how many steps the pages age. Part of a step is carried over to the next call.
-fn Decay.count_steps(edit self, elapsed: Duration) -> Age {
-  require elapsed >= 0s
-  claim if elapsed >= @time {
-    result == steps
-  } else {
-    result * @time.micros() + @progress == old @progress + elapsed.micros() * steps
-      and @remainder == old @remainder
-  }
-
-  if @time == 0s {
-    @remainder = 0  // No page is left on the curve, so later ones can have a whole step.
-    return steps
-  }
-
-  total = i128(elapsed.micros()) * steps + @progress
-  @progress = Int(total % @time.micros())
-  Int(min(total / @time.micros(), steps))
 }

@@ -68,7 +68,7 @@ test "a working set is kept, and doesn't shelter the rest of a spike" {
     for _ in 0..5 {
       decay.note_reused(30, freed_step)
       decay.note_freed(30)
-      freed_step = decay.step
+      freed_step = decay.step()
     }
 
     kept = decay.advance(100ms)

@@ -141,15 +141,15 @@ pub fn DirtyRuns.pages(self) -> Size { @runs.pages }
 pub fn DirtyRuns.add(edit self, span: Span, edit decay: Decay) {
   proved require span.pages >= 1 and span.end() <= @runs.capacity()
   proved require every page in span.first..span.end() { not @holds(page) }
-  proved require @was_freed_by(decay.step) and @is_counted_by(decay)
+  proved require @was_freed_by(decay.step()) and @is_counted_by(decay)
   claim @is_counted_by(decay)
   claim decay.has_same_clock(old decay) and decay.has_no_new_unused(old decay)
   claim @runs.capacity() == old @runs.capacity() and @pages() == old @pages() + span.pages
-  claim @has_added_newest(old self, span, decay.step)
+  claim @has_added_newest(old self, span, decay.step())
   claim decay.has_gained(old decay, 0, span.pages)
 
   @runs.add(span)
-  @batches.add_newest(span.end() - 1, decay.step)
+  @batches.add_newest(span.end() - 1, decay.step())
   decay.note_freed(span.pages)
 
   // Every other page's batch ends where it did.
@@ -166,7 +166,7 @@ pub fn DirtyRuns.add(edit self, span: Span, edit decay: Decay) {
   // The span is one batch, which is newer than all of those.
   prove every page in span.first..span.end() { @batches.last_of(page) == span.end() - 1 }
   prove every page in span.first..span.end() {
-    @freed_at(page) == @batches.added_at(span.end() - 1) and @freed_step(page) == decay.step
+    @freed_at(page) == @batches.added_at(span.end() - 1) and @freed_step(page) == decay.step()
   }
 
   prove every page: Int {
@@ -175,7 +175,7 @@ pub fn DirtyRuns.add(edit self, span: Span, edit decay: Decay) {
     }
   }
 
-  prove @has_added_newest(old self, span, decay.step)
+  prove @has_added_newest(old self, span, decay.step())
   proof counts_follow_a_free(old self, self, span, old decay, decay)
 }
 
@@ -212,7 +212,7 @@ pub fn DirtyRuns.take_within(edit self, span: Span, edit decay: Decay) -> Size {
 // allows.
 pub fn DirtyRuns.take_idle(edit self, limit: Size, edit decay: Decay) -> Span {
   require limit >= 1
-  proved require @pages() >= 1 and @was_freed_by(decay.step) and @is_counted_by(decay)
+  proved require @pages() >= 1 and @was_freed_by(decay.step()) and @is_counted_by(decay)
   proved require @is_sheltered_only_by_own_spike(decay)
   claim @is_sheltered_only_by_own_spike(decay) and decay.has_same_allowance(old decay)
   claim 1 <= result.pages <= limit and @pages() == old @pages() - result.pages
@@ -276,17 +276,17 @@ pub fn DirtyRuns.take_idle(edit self, limit: Size, edit decay: Decay) -> Span {
     if @holds(kept) { (old self).freed_step(oldest) <= (old self).freed_step(kept) }
   }
 
-  prove decay.can_spare(0, step) or counts_as_old(step, (old self).freed_step(oldest), decay.step)
+  prove decay.can_spare(0, step) or counts_as_old(step, (old self).freed_step(oldest), decay.step())
   prove return_order.spares_young_pages(old self, self, decay)
 
   // If the run was cut, it's between two batches, and its back had to wait.
   prove last == run.end() - 1
-    or return_order.has_to_wait(old self, run.end() - 1, oldest, decay.step)
+    or return_order.has_to_wait(old self, run.end() - 1, oldest, decay.step())
   prove (old self).freed_at(last) != (old self).freed_at(last + 1) by {
     batches.ages_differ(old @batches, last, (old @batches).last_of(last + 1))
   }
 
-  prove return_order.splits_no_spike(old self, self, decay.step)
+  prove return_order.splits_no_spike(old self, self, decay.step())
   taken
 }
 

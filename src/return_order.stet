@@ -22,7 +22,7 @@ pub spec fn spares_young_pages(before: DirtyRuns, after: DirtyRuns, decay: Decay
   every gone: Int {
     every kept: Int {
       if before.holds(gone) and not after.holds(gone) and after.holds(kept) {
-        counts_as_old(before.freed_step(gone), before.freed_step(kept), decay.step)
+        counts_as_old(before.freed_step(gone), before.freed_step(kept), decay.step())
           or decay.can_spare(0, before.freed_step(gone))
       }
     }
@@ -63,7 +63,7 @@ pub spec fn is_followed(before: DirtyRuns, after: DirtyRuns, decay: Decay) -> Bo
   only_removes(before, after)
     and takes_from_oldest_runs(before, after)
     and spares_young_pages(before, after, decay)
-    and splits_no_spike(before, after, decay.step)
+    and splits_no_spike(before, after, decay.step())
 }
 
 // An age has fallen below its own curve only if it counts as being as old as any that's left.
@@ -72,7 +72,7 @@ pub spec fn leaves_later_spikes_their_share(before: Decay, after: Decay, left: D
   every step: Int {
     every kept: Int {
       if before.can_spare(0, step) and not after.can_spare(0, step) and left.holds(kept) {
-        counts_as_old(step, left.freed_step(kept), after.step)
+        counts_as_old(step, left.freed_step(kept), after.step())
       }
     }
   }
@@ -104,12 +104,12 @@ pub proof fn is_transitive(
 
   prove every a: Int {
     every b: Int {
-      if has_to_wait(second, a, b, decay.step) { has_to_wait(first, a, b, decay.step) }
+      if has_to_wait(second, a, b, decay.step()) { has_to_wait(first, a, b, decay.step()) }
     }
   }
 
   // So each part of the rule carries over.
   prove takes_from_oldest_runs(first, third)
   prove spares_young_pages(first, third, decay)
-  prove splits_no_spike(first, third, decay.step)
+  prove splits_no_spike(first, third, decay.step())
 }

@@ -39,12 +39,12 @@ proof fn counts_follow_a_free(
   decay: Decay,
 ) {
   require before.is_counted_by(decay_before),
-    decay.has_counted(decay_before, decay.step, span.pages)
+    decay.has_counted(decay_before, decay.step(), span.pages)
   require after.runs.holds_all(span), before.is_without(after, span), span.pages >= 1
-  require every page in span.first..span.end() { after.freed_step(page) == decay.step }
+  require every page in span.first..span.end() { after.freed_step(page) == decay.step() }
   claim after.is_counted_by(decay)
 
-  count_splits_at_one_step(after, before, span, decay.step)
+  count_splits_at_one_step(after, before, span, decay.step())
 }
 
 proof fn counts_follow_reuse(
@@ -106,17 +106,19 @@ proof fn counts_follow_a_return(
 }
 
 pub proof fn counts_follow_the_clock(dirty: DirtyRuns, before: Decay, decay: Decay) {
-  require dirty.is_counted_by(before), dirty.was_freed_by(before.step), decay.step >= before.step
+  require dirty.is_counted_by(before),
+    dirty.was_freed_by(before.step()),
+    decay.step() >= before.step()
   require every step: Int {
     if decay.tracks(step) {
-      decay.dirty_from(step) == if step <= before.step { before.dirty_from(step) } else { 0 }
+      decay.dirty_from(step) == if step <= before.step() { before.dirty_from(step) } else { 0 }
     }
   }
 
   claim dirty.is_counted_by(decay)
 
   // No page has been freed at any of the steps that the clock has just reached.
-  prove every step: Int { step <= before.step or dirty.count_freed(step) == 0 }
+  prove every step: Int { step <= before.step() or dirty.count_freed(step) == 0 }
 }
 
 // A page that's a tenth past the end of the curve leaves no age with allowance to spare. So the
@@ -128,14 +130,14 @@ pub proof fn late_pages_are_over_the_allowance(
   late: Int,
 ) {
   require dirty.is_counted_by(decay), dirty.is_sheltered_only_by_own_spike(decay)
-  require decay.allows(allowed), dirty.holds(late), decay.step - dirty.freed_step(late) >= 220
+  require decay.allows(allowed), dirty.holds(late), decay.step() - dirty.freed_step(late) >= 220
   claim allowed < dirty.pages()
 
   allows_only_tracked_pages(decay, allowed)
   counts_add_up(dirty, decay, 200)
   run_set.pages_counts_members(dirty.runs)
   prove every n in 0..dirty.runs.capacity() + 1 {
-    dirty.count_younger(200, decay.step, n) + (if late < n { 1 } else { 0 })
+    dirty.count_younger(200, decay.step(), n) + (if late < n { 1 } else { 0 })
       <= range_list(0, n).count(page => dirty.runs.holds(page))
   }
 }
@@ -148,15 +150,15 @@ spec fn DirtyRuns.count_younger(self, age: Int, now: Int, end: Int) -> Int {
 proof fn counts_add_up(dirty: DirtyRuns, decay: Decay, ages: Int) {
   require dirty.is_counted_by(decay), 0 <= ages <= 200
   decreases ages
-  claim range_list(0, ages).sum(age => decay.dirty_from(decay.step - age))
-    == dirty.count_younger(ages, decay.step, dirty.runs.capacity())
+  claim range_list(0, ages).sum(age => decay.dirty_from(decay.step() - age))
+    == dirty.count_younger(ages, decay.step(), dirty.runs.capacity())
 
   if ages > 0 {
     counts_add_up(dirty, decay, ages - 1)
-    spec step = decay.step - (ages - 1)
+    spec step = decay.step() - (ages - 1)
     prove every n in 0..dirty.runs.capacity() + 1 {
-      dirty.count_younger(ages, decay.step, n)
-        == dirty.count_younger(ages - 1, decay.step, n)
+      dirty.count_younger(ages, decay.step(), n)
+        == dirty.count_younger(ages - 1, decay.step(), n)
           + range_list(0, n).count(page => dirty.holds(page) and dirty.freed_step(page) == step)
     }
   }
