@@ -12,6 +12,7 @@ import ./src/decay { Decay }
 import ./src/dirty_runs { DirtyRuns }
 import ./src/number_set { NumberSet }
 import ./src/placement
+import ./src/promised
 import ./src/region { Region }
 import ./src/return_order
 import ./src/run_set { RunSet }
@@ -464,13 +465,13 @@ pub fn Allocator.tick(edit self, elapsed: Duration) -> ignorable TickReport fail
 
   // After a whole decay time, every page has aged by the whole curve, and none may stay.
   claim if succeeds and elapsed >= (old self).decay_time() {
-    @decay.step() == old @decay.step() + 200 and result.allowed_dirty_pages == 0
+    @decay.step() == old @decay.step() + promised.whole_curve() and result.allowed_dirty_pages == 0
   }
 
-  // Unless some pages are overdue, none is left a tenth beyond the end of the curve's 200 steps.
+  // Unless some pages are overdue, none is left a tenth beyond the end of the curve.
   claim if succeeds and result.overdue_pages == 0 {
     every page: Int {
-      if @is_dirty(page) { @age(page) < 220 }
+      if @is_dirty(page) { @age(page) < promised.too_late() }
     }
   }
 
@@ -509,7 +510,7 @@ pub fn Allocator.tick(edit self, elapsed: Duration) -> ignorable TickReport fail
   quota = min(excess, @max_pages_per_tick)
   @return_oldest(quota)
   prove every page: Int {
-    if @is_dirty(page) and @age(page) >= 220 { allowed < @dirty.pages() }
+    if @is_dirty(page) and @age(page) >= promised.too_late() { allowed < @dirty.pages() }
   } by {
     dirty_runs.late_pages_are_over_the_allowance(@dirty, @decay, allowed, page)
   }

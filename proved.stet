@@ -240,9 +240,6 @@ pub fn setting_the_time_ages_no_page(edit heap: Allocator, times: [Duration], la
   }
 
   for time in times {
-    // This would be found anyway, but only by a long search.
-    invariant every page: Int { heap.age(page) == (old heap).age(page) }
-
     heap.set_decay_time(time) catch _ {}
   }
 

@@ -3,8 +3,9 @@
 // Only a batch's last page is stored, and a page belongs to the first batch that ends at it or
 // after it. So taking pages from the front of a batch changes nothing here.
 import ./age_ring { AgeRing }
-import ./decay { Decay, counts_as_old }
+import ./decay { Decay }
 import ./number_set { NumberSet }
+import ./overtaking { counts_as_old }
 import ./span { Pages, Span, max_pages }
 
 // How many batches are looked at to choose one for returning. This keeps a tick's work limited.
@@ -216,7 +217,7 @@ pub fn Batches.next_to_return(self, oldest: Size, hindmost: Size, decay: Decay) 
   proved require @is_last(oldest) and @is_last(hindmost) and oldest <= hindmost
   claim @is_last(result.0) and oldest <= result.0 <= hindmost
   claim result.1 >= 1
-    and result.1 == decay.overtaking_limit(@freed_steps[result.0], @freed_steps[oldest])
+    and result.1 == overtaking.limit(@freed_steps[result.0], @freed_steps[oldest], decay)
   claim if counts_as_old(@freed_step(hindmost), @freed_step(oldest), decay.step()) {
     result.0 == hindmost
   }
@@ -228,7 +229,7 @@ pub fn Batches.next_to_return(self, oldest: Size, hindmost: Size, decay: Decay) 
       tried == 0 and last == hindmost
     }
 
-    limit = decay.overtaking_limit(@freed_steps[last], @freed_steps[oldest])
+    limit = overtaking.limit(@freed_steps[last], @freed_steps[oldest], decay)
     if limit > 0 { return (last, limit) }
     last = @lasts.last_up_to(last - 1) else panic("the oldest batch is further on")
   }

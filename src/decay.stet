@@ -8,11 +8,8 @@
 part proofs/decay
 
 import ./curve { Age, full_share, shares, steps }
-import ./span { Pages, max_pages }
+import ./span { Pages }
 import ./step_clock { StepClock }
-
-// Pages that are freed within this many steps of each other count as one spike.
-const spike_steps = steps / 10
 
 // Freed pages are counted in this many grains each, since reuse takes part of a page off a count.
 const grains = 1 << 30
@@ -148,50 +145,33 @@ pub fn Decay.note_returned(edit self, pages: Pages, freed_step: Int) {
   claim @has_counted(old self, freed_step, -pages) and @has_same_allowance(old self)
   claim every step: Int {
     if @has_unused(step) {
-      (old self).has_unused(step) or step == freed_step and not @can_spare(0, step)
+      (old self).has_unused(step) or step == freed_step and not @has_due(0, step)
     }
   }
 
   claim every step: Int {
-    @can_spare(0, step) == (old self).can_spare(if step == freed_step { pages } else { 0 }, step)
+    @has_due(0, step) == (old self).has_due(if step == freed_step { pages } else { 0 }, step)
   }
 
   age = @step() - freed_step
   if age < steps { @dirty[age] -= pages }
 }
 
-// Whether pages that were freed at one step count as being as old as those freed at another. They
-// do if they came at most a tenth of the decay time later, and have been idle for more than a
-// tenth.
-pub spec fn counts_as_old(freed_step: Int, other_step: Int, now: Int) -> Bool {
-  freed_step <= other_step or freed_step - other_step <= 20 < now - freed_step
-}
-
-// Whether the pages that were freed at this step have been idle for more than a tenth of the decay
-// time, and without this many, would still be at least as many as the curve keeps of them.
-pub spec fn Decay.can_spare(self, pages: Int, freed_step: Int) -> Bool {
+// Whether this many of a step's dirty pages are due: without them, as many would be left as the
+// curve keeps. With 0 pages, it says that the step hasn't fallen below its curve.
+pub spec fn Decay.has_due(self, pages: Int, freed_step: Int) -> Bool {
   opaque
   age = @step() - freed_step
-  age >= steps or age > 20 and (@dirty[age] - pages) * one_page >= @freed[age] * shares[age]
+  age >= steps or age >= 0 and (@dirty[age] - pages) * one_page >= @freed[age] * shares[age]
 }
 
-// Returns how many of the pages that were freed at this step may go back ahead of the oldest ones.
-pub fn Decay.overtaking_limit(self, freed_step: Int, oldest_step: Int) -> Size {
+// Returns how many of a step's dirty pages are due.
+pub fn Decay.count_due(self, freed_step: Int) -> Size {
+  proved require @tracks(freed_step)
   claim never panics
-  claim if counts_as_old(freed_step, oldest_step, @step()) {
-    result == max_pages
-  } else {
-    result == 0 or @can_spare(result, freed_step)
-  }
+  claim result == 0 or @has_due(result, freed_step)
 
-  if freed_step <= max(oldest_step, @step() - steps) { return max_pages }
-  if freed_step >= @step() - spike_steps { return 0 }  // They could be a busy buffer.
-  if freed_step <= oldest_step + spike_steps { return max_pages }
-
-  // A later spike gives up only what's due on its own curve. If it gave more, older pages would
-  // stay in their place.
-  age = @step() - freed_step
-  Size(max(-@unused(age), 0) / one_page)
+  Size(max(-@unused(@step() - freed_step), 0) / one_page)
 }
 
 // Moves the clock on, and returns how many dirty pages may now stay.

@@ -6,7 +6,9 @@
 part proofs/dirty_runs
 
 import ./batches { Batches }
-import ./decay { Decay, allows_only_tracked_pages, counts_as_old }
+import ./decay { Decay, allows_only_tracked_pages }
+import ./overtaking { counts_as_old, is_due_anyway }
+import ./promised
 import ./return_order
 import ./run_set { RunSet }
 import ./span { Pages, Span }
@@ -123,7 +125,7 @@ pub spec fn DirtyRuns.is_sheltered_only_by_own_spike(self, decay: Decay) -> Bool
   opaque
   every page: Int {
     every step: Int {
-      if @holds(page) and decay.has_unused(step) { step <= @freed_step(page) + 20 }
+      if @holds(page) and decay.has_unused(step) { step <= @freed_step(page) + promised.tenth() }
     }
   }
 }
@@ -232,9 +234,9 @@ pub fn DirtyRuns.take_idle(edit self, limit: Size, edit decay: Decay) -> Span {
 
   oldest = @batches.oldest()
   run = @runs.run_around(oldest)
-  (last, spare) = @batches.next_to_return(oldest, run.end() - 1, decay)
+  (last, most) = @batches.next_to_return(oldest, run.end() - 1, decay)
   step = @batches.step_of(last)
-  taken = @batches.take_back(last, run.first, min(limit, spare))
+  taken = @batches.take_back(last, run.first, min(limit, most))
   @runs.remove(taken, run)
 
   // Only the batch that was cut short ends at another page.
@@ -276,8 +278,9 @@ pub fn DirtyRuns.take_idle(edit self, limit: Size, edit decay: Decay) -> Span {
     if @holds(kept) { (old self).freed_step(oldest) <= (old self).freed_step(kept) }
   }
 
-  prove decay.can_spare(0, step) or counts_as_old(step, (old self).freed_step(oldest), decay.step())
-  prove return_order.spares_young_pages(old self, self, decay)
+  prove is_due_anyway(0, step, decay)
+    or counts_as_old(step, (old self).freed_step(oldest), decay.step())
+  prove return_order.lets_young_pages_wait(old self, self, decay)
 
   // If the run was cut, it's between two batches, and its back had to wait.
   prove last == run.end() - 1

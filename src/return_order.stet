@@ -1,7 +1,8 @@
 // The words for which dirty pages a tick may return. Each compares the dirty pages before and
 // after, and `now` is the decay's step. None of this is compiled.
-import ./decay { Decay, counts_as_old }
+import ./decay { Decay }
 import ./dirty_runs { DirtyRuns }
+import ./overtaking { counts_as_old, is_due_anyway }
 
 // Each page that's gone, or one in front of it in its run, was as old as any that's left.
 pub spec fn takes_from_oldest_runs(before: DirtyRuns, after: DirtyRuns) -> Bool {
@@ -17,13 +18,13 @@ pub spec fn takes_from_oldest_runs(before: DirtyRuns, after: DirtyRuns) -> Bool 
 
 // Each page that's gone counts as being as old as any that's left, or else was due on its own
 // curve.
-pub spec fn spares_young_pages(before: DirtyRuns, after: DirtyRuns, decay: Decay) -> Bool {
+pub spec fn lets_young_pages_wait(before: DirtyRuns, after: DirtyRuns, decay: Decay) -> Bool {
   opaque
   every gone: Int {
     every kept: Int {
       if before.holds(gone) and not after.holds(gone) and after.holds(kept) {
         counts_as_old(before.freed_step(gone), before.freed_step(kept), decay.step())
-          or decay.can_spare(0, before.freed_step(gone))
+          or is_due_anyway(0, before.freed_step(gone), decay)
       }
     }
   }
@@ -62,7 +63,7 @@ pub spec fn only_removes(before: DirtyRuns, after: DirtyRuns) -> Bool {
 pub spec fn is_followed(before: DirtyRuns, after: DirtyRuns, decay: Decay) -> Bool {
   only_removes(before, after)
     and takes_from_oldest_runs(before, after)
-    and spares_young_pages(before, after, decay)
+    and lets_young_pages_wait(before, after, decay)
     and splits_no_spike(before, after, decay.step())
 }
 
@@ -71,7 +72,7 @@ pub spec fn leaves_later_spikes_their_share(before: Decay, after: Decay, left: D
   opaque
   every step: Int {
     every kept: Int {
-      if before.can_spare(0, step) and not after.can_spare(0, step) and left.holds(kept) {
+      if is_due_anyway(0, step, before) and not is_due_anyway(0, step, after) and left.holds(kept) {
         counts_as_old(step, left.freed_step(kept), after.step())
       }
     }
@@ -110,6 +111,6 @@ pub proof fn is_transitive(
 
   // So each part of the rule carries over.
   prove takes_from_oldest_runs(first, third)
-  prove spares_young_pages(first, third, decay)
+  prove lets_young_pages_wait(first, third, decay)
   prove splits_no_spike(first, third, decay.step())
 }

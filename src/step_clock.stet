@@ -22,6 +22,9 @@ pub type StepClock {
 // It has gone `elapsed / time` of the way along the curve, exactly.
 pub spec fn StepClock.has_advanced(self, before: StepClock, elapsed: Duration) -> Bool {
   opaque
+
+  claim if result and elapsed == 0s and @time == before.time and @time > 0s { @step == before.step }
+
   @remainder == before.remainder
     and (@step - before.step) * @time.micros() + @progress - before.progress
       == elapsed.micros() * steps

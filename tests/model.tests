@@ -311,7 +311,7 @@ fn Model.dirty_pages(self) -> List<Int> {
 }
 
 // Whether the pages that were freed at this step are over their own curve by a whole page.
-fn Model.has_spare_page(self, step: Int) -> Bool {
+fn Model.has_due_page(self, step: Int) -> Bool {
   @dirty_from(step) > ceil_div(@kept(step), whole_page)
 }
 
@@ -320,7 +320,7 @@ fn Model.may_overtake(self, page: Int, oldest: Int) -> Bool {
   later_by = @freed_step[page] - @freed_step[oldest]
   later_by == 0
     or @step() - @freed_step[page] > tenth
-      and (later_by <= tenth or @has_spare_page(@freed_step[page]))
+      and (later_by <= tenth or @has_due_page(@freed_step[page]))
 }
 
 // Finds the oldest page's run. Of its last 32 freed runs, the hindmost that may overtake that page

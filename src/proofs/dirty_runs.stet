@@ -121,7 +121,7 @@ pub proof fn counts_follow_the_clock(dirty: DirtyRuns, before: Decay, decay: Dec
   prove every step: Int { step <= before.step() or dirty.count_freed(step) == 0 }
 }
 
-// A page that's a tenth past the end of the curve leaves no age with allowance to spare. So the
+// A page that's a tenth past the end of the curve leaves no age with unused allowance. So the
 // allowance is at most the pages that are still on the curve, and that page is one more.
 pub proof fn late_pages_are_over_the_allowance(
   dirty: DirtyRuns,
@@ -130,14 +130,16 @@ pub proof fn late_pages_are_over_the_allowance(
   late: Int,
 ) {
   require dirty.is_counted_by(decay), dirty.is_sheltered_only_by_own_spike(decay)
-  require decay.allows(allowed), dirty.holds(late), decay.step() - dirty.freed_step(late) >= 220
+  require decay.allows(allowed),
+    dirty.holds(late),
+    decay.step() - dirty.freed_step(late) >= promised.too_late()
   claim allowed < dirty.pages()
 
   allows_only_tracked_pages(decay, allowed)
-  counts_add_up(dirty, decay, 200)
+  counts_add_up(dirty, decay, promised.whole_curve())
   run_set.pages_counts_members(dirty.runs)
   prove every n in 0..dirty.runs.capacity() + 1 {
-    dirty.count_younger(200, decay.step(), n) + (if late < n { 1 } else { 0 })
+    dirty.count_younger(promised.whole_curve(), decay.step(), n) + (if late < n { 1 } else { 0 })
       <= range_list(0, n).count(page => dirty.runs.holds(page))
   }
 }
@@ -148,7 +150,7 @@ spec fn DirtyRuns.count_younger(self, age: Int, now: Int, end: Int) -> Int {
 }
 
 proof fn counts_add_up(dirty: DirtyRuns, decay: Decay, ages: Int) {
-  require dirty.is_counted_by(decay), 0 <= ages <= 200
+  require dirty.is_counted_by(decay), 0 <= ages <= promised.whole_curve()
   decreases ages
   claim range_list(0, ages).sum(age => decay.dirty_from(decay.step() - age))
     == dirty.count_younger(ages, decay.step(), dirty.runs.capacity())
