@@ -1,101 +1,36 @@
-// Decides how many dirty pages may stay resident.
+// Decides how many dirty pages may stay resident, which is the allowance.
 //
-// Freed pages are counted by age, in steps of a 200th of the decay time. Each age may keep a share
-// of its pages, which falls from all to none along the smootherstep curve.
+// Freed pages are counted by age, and the allowance is what the curve keeps of all those counts. An
+// age that has more dirty pages than the curve keeps of it has pages that are due. One that has
+// fewer, because its pages went back in place of others, has unused allowance.
 //
-// Pages that are reused come off the count for their own age. So a working set that's freed and
-// reused over and over stays young, and each of its pages is counted just once.
-part proofs/decay
+// A reused page comes off the count for its own age, and what that can't cover comes off the ages
+// with unused allowance. So a working set that's freed and reused over and over stays young, and
+// each of its pages is counted just once.
+part decay_words, proofs/decay
 
 import ./curve { Age, full_share, shares, steps }
 import ./span { Pages }
 import ./step_clock { StepClock }
 
-// Freed pages are counted in this many grains each, since reuse takes part of a page off a count.
-const grains = 1 << 30
+// A count of freed pages. It's finer than whole pages, since reuse takes part of a page off one.
+type Grains = Int
+const grains_per_page = 1 << 30
 
-// What the curve keeps is a count times a share, so one page of it is this much.
-const one_page = i128(grains) * full_share
+// What the curve keeps of a count, exactly. It's the count times the share for its age.
+type Kept = i128
+const kept_per_page = i128(grains_per_page) * full_share
 
+// The arrays are by age.
 pub type Decay {
   pub readonly clock: StepClock,
-  freed: [Int; steps] = [0; steps],    // By age, in grains. Returning a page doesn't change it.
-  reused: [Size; steps] = [0; steps],  // By age. `advance` takes these out of `freed`.
-  reused_past_end: Size = 0,           // These were too old to have a count.
-  dirty: [Size; steps] = [0; steps],   // By age. These haven't been reused or returned.
+  freed: [Grains; steps] = [0; steps],  // Returning a page doesn't change this.
+  reused: [Size; steps] = [0; steps],   // `settle` has yet to take these pages out of `freed`.
+  reused_past_end: Size = 0,            // The same, for pages that were too old to have a count.
+  dirty: [Size; steps] = [0; steps],    // These pages haven't been reused or returned.
 }
   // A page that's still dirty is still counted, whatever else has been reused.
-  claim every age in 0..steps { @freed[age] >= @dirty[age] * grains }
-
-pub spec fn Decay.has_same_clock(self, before: Decay) -> Bool { identical(@clock, before.clock) }
-
-// Every count is as it was, at the same age, and the clock has kept its place.
-pub spec fn Decay.has_same_place(self, before: Decay) -> Bool {
-  identical(self, Decay { ..before, clock: @clock }) and @clock.has_same_place(before.clock)
-}
-
-// The grains of an age that are counted as freed, less those that were reused since the last tick.
-spec fn Decay.balance(self, age: Age) -> Int { @freed[age] - @reused[age] * grains }
-
-// One age has gained this many pages, and the others are as they were.
-pub spec fn Decay.has_gained(self, before: Decay, age: Int, pages: Int) -> Bool {
-  opaque
-  every other in 0..steps {
-    spec gain = if other == age { pages } else { 0 }
-    @balance(other) == before.balance(other) + gain * grains
-      and @dirty[other] == before.dirty[other] + gain
-  }
-}
-
-// Whether the pages that were freed at this step are still on the curve.
-pub spec fn Decay.tracks(self, freed_step: Int) -> Bool { 0 <= @step() - freed_step < steps }
-
-// How many of those it counts as dirty.
-pub spec fn Decay.dirty_from(self, freed_step: Int) -> Int {
-  opaque
-  @dirty.get(@step() - freed_step) else 0
-}
-
-// Whether an allowance is at least what the curve keeps of these dirty pages, once the clock has
-// reached the step `now`.
-pub spec fn Decay.is_covered_by(self, allowed: Int, now: Int) -> Bool {
-  opaque
-  allowed * full_share >= range_list(0, steps).sum(age => @dirty_from(now - age) * shares[age])
-}
-
-// Whether the curve keeps more of a step's pages than are dirty, once reuse has been taken off.
-// Only that can let other pages stay beyond their own curve.
-pub spec fn Decay.has_unused(self, freed_step: Int) -> Bool {
-  opaque
-  age = @step() - freed_step
-  0 <= age < steps and @freed[age] * shares[age] > (@dirty[age] + @reused[age]) * one_page
-}
-
-pub spec fn Decay.has_no_new_unused(self, before: Decay) -> Bool {
-  every step: Int {
-    if @has_unused(step) { before.has_unused(step) }
-  }
-}
-
-// No reuse is waiting to be taken off, and this is what the curve keeps, rounded up.
-pub spec fn Decay.allows(self, pages: Int) -> Bool {
-  opaque
-  spec kept = range_list(0, steps).sum(age => @freed[age] * shares[age])
-  (every reused in @reused { reused == 0 }) and (pages - 1) * one_page < kept <= pages * one_page
-}
-
-pub spec fn Decay.has_same_allowance(self, before: Decay) -> Bool {
-  identical(self, Decay { ..before, dirty: @dirty })
-}
-
-// One step's dirty pages have changed by this many, and the others are as they were.
-pub spec fn Decay.has_counted(self, before: Decay, freed_step: Int, change: Int) -> Bool {
-  @has_same_clock(before) and every step: Int {
-    if @tracks(step) {
-      @dirty_from(step) == before.dirty_from(step) + if step == freed_step { change } else { 0 }
-    }
-  }
-}
+  claim every age in 0..steps { @freed[age] >= @dirty[age] * grains_per_page }
 
 pub fn Decay.new(time: Duration) -> Decay {
   require time >= 0s
@@ -104,6 +39,7 @@ pub fn Decay.new(time: Duration) -> Decay {
   Decay { clock: StepClock.new(time) }
 }
 
+// Callers note this when they free pages, and name it when they reuse or return them.
 pub fn Decay.step(self) -> Int { @clock.step }
 
 pub fn Decay.set_time(edit self, time: Duration) {
@@ -118,7 +54,7 @@ pub fn Decay.note_freed(edit self, pages: Pages) {
   claim @has_gained(old self, 0, pages)
   claim @has_counted(old self, @step(), pages) and @has_no_new_unused(old self)
 
-  @freed[0] += pages * grains
+  @freed[0] += pages * grains_per_page
   @dirty[0] += pages
 }
 
@@ -134,7 +70,7 @@ pub fn Decay.note_reused(edit self, pages: Pages, freed_step: Int) {
   }
 
   // The newest need no rounding. Taking them off at once keeps the counts small if there's no tick.
-  if age == 0 { @freed[0] -= pages * grains } else { @reused[age] += pages }
+  if age == 0 { @freed[0] -= pages * grains_per_page } else { @reused[age] += pages }
   @dirty[age] -= pages
 }
 
@@ -157,21 +93,13 @@ pub fn Decay.note_returned(edit self, pages: Pages, freed_step: Int) {
   if age < steps { @dirty[age] -= pages }
 }
 
-// Whether this many of a step's dirty pages are due: without them, as many would be left as the
-// curve keeps. With 0 pages, it says that the step hasn't fallen below its curve.
-pub spec fn Decay.has_due(self, pages: Int, freed_step: Int) -> Bool {
-  opaque
-  age = @step() - freed_step
-  age >= steps or age >= 0 and (@dirty[age] - pages) * one_page >= @freed[age] * shares[age]
-}
-
 // Returns how many of a step's dirty pages are due.
 pub fn Decay.count_due(self, freed_step: Int) -> Size {
   proved require @tracks(freed_step)
   claim never panics
   claim result == 0 or @has_due(result, freed_step)
 
-  Size(max(-@unused(@step() - freed_step), 0) / one_page)
+  Size(max(-@unused(@step() - freed_step), 0) / kept_per_page)
 }
 
 // Moves the clock on, and returns how many dirty pages may now stay.
@@ -211,30 +139,31 @@ pub fn Decay.advance(edit self, elapsed: Duration) -> Int {
   }
 
   // Rounding up keeps the last page until the curve's last step.
-  var kept: i128 = 0
+  var kept: Kept = 0
   for age, count in @freed {
     invariant kept
-      >= grains * range_list(0, age).sum(at => (old self).dirty_from(@step() - at) * shares[at])
+      >= grains_per_page
+        * range_list(0, age).sum(at => (old self).dirty_from(@step() - at) * shares[at])
 
     invariant kept == range_list(0, age).sum(at => @freed[at] * shares[at])
 
     kept += i128(count) * shares[age]
   }
 
-  Int((kept + one_page - 1) / one_page)
+  Int((kept + kept_per_page - 1) / kept_per_page)
 }
 
 // Each reused page lowers the allowance by one page. An age that has half decayed counts two pages
 // for each that it still keeps, so it loses two. If its count can't cover them, other pages went
-// back in their place, so the rest comes off the ages that keep more than they have dirty.
+// back in their place, so the rest comes off the ages with unused allowance, youngest first.
 fn Decay.settle(edit self) {
   claim @has_same_clock(old self) and @dirty == old @dirty and @has_no_new_unused(old self)
   claim every reused in @reused { reused == 0 }
 
-  var owed = replace(edit @reused_past_end, 0) * one_page
+  var owed = replace(edit @reused_past_end, 0) * kept_per_page
   for age in 0..steps {
     if @reused[age] > 0 {
-      owed += @lower(age, replace(edit @reused[age], 0) * one_page)
+      owed += @lower(age, replace(edit @reused[age], 0) * kept_per_page)
     }
   }
 
@@ -248,14 +177,14 @@ fn Decay.settle(edit self) {
 }
 
 // How much more the curve keeps of an age than it has dirty pages. It's negative if some are due.
-fn Decay.unused(self, age: Int) -> i128 {
-  i128(@freed[age]) * shares[age] - i128(@dirty[age]) * one_page
+fn Decay.unused(self, age: Int) -> Kept {
+  i128(@freed[age]) * shares[age] - i128(@dirty[age]) * kept_per_page
 }
 
 // Lowers what the curve keeps of an age, but goes on counting the pages that are still dirty.
 // Returns how much of the amount that leaves unpaid.
-fn Decay.lower(edit self, age: Int, amount: i128) -> ignorable i128 {
-  paid = min(amount, i128(@freed[age] - @dirty[age] * grains) * shares[age])
+fn Decay.lower(edit self, age: Int, amount: Kept) -> ignorable Kept {
+  paid = min(amount, i128(@freed[age] - @dirty[age] * grains_per_page) * shares[age])
 
   // Allowances are rounded up, so even a grain that was left here could shelter an older page.
   @freed[age] -= Int((paid + shares[age] - 1) / shares[age])

@@ -12,11 +12,11 @@ pub proof fn allows_only_tracked_pages(decay: Decay, allowed: Int) {
 
   prove every age in 0..steps {
     not decay.has_unused(decay.step() - age)
-      and decay.freed[age] * shares[age] <= decay.dirty_from(decay.step() - age) * one_page
+      and decay.freed[age] * shares[age] <= decay.dirty_from(decay.step() - age) * kept_per_page
   }
 
   prove every n in 0..steps + 1 {
     range_list(0, n).sum(age => decay.freed[age] * shares[age])
-      <= range_list(0, n).sum(age => decay.dirty_from(decay.step() - age)) * one_page
+      <= range_list(0, n).sum(age => decay.dirty_from(decay.step() - age)) * kept_per_page
   }
 }
