@@ -336,7 +336,7 @@ fn Allocator.take_dirty(edit self, pages: Pages) -> Span? {
 
   run = try @dirty.runs.best_fit(pages)
   taken = @part_to_allocate(run, pages)
-  @dirty.take_end(taken, run, edit @decay)
+  @dirty.reuse_end(taken, run, edit @decay)
   @free_runs.remove(taken, @free_runs.run_around(taken.first))
   taken
 }
@@ -380,7 +380,7 @@ fn Allocator.take_part(edit self, part: Span, stretch: Span) {
     == old @page_faults + old @free_runs.pages - old @dirty.pages()
 
   @free_runs.remove(part, stretch)
-  reused = @dirty.take_within(part, edit @decay)
+  reused = @dirty.reuse_within(part, edit @decay)
   count(edit @page_faults, part.pages - reused)
 }
 
@@ -545,7 +545,7 @@ fn Allocator.return_oldest(edit self, pages: Size) {
 
     spec before = @dirty
     spec decay_before = @decay
-    idle = @dirty.take_idle(pages - returned, edit @decay)
+    idle = @dirty.return_next(pages - returned, edit @decay)
     proof return_order.is_transitive(old @dirty, before, @dirty, decay_before, @decay)
     @region.zero(idle)  // This stands for the operating system dropping the pages' contents.
     returned += idle.pages

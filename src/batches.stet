@@ -238,7 +238,7 @@ pub fn Batches.next_to_return(self, oldest: Size, hindmost: Size, decay: Decay) 
 }
 
 // Takes up to `limit` pages off the back of the batch that ends at `last`, and none before `floor`.
-pub fn Batches.take_back(edit self, last: Size, floor: Size, limit: Size) -> Span {
+pub fn Batches.remove_for_return(edit self, last: Size, floor: Size, limit: Size) -> Span {
   proved require @is_last(last) and floor <= last and limit >= 1
   claim @capacity() == old @capacity()
   claim floor <= result.first and result.end() == last + 1 and 1 <= result.pages <= limit

@@ -181,9 +181,9 @@ pub fn DirtyRuns.add(edit self, span: Span, edit decay: Decay) {
   proof counts_follow_a_free(old self, self, span, old decay, decay)
 }
 
-// Takes all the dirty pages of a span that isn't in the middle of a run, and returns how many there
-// were.
-pub fn DirtyRuns.take_within(edit self, span: Span, edit decay: Decay) -> Size {
+// Takes all the dirty pages of a span for reuse, and says how many there were. The span mustn't be
+// in the middle of a run.
+pub fn DirtyRuns.reuse_within(edit self, span: Span, edit decay: Decay) -> Size {
   proved require span.pages >= 1 and span.end() <= @runs.capacity()
   proved require not @holds(span.first - 1) or not @holds(span.end())
   proved require @is_counted_by(decay)
@@ -203,16 +203,46 @@ pub fn DirtyRuns.take_within(edit self, span: Span, edit decay: Decay) -> Size {
 
     first = max(run.first, span.first)
     part = Span { first, pages: min(run.end(), span.end()) - first }
-    @take_end(part, run, edit decay)
+    @reuse_end(part, run, edit decay)
     taken += part.pages
   }
 
   taken
 }
 
-// Takes a batch from the run that holds the oldest page, or as much of its back as the limit
-// allows.
-pub fn DirtyRuns.take_idle(edit self, limit: Size, edit decay: Decay) -> Span {
+// Takes the front or the back of a run, for reuse. What's left of the run keeps its ages.
+pub fn DirtyRuns.reuse_end(edit self, taken: Span, run: Span, edit decay: Decay) {
+  proved require @runs.is_run(run) and run.first <= taken.first < taken.end() <= run.end()
+  proved require taken.first == run.first or taken.end() == run.end()
+  proved require @is_counted_by(decay)
+  claim decay.has_same_clock(old decay) and @is_counted_by(decay)
+  claim decay.has_no_new_unused(old decay)
+  claim @is_without(old self, taken) and @pages() == old @pages() - taken.pages
+
+  prove @batches.is_last(run.end() - 1)
+  @batches.note_reused(taken, edit decay)
+  @runs.remove(taken, run)
+  if run.first < taken.first { @batches.cut_behind(taken.first - 1) }
+  @batches.remove_within(taken)
+
+  // Only a batch that lost its back ends at another page.
+  prove every page: Int {
+    if @holds(page) {
+      spec was = (old @batches).last_of(page)
+      @batches.last_of(page) == if taken.has(was) { taken.first - 1 } else { was }
+        and @batches.added_at(@batches.last_of(page)) == (old @batches).added_at(was)
+        and @batches.freed_step(@batches.last_of(page)) == (old @batches).freed_step(was)
+    }
+  } by {
+    batch_is_dirty(old self, page)
+  }
+
+  proof counts_follow_reuse(old self, self, taken, old decay, decay)
+}
+
+// Takes the next pages for a tick to return. They're a batch from the run that holds the oldest
+// page, or as much of its back as the limit allows.
+pub fn DirtyRuns.return_next(edit self, limit: Size, edit decay: Decay) -> Span {
   require limit >= 1
   proved require @pages() >= 1 and @was_freed_by(decay.step()) and @is_counted_by(decay)
   proved require @is_sheltered_only_by_own_spike(decay)
@@ -236,7 +266,7 @@ pub fn DirtyRuns.take_idle(edit self, limit: Size, edit decay: Decay) -> Span {
   run = @runs.run_around(oldest)
   (last, most) = @batches.next_to_return(oldest, run.end() - 1, decay)
   step = @batches.step_of(last)
-  taken = @batches.take_back(last, run.first, min(limit, most))
+  taken = @batches.remove_for_return(last, run.first, min(limit, most))
   @runs.remove(taken, run)
 
   // Only the batch that was cut short ends at another page.
@@ -291,34 +321,4 @@ pub fn DirtyRuns.take_idle(edit self, limit: Size, edit decay: Decay) -> Span {
 
   prove return_order.splits_no_spike(old self, self, decay.step())
   taken
-}
-
-// Takes the front or the back of a run, for reuse. What's left of the run keeps its ages.
-pub fn DirtyRuns.take_end(edit self, taken: Span, run: Span, edit decay: Decay) {
-  proved require @runs.is_run(run) and run.first <= taken.first < taken.end() <= run.end()
-  proved require taken.first == run.first or taken.end() == run.end()
-  proved require @is_counted_by(decay)
-  claim decay.has_same_clock(old decay) and @is_counted_by(decay)
-  claim decay.has_no_new_unused(old decay)
-  claim @is_without(old self, taken) and @pages() == old @pages() - taken.pages
-
-  prove @batches.is_last(run.end() - 1)
-  @batches.note_reused(taken, edit decay)
-  @runs.remove(taken, run)
-  if run.first < taken.first { @batches.cut_behind(taken.first - 1) }
-  @batches.remove_within(taken)
-
-  // Only a batch that lost its back ends at another page.
-  prove every page: Int {
-    if @holds(page) {
-      spec was = (old @batches).last_of(page)
-      @batches.last_of(page) == if taken.has(was) { taken.first - 1 } else { was }
-        and @batches.added_at(@batches.last_of(page)) == (old @batches).added_at(was)
-        and @batches.freed_step(@batches.last_of(page)) == (old @batches).freed_step(was)
-    }
-  } by {
-    batch_is_dirty(old self, page)
-  }
-
-  proof counts_follow_reuse(old self, self, taken, old decay, decay)
 }

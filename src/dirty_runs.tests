@@ -7,7 +7,7 @@ fn freed_in_order(spans: [(Pages, Pages)], edit decay: Decay) -> DirtyRuns {
 fn drain(edit dirty: DirtyRuns, edit decay: Decay) -> List<(Int, Int)> {
   var spans = List<(Int, Int)>()
   while dirty.pages() > 0 {
-    span = dirty.take_idle(30, edit decay)
+    span = dirty.return_next(30, edit decay)
     spans.push((span.first, span.pages))
   }
 
@@ -29,22 +29,22 @@ test "a run is as old as its oldest page, and leaves from the back" {
 test "a run keeps its age when either end is taken" {
   var decay = Decay.new(10s)
   var dirty = freed_in_order([(0, 10), (20, 1)], edit decay)
-  expect dirty.take_within(Span { first: 0, pages: 3 }, edit decay) == 3
-  expect dirty.take_idle(2, edit decay) == Span { first: 8, pages: 2 }
+  expect dirty.reuse_within(Span { first: 0, pages: 3 }, edit decay) == 3
+  expect dirty.return_next(2, edit decay) == Span { first: 8, pages: 2 }
   expect drain(edit dirty, edit decay) == [(3, 5), (20, 1)]
 }
 
 test "a request takes whole batches, and the front of the next" {
   var decay = Decay.new(10s)
   var dirty = freed_in_order([(6, 2), (20, 1), (3, 3), (10, 1), (2, 1), (0, 2)], edit decay)
-  expect dirty.take_within(Span { first: 0, pages: 4 }, edit decay) == 4
+  expect dirty.reuse_within(Span { first: 0, pages: 4 }, edit decay) == 4
   expect drain(edit dirty, edit decay) == [(6, 2), (20, 1), (4, 2), (10, 1)]
 }
 
 test "a span takes the runs inside it, and the front of one that reaches out of it" {
   var decay = Decay.new(10s)
   var dirty = freed_in_order([(8, 4), (2, 2), (20, 1), (5, 1), (0, 1)], edit decay)
-  expect dirty.take_within(Span { first: 2, pages: 8 }, edit decay) == 5
+  expect dirty.reuse_within(Span { first: 2, pages: 8 }, edit decay) == 5
   expect drain(edit dirty, edit decay) == [(10, 2), (20, 1), (0, 1)]
 }
 
@@ -57,7 +57,7 @@ test "a page overtakes an older one in its run only if it's of the same spike, a
     _ = decay.advance(pause)
   }
 
-  expect dirty.take_idle(2, edit decay) == Span { first: first_to_go, pages: 1 }
+  expect dirty.return_next(2, edit decay) == Span { first: first_to_go, pages: 1 }
 }
 
 test "a later spike goes first only as far as its own curve has fallen" {
@@ -77,13 +77,13 @@ test "the search for the back of a spike gives up after 32 batches" {
     dirty.add(Span { first, pages: 1 }, edit decay)
   }
 
-  expect dirty.take_idle(2, edit decay) == Span { first: first_to_go, pages: 1 }
+  expect dirty.return_next(2, edit decay) == Span { first: first_to_go, pages: 1 }
 }
 
 test "a span that begins inside a run takes its back, and the batch that's cut keeps its age" {
   var decay = Decay.new(10s)
   var dirty = freed_in_order([(20, 1), (2, 4), (10, 1), (6, 1), (8, 1)], edit decay)
   (first, left) = each((4, 2), (6, 4))
-  expect dirty.take_within(Span { first, pages: 9 - first }, edit decay) == 6 - left
+  expect dirty.reuse_within(Span { first, pages: 9 - first }, edit decay) == 6 - left
   expect drain(edit dirty, edit decay) == [(20, 1), (2, left), (10, 1)]
 }
