@@ -52,6 +52,19 @@ pub spec fn Batches.last_of(self, page: Int) -> Int {
   if page >= @capacity() or @is_last(page) { page } else { @last_of(page + 1) }
 }
 
+// A span has left the run that began at `floor`, and no batch ends in it any longer. What's left of
+// a batch in front of the span now ends there, and every batch is as old as it was.
+pub spec fn Batches.is_without(self, before: Batches, span: Span, floor: Int) -> Bool {
+  @capacity() == before.capacity() and every page: Int {
+    spec was = if floor <= page and page == span.first - 1 { before.last_of(page) } else { page }
+    if span.has(page) {
+      not @is_last(page)
+    } else {
+      @added_at(page) == before.added_at(was) and @freed_step(page) == before.freed_step(was)
+    }
+  }
+}
+
 // How many of the pages `first..end` are in batches that were freed at this step.
 pub spec fn Batches.count_freed(self, first: Int, end: Int, step: Int) -> Int {
   opaque
@@ -123,57 +136,28 @@ pub fn Batches.note_reused(self, span: Span, edit decay: Decay) {
   }
 }
 
-// Forgets the batches that end in a span.
-pub fn Batches.remove_within(edit self, span: Span) {
-  proved require span.end() <= @capacity()
-  claim @capacity() == old @capacity()
-  claim every page: Int {
-    @added_at(page) == if span.has(page) { 0 } else { (old self).added_at(page) }
+// Takes a span off one end of the run that begins at `floor`.
+pub fn Batches.remove_for_reuse(edit self, span: Span, floor: Size) {
+  proved require span.pages >= 1 and span.end() <= @capacity() and floor <= span.first
+  proved require span.first == floor or @is_last(span.end() - 1)
+  claim @is_without(old self, span, floor)
+
+  if floor < span.first {
+    last = @lasts.first_from(span.first - 1) else panic("each page is in a batch")
+    if last >= span.first { @cut_short(last, span.first - 1) }
   }
 
-  claim every page: Int { @freed_step(page) == (old self).freed_step(page) }
-
+  spec cut = self
   var from: Size = span.first
   while from < span.end() and @lasts.first_from(from) is some(last) and last < span.end() {
     invariant @capacity() == old @capacity() and span.first <= from <= span.end()
     invariant every page: Int {
-      @added_at(page) == if span.first <= page < from { 0 } else { (old self).added_at(page) }
+      @added_at(page) == if span.first <= page < from { 0 } else { cut.added_at(page) }
     }
 
-    @lasts.remove(last)
-    @ring.remove(last)
+    @forget(last)
     from = last + 1
   }
-}
-
-// Makes a page the last of its batch, which keeps its age.
-pub fn Batches.cut_behind(edit self, page: Size) {
-  proved require @last_of(page) < @capacity()
-
-  spec was = (old self).last_of(page)
-  claim @capacity() == old @capacity()
-  claim every other: Int {
-    @added_at(other)
-      == if other == page {
-        (old self).added_at(was)
-      } else if other == was {
-        0
-      } else {
-        (old self).added_at(other)
-      }
-  }
-
-  claim every other: Int {
-    @freed_step(other) == (old self).freed_step(if other == page { was } else { other })
-  }
-
-  last = @lasts.first_from(page) else panic("each page is in a batch")
-  if last == page { return }
-
-  @lasts.remove(last)
-  @lasts.add(page)
-  @ring.move_last(last, page)
-  @freed_steps[page] = @freed_steps[last]
 }
 
 pub fn Batches.add_newest(edit self, last: Size, freed_step: Int) {
@@ -237,41 +221,40 @@ pub fn Batches.next_to_return(self, oldest: Size, hindmost: Size, decay: Decay) 
   (oldest, max_pages)
 }
 
-// Takes up to `limit` pages off the back of the batch that ends at `last`, and none before `floor`.
+// Takes up to `limit` pages off the back of the batch that ends at `last`, in the run that begins
+// at `floor`.
 pub fn Batches.remove_for_return(edit self, last: Size, floor: Size, limit: Size) -> Span {
   proved require @is_last(last) and floor <= last and limit >= 1
-  claim @capacity() == old @capacity()
   claim floor <= result.first and result.end() == last + 1 and 1 <= result.pages <= limit
   claim every page in result.first..last { not (old self).is_last(page) }
+  claim @is_without(old self, result, floor)
 
-  // What's left of the batch keeps its age.
-  claim every page: Int {
-    @added_at(page)
-      == if page == last {
-        0
-      } else if page == result.first - 1 and page >= floor and not (old self).is_last(page) {
-        (old self).added_at(last)
-      } else {
-        (old self).added_at(page)
-      }
-  }
+  before = if floor < last { @lasts.last_up_to(last - 1) } else { none }
+  start = if before is some(page) { max(page + 1, floor) } else { floor }
+  first = max(start, last + 1 - limit)
+  if start < first { @cut_short(last, first - 1) } else { @forget(last) }
+  Span { first, pages: last + 1 - first }
+}
 
+// Makes a batch end at one of its earlier pages. It keeps its age.
+fn Batches.cut_short(edit self, last: Size, new_last: Size) {
+  proved require @is_last(last) and new_last < last and not @is_last(new_last)
+  claim @capacity() == old @capacity()
   claim every page: Int {
-    if @is_last(page) {
-      @freed_step(page) == (old self).freed_step(if (old self).is_last(page) { page } else { last })
-    }
+    spec was = if page == new_last { last } else { page }
+    @added_at(page) == (if page == last { 0 } else { (old self).added_at(was) })
+      and @freed_step(page) == (old self).freed_step(was)
   }
 
   @lasts.remove(last)
-  start = if @lasts.last_up_to(last) is some(before) { max(before + 1, floor) } else { floor }
-  first = max(start, last + 1 - limit)
-  if start < first {
-    @lasts.add(first - 1)
-    @ring.move_last(last, first - 1)
-    @freed_steps[first - 1] = @freed_steps[last]
-  } else {
-    @ring.remove(last)
-  }
+  @lasts.add(new_last)
+  @ring.move_last(last, new_last)
+  @freed_steps[new_last] = @freed_steps[last]
+}
 
-  Span { first, pages: last + 1 - first }
+fn Batches.forget(edit self, last: Size) {
+  proved require @is_last(last)
+
+  @lasts.remove(last)
+  @ring.remove(last)
 }

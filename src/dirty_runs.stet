@@ -222,21 +222,8 @@ pub fn DirtyRuns.reuse_end(edit self, taken: Span, run: Span, edit decay: Decay)
   prove @batches.is_last(run.end() - 1)
   @batches.note_reused(taken, edit decay)
   @runs.remove(taken, run)
-  if run.first < taken.first { @batches.cut_behind(taken.first - 1) }
-  @batches.remove_within(taken)
-
-  // Only a batch that lost its back ends at another page.
-  prove every page: Int {
-    if @holds(page) {
-      spec was = (old @batches).last_of(page)
-      @batches.last_of(page) == if taken.has(was) { taken.first - 1 } else { was }
-        and @batches.added_at(@batches.last_of(page)) == (old @batches).added_at(was)
-        and @batches.freed_step(@batches.last_of(page)) == (old @batches).freed_step(was)
-    }
-  } by {
-    batch_is_dirty(old self, page)
-  }
-
+  @batches.remove_for_reuse(taken, run.first)
+  proof a_cut_keeps_ages(old self, @batches, taken, run)
   proof counts_follow_reuse(old self, self, taken, old decay, decay)
 }
 
@@ -268,18 +255,7 @@ pub fn DirtyRuns.return_next(edit self, limit: Size, edit decay: Decay) -> Span 
   step = @batches.step_of(last)
   taken = @batches.remove_for_return(last, run.first, min(limit, most))
   @runs.remove(taken, run)
-
-  // Only the batch that was cut short ends at another page.
-  prove every page: Int {
-    if @holds(page) {
-      spec was = (old @batches).last_of(page)
-      @batches.last_of(page) == if was == last { taken.first - 1 } else { was }
-        and @batches.added_at(@batches.last_of(page)) == (old @batches).added_at(was)
-        and @batches.freed_step(@batches.last_of(page)) == (old @batches).freed_step(was)
-    }
-  } by {
-    batch_is_dirty(old self, page)
-  }
+  proof a_cut_keeps_ages(old self, @batches, taken, run)
 
   prove return_order.only_removes(old self, self)
 

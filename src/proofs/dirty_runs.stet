@@ -1,5 +1,29 @@
-// Why the decay's counts by age always agree with the dirty pages.
+// Why pages keep their ages, and the decay's counts by age always agree with the dirty pages.
 part of dirty_runs
+
+// When pages leave a run, only a batch that lost its back ends at another page.
+proof fn a_cut_keeps_ages(before: DirtyRuns, after: Batches, taken: Span, run: Span) {
+  require before.runs.is_run(run), run.first <= taken.first < taken.end() <= run.end()
+  require taken.first == run.first or before.batches.is_last(taken.end() - 1)
+  require after.is_without(before.batches, taken, run.first)
+  claim every page: Int {
+    if before.holds(page) and not taken.has(page) {
+      spec was = before.batches.last_of(page)
+      after.last_of(page) == if taken.has(was) { taken.first - 1 } else { was }
+        and after.added_at(after.last_of(page)) == before.batches.added_at(was)
+        and after.freed_step(after.last_of(page)) == before.batches.freed_step(was)
+    }
+  } by {
+    batch_is_dirty(before, page)
+
+    // No batch ends between the page and there. Without these steps, the search is a long one.
+    spec was = before.batches.last_of(page)
+    spec now = if taken.has(was) { taken.first - 1 } else { was }
+    prove if before.holds(page) and not taken.has(page) {
+      page <= now and after.is_last(now) and every other in page..now { not after.is_last(other) }
+    }
+  }
+}
 
 // A step's count is that of a span's pages, and of all the rest.
 proof fn count_splits(whole: DirtyRuns, rest: DirtyRuns, span: Span, step: Int) {
