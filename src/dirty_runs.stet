@@ -3,7 +3,7 @@
 // A page keeps its age whatever happens beside it. Reuse takes one end of a run. Returning takes
 // the back of the run that holds the oldest page, so that what's left of a spike stays in one
 // piece, but it passes over pages that are too young to go first.
-part proofs/dirty_runs
+part proofs/dirty_runs, proofs/returning
 
 import ./batches { Batches }
 import ./decay { Decay, allows_only_tracked_pages }
@@ -240,61 +240,26 @@ pub fn DirtyRuns.return_next(edit self, limit: Size, edit decay: Decay) -> Span 
   claim return_order.is_followed(old self, self, decay)
   claim return_order.leaves_later_spikes_their_share(old decay, decay, self)
 
-  // Some page is dirty, so there's a batch.
-  proof run_set.pages_counts_members(@runs)
-  prove any page in 0..@runs.capacity() { @holds(page) }
-  prove every page: Int {
-    if @holds(page) { @freed_at(page) > 0 }
-  } by {
-    batch_is_dirty(self, page)
-  }
-
+  proof has_an_oldest_batch(self)
   oldest = @batches.oldest()
   run = @runs.run_around(oldest)
   (last, most) = @batches.next_to_return(oldest, run.end() - 1, decay)
   step = @batches.step_of(last)
   taken = @batches.remove_for_return(last, run.first, min(limit, most))
   @runs.remove(taken, run)
-  proof a_cut_keeps_ages(old self, @batches, taken, run)
 
-  prove return_order.only_removes(old self, self)
-
-  // The pages that were taken all had one age.
-  prove every gone in taken.first..taken.end() { (old @batches).last_of(gone) == last }
-  prove every gone in taken.first..taken.end() {
-    (old self).freed_step(gone) == (old self).freed_step(last)
-      and (old self).freed_at(gone) == (old self).freed_at(last)
+  proof {
+    a_cut_keeps_ages(old self, @batches, taken, run)
+    a_batch_has_one_age(old self, taken)
+    count_covers_pages(old self, self, taken, step, decay)
   }
 
-  // So that age's count has at least as many.
-  prove step == (old self).freed_step(last) and @is_without(old self, taken)
-  proof count_covers_pages(old self, self, taken, step, decay)
   decay.note_returned(taken.pages, step)
-  proof counts_follow_a_return(old self, self, taken, step, old decay, decay)
-
-  // They were in the oldest batch, or behind it in its run.
-  prove (old self).has_none_older((old self).freed_at(oldest))
-  spec front = min(oldest, taken.first)
-  prove @has_none_older((old self).freed_at(front))
-  prove every gone in taken.first..taken.end() { (old self).joins(front, gone) }
-  prove return_order.takes_from_oldest_runs(old self, self)
-
-  // What may overtake the oldest page may overtake any.
-  prove every kept: Int {
-    if @holds(kept) { (old self).freed_step(oldest) <= (old self).freed_step(kept) }
+  proof {
+    no_page_is_older(old self, oldest)
+    counts_follow_a_return(old self, self, taken, step, old decay, decay)
+    a_return_follows_the_order(old self, self, taken, oldest, run, decay)
   }
 
-  prove is_due_anyway(0, step, decay)
-    or counts_as_old(step, (old self).freed_step(oldest), decay.step())
-  prove return_order.lets_young_pages_wait(old self, self, decay)
-
-  // If the run was cut, it's between two batches, and its back had to wait.
-  prove last == run.end() - 1
-    or return_order.has_to_wait(old self, run.end() - 1, oldest, decay.step())
-  prove (old self).freed_at(last) != (old self).freed_at(last + 1) by {
-    batches.ages_differ(old @batches, last, (old @batches).last_of(last + 1))
-  }
-
-  prove return_order.splits_no_spike(old self, self, decay.step())
   taken
 }
