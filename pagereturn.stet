@@ -254,6 +254,8 @@ pub fn Allocator.allocate(edit self, pages: Int) -> Run fails AllocateError {
   // A dirty run that fits is always chosen, so nothing faults.
   claim if succeeds and (old self).has_dirty_room(pages) {
     (old @dirty).runs.holds_all(result.span()) and @page_faults == old @page_faults
+  } by {
+    same_pages_are_returned(old self, self)
   }
 
   // Each returned page that it hands out is a fault.
@@ -265,7 +267,7 @@ pub fn Allocator.allocate(edit self, pages: Int) -> Run fails AllocateError {
   if pages < 1 { fail :invalid_size }
   if pages > @pages { fail :out_of_memory }
 
-  taken = @take_dirty(pages) else @take_free(pages) else fail :out_of_memory
+  taken = @take_best_fit(pages) else fail :out_of_memory
   @new_run(taken)
 }
 
@@ -321,44 +323,33 @@ fn Allocator.new_run(edit self, span: Span) -> Run {
   Run { first_page: u32(span.first), pages, serial: @allocations, allocator_id: @id }
 }
 
-fn Allocator.take_dirty(edit self, pages: Pages) -> Span? {
-  proved require 1 <= pages <= @pages
-  claim (result is not none) == (old self).has_dirty_room(pages)
-  claim if result is some(taken) {
-    taken.pages == pages and (old @dirty).runs.holds_all(taken) and @has_taken(old self, taken)
-  } else {
-    identical(self, old self)
-  }
-
-  claim if result is some(taken) { (old self).is_best_choice_in((old @dirty).runs, taken) }
-
-  claim @free_runs.pages - @dirty.pages() == old @free_runs.pages - old @dirty.pages()
-
-  run = try @dirty.runs.best_fit(pages)
-  taken = @part_to_allocate(run, pages)
-  @dirty.reuse_end(taken, run, edit @decay)
-  @free_runs.remove(taken, @free_runs.run_around(taken.first))
-  taken
-}
-
-fn Allocator.take_free(edit self, pages: Pages) -> Span? {
+// Takes the pages that an allocation gets, if there's room.
+fn Allocator.take_best_fit(edit self, pages: Pages) -> Span? {
   proved require 1 <= pages <= @pages
   claim (result is not none) == (old self).has_room(pages)
-  claim if result is some(taken) {
-    taken.pages == pages and @has_taken(old self, taken)
+  claim if result is some(part) {
+    part.pages == pages and (old self).is_best_choice(part) and @has_taken(old self, part)
   } else {
     identical(self, old self)
   }
 
-  claim if result is some(taken) { (old self).is_best_choice_in(old @free_runs, taken) }
+  claim if result is some(part) and (old self).has_dirty_room(pages) {
+    (old @dirty).runs.holds_all(part)
+  }
 
   claim @page_faults + @free_runs.pages - @dirty.pages()
     == old @page_faults + old @free_runs.pages - old @dirty.pages()
 
+  if @dirty.runs.best_fit(pages) is some(run) {
+    part = @part_to_allocate(run, pages)
+    @take_part(part, @free_runs.run_around(part.first), dirty_run: run)
+    return part
+  }
+
   stretch = try @free_runs.best_fit(pages)
-  taken = @part_to_allocate(stretch, pages)
-  @take_part(taken, stretch)
-  taken
+  part = @part_to_allocate(stretch, pages)
+  @take_part(part, stretch)
+  part
 }
 
 // A growing run is likely to want the pages behind it, and would have to move if they were taken.
@@ -370,17 +361,19 @@ fn Allocator.part_to_allocate(self, stretch: Span, pages: Pages) -> Span {
   stretch.part_at(if is_in_the_way { :back } else { :front }, pages)
 }
 
-// Takes some pages of a free stretch. The dirty ones are reused, and the returned ones fault.
-fn Allocator.take_part(edit self, part: Span, stretch: Span) {
+// Takes some pages of a free stretch. The dirty ones are reused, and the returned ones fault. A
+// caller that has already found a dirty run that holds them all can pass it, to save a search.
+fn Allocator.take_part(edit self, part: Span, stretch: Span, dirty_run: Span? = none) {
   proved require @free_runs.is_run(stretch) and stretch.first <= part.first
   proved require part.first < part.end() <= stretch.end()
   proved require not @is_dirty(part.first - 1) or not @is_dirty(part.end())
+  proved require if dirty_run is some(run) { @dirty.runs.is_run(run) and run.has(part.end() - 1) }
   claim @has_taken(old self, part)
   claim @page_faults + @free_runs.pages - @dirty.pages()
     == old @page_faults + old @free_runs.pages - old @dirty.pages()
 
   @free_runs.remove(part, stretch)
-  reused = @dirty.reuse_within(part, edit @decay)
+  reused = @dirty.reuse_within(part, edit @decay, dirty_run)
   count(edit @page_faults, part.pages - reused)
 }
 

@@ -99,67 +99,6 @@ pub fn Batches.new(capacity: Pages) -> Batches {
   }
 }
 
-// Tells the decay how old a span's pages are, as they're handed out again.
-pub fn Batches.note_reused(self, span: Span, edit decay: Decay) {
-  proved require any last in span.end() - 1..@capacity() { @is_last(last) }
-  claim decay.has_same_clock(old decay) and decay.has_no_new_unused(old decay)
-  claim every step: Int {
-    if decay.tracks(step) {
-      decay.dirty_from(step)
-        == (old decay).dirty_from(step) - @count_freed(span.first, span.end(), step)
-    }
-  }
-
-  var first: Size = span.first
-  while first < span.end() {
-    invariant every step: Int {
-      if decay.tracks(step) {
-        decay.dirty_from(step)
-          == (old decay).dirty_from(step) - @count_freed(span.first, first, step)
-      }
-    }
-
-    decreases span.end() - first
-
-    last = @lasts.first_from(first) else panic("each page is in a batch")
-    end = min(last + 1, span.end())
-    prove every step: Int {
-      @count_freed(span.first, end, step)
-        == @count_freed(span.first, first, step)
-          + if @freed_step(last) == step { end - first } else { 0 }
-    } by {
-      count_with_batch(self, span.first, first, end, last, step)
-    }
-
-    decay.note_reused(end - first, @freed_steps[last])
-    first = end
-  }
-}
-
-// Takes a span off one end of the run that begins at `floor`.
-pub fn Batches.remove_for_reuse(edit self, span: Span, floor: Size) {
-  proved require span.pages >= 1 and span.end() <= @capacity() and floor <= span.first
-  proved require span.first == floor or @is_last(span.end() - 1)
-  claim @is_without(old self, span, floor)
-
-  if floor < span.first {
-    last = @lasts.first_from(span.first - 1) else panic("each page is in a batch")
-    if last >= span.first { @cut_short(last, span.first - 1) }
-  }
-
-  spec cut = self
-  var from: Size = span.first
-  while from < span.end() and @lasts.first_from(from) is some(last) and last < span.end() {
-    invariant @capacity() == old @capacity() and span.first <= from <= span.end()
-    invariant every page: Int {
-      @added_at(page) == if span.first <= page < from { 0 } else { cut.added_at(page) }
-    }
-
-    @forget(last)
-    from = last + 1
-  }
-}
-
 pub fn Batches.add_newest(edit self, last: Size, freed_step: Int) {
   proved require last < @capacity() and not @is_last(last)
   claim @capacity() == old @capacity()
@@ -219,6 +158,62 @@ pub fn Batches.next_to_return(self, oldest: Size, hindmost: Size, decay: Decay) 
   }
 
   (oldest, max_pages)
+}
+
+// Takes a span off one end of the run that begins at `floor`, and tells the decay how old its pages
+// were.
+pub fn Batches.remove_for_reuse(edit self, span: Span, floor: Size, edit decay: Decay) {
+  proved require span.pages >= 1 and floor <= span.first
+  proved require any last in span.end() - 1..@capacity() { @is_last(last) }
+  proved require span.first == floor or @is_last(span.end() - 1)
+  claim @is_without(old self, span, floor)
+  claim decay.has_same_clock(old decay) and decay.has_no_new_unused(old decay)
+  claim every step: Int {
+    if decay.tracks(step) {
+      decay.dirty_from(step)
+        == (old decay).dirty_from(step) - (old self).count_freed(span.first, span.end(), step)
+    }
+  }
+
+  var first: Size = span.first
+  while first < span.end() {
+    invariant span.first <= first <= span.end()
+    invariant if first == span.first {
+      identical(self, old self)
+    } else {
+      @is_without(old self, Span { first: span.first, pages: first - span.first }, floor)
+    }
+
+    invariant every step: Int {
+      if decay.tracks(step) {
+        decay.dirty_from(step)
+          == (old decay).dirty_from(step) - (old self).count_freed(span.first, first, step)
+      }
+    }
+
+    decreases span.end() - first
+
+    last = @lasts.first_from(first) else panic("each page is in a batch")
+    end = min(last + 1, span.end())
+    prove every step: Int {
+      (old self).count_freed(span.first, end, step)
+        == (old self).count_freed(span.first, first, step)
+          + if @freed_step(last) == step { end - first } else { 0 }
+    } by {
+      count_with_batch(old self, span.first, first, end, last, step)
+    }
+
+    decay.note_reused(end - first, @freed_steps[last])
+
+    // The first batch may begin in front of the span, and the last may end behind it.
+    if first == span.first and floor < first and not @lasts.has(first - 1) {
+      @cut_short(last, first - 1)
+    } else if last < span.end() {
+      @forget(last)
+    }
+
+    first = end
+  }
 }
 
 // Takes up to `limit` pages off the back of the batch that ends at `last`, in the run that begins
