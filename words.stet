@@ -71,17 +71,17 @@ pub spec fn Allocator.has_dirty_room(self, pages: Int) -> Bool {
 // none, of the shortest such stretch of free pages.
 spec fn Allocator.is_best_choice(self, span: Span) -> Bool {
   if @has_dirty_room(span.pages) {
-    @is_best_choice_in(@dirty.runs, span)
+    @is_proper_end_of_best_fit(span, @dirty.runs)
   } else {
-    @is_best_choice_in(@free_runs, span)
+    @is_proper_end_of_best_fit(span, @free_runs)
   }
 }
 
 // The proper end is the back if the stretch begins just behind a growing run, and else the front.
-spec fn Allocator.is_best_choice_in(self, set: RunSet, span: Span) -> Bool {
+spec fn Allocator.is_proper_end_of_best_fit(self, span: Span, set: RunSet) -> Bool {
   opaque
   any stretch: Span {
-    set.is_shortest_for(span.pages, stretch)
+    set.is_best_fit(stretch, span.pages)
       and if @is_behind_growing_run(stretch.first) {
         span.end() == stretch.end()
       } else {

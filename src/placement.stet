@@ -13,19 +13,26 @@ pub spec fn has_room(pages: Int, run: Span, free: RunSet) -> Bool {
   any span: Span { span.pages == pages and fits(span.first, pages, run, free) }
 }
 
+spec fn is_front_of_best_fit(place: Span, set: RunSet) -> Bool {
+  opaque
+  any stretch: Span {
+    set.is_best_fit(stretch, place.pages) and place.first == stretch.first
+  }
+}
+
 // The whole rule. The run takes the first of five places that's possible.
 pub spec fn is_followed(place: Span, run: Span, dirty: RunSet, free: RunSet) -> Bool {
   opaque
   if fits(run.first, place.pages, run, dirty) {
     place.first == run.first
   } else if (any span: Span { span.pages == place.pages and dirty.holds_all(span) }) {
-    dirty.is_best_fit(place)
+    is_front_of_best_fit(place, dirty)
   } else if fits(run.first, place.pages, run, free) {
     place.first == run.first
   } else if fits(free.start_of(run.first), place.pages, run, free) {
     place.first == free.start_of(run.first)
   } else {
-    free.is_best_fit(place)
+    is_front_of_best_fit(place, free)
   }
 }
 

@@ -34,18 +34,10 @@ pub spec fn RunSet.is_run(self, run: Span) -> Bool {
 }
 
 // Whether this is a run that has enough pages, and no shorter run has.
-pub spec fn RunSet.is_shortest_for(self, pages: Int, run: Span) -> Bool {
+pub spec fn RunSet.is_best_fit(self, run: Span, pages: Int) -> Bool {
   opaque
   @is_run(run) and run.pages >= pages and every other: Span {
     if @is_run(other) and other.pages >= pages { other.pages >= run.pages }
-  }
-}
-
-// Whether these pages are the front of such a run.
-pub spec fn RunSet.is_best_fit(self, span: Span) -> Bool {
-  opaque
-  any run: Span {
-    @is_shortest_for(span.pages, run) and run.first == span.first
   }
 }
 
@@ -86,19 +78,14 @@ pub fn RunSet.has(self, page: Size) -> Bool {
 // Returns the shortest run that has at least this many pages.
 pub fn RunSet.best_fit(self, pages: Pages) -> Span? {
   proved require 1 <= pages <= @capacity()
-  claim if result is some(run) { @is_run(run) and run.pages >= pages }
+  claim if result is some(run) {
+    @is_run(run) and run.pages >= pages and @is_best_fit(run, pages)
+  }
+
   claim every span: Span {
     if span.pages >= pages and @holds_all(span) { result is not none }
   } by {
     page_is_in_a_run(self, span.first)
-  }
-
-  claim every other: Span {
-    if other.pages >= pages and @is_run(other) { result is some(run) and run.pages <= other.pages }
-  }
-
-  claim if result is some(run) {
-    @is_shortest_for(pages, run) and @is_best_fit(Span { first: run.first, pages })
   }
 
   @runs.best_fit(pages)
