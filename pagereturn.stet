@@ -127,18 +127,23 @@ pub unique type Allocator {
   claim @dirty.is_sheltered_only_by_own_spike(@decay)
   claim 0 <= @reported_faults <= @page_faults
   claim every owner in @owners { owner.pages == 0 or owner.serial <= @allocations }
-  // Only freeing a run, resizing it or writing to it can change it. proved.stet covers those calls.
-  claim every pub method except [free, resize, resize_zeroed, edit_bytes, edit_part] {
-    every run: Run {
-      if (old self).is_live(run) { @keeps(old self, run) }
-    }
-  }
+  // The rest compare the allocator before and after a call. They all let off `edit_bytes` and
+  // `edit_part`, since a method that lends bytes can't have claims. proved.stet calls those two and
+  // writes to what they lend, and proves that nothing changes but those bytes and what's known of
+  // them.
+  claim every pub method except [edit_bytes, edit_part] { @has_same_options(old self) }
   claim every pub method except [edit_bytes, edit_part] {
     every run: Run {
       if (old self).has_expired(run) { @has_expired(run) }
     }
   }
-  claim every pub method except [edit_bytes, edit_part] { @has_same_options(old self) }
+  // Only freeing a run, resizing it or writing to it can change it. Each of those calls is proved
+  // to keep the other runs.
+  claim every pub method except [free, resize, resize_zeroed, edit_bytes, edit_part] {
+    every run: Run {
+      if (old self).is_live(run) { @keeps(old self, run) }
+    }
+  }
   claim every pub method except [set_decay_time, edit_bytes, edit_part] {
     @decay_time() == (old self).decay_time()
   }
@@ -337,8 +342,7 @@ fn Allocator.take_best_fit(edit self, pages: Pages) -> Span? {
     (old @dirty).runs.holds_all(part)
   }
 
-  claim @page_faults + @free_runs.pages - @dirty.pages()
-    == old @page_faults + old @free_runs.pages - old @dirty.pages()
+  claim @possible_faults() == (old self).possible_faults()
 
   if @dirty.runs.best_fit(pages) is some(run) {
     part = @part_to_allocate(run, pages)
@@ -369,8 +373,7 @@ fn Allocator.take_part(edit self, part: Span, stretch: Span, dirty_run: Span? = 
   proved require not @is_dirty(part.first - 1) or not @is_dirty(part.end())
   proved require if dirty_run is some(run) { @dirty.runs.is_run(run) and run.has(part.end() - 1) }
   claim @has_taken(old self, part)
-  claim @page_faults + @free_runs.pages - @dirty.pages()
-    == old @page_faults + old @free_runs.pages - old @dirty.pages()
+  claim @possible_faults() == (old self).possible_faults()
 
   @free_runs.remove(part, stretch)
   reused = @dirty.reuse_within(part, edit @decay, dirty_run)

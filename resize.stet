@@ -208,8 +208,7 @@ fn Allocator.exchange(edit self, from: Span, to: Span) {
     @decay.has_gained(old @decay, 0, from.pages - to.pages)
   }
 
-  claim @page_faults + @free_runs.pages - @dirty.pages()
-    == old @page_faults + old @free_runs.pages - old @dirty.pages()
+  claim @possible_faults() == (old self).possible_faults()
 
   @gain(to.in_front_of(from))
   @gain(to.behind(from))

@@ -36,6 +36,10 @@ pub spec fn Allocator.has_id(self, id: Int) -> Bool { @id == id }
 
 pub spec fn Allocator.unreported_faults(self) -> Int { @page_faults - @reported_faults }
 
+// The faults so far, and one for each returned page. A call that leaves this as it was has counted
+// a fault for each returned page that it handed out.
+spec fn Allocator.possible_faults(self) -> Int { @page_faults + @free_runs.pages - @dirty.pages() }
+
 pub spec fn Run.has(self, page: Int) -> Bool { @first_page <= page < @first_page + @pages }
 
 // The run isn't live, and no later allocation can return it.
