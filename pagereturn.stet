@@ -235,6 +235,21 @@ pub fn Allocator.set_decay_time(edit self, decay_time: Duration) fails InvalidOp
   @decay.set_time(decay_time)
 }
 
+// What both kinds of allocation promise when they succeed.
+spec fn Allocator.has_allocated(self, before: Allocator, pages: Int, run: Run) -> Bool {
+  run.pages == pages
+    and @is_live(run)
+    and not @is_growing(run)
+    and @has_taken(before, run.span())
+    and @has_counted_faults(before)
+    // It takes the best fit, from the end that leaves a growing run its room.
+    and before.is_best_choice(run.span())
+    // A dirty run that fits is always chosen, so nothing faults.
+    and if before.has_dirty_room(pages) {
+      before.dirty.runs.holds_all(run.span()) and @page_faults == before.page_faults
+    }
+}
+
 // Hands out the front of the shortest dirty run that fits, or failing that, of the shortest free
 // stretch that does. If that begins just behind a growing run, it hands out the back. The pages may
 // still hold what an earlier run left in them.
@@ -242,32 +257,16 @@ pub fn Allocator.allocate(edit self, pages: Int) -> Run fails AllocateError {
   claim never panics except [count, Decay.note_reused]
   claim never allocates
   claim terminates
-  claim if succeeds {
-    result.pages == pages and @is_live(result) and not @is_growing(result)
-  }
-
-  claim if fails { identical(self, old self) }
   claim (fails :invalid_size) == (pages < 1)
   claim succeeds == (pages >= 1 and (old self).has_room(pages))
-  claim if succeeds {
-    @has_taken(old self, result.span()) and identical(@region, old @region)
-  }
-
-  // It takes the best fit, from the end that leaves a growing run its room.
-  claim if succeeds { (old self).is_best_choice(result.span()) }
-
-  // A dirty run that fits is always chosen, so nothing faults.
-  claim if succeeds and (old self).has_dirty_room(pages) {
-    (old @dirty).runs.holds_all(result.span()) and @page_faults == old @page_faults
-  } by {
-    same_pages_are_returned(old self, self)
-  }
-
-  // Each returned page that it hands out is a fault.
-  claim @page_faults - old @page_faults == (old self).count_returned() - @count_returned() by {
+  claim if fails { identical(self, old self) }
+  claim if succeeds { @has_allocated(old self, pages, result) } by {
     totals_count_pages(old self)
     totals_count_pages(self)
   }
+
+  // It touches no byte.
+  claim identical(@region, old @region)
 
   if pages < 1 { fail :invalid_size }
   if pages > @pages { fail :out_of_memory }
@@ -281,21 +280,10 @@ pub fn Allocator.allocate_zeroed(edit self, pages: Int) -> Run fails AllocateErr
   claim never panics except [count, Decay.note_reused]
   claim never allocates
   claim terminates
-  claim if succeeds {
-    result.pages == pages and @is_live(result) and not @is_growing(result)
-  }
-
-  claim if fails { identical(self, old self) }
   claim (fails :invalid_size) == (pages < 1)
   claim succeeds == (pages >= 1 and (old self).has_room(pages))
-  claim if succeeds { @has_taken(old self, result.span()) }
-  claim if succeeds { (old self).is_best_choice(result.span()) }
-  claim if succeeds and (old self).has_dirty_room(pages) {
-    (old @dirty).runs.holds_all(result.span()) and @page_faults == old @page_faults
-  }
-
-  // Each returned page that it hands out is a fault.
-  claim @page_faults - old @page_faults == (old self).count_returned() - @count_returned()
+  claim if fails { identical(self, old self) }
+  claim if succeeds { @has_allocated(old self, pages, result) }
 
   // It holds only zeros, and just the pages that were written are cleared.
   claim never uses Region.note_written
@@ -339,7 +327,9 @@ fn Allocator.take_best_fit(edit self, pages: Pages) -> Span? {
   }
 
   claim if result is some(part) and (old self).has_dirty_room(pages) {
-    (old @dirty).runs.holds_all(part)
+    (old @dirty).runs.holds_all(part) and @page_faults == old @page_faults
+  } by {
+    same_pages_are_returned(old self, self)
   }
 
   claim @possible_faults() == (old self).possible_faults()

@@ -40,6 +40,11 @@ pub spec fn Allocator.unreported_faults(self) -> Int { @page_faults - @reported_
 // a fault for each returned page that it handed out.
 spec fn Allocator.possible_faults(self) -> Int { @page_faults + @free_runs.pages - @dirty.pages() }
 
+// Each returned page that has been handed out since then is a fault, and nothing else is.
+spec fn Allocator.has_counted_faults(self, before: Allocator) -> Bool {
+  @page_faults - before.page_faults == before.count_returned() - @count_returned()
+}
+
 pub spec fn Run.has(self, page: Int) -> Bool { @first_page <= page < @first_page + @pages }
 
 // The run isn't live, and no later allocation can return it.
