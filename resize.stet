@@ -1,6 +1,63 @@
 // Changes the size of a live run.
 part of pagereturn
 
+// When both kinds of resize succeed.
+spec fn Allocator.can_resize(self, run: Run, pages: Int) -> Bool {
+  // A smaller run is never refused.
+  claim if @is_live(run) and 1 <= pages < run.pages { result } by {
+    spec front = Span { first: run.first_page, pages }
+    prove placement.fits(front.first, pages, run.span(), @free_runs)
+  }
+
+  @is_live(run) and pages >= 1 and @has_room_to_resize(run, pages)
+}
+
+// What both kinds promise when they do.
+spec fn Allocator.has_resized(self, before: Allocator, run: Run, pages: Int, resized: Run) -> Bool {
+  resized.pages == pages
+    and @has_replaced(before, run, resized)
+    and @has_kept_bytes(before, run, resized)
+    and @has_placed(before, run, resized)
+}
+
+// The same size changes nothing. Any other ends the old run for good, and a larger one is growing.
+spec fn Allocator.has_replaced(self, before: Allocator, run: Run, resized: Run) -> Bool {
+  @is_live(resized)
+    and if resized.pages == run.pages {
+      resized == run and identical(self, before)
+    } else {
+      @has_expired(run) and @is_growing(resized) == (resized.pages > run.pages)
+    }
+}
+
+// No byte that's kept changes, in this run or in any other.
+spec fn Allocator.has_kept_bytes(self, before: Allocator, run: Run, resized: Run) -> Bool {
+  spec kept = min(resized.pages, run.pages) * @page_size()
+  @page_size() == before.page_size()
+    and @bytes(resized) returns now
+    and before.bytes(run) returns then
+    and now[..kept] == then[..kept]
+    and every other: Run {
+      if other != run and before.is_live(other) { @keeps(before, other) }
+    }
+}
+
+// The run has taken the first place that's possible, and paid for just the pages that it gained.
+spec fn Allocator.has_placed(self, before: Allocator, run: Run, resized: Run) -> Bool {
+  placement.is_followed(resized.span(), run.span(), before.dirty.runs, before.free_runs)
+    and @has_exchanged(before, run.span(), resized.span())
+    and @has_counted_faults(before)
+    // What it gives up is one free.
+    and @has_freed_last(before, run.span())
+    // If a dirty run fits, nothing faults.
+    and (if before.has_dirty_room(resized.pages) { @page_faults == before.page_faults })
+    // A smaller run stays in place, and the curve counts all that it gives up.
+    and if resized.pages < run.pages {
+      resized.first_page == run.first_page
+        and @decay.has_gained(before.decay, 0, run.pages - resized.pages)
+    }
+}
+
 // Returns the run at its new size. The pages that both sizes have read as before, and added ones
 // may hold what an earlier run left in them. If the size changes, the old run is refused for good.
 // A smaller run stays in place, and src/placement.stet says where a larger one goes.
@@ -10,50 +67,12 @@ pub fn Allocator.resize(edit self, run: Run, pages: Int) -> Run fails RunError |
   claim terminates
   claim (fails :not_live) == not (old self).is_live(run)
   claim (fails :invalid_size) == ((old self).is_live(run) and pages < 1)
-  claim succeeds
-    == ((old self).is_live(run) and pages >= 1 and (old self).has_room_to_resize(run, pages))
+  claim succeeds == (old self).can_resize(run, pages)
   claim if fails { not (fails :out_of_bounds) and identical(self, old self) }
-  claim if succeeds { result.pages == pages and @is_live(result) }
-  claim if succeeds {
-    if pages == run.pages { result == run and identical(self, old self) } else { @has_expired(run) }
-  }
-
-  claim if succeeds and pages != run.pages { @is_growing(result) == (pages > run.pages) }
-
-  // No byte that's kept changes, in this run or in any other.
-  claim if succeeds {
-    spec kept = min(pages, run.pages) * @page_size()
-    @bytes(result)[..kept] == (old self).bytes(run)[..kept]
-  }
-
-  claim every other: Run {
-    if other != run and (old self).is_live(other) { @keeps(old self, other) }
-  }
-
-  // A smaller run is never refused or moved, and the curve counts all that it gives up.
-  claim if (old self).is_live(run) and 1 <= pages < run.pages {
-    succeeds
-      and result.first_page == run.first_page
-      and @decay.has_gained(old @decay, 0, run.pages - pages)
-  }
-
-  // It takes the first place that's possible, and if a dirty run fits, nothing faults.
-  claim if succeeds {
-    placement.is_followed(result.span(), run.span(), (old @dirty).runs, old @free_runs)
-  }
-
-  claim if (old self).has_dirty_room(pages) { @page_faults == old @page_faults } by {
-    same_pages_are_returned(old self, self)
-  }
-
-  // What it gives up is one free, and each returned page that it gains is a fault.
-  claim if succeeds {
-    @has_exchanged(old self, run.span(), result.span()) and @has_freed_last(old self, run.span())
-  }
-
-  claim @page_faults - old @page_faults == (old self).count_returned() - @count_returned() by {
+  claim if succeeds { @has_resized(old self, run, pages, result) } by {
     totals_count_pages(old self)
     totals_count_pages(self)
+    if (old self).has_dirty_room(pages) { same_pages_are_returned(old self, self) }
   }
 
   // Only a move touches any bytes. It copies the written pages, and clears those in the way of the
@@ -95,46 +114,9 @@ pub fn Allocator.resize_zeroed(edit self, run: Run, pages: Int) -> Run
   claim terminates
   claim (fails :not_live) == not (old self).is_live(run)
   claim (fails :invalid_size) == ((old self).is_live(run) and pages < 1)
-  claim succeeds
-    == ((old self).is_live(run) and pages >= 1 and (old self).has_room_to_resize(run, pages))
+  claim succeeds == (old self).can_resize(run, pages)
   claim if fails { not (fails :out_of_bounds) and identical(self, old self) }
-  claim if succeeds { result.pages == pages and @is_live(result) }
-  claim if succeeds {
-    if pages == run.pages { result == run and identical(self, old self) } else { @has_expired(run) }
-  }
-
-  claim if succeeds and pages != run.pages { @is_growing(result) == (pages > run.pages) }
-
-  // No byte that's kept changes, in this run or in any other.
-  claim if succeeds {
-    spec kept = min(pages, run.pages) * @page_size()
-    @bytes(result)[..kept] == (old self).bytes(run)[..kept]
-  }
-
-  claim every other: Run {
-    if other != run and (old self).is_live(other) { @keeps(old self, other) }
-  }
-
-  // A smaller run is never refused or moved, and the curve counts all that it gives up.
-  claim if (old self).is_live(run) and 1 <= pages < run.pages {
-    succeeds
-      and result.first_page == run.first_page
-      and @decay.has_gained(old @decay, 0, run.pages - pages)
-  }
-
-  // It takes the first place that's possible, and if a dirty run fits, nothing faults.
-  claim if succeeds {
-    placement.is_followed(result.span(), run.span(), (old @dirty).runs, old @free_runs)
-  }
-
-  claim if (old self).has_dirty_room(pages) { @page_faults == old @page_faults }
-
-  // What it gives up is one free, and each returned page that it gains is a fault.
-  claim if succeeds {
-    @has_exchanged(old self, run.span(), result.span()) and @has_freed_last(old self, run.span())
-  }
-
-  claim @page_faults - old @page_faults == (old self).count_returned() - @count_returned()
+  claim if succeeds { @has_resized(old self, run, pages, result) }
 
   // It adds only zeros, which are known to be. Other pages are as `resize` leaves them.
   claim never uses Region.note_written
