@@ -28,3 +28,6 @@ try_example 2 "144 pages
 0 copied"
 try_example 3 "0 dirty
 500 returned"
+
+# The examples don't reach every claim, and an importer may ask for them all.
+stet prove deps
