@@ -141,6 +141,7 @@ pub fn Decay.advance(edit self, elapsed: Duration) -> Int {
   // Rounding up keeps the last page until the curve's last step.
   var kept: Kept = 0
   for age, count in @freed {
+    // The total so far covers the pages that were dirty, and is just what the curve keeps.
     invariant kept
       >= grains_per_page
         * range_list(0, age).sum(at => (old self).dirty_from(@step() - at) * shares[at])

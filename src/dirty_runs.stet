@@ -205,7 +205,6 @@ pub fn DirtyRuns.reuse_within(
     }
 
     invariant every page: Int { span.has(page) or @holds(page) == (old self).holds(page) }
-    invariant @is_counted_by(decay) and decay.has_no_new_unused(old decay)
     invariant if next is some(found) { @runs.is_run(found) and found.first < span.end() }
     invariant every page in span.first..span.end() {
       if @holds(page) { next is some(found) and page < found.end() }

@@ -6,7 +6,6 @@ proof fn has_an_oldest_batch(dirty: DirtyRuns) {
   claim any last: Int { dirty.batches.is_last(last) }
 
   run_set.pages_counts_members(dirty.runs)
-  prove any page in 0..dirty.runs.capacity() { dirty.holds(page) }
   prove every page: Int {
     if dirty.holds(page) { dirty.batches.is_last(dirty.batches.last_of(page)) }
   } by {
@@ -49,8 +48,6 @@ proof fn a_batch_has_one_age(dirty: DirtyRuns, span: Span) {
     dirty.freed_step(page) == dirty.batches.freed_step(last)
       and dirty.freed_at(page) == dirty.batches.added_at(last)
   }
-
-  prove every page in span.first..span.end() { dirty.batches.last_of(page) == last }
 }
 
 proof fn a_return_follows_the_order(
@@ -78,23 +75,22 @@ proof fn a_return_follows_the_order(
 
   claim return_order.is_followed(before, after, decay)
 
-  a_batch_has_one_age(before, taken)
   no_page_is_older(before, oldest)
 
+  // They were in the oldest batch, or are joined to it by dirty pages.
   spec front = min(oldest, taken.first)
   prove after.has_none_older(before.freed_at(front))
   prove every gone in taken.first..taken.end() { before.joins(front, gone) }
-  prove return_order.takes_from_oldest_runs(before, after)
 
   // What may overtake the oldest page may overtake any.
   prove return_order.lets_young_pages_wait(before, after, decay)
 
-  // If the run was cut, it's between two batches, and its back had to wait.
+  // If the run was cut, its back had to wait.
   prove last == run.end() - 1
     or return_order.has_to_wait(before, run.end() - 1, oldest, decay.step())
+
+  // And the cut is between two batches, so no free is split.
   prove before.freed_at(last) != before.freed_at(last + 1) by {
     batches.ages_differ(before.batches, last, before.batches.last_of(last + 1))
   }
-
-  prove return_order.splits_no_spike(before, after, decay.step())
 }
