@@ -33,6 +33,9 @@
 - The curve counts pages by age, to a 2^30th of a page. A reused page comes off the count for its own age, which never falls below the pages of that age that are still dirty. The rest comes off the ages that keep more than they have dirty, youngest first. So while pages are overdue, reuse may lower the allowance by less than half a page for each page.
 
 ### Which pages go back
+- A page's age counts from when it was freed, whatever happens beside it.
+- A tick takes pages from the dirty run that holds the oldest one. It starts at the back of that run, and passes over pages that have to wait. Pages that were freed by one call always go from the back.
+- A younger page may go before an older one only if they were freed in the same step of the curve, or else it has been idle for more than a tenth of the decay time. In that second case it must also have been freed at most a tenth later, or be due anyway, since more pages of its age are dirty than the curve keeps.
 - Pages that are freed in the same step are equally old. So a buffer that's freed just behind a spike, in the same step, counts as part of it until it's next used.
 - In the oldest page's run, a tick looks at the pages of the 32 hindmost frees, and takes the back of the hindmost that needn't wait. If they all have to, it takes the back of the oldest. It then chooses again.
 
