@@ -356,18 +356,26 @@ fn Allocator.part_to_allocate(self, stretch: Span, pages: Pages) -> Span {
 }
 
 // Takes some pages of a free stretch. The dirty ones are reused, and the returned ones fault. A
-// caller that has already found a dirty run that holds them all can pass it, to save a search.
-fn Allocator.take_part(edit self, part: Span, stretch: Span, dirty_run: Span? = none) {
+// caller that has found a dirty run that holds them all passes it, to save a search. Without
+// `inline`, allocating is some 8% slower in a region whose tables miss the cache.
+inline fn Allocator.take_part(edit self, part: Span, stretch: Span, dirty_run: Span? = none) {
   proved require @free_runs.is_run(stretch) and stretch.first <= part.first
   proved require part.first < part.end() <= stretch.end()
   proved require not @is_dirty(part.first - 1) or not @is_dirty(part.end())
-  proved require if dirty_run is some(run) { @dirty.runs.is_run(run) and run.has(part.end() - 1) }
+  proved require if dirty_run is some(run) {
+    @dirty.runs.is_run(run) and run.has(part.first) and run.has(part.end() - 1)
+  }
+
   claim @has_taken(old self, part)
   claim @possible_faults() == (old self).possible_faults()
 
   @free_runs.remove(part, stretch)
-  reused = @dirty.reuse_within(part, edit @decay, dirty_run)
-  count(edit @page_faults, part.pages - reused)
+  if dirty_run is some(run) {
+    @dirty.reuse_end(part, run, edit @decay)
+  } else {
+    reused = @dirty.reuse_within(part, edit @decay)
+    count(edit @page_faults, part.pages - reused)
+  }
 }
 
 // Makes a run's pages dirty. They stay resident until a tick returns them.

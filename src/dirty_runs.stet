@@ -182,47 +182,39 @@ pub fn DirtyRuns.add(edit self, span: Span, edit decay: Decay) {
 }
 
 // Takes all the dirty pages of a span for reuse, and says how many there were. The span mustn't be
-// in the middle of a run. `last_run` is the run that holds its last page, if that's already known.
-pub fn DirtyRuns.reuse_within(
-  edit self,
-  span: Span,
-  edit decay: Decay,
-  last_run: Span? = none,
-) -> Size {
+// in the middle of a run.
+pub fn DirtyRuns.reuse_within(edit self, span: Span, edit decay: Decay) -> Size {
   proved require span.pages >= 1 and span.end() <= @runs.capacity()
   proved require not @holds(span.first - 1) or not @holds(span.end())
-  proved require if last_run is some(run) { @runs.is_run(run) and run.has(span.end() - 1) }
   proved require @is_counted_by(decay)
   claim decay.has_same_clock(old decay) and @is_counted_by(decay)
   claim decay.has_no_new_unused(old decay)
-  claim @is_without(old self, span) and result == old @pages() - @pages()
+  claim @is_without(old self, span) and result == old @pages() - @pages() <= span.pages
 
-  var taken = 0, next = last_run else @runs.last_up_to(span.end() - 1)
-  while next is some(run) and run.end() > span.first {
+  var taken = 0
+  while @runs.last_up_to(span.end() - 1) is some(run) and run.end() > span.first {
     invariant @runs.capacity() == old @runs.capacity() and taken == old @pages() - @pages()
     invariant every page: Int {
       if @holds(page) { (old self).holds(page) and @has_same_age(old self, page) }
     }
 
     invariant every page: Int { span.has(page) or @holds(page) == (old self).holds(page) }
-    invariant if next is some(found) { @runs.is_run(found) and found.first < span.end() }
-    invariant every page in span.first..span.end() {
-      if @holds(page) { next is some(found) and page < found.end() }
-    }
+
+    // It works from the back, so it never counts more pages than it has passed.
+    invariant taken <= span.pages
+      and every page in span.end() - taken..span.end() { not @holds(page) }
 
     first = max(run.first, span.first)
     part = Span { first, pages: min(run.end(), span.end()) - first }
     @reuse_end(part, run, edit decay)
     taken += part.pages
-    if first == span.first { break }
-    next = @runs.last_up_to(first)
   }
 
   taken
 }
 
 // Takes the front or the back of a run, for reuse. What's left of the run keeps its ages.
-fn DirtyRuns.reuse_end(edit self, taken: Span, run: Span, edit decay: Decay) {
+pub fn DirtyRuns.reuse_end(edit self, taken: Span, run: Span, edit decay: Decay) {
   proved require @runs.is_run(run) and run.first <= taken.first < taken.end() <= run.end()
   proved require taken.first == run.first or taken.end() == run.end()
   proved require @is_counted_by(decay)
@@ -231,8 +223,8 @@ fn DirtyRuns.reuse_end(edit self, taken: Span, run: Span, edit decay: Decay) {
   claim @is_without(old self, taken) and @pages() == old @pages() - taken.pages
 
   prove @batches.is_last(run.end() - 1)
-  @runs.remove(taken, run)
   @batches.remove_for_reuse(taken, run.first, edit decay)
+  @runs.remove(taken, run)
   proof a_cut_keeps_ages(old self, @batches, taken, run)
   proof counts_follow_reuse(old self, self, taken, old decay, decay)
 }
